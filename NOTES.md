@@ -1,0 +1,36 @@
+# Notes
+
+## Open questions
+The brief doesn't settle these. Each has the answer that the app gives today.
+
+- **Which trial counts, and how recent is it?** It's 400 m, since times over different distances don't compare, swum at most 90 days before the session. Swimmers report their own, and their latest one counts.
+- **May a newcomer get in while others wait?** Yes, but only into a place that none of them could be fitted into.
+- **May a coach take a confirmed swimmer out?** Yes, by name and one at a time, as when the pool takes a lane back. The swimmer is told. Changing a session's limits never does it.
+- **May a confirmed swimmer change workout while others wait?** Yes, if every confirmed swimmer still fits. They keep their place, so there's no vacancy to offer.
+
+## Rules that must always hold
+
+### Lanes
+1. Everyone in a lane does the same workout.
+2. No lane has more swimmers than the limit, or a wider gap in pace than the limit, and no more lanes are used than the session has.
+3. Every confirmed swimmer is in exactly one lane. The fastest lane comes first, and so does the fastest swimmer in each.
+
+### Places
+4. Regrouping never ejects a confirmed swimmer, even when two people sign up together. You only lose your place by withdrawing, or if a coach takes you off the sheet or cancels the session.
+5. A vacancy goes to the longest-waiting person who can be fitted in. Nobody moves ahead of someone who signed up before them.
+6. Nobody is left waiting if there's any way to regroup the lanes that would fit them in.
+7. Nobody is on a sheet twice, and only you can sign yourself up or change your pace or workout.
+8. You sign up with a recent trial of your own, for a workout that the session offers.
+9. The people whom the coach is shown for one more lane are those who get in if it's added.
+10. Once a session has started or been canceled, its sheet never changes.
+
+### Who may see and do what
+| Who | May |
+|-|-|
+| A visitor | Create an account, sign in and reset their password |
+| A newcomer | Wait for a coach to let them in. They see nothing of the club |
+| A swimmer | See every session's lanes and waiting list, with names and paces. Log their own trials, sign up, change their own sign-up and withdraw. Read their own notices |
+| A coach | Also post, edit and cancel sessions, see what more room would do, and take someone off a sheet. See everyone's email address and latest trial. Let in, invite and disable swimmers |
+| An admin | Also give roles, and disable coaches and other admins |
+
+## Other rules
