@@ -1,0 +1,77 @@
+// What makes a lane fit to train in, and how few of them a group of swimmers needs.
+import ../share/swimming { Limits, Pace, Workout }
+
+pub data Swimmer { id: Text, pace: Pace, workout: Workout }
+
+pub type Lane = List<Swimmer>
+
+pub fn can_share(a: Swimmer, b: Swimmer, limits: Limits) -> Bool {
+  a.workout == b.workout and (a.pace - b.pace).abs() <= limits.gap
+}
+
+pub spec fn is_valid_lane(lane: [Swimmer], limits: Limits) -> Bool {
+  1 <= lane.size <= limits.per_lane and every a in lane {
+    every b in lane { a.workout == b.workout and a.pace - b.pace <= limits.gap }
+  }
+}
+
+pub spec fn everyone_in(lanes: [Lane]) -> [Swimmer] { lanes.flat_map(lane => lane) }
+
+// Puts every swimmer on one scale, on which the workouts are further apart than any gap.
+pub fn Swimmer.mark(self) -> Int { Int(@workout) * 1000 + @pace }
+
+pub spec fn is_lined_up(line: [Swimmer]) -> Bool {
+  every j in 0..line.size {
+    every i in 0..j { line[i].mark() <= line[j].mark() }
+  }
+}
+
+// Sorts swimmers by workout, and then fastest first, so that those who can share are neighbors.
+pub fn line_up(swimmers: [Swimmer]) -> List<Swimmer> {
+  claim is_permutation(result, swimmers) and is_lined_up(result)
+
+  swimmers.sorted_by(swimmer => swimmer.mark())
+}
+
+// Groups swimmers into as few lanes as possible, however many the session has. The fastest who is
+// left leads each lane, and it takes all who can follow them.
+pub fn pack(swimmers: [Swimmer], limits: Limits) -> List<Lane> {
+  claim is_permutation(everyone_in(result), swimmers)
+  claim every lane in result { is_valid_lane(lane, limits) }
+
+  line = line_up(swimmers)
+  var lanes = List<Lane>(), start = 0
+  while start < line.size {
+    invariant 0 <= start <= line.size and identical(everyone_in(lanes), line[..start])
+    invariant every lane in lanes { is_valid_lane(lane, limits) }
+
+    end = lane_end(line, start, limits)
+    lanes.push(line[start..end])
+    start = end
+  }
+
+  lanes
+}
+
+// Where the longest lane that `line[start]` can lead ends.
+pub fn lane_end(line: [Swimmer], start: Int, limits: Limits) -> Int {
+  require 0 <= start < line.size
+  claim start < result <= min(line.size, start + limits.per_lane)
+  claim every i in start..result { can_share(line[start], line[i], limits) }
+  claim result == line.size
+    or result == start + limits.per_lane
+    or not can_share(line[start], line[result], limits)
+
+  var end = start + 1
+  while end < line.size
+      and end - start < limits.per_lane
+      and can_share(line[start], line[end], limits) {
+    end += 1
+  }
+
+  end
+}
+
+pub fn can_fit(swimmers: [Swimmer], limits: Limits) -> Bool {
+  pack(swimmers, limits).size <= limits.lanes
+}

@@ -1,0 +1,30 @@
+// A swimmer whose id is their pace, so that a test can tell who is where.
+pub fn at(pace: Pace, workout: Workout = :endurance) -> Swimmer {
+  Swimmer { id: "{pace}", pace, workout }
+}
+
+pub fn paces(lanes: [Lane]) -> List<List<Int>> {
+  lanes.map(lane => lane.map(swimmer => Int(swimmer.pace)))
+}
+
+const three_by_ten = Limits { lanes: 2, per_lane: 3, gap: 10 }
+
+test "a lane takes a gap that's just at the limit, and no wider" {
+  expect paces(pack([at(100), at(90)], three_by_ten)) == [[90, 100]]
+  expect paces(pack([at(101), at(90)], three_by_ten)) == [[90], [101]]
+}
+
+test "the gap is from a lane's fastest swimmer to its slowest, and not between neighbors" {
+  expect paces(pack([at(90), at(98), at(106)], three_by_ten)) == [[90, 98], [106]]
+}
+
+test "a full lane overflows into the next" {
+  expect paces(pack([at(90), at(90), at(90), at(90)], three_by_ten)) == [[90, 90, 90], [90]]
+}
+
+test "two workouts never share a lane, even at one pace" {
+  expect pack([at(90), at(90, :speed)], three_by_ten).size == 2
+  expect not can_fit([at(90), at(90, :speed), at(90, :technique)], three_by_ten)
+}
+
+test "nobody needs no lanes" { expect pack([], three_by_ten).is_empty() }
