@@ -17,6 +17,13 @@ pub spec fn is_valid_lane(lane: [Swimmer], limits: Limits) -> Bool {
 
 pub spec fn everyone_in(lanes: [Lane]) -> [Swimmer] { lanes.flat_map(lane => lane) }
 
+// Everyone is in exactly one lane, every lane keeps the limits, and there aren't too many lanes.
+pub spec fn is_valid_grouping(lanes: [Lane], swimmers: [Swimmer], limits: Limits) -> Bool {
+  is_permutation(everyone_in(lanes), swimmers)
+    and lanes.size <= limits.lanes
+    and every lane in lanes { is_valid_lane(lane, limits) }
+}
+
 // Puts every swimmer on one scale, on which the workouts are further apart than any gap.
 pub fn Swimmer.mark(self) -> Int { Int(@workout) * 1000 + @pace }
 
@@ -38,12 +45,15 @@ pub fn line_up(swimmers: [Swimmer]) -> List<Swimmer> {
 pub fn pack(swimmers: [Swimmer], limits: Limits) -> List<Lane> {
   claim is_permutation(everyone_in(result), swimmers)
   claim every lane in result { is_valid_lane(lane, limits) }
+  claim result.size == lanes_from(line_up(swimmers), 0, limits)
 
   line = line_up(swimmers)
   var lanes = List<Lane>(), start = 0
   while start < line.size {
     invariant 0 <= start <= line.size and identical(everyone_in(lanes), line[..start])
     invariant every lane in lanes { is_valid_lane(lane, limits) }
+
+    invariant lanes.size + lanes_from(line, start, limits) == lanes_from(line, 0, limits)
 
     end = lane_end(line, start, limits)
     lanes.push(line[start..end])
@@ -72,6 +82,19 @@ pub fn lane_end(line: [Swimmer], start: Int, limits: Limits) -> Int {
   end
 }
 
+// How many lanes `pack` makes of those from `line[start]` on.
+pub spec fn lanes_from(line: [Swimmer], start: Int, limits: Limits) -> Int {
+  decreases line.size - start
+
+  if 0 <= start < line.size {
+    1 + lanes_from(line, lane_end(line, start, limits), limits)
+  } else {
+    0
+  }
+}
+
 pub fn can_fit(swimmers: [Swimmer], limits: Limits) -> Bool {
+  claim result == (lanes_from(line_up(swimmers), 0, limits) <= limits.lanes)
+
   pack(swimmers, limits).size <= limits.lanes
 }
