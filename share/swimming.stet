@@ -4,10 +4,10 @@
 pub type Pace = Int where 45 <= it <= 300
 
 pub table Workout | label: Str {
-  endurance | "Endurance"
-  threshold | "Threshold"
-  speed | "Speed"
-  technique | "Technique"
+  endurance       | "Endurance"
+  threshold       | "Threshold"
+  speed           | "Speed"
+  technique       | "Technique"
 }
 
 // A form shows the message that follows each `where`.

@@ -1,0 +1,56 @@
+import server/scenarios { TestClient }
+import ./account { joined, signed_in }
+import ./main { play }
+import ./planning
+import ./session { Offer }
+
+pub fn day(text: Str) -> time.Date { time.Date.parse(text) else panic("not a date") }
+pub fn clock(text: Str) -> time.TimeOfDay { time.TimeOfDay.parse(text) else panic("not a time") }
+
+// A scene starts on Monday 2027-03-01, just after 09:00 UTC, so this is the next evening.
+pub fn tuesday(lanes: Int = 2, per_lane: Int = 2, gap: Int = 10) -> Details {
+  plan = Plan {
+    title: "Tuesday squad",
+    pool: "Harbor Baths",
+    date: day("2027-03-02"),
+    start: clock("19:00"),
+    minutes: 60,
+    offers: [Offer { workout: :endurance, main_set: "3 × 800" }, Offer { workout: :speed }],
+  }
+
+  Details { plan, limits: Limits { lanes, per_lane, gap } }
+}
+
+pub fn posted(coach: TestClient, details: Details) -> Text {
+  coach.send(Server.planning.post("Europe/London", details, 1))
+}
+
+test "only a coach can post a session" with scenarios {
+  play(() => {
+    _ = posted(signed_in("admin"), tuesday())
+    expect posted(joined("ann"), tuesday()) fails e and e.kind is :forbidden
+  })
+}
+
+test "a session has to start in the coming year, by the pool's clock" with scenarios {
+  play(() => {
+    coach = signed_in("admin")
+    mistakes: [(Str, Str, Str, Str)] = [
+      ("Europe/Berlin", "2027-03-01", "09:30", "already passed"),
+      ("Europe/London", "2028-03-02", "09:30", "a year ahead"),
+      ("Europe/London", "9999-12-31", "09:30", "a year ahead"),
+      ("Europe/London", "2027-03-28", "01:30", "clocks go forward"),
+      ("Atlantis", "2027-03-02", "09:30", "time zone"),
+    ]
+
+    for (time_zone, date, start, reason) in mistakes {
+      details = Details {
+        ..tuesday(),
+        plan: Plan { ..tuesday().plan, date: day(date), start: clock(start) },
+      }
+
+      expect coach.send(Server.planning.post(time_zone, details, 2)) fails e
+        and e.message.contains(reason)
+    }
+  })
+}
