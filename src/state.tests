@@ -4,7 +4,7 @@ import ./lanes { at }
 import ./planning { tuesday }
 import ./sheet { sheet_of }
 
-const coach = Role.staff.rank()
+const coach = Role.coach.rank()
 
 // Each swimmer's id is their pace. Both lanes are full, and 150, 100 and 91 are waiting.
 fn sample() -> Session {

@@ -1,12 +1,4 @@
 // The first screen.
-import ../../src/account
-import ./layout { Layout }
+import ./layout { Club }
 
-view ScheduleScreen() at "/" in Layout {
-  live name = await Server.account.my_name()
-
-  <header>
-    <h1><a href="/account">{@name}</a></h1>
-    <button on.click={Server.sign_out("/")}>"Sign out"</button>
-  </header>
-}
+view ScheduleScreen() at "/" in Club { <h1>"Sessions"</h1> }
