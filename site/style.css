@@ -36,3 +36,11 @@
 .sign-in-again > .row { order: -1 }
 .sign-in-again::backdrop { background: var(--background) }
 fieldset[name=code] { display: contents }
+
+/* A panel comes first on a phone, and sits beside the rest on a wide screen. */
+.with-panel { display: grid; grid-template-columns: minmax(0, 1fr); gap: 2rem; align-items: start }
+
+@media (width >= 60rem) {
+  .with-panel:has(> .panel) { grid-template-columns: minmax(0, 1fr) 21rem }
+  .with-panel > .panel { order: 1 }
+}

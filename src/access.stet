@@ -1,7 +1,10 @@
 // Who may see and do what. An export that takes `Staff` is only for coaches.
 import calls
-import server/backend { User }
+import server/backend { Staff, User }
+import server/private_rows
+import ../share/swimming { Trial, TrialTime }
 import ./roles { Role }
+import ./state { State }
 
 // Someone who has been let in to the club. Only this module can make one.
 pub check Member { pub readonly id: Text, pub readonly is_coach: Bool }
@@ -14,4 +17,29 @@ pub fn member(user: User) -> Member {
 
   if user.role < Role.swimmer.rank() { fail calls.forbidden("A coach hasn't let you in yet.") }
   Member { id: user.id, is_coach: user.role >= Role.coach.rank() }
+}
+
+// A member's own trials and their ids, the latest first.
+pub fn own_trials(db: State, viewer: Member) -> List<(Text, Trial)> {
+  claim before private_rows.read_as(owner) { owner == viewer.id }
+
+  read_trials(db, private_rows.read_as(viewer.id))
+}
+
+// A coach may see anyone's latest trial, but not their history.
+pub fn latest_trial_of(db: State, _coach: Staff, swimmer_id: Str) -> Trial? {
+  read_trials(db, private_rows.read_as(swimmer_id)).first().map(((_, trial)) => trial)
+}
+
+// Of two on one day, the one that was logged last comes first.
+fn read_trials(db: State, reader: private_rows.Reader) -> List<(Text, Trial)> {
+  var found = List<(Text, Trial)>()
+  for row in db.trials.all().under(reader.owner) {
+    stored = row.value()
+    saved = stored.read(reader) else continue
+    trial = Trial { swum_on: saved.swum_on, clocked: TrialTime { seconds: saved.seconds } }
+    found.push((row.key().1, trial))
+  }
+
+  found.sorted_by(((_, trial)) => trial.swum_on).reversed()
 }

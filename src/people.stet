@@ -6,9 +6,11 @@
 // read what's private to them. People choose their own passwords, by a link that's mailed to them.
 import calls
 import fields
+import time
 import server/backend { After, Staff, Tx }
 import server/members
 import server/password_reset
+import ./access
 import ./account
 import ./account { UserName }
 import ./account_mail
@@ -33,6 +35,8 @@ pub data Person {
   name: Text,
   email: Text,
   role: Role,
+  pace: Int?,
+  last_trial: time.Date?,
   is_invited: Bool,
   is_disabled: Bool,
   may_change: Bool,
@@ -41,15 +45,22 @@ pub data Person {
 pub Person is fields.Fields
 
 export query list(staff: Staff) -> List<Person> {
-  database.members().list().items.map(member => Person {
-    id: member.id,
-    name: account.name_of(database.state(), member.id),
-    email: member.name,
-    role: roles.with_rank(member.role),
-    is_invited: member.invited,
-    is_disabled: member.disabled,
-    may_change: member.role < staff.role
-      or (member.role == staff.role and staff.role >= Role.admin.rank() and member.id != staff.id),
+  database.members().list().items.map(member => {
+    trial = access.latest_trial_of(database.state(), staff, member.id)
+    Person {
+      id: member.id,
+      name: account.name_of(database.state(), member.id),
+      email: member.name,
+      role: roles.with_rank(member.role),
+      pace: trial?.clocked.pace(),
+      last_trial: trial?.swum_on,
+      is_invited: member.invited,
+      is_disabled: member.disabled,
+      may_change: member.role < staff.role
+        or (member.role == staff.role
+          and staff.role >= Role.admin.rank()
+          and member.id != staff.id),
+    }
   })
 }
 

@@ -1,14 +1,19 @@
 // What the server saves, and the rules that it follows. Rows are held in memory, and each change is
 // synced to a log on disk before the reply is sent.
+import time
 import server/members
+import server/private_rows { Private }
 import server/saved_state
 import server/store
+import ../share/swimming { TrialSeconds }
 import ./roles { Role }
 import ./session { Session }
 
 // A form shows the message that follows each `where`.
 pub type UserName = Text
   where not it.is_blank() and it.char_count() <= 100, "Enter a name of up to 100 characters."
+
+pub data SavedTrial { swum_on: time.Date, seconds: TrialSeconds }
 
 pub data SessionIndexes { ends: store.Index<Moment> }
 
@@ -20,6 +25,7 @@ pub type State {
   // By user id. Show these to others, and not email addresses.
   pub names: store.Table<Text, UserName> = store.Table(),
   // by id
+  pub trials: store.Table<(Text, Text), Private<SavedTrial>> = store.Table(),  // by swimmer and id
   pub sessions: store.Table<Text, Session, store.InMemory, SessionIndexes> = store.Table(),
 }
 
@@ -47,13 +53,17 @@ pub State is saved_state.Stored {
   // nothing is saved. A rule with a `proved require` is also proved of every mutation.
   fn rules(before: State, after: State, edit tx: saved_state.Tx) {
     // A new table won't compile until it's listed here. Give it a rule, or write `name: _`.
-    State { names, sessions } = after
+    State { names, sessions, trials } = after
 
     only_own_name = names.all_changes(before.names, (member_id, _, _) => member_id == tx.user_id)
     tx.guard_rule(
       "only staff can set someone else's name",
       only_own_name or tx.role >= Role.coach.rank(),
     )
+
+    only_own_trials = trials.all_changes(before.trials, (key, _, _) => key.0 == tx.user_id)
+    kept_trials = tx.keeps_rule("only a swimmer can log or delete their trials", only_own_trials)
+    proved require kept_trials
 
     only_coaches = tx.role >= Role.coach.rank()
       or sessions.all_changes(before.sessions, (_, was, now) => {

@@ -59,3 +59,12 @@ test "a session that has started or been canceled never changes" {
   expect broken_by("cy", role: coach, saved: closed, session => session.sheet.leave("91"))
     .contains("never changes")
 }
+
+test "only a swimmer can log or delete their trials" {
+  empty = State {}
+  var logged = copy empty
+  trial = SavedTrial { swum_on: tuesday().plan.date, seconds: 400 }
+  logged.trials.insert(("ann", "1"), Private("ann", trial))
+  expect broken_rule(empty, logged, "ann", 0) == ""
+  expect broken_rule(empty, logged, "cy", coach).contains("their trials")
+}

@@ -8,6 +8,7 @@ import ./people_screen
 import ./reset_screens
 import ./schedule_screen
 import ./sign_in { SignInForm }
+import ./trials_screen
 import ../../src/account
 
 // The page's settings, which an ordinary app leaves as they are.

@@ -39,6 +39,9 @@ pub view Club(children: view()) in Layout {
         <a href="/" aria-current={if @section == "sessions" { "page" }}>
           <Icon name={icons.calendar_days}/>"Sessions"
         </a>
+        <a href="/pace" aria-current={if @section == "pace" { "page" }}>
+          <Icon name={icons.timer}/>"My pace"
+        </a>
         if @me.is_coach {
           <a href="/people" aria-current={if @section == "people" { "page" }}>
             <Icon name={icons.users}/>

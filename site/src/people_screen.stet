@@ -1,9 +1,11 @@
 // The coach's list of accounts. For anyone else the query is refused, and they get the error page.
 import icons { Icon }
+import locale
 import extra/data_table { DataTable }
 import widgets/dialog
 import widgets/menus
 import widgets/toasts
+import ../../share/swimming { stopwatch }
 import ../../src/account
 import ../../src/people { Person }
 import ../../src/roles { Role }
@@ -60,6 +62,8 @@ view Roster(everyone: List<Person>, is_admin: Bool) {
     data_table.column("name", "Name"),
     data_table.column("email", "Email"),
     data_table.column("role", "Role"),
+    data_table.column("last_trial", "Latest trial"),
+    data_table.column("pace", "Pace per 100 m", searchable: false),
     data_table.actions_column("Actions"),
   ]
   live table = data_table.table(everyone, person => person.id, @columns, default_sort: "name")
@@ -72,6 +76,8 @@ view Roster(everyone: List<Person>, is_admin: Bool) {
           if person.is_invited { <span class="badge">"Invited"</span> }
           if person.is_disabled { <span class="badge danger">"Disabled"</span> }
         }
+        "last_trial" => if person.last_trial is some(day) { "{locale.date(day)}" }
+        "pace" => if person.pace is some(pace) { "{stopwatch(pace)}" }
         "actions" => if person.may_change { <PersonMenu person={person} is_admin={is_admin}/> }
         else => "{@table.cell_text(person, field)}"
       }

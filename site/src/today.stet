@@ -1,0 +1,14 @@
+// The date on this device. It's kept up to date, since a tab may stay open for days.
+import locale
+import time
+
+pub var date = read_date()
+
+task follow_date {
+  loop {
+    await sleep(10m)
+    @date = read_date()
+  }
+}
+
+fn read_date() -> time.Date { locale.local_date(Clock.now()) else time.date(Clock.now()) }

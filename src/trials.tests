@@ -1,0 +1,70 @@
+import test_tabs { css }
+import server/scenarios { TestClient }
+import ../share/swimming { TrialTime }
+import ./account { signed_in }
+import ./main { play }
+import ./people { invited }
+import ./planning { day }
+import ./trials
+
+pub fn log_pace(swimmer: TestClient, pace: Int, swum_on: Str = "2027-02-20") {
+  swimmer.send(Server.trials.log(Trial {
+    swum_on: day(swum_on),
+    clocked: TrialTime { seconds: pace * 4 },
+  }))
+}
+
+// A member of the club who has a recent trial at this pace.
+pub fn swimmer_at(name: Str, pace: Int) -> TestClient {
+  (swimmer, _) = invited(name)
+  log_pace(swimmer, pace)
+  swimmer
+}
+
+test "the trial that was swum last sets the pace, until it's deleted" with scenarios, test_tabs {
+  play(() => {
+    tab = swimmer_at("ann", 100).open_tab("/pace")
+    tab.type("400 m time", "6:54")
+    tab.type("Swum on", "2026-11-01")
+    tab.click("Log trial")
+    expect tab.texts(css(".stats dd"))
+      == ["1:40", "6:40", "14 s faster than before", "May 21, 2027"]
+    expect tab.texts(css(".list .number")) == ["1:40 per 100 m", "1:44 per 100 m"]
+
+    tab.click("Delete 6:40 on Feb 20, 2027")
+    tab.click("Delete")
+    expect tab.texts(css(".stats dd"))
+      == ["1:44", "6:54", "Jan 30, 2027", "It's time for a new trial"]
+  })
+}
+
+test "a time that can't be right, or a day to come, is explained" with scenarios, test_tabs {
+  play(() => {
+    tab = invited("ann").0.open_tab("/pace")
+    tab.type("400 m time", "1:40")
+    tab.click("Log trial")
+    expect tab.screen().contains("from 3:00 to 20:00")
+    tab.type("400 m time", "6:40")
+    tab.type("Swum on", "2027-03-02")
+    tab.click("Log trial")
+    expect tab.is_visible("That day hasn't come yet.") and tab.count(css(".list li")) == 0
+  })
+}
+
+test "nobody can delete someone else's trial" with scenarios {
+  play(() => {
+    ann = swimmer_at("ann", 100)
+    signed_in("admin").send(Server.trials.delete(ann.send(Server.trials.mine())[0].id))
+    expect ann.send(Server.trials.mine()).size == 1
+  })
+}
+
+test "the coach's roster has each swimmer's latest pace" with scenarios, test_tabs {
+  play(() => {
+    ann = swimmer_at("ann", 100)
+    log_pace(ann, 105)
+    log_pace(ann, 90, swum_on: "2027-01-01")
+    cells = signed_in("admin").open_tab("/people").texts(css("tbody td"))
+    expect cells.has("1:45") and cells.has("Feb 20, 2027") and not cells.has("1:30")
+  })
+}
