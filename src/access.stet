@@ -4,6 +4,7 @@ import server/backend { Staff, User }
 import server/private_rows
 import ../share/swimming { Trial, TrialTime }
 import ./roles { Role }
+import ./session { Session }
 import ./state { State }
 
 // Someone who has been let in to the club. Only this module can make one.
@@ -19,11 +20,33 @@ pub fn member(user: User) -> Member {
   Member { id: user.id, is_coach: user.role >= Role.coach.rank() }
 }
 
+// ## Sessions
+
+pub fn any_session(db: State, _viewer: Member, id: Str) -> Session {
+  db.sessions.get(id) else fail calls.not_found("There's no such session.")
+}
+
+// Returns a session that may still be changed.
+pub fn open_session(db: State, viewer: Member, id: Str, now: Moment) -> Session {
+  found = any_session(db, viewer, id)
+  match found.stage(now) {
+    :open => found
+    :started => fail calls.invalid("This session has started, so its sheet is closed.")
+    :canceled => fail calls.invalid("This session has been canceled.")
+  }
+}
+
+// ## Trials
+
 // A member's own trials and their ids, the latest first.
 pub fn own_trials(db: State, viewer: Member) -> List<(Text, Trial)> {
   claim before private_rows.read_as(owner) { owner == viewer.id }
 
   read_trials(db, private_rows.read_as(viewer.id))
+}
+
+pub fn own_latest_trial(db: State, viewer: Member) -> Trial? {
+  own_trials(db, viewer).first().map(((_, trial)) => trial)
 }
 
 // A coach may see anyone's latest trial, but not their history.

@@ -4,6 +4,8 @@ import server/two_worlds
 import ./account { joined, signed_in }
 import ./main { play }
 import ./people { invited }
+import ./planning { posted, tuesday }
+import ./sign_ups { entering }
 import ./trials { swimmer_at }
 
 // This fails if a user can see or change what's another's, or use what's only for coaches. It finds
@@ -13,6 +15,8 @@ test "each route keeps users apart" with scenarios {
   access_test.run(play, set_up_users, [
     :shared("/_calls/account/join"),
     :shared("/_calls/reset/*"),
+    :shared("/_calls/board/show"),
+    :shared("/_calls/sign_ups/*"),
   ])
 }
 
@@ -49,6 +53,7 @@ fn set_up_users(name: Str) -> Customer {
   expect signed_out.post("/_calls/sign_out", "").status() == 204
   ((clerk, _), (leaver, leaver_id)) =
     (invited("clerk-{name}", :coach), invited("left-{name}", :coach))
+  user.send(entering(user, posted(admin, tuesday())))
   Customer {
     people: [user],
     staff: [copy admin, copy clerk],  // They may see every user's data.

@@ -68,7 +68,12 @@ fn Sheet.fill_places(edit self) {
   }
 }
 
-pub fn Sheet.join(edit self, swimmer: Swimmer) {
+// Signs someone up, or changes their entry if they have one.
+pub fn Sheet.enter(edit self, swimmer: Swimmer) {
+  if @find(swimmer.id) is none { @join(swimmer) } else { @amend(swimmer) }
+}
+
+fn Sheet.join(edit self, swimmer: Swimmer) {
   claim if (old self).is_settled() { @is_settled() }
   claim every other in old @confirmed { @confirmed.has(other) }
 
@@ -86,7 +91,7 @@ pub fn Sheet.leave(edit self, id: Str) {
 }
 
 // Changes someone's pace or workout. They keep their place, or their turn for one.
-pub fn Sheet.amend(edit self, amended: Swimmer) {
+fn Sheet.amend(edit self, amended: Swimmer) {
   claim if fails { identical(self, old self) } else { @is_settled() }
   claim every other in old @confirmed { @is_confirmed(other.id) }
 

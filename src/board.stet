@@ -1,0 +1,106 @@
+// One session as a member sees it, with its lanes, its waiting list and their own choices.
+import server/backend { Now, User }
+import ../share/swimming { Limits, Pace, Trial, Workout }
+import ./access { Member }
+import ./account
+import ./grouping
+import ./lanes { Swimmer, can_share }
+import ./session { Offer, Plan, Session, Stage }
+import ./sheet { Sheet }
+import ./sign_ups { Slot }
+import ./state { State }
+
+pub data Entry { key id: Text, name: Text, pace: Pace, workout: Workout, is_mine: Bool }
+
+// What keeps someone out of the lanes.
+pub type Obstacle = no_lane_for_workout | no_lane_at_pace | no_room
+
+pub data Waiter { entry: Entry, obstacle: Obstacle }
+
+// Lanes and turns count from 1.
+pub type Standing = absent | in_lane(Int) | waiting(Int)
+
+// Where the viewer would stand if they chose this workout now. It's none if that would be refused.
+pub data Choice { offer: Offer, outcome: Standing? }
+
+pub data Board {
+  slot: Slot,
+  plan: Plan,
+  limits: Limits,
+  stage: Stage,
+  lanes: List<List<Entry>>,
+  waiting: List<Waiter>,
+  my_entry: Entry?,
+  standing: Standing,
+  trial: Trial?,  // This is the viewer's latest, if it's recent enough for this session.
+  choices: List<Choice>,
+}
+
+export query show(user: User, now: Now, db: State, id: Text) -> Board {
+  viewer = access.member(user)
+  session = access.any_session(db, viewer, id)
+  sheet = session.sheet
+  latest = access.own_latest_trial(db, viewer)
+  trial = if latest?.is_recent_on(session.plan.date) == true { latest } else { none }
+  Board {
+    slot: Slot(id, session),
+    plan: session.plan,
+    limits: sheet.limits,
+    stage: session.stage(now),
+    lanes: grouping.arrange(sheet.confirmed, sheet.limits)
+      .map(lane => lane.map(swimmer => Entry(db, viewer, swimmer))),
+    waiting: sheet.waiting.map(swimmer => Waiter {
+      entry: Entry(db, viewer, swimmer),
+      obstacle: obstacle_for(swimmer, sheet),
+    }),
+    my_entry: sheet.find(viewer.id).map(swimmer => Entry(db, viewer, swimmer)),
+    standing: standing_of(viewer.id, sheet),
+    trial,
+    choices: if trial is some(recent) {
+      choices(session, viewer, recent.clocked.pace())
+    } else {
+      []
+    },
+  }
+}
+
+pub fn Entry.new(db: State, viewer: Member, swimmer: Swimmer) -> Entry {
+  Swimmer { id, pace, workout } = swimmer
+  Entry { id, name: account.name_of(db, id), pace, workout, is_mine: id == viewer.id }
+}
+
+pub fn standing_of(id: Str, sheet: Sheet) -> Standing {
+  if sheet.waiting.find_where(swimmer => swimmer.id == id) is some(turn) {
+    return :waiting(turn + 1)
+  }
+
+  if not sheet.is_confirmed(id) { return :absent }
+  arranged = grouping.arrange(sheet.confirmed, sheet.limits)
+  index = arranged.find_where(lane => lane.any(swimmer => swimmer.id == id))
+    else panic("every confirmed swimmer is in a lane")
+  :in_lane(index + 1)
+}
+
+fn obstacle_for(waiter: Swimmer, sheet: Sheet) -> Obstacle {
+  if not sheet.confirmed.any(other => other.workout == waiter.workout) {
+    return :no_lane_for_workout
+  }
+
+  if sheet.confirmed.any(other => can_share(waiter, other, sheet.limits)) {
+    :no_room
+  } else {
+    :no_lane_at_pace
+  }
+}
+
+fn choices(session: Session, viewer: Member, pace: Pace) -> List<Choice> {
+  session.plan.offers.map(offer => Choice {
+    offer,
+    outcome: outcome_for(Swimmer { id: viewer.id, pace, workout: offer.workout }, session.sheet),
+  })
+}
+
+fn outcome_for(swimmer: Swimmer, take sheet: Sheet) -> Standing? {
+  sheet.enter(swimmer) catch _ { return none }
+  standing_of(swimmer.id, sheet)
+}

@@ -1,0 +1,53 @@
+// Getting on a session's sheet, and off it.
+import calls { Seen }
+import server/backend { Tx, User }
+import ../share/swimming { Pace, Workout, trial_lasts_days }
+import ./access { Member }
+import ./lanes { Swimmer }
+import ./session { Plan, Session }
+import ./state { State }
+
+// When and where a session is, as a swimmer saw it when they chose to come.
+pub data Slot { id: Text, starts: Moment, pool: Text }
+
+pub fn Slot.new(id: Str, session: Session) -> Slot {
+  Slot { id, starts: session.starts, pool: session.plan.pool }
+}
+
+// Signs the user up at their latest pace. If they're on the sheet already, this changes their
+// entry, and they keep their place or their turn.
+export mutation enter(user: User, edit db: State, edit tx: Tx, seen: Seen<Slot>, workout: Workout) {
+  (member, id) = (access.member(user), seen.value.id)
+  var session = access.open_session(db, member, id, tx.now)
+  seen.check_unchanged(
+    Slot(id, session),
+    message: "The coach has moved this session. Check its time and pool, and try again.",
+  )
+  if not session.plan.has_workout(workout) {
+    fail calls.invalid("This session doesn't offer that workout.")
+  }
+
+  swimmer = Swimmer { id: member.id, pace: recent_pace(db, member, session.plan), workout }
+  session.sheet.enter(swimmer) catch _ {
+    fail calls.invalid("No lane has room for that change, so you've kept the place that you had.")
+  }
+
+  db.sessions.put(id, session)
+}
+
+fn recent_pace(db: State, member: Member, plan: Plan) -> Pace {
+  trial = access.own_latest_trial(db, member)
+    else fail calls.invalid("Log a 400 m trial first, so that we can find your lane.")
+  if not trial.is_recent_on(plan.date) {
+    fail calls.invalid("Log a trial that's from the {trial_lasts_days} days before this session.")
+  }
+
+  trial.clocked.pace()
+}
+
+export mutation withdraw(user: User, edit db: State, edit tx: Tx, id: Text) {
+  member = access.member(user)
+  var session = access.open_session(db, member, id, tx.now)
+  session.sheet.leave(member.id)
+  db.sessions.put(id, session)
+}
