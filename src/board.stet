@@ -96,7 +96,10 @@ fn obstacle_for(waiter: Swimmer, sheet: Sheet) -> Obstacle {
 fn choices(session: Session, viewer: Member, pace: Pace) -> List<Choice> {
   session.plan.offers.map(offer => Choice {
     offer,
-    outcome: outcome_for(Swimmer { id: viewer.id, pace, workout: offer.workout }, session.sheet),
+    outcome: outcome_for(
+      Swimmer { id: viewer.id, pace, workout: offer.workout },
+      copy session.sheet,
+    ),
   })
 }
 

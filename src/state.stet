@@ -8,6 +8,8 @@ import server/store
 import ../share/swimming { TrialSeconds }
 import ./roles { Role }
 import ./session { Session }
+import ./sheet { Sheet }
+import ./sheet_rules
 
 // A form shows the message that follows each `where`.
 pub type UserName = Text
@@ -78,7 +80,56 @@ pub State is saved_state.Stored {
     kept_open =
       tx.keeps_rule("a session that has started or been canceled never changes", only_open)
     proved require kept_open
+
+    guard_sheets(before, after, edit tx)
   }
+
+  // These also run over every saved session when a new release starts.
+  fn invariants(before: State, after: State, edit checks: saved_state.Checks) {
+    is_settled = all_sheets(before, after, (_, now) => now.is_settled())
+    checks.guard_rule("the confirmed swimmers fit, and nobody who is waiting would", is_settled)
+
+    is_once = all_sheets(before, after, (_, now) => sheet_rules.lists_nobody_twice(now))
+    checks.guard_rule("nobody is on a sheet twice", is_once)
+
+    is_offered = after.sessions.all_changes(before.sessions, (_, _, now) => {
+      now is some(saved) and saved.sheet.everyone().all(it => saved.plan.has_workout(it.workout))
+    })
+
+    checks.guard_rule("everyone does a workout that's offered", is_offered)
+  }
+}
+
+fn guard_sheets(before: State, after: State, edit tx: saved_state.Tx) {
+  keeps_places = all_sheets(before, after, sheet_rules.keeps_places)
+  tx.guard_rule("a confirmed swimmer never goes back to waiting", keeps_places)
+
+  is_coach = tx.role >= Role.coach.rank()
+  removes_fairly = all_sheets(before, after, (was, now) => {
+    sheet_rules.removes_fairly(was, now, tx.user_id, is_coach)
+  })
+
+  tx.guard_rule("only you or a coach can take you off a sheet", removes_fairly)
+
+  only_own_entry = all_sheets(before, after, (was, now) => {
+    sheet_rules.new_entries(was, now).all(swimmer => swimmer.id == tx.user_id)
+  })
+
+  tx.guard_rule("only you can make or change your sign-up", only_own_entry)
+
+  keeps_turns = all_sheets(before, after, sheet_rules.keeps_turns)
+  tx.guard_rule("a vacancy goes to the longest-waiting swimmer who fits", keeps_turns)
+}
+
+// Tests each sheet that has changed, as it was and as it is. A new session's was empty.
+fn all_sheets(before: State, after: State, is_allowed: fn(Sheet, Sheet) -> Bool) -> Bool {
+  after.sessions.all_changes(before.sessions, (_, was, now) => {
+    saved = now else return false  // A session is canceled, and never deleted.
+    match was {
+      some(earlier) => is_allowed(earlier.sheet, saved.sheet)
+      none => is_allowed(Sheet { limits: saved.sheet.limits }, saved.sheet)
+    }
+  })
 }
 
 fn has_same_setup(a: Session, b: Session) -> Bool {

@@ -68,3 +68,54 @@ test "only a swimmer can log or delete their trials" {
   expect broken_rule(empty, logged, "ann", 0) == ""
   expect broken_rule(empty, logged, "cy", coach).contains("their trials")
 }
+
+test "a confirmed swimmer never goes back to waiting" {
+  rule = broken_by("cy", role: coach, session => {
+    session.sheet.confirmed[1] = at(100)
+    session.sheet.waiting = [at(150), at(91), at(92)]
+  })
+
+  expect rule.contains("back to waiting")
+}
+
+test "only you or a coach can take you off a sheet, one at a time" {
+  expect broken_by("92", session => session.sheet.leave("92")) == ""
+  expect broken_by("cy", role: coach, session => session.sheet.leave("92")) == ""
+  expect broken_by("100", session => session.sheet.leave("92")).contains("take you off")
+  rule = broken_by("cy", role: coach, session => {
+    session.sheet.leave("91")
+    if each(true, false) { session.sheet.leave("150") } else { session.sheet.limits.gap = 9 }
+  })
+
+  expect rule.contains("take you off")
+}
+
+test "only you can make or change your sign-up" {
+  expect broken_by("95", session => session.sheet.waiting.push(at(95))) == ""
+  expect broken_by("cy", role: coach, session => session.sheet.waiting.push(at(95)))
+    .contains("your sign-up")
+  expect broken_by("92", session => session.sheet.confirmed[0].pace = 89).contains("your sign-up")
+}
+
+test "a vacancy goes to the longest-waiting swimmer who fits" {
+  rule = broken_by("92", session => {
+    session.sheet.confirmed[1] = at(91)
+    session.sheet.waiting = [at(150), at(100)]
+  })
+
+  expect rule.contains("longest-waiting")
+  expect broken_by("91", session => session.sheet.waiting.reverse()).contains("longest-waiting")
+}
+
+test "the confirmed swimmers fit, and nobody who is waiting would" {
+  expect broken_by("92", session => _ = session.sheet.confirmed.remove(1)).contains("swimmers fit")
+  expect broken_by("95", session => session.sheet.confirmed.push(at(95))) != ""
+  expect broken_by("cy", role: coach, session => session.sheet.limits.lanes = 1)
+    .contains("swimmers fit")
+}
+
+test "nobody is on a sheet twice, or down for a workout that isn't offered" {
+  expect broken_by("91", session => session.sheet.waiting.push(at(91))).contains("twice")
+  expect broken_by("95", session => session.sheet.waiting.push(at(95, :technique)))
+    .contains("offered")
+}
