@@ -4,6 +4,7 @@
 
 :root {
   --radius: 10px;
+  --rope: light-dark(#ffffff, #5b8fae);
   --water: light-dark(#d9f1fb, #0c3046);
   --water-deep: light-dark(#b9e3f6, #0a2638);
 }
@@ -44,3 +45,16 @@ fieldset[name=code] { display: contents }
   .with-panel:has(> .panel) { grid-template-columns: minmax(0, 1fr) 21rem }
   .with-panel > .panel { order: 1 }
 }
+
+/* Each workout has one color, wherever it's shown. */
+.workout-endurance { --workout: light-dark(#0f766e, #5eead4) }
+.workout-threshold { --workout: light-dark(#b03e0b, #fdba74) }
+.workout-speed { --workout: light-dark(#be185d, #f9a8d4) }
+.workout-technique { --workout: light-dark(#6d28d9, #c4b5fd) }
+.badge.workout { color: var(--workout); background: color-mix(in srgb, var(--workout) 10%, var(--card)) }
+
+.main-sets { --column-width: 12rem; --gap: 1rem; align-items: stretch }
+.main-sets p { margin-top: 0.5rem; white-space: pre-line; overflow-wrap: anywhere }
+
+.turn { flex: none; width: 2rem; border-radius: 50%; line-height: 2rem; text-align: center; background: var(--muted) }
+.turn.mine { color: #3b2f00; background: #fde047 }

@@ -7,6 +7,7 @@ import ./account_screen
 import ./people_screen
 import ./reset_screens
 import ./schedule_screen
+import ./session_screen
 import ./sign_in { SignInForm }
 import ./trials_screen
 import ../../src/account

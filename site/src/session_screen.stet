@@ -1,0 +1,104 @@
+// One session, with its lanes, its waiting list and its workouts.
+import locale
+import ../../share/swimming { stopwatch }
+import ../../src/board { Board, Waiter }
+import ../../src/session { Offer }
+import ./layout { Club }
+import ./my_place { MyPlace }
+import ./pool { Pool }
+import ./session_parts { WorkoutBadge, hours }
+
+view SessionScreen(id: Text) at "/sessions/{id}" in Club {
+  live shown = await Server.board.show(id)
+  live plan = @shown.plan
+  live is_open = @shown.stage is :open
+
+  <title>{@plan.title}</title>
+  <header>
+    <hgroup>
+      <h1>{@plan.title}</h1>
+      <p>"{locale.date(@plan.date, :full)} · {hours(@plan)} · {@plan.pool}"</p>
+    </hgroup>
+  </header>
+  if @shown.stage is :canceled {
+    <p class="alert danger">"This session has been canceled."</p>
+  }
+  if @shown.stage is :started {
+    <p class="alert">"Sign-up closed when this session started."</p>
+  }
+  <div class="with-panel">
+    if @is_open { <div class="panel stack"><MyPlace shown={@shown}/></div> }
+    <div class="stack" style.gap="2rem">
+      <Lanes shown={@shown}/>
+      if not @shown.waiting.is_empty() {
+        <WaitingList waiting={@shown.waiting} gap={@shown.limits.gap}/>
+      }
+      <Workouts offers={@plan.offers}/>
+    </div>
+  </div>
+}
+
+view Lanes(shown: Board) {
+  live swimming = shown.lanes.flatten()
+  live limits = shown.limits
+
+  <div class="stack">
+    <hgroup>
+      <h2>"{@swimming.size} of {@limits.lanes * @limits.per_lane} places taken"</h2>
+      <p>"Up to {@limits.per_lane} to a lane, within {@limits.gap} s per 100 m of each other."</p>
+    </hgroup>
+    <Pool
+      lanes={shown.lanes}
+      limits={@limits}
+      marked={@swimming.filter(it => it.is_mine).map(it => it.id)}
+    />
+  </div>
+}
+
+view WaitingList(waiting: List<Waiter>, gap: Int) {
+  <div class="stack">
+    <hgroup>
+      <h2>"{waiting.size} waiting"</h2>
+      <p>"A vacancy goes to the first of them who can be fitted in."</p>
+    </hgroup>
+    <ol class="list waiting">
+      for turn, waiter in waiting key waiter.entry.id {
+        <li>
+          <span class="turn" class.mine={waiter.entry.is_mine}>"{turn + 1}"</span>
+          <div>
+            <span class="name">{waiter.entry.name}</span><small>{reason(waiter, gap)}</small>
+          </div>
+          <WorkoutBadge workout={waiter.entry.workout}/>
+          <span class="number">{stopwatch(waiter.entry.pace)}</span>
+        </li>
+      }
+    </ol>
+  </div>
+}
+
+fn reason(waiter: Waiter, gap: Int) -> Text {
+  workout = waiter.entry.workout.name
+  match waiter.obstacle {
+    :no_lane_for_workout => "No lane can be freed for {workout}"
+    :no_lane_at_pace => "Nobody swimming {workout} is within {gap} s"
+    :no_room => "No regrouping makes room at this pace"
+  }
+}
+
+view Workouts(offers: List<Offer>) {
+  <div class="stack">
+    <h2>"Workouts"</h2>
+    <div class="columns main-sets">
+      for offer in offers {
+        <div class="card">
+          <WorkoutBadge workout={offer.workout}/>
+          if offer.main_set.is_blank() {
+            <p class="muted">"The coach will give the set on the day."</p>
+          } else {
+            <p>{offer.main_set}</p>
+          }
+        </div>
+      }
+    </div>
+  </div>
+}

@@ -1,0 +1,99 @@
+// These scenes use a session's screen.
+import test_tabs { css }
+import server/scenarios { becomes_true, wait }
+import ./account { signed_in }
+import ./main { play }
+import ./people { invited }
+import ./planning { posted, tuesday }
+import ./sign_ups { entering, sheet_text, signed_up }
+import ./trials { log_pace, swimmer_at }
+
+with scenarios
+
+test "a swimmer logs a first trial and signs up, and the lanes regroup around them" with test_tabs {
+  play(() => {
+    id = posted(signed_in("admin"), tuesday(per_lane: 3))
+    _ = signed_up(id, "ann", 105)
+    tab = invited("di").0.open_tab("/sessions/{id}")
+    expect tab.count(css(".free-lane")) == 1
+    _ = (signed_up(id, "bo", 100), signed_up(id, "cy", 90))
+    expect becomes_true(15s, () => tab.texts(css(".lane-facts strong")) == ["1:30", "1:40–1:45"])
+
+    tab.type("400 m time", "7:40")
+    tab.click("Log trial")
+    expect tab.texts(css(".choice")) == ["Endurance Lane 2", "Speed Waiting list"]
+    tab.click("Sign up")
+    expect tab.is_visible("You're in lane 2") and tab.is_visible("4 of 6 places taken")
+    expect tab.is_visible("Up to 3 to a lane, within 10 s per 100 m of each other.")
+    expect tab.texts(css(".lane-number")) == ["Lane 1", "Lane 2"]
+    expect tab.texts(css(".lane-facts strong")) == ["1:30–1:40", "1:45–1:55"]
+    expect tab.texts(css(".lane-facts small")) == ["2 of 3", "2 of 3"]
+    expect tab.texts(css(".swimmer")) == ["cy 1:30", "bo 1:40", "ann 1:45", "di 1:55 · you"]
+    expect tab.texts(css(".marked b")) == ["di"] and tab.is_visible("3 × 800")
+  })
+}
+
+test "the waiting list is in turn, and says what keeps each person out" with test_tabs {
+  play(() => {
+    id = posted(signed_in("admin"), tuesday(lanes: 1))
+    (ann, _) = (signed_up(id, "ann", 100), signed_up(id, "bo", 102))
+    _ = (signed_up(id, "zoe", 130), signed_up(id, "cy", 100, workout: :speed))
+    tab = signed_up(id, "di", 104).open_tab("/sessions/{id}")
+    expect tab.is_visible("You're number 3 on the waiting list") and tab.is_visible("3 waiting")
+    expect tab.texts(css(".waiting .name")) == ["zoe", "cy", "di"]
+    expect tab.texts(css(".waiting .number")) == ["2:10", "1:40", "1:44"]
+    expect tab.texts(css(".waiting small")) == [
+      "Nobody swimming endurance is within 10 s",
+      "No lane can be freed for speed",
+      "No regrouping makes room at this pace",
+    ]
+
+    leaver = ann.open_tab("/sessions/{id}")
+    leaver.click("Withdraw")
+    leaver.click("Yes, withdraw")
+    expect becomes_true(15s, () => tab.is_visible("You're in lane 1"))
+    expect tab.texts(css(".turn")) == ["1", "2"]
+  })
+}
+
+test "a swimmer changes their pace and workout, where there's room" with test_tabs {
+  play(() => {
+    id = posted(signed_in("admin"), tuesday())
+    (ann, bo, _) = (signed_up(id, "ann", 120), signed_up(id, "bo", 100), signed_up(id, "cy", 101))
+    log_pace(ann, 80)
+    tab = ann.open_tab("/sessions/{id}")
+    tab.click("Use my new pace")
+    tab.click("Speed Lane 1")
+    tab.click("Switch to speed")
+    expect tab.texts(css(".lane .workout")) == ["Speed", "Endurance"]
+
+    tab.click("Endurance Lane 1")
+    tab.click("Switch to endurance")
+    other = bo.open_tab("/sessions/{id}")
+    other.click("Speed No room")
+    expect other.is_disabled("Switch to speed")
+  })
+}
+
+test "someone whose sign-up is overtaken is shown that they're waiting" with test_tabs {
+  play(() => {
+    id = posted(signed_in("admin"), tuesday(lanes: 1))
+    (tab, bo) = (swimmer_at("ann", 80).open_tab("/sessions/{id}"), swimmer_at("bo", 130))
+    tab.set_network(:late_request(2s))
+    tab.click("Sign up")
+    bo.send(entering(bo, id))
+    expect becomes_true(15s, () => tab.is_visible("You're number 1 on the waiting list"))
+    expect sheet_text(bo, id) == "bo; ann"
+  })
+}
+
+test "a sign-up is made once, whatever the network does" with test_tabs {
+  play(() => {
+    (id, ann) = (posted(signed_in("admin"), tuesday()), swimmer_at("ann", 100))
+    tab = ann.open_tab("/sessions/{id}")
+    tab.set_network(each(:lost_request(1), :lost_reply(1), :repeat(5s)))
+    tab.click("Sign up")
+    wait(45s)
+    expect sheet_text(ann, id) == "ann; " and tab.is_visible("You're in lane 1")
+  })
+}
