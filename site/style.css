@@ -58,3 +58,7 @@ fieldset[name=code] { display: contents }
 
 .turn { flex: none; width: 2rem; border-radius: 50%; line-height: 2rem; text-align: center; background: var(--muted) }
 .turn.mine { color: #3b2f00; background: #fde047 }
+
+.session-form { max-width: 46rem }
+.session-form .columns { --column-width: 9rem; --gap: 1rem }
+.offer-fields { display: grid; grid-template-columns: minmax(0, 1fr) auto; gap: 0.5rem; align-items: center }

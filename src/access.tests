@@ -16,6 +16,7 @@ test "each route keeps users apart" with scenarios {
     :shared("/_calls/account/join"),
     :shared("/_calls/reset/*"),
     :shared("/_calls/board/show"),
+    :shared("/_calls/schedule/*"),
     :shared("/_calls/sign_ups/*"),
   ])
 }

@@ -3,9 +3,9 @@ import calls
 import time
 import tzdata
 import zone { LocalTime }
-import server/backend { Staff, Tx }
+import server/backend { Now, Staff, Tx }
 import ../share/swimming { Limits }
-import ./session { Plan, Session }
+import ./session { Offer, Plan, Session }
 import ./sheet { Sheet }
 import ./state { State }
 
@@ -13,6 +13,28 @@ import ./state { State }
 pub data Details { plan: Plan, limits: Limits }
 
 pub type Weeks = Int where 1 <= it <= 12, "Choose from 1 to 12 weeks."
+
+// What the form for a new session starts with. Most are like the last one, a week later.
+export query suggestion(_: Staff, now: Now, db: State) -> Details {
+  tomorrow = time.date(now + 24h)
+  newest = db.sessions.all().reversed().limit(1).values()
+  last = newest.first() else return first_session(tomorrow)
+  next_week = last.plan.date.plus_days(7) else tomorrow
+  Details { plan: Plan { ..last.plan, date: max(next_week, tomorrow) }, limits: last.sheet.limits }
+}
+
+fn first_session(date: time.Date) -> Details {
+  plan = Plan {
+    title: "Club swim",
+    pool: "Main pool",
+    date,
+    start: time.TimeOfDay { hour: 19, minute: 0, second: 0, ms: 0 },
+    minutes: 60,
+    offers: [Offer { workout: :endurance }, Offer { workout: :technique }],
+  }
+
+  Details { plan, limits: Limits { lanes: 4, per_lane: 5, gap: 10 } }
+}
 
 // Posts a session at the same time of day in each of `weeks` weeks, and returns the first one's id.
 export mutation post(

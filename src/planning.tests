@@ -1,8 +1,10 @@
+import test_tabs { css }
 import server/scenarios { TestClient }
 import ./account { joined, signed_in }
+import ./board
 import ./main { play }
 import ./planning
-import ./session { Offer }
+import ./schedule
 
 pub fn day(text: Str) -> time.Date { time.Date.parse(text) else panic("not a date") }
 pub fn clock(text: Str) -> time.TimeOfDay { time.TimeOfDay.parse(text) else panic("not a time") }
@@ -52,5 +54,44 @@ test "a session has to start in the coming year, by the pool's clock" with scena
       expect coach.send(Server.planning.post(time_zone, details, 2)) fails e
         and e.message.contains(reason)
     }
+  })
+}
+
+test "a coach posts a session by the form, and the next starts from it" with scenarios, test_tabs {
+  play(() => {
+    tab = signed_in("admin").open_tab("/")
+    tab.click("Post a session")
+    tab.type("Title", "Dawn patrol")
+    tab.type("Lanes", "11")
+    tab.click("Remove technique")
+    tab.click("Add speed")
+    tab.type("Speed set", "16 × 50")
+    tab.click("Post")
+    expect tab.is_visible("Choose from 1 to 10 lanes.")
+    tab.type("Lanes", "3")
+    tab.type("Date", "2027-02-04")
+    tab.click("Post")
+    expect tab.texts(css(".field-error")) == ["That time has already passed."]
+    tab.type("Date", "2027-03-04")
+    tab.click("Post")
+    expect tab.is_visible("Thursday, March 4, 2027 · 7:00 PM – 8:00 PM · Main pool")
+    expect tab.is_visible("0 of 15 places taken") and tab.is_visible("16 × 50")
+    expect tab.texts(css(".main-sets .workout")) == ["Endurance", "Speed"]
+
+    tab.visit("/post")
+    expect tab.value("Title") == "Dawn patrol" and tab.value("Date") == "2027-03-11"
+    tab.type("Repeat", "Weekly, for 2 weeks")
+    tab.click("Post")
+    expect tab.texts(css("time")) == ["Thu 4 Mar", "Thu 11 Mar", "Thu 18 Mar"]
+  })
+}
+
+test "a weekly session keeps its time of day when the clocks change" with scenarios {
+  play(() => {
+    coach = signed_in("admin")
+    _ = coach.send(Server.planning.post("Europe/London", tuesday(), 5))
+    starts = coach.send(Server.schedule.upcoming())
+      .map(it => coach.send(Server.board.show(it.id)).slot.starts)
+    expect starts.map(moment => time.time_of_day(moment).hour) == [19, 19, 19, 19, 18]
   })
 }

@@ -7,6 +7,7 @@ import ./board
 import ./people
 import ./planning
 import ./reset
+import ./schedule
 import ./sign_ups
 import ./state { database }
 import ./trials
@@ -25,6 +26,7 @@ pub fn add(edit router: backend.Router) {
   people.add_routes(edit router)
   planning.add_routes(edit router)
   reset.add_routes(edit router)
+  schedule.add_routes(edit router)
   sign_ups.add_routes(edit router)
   trials.add_routes(edit router)
   backend.add_sign_out(edit router, database)

@@ -33,6 +33,15 @@ pub type State {
 
 pub State is store.Tables
 
+// The sessions that haven't ended, the soonest first.
+pub fn State.upcoming_ids(self, now: Moment) -> List<Text> {
+  @sessions
+    .all_by(it => it.ends)
+    .from(now)
+    .keys()
+    .sorted_by(id => @sessions.get(id)?.starts else now)
+}
+
 pub const database = saved_state.Database<State>.new()
 
 // Users sign in with an email address that they've shown is theirs. Their session is in a cookie.

@@ -5,6 +5,7 @@ import site
 import ./layout { Entrance, Layout }
 import ./account_screen
 import ./people_screen
+import ./planning_screens
 import ./reset_screens
 import ./schedule_screen
 import ./session_screen

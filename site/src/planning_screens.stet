@@ -1,0 +1,104 @@
+// The coach's forms for a session.
+import editing { Draft }
+import icons { Icon }
+import locale
+import router
+import ../../share/swimming { Limits, Workout }
+import ../../src/planning { Details, Weeks }
+import ../../src/session { Offer, Plan }
+import ./layout { Club, Field }
+
+view PostScreen() at "/post" in Club {
+  live suggested = await Server.planning.suggestion()
+  var draft = Draft.of(@suggested)
+
+  fn post(details: Details, weeks: Weeks) {
+    id = await Server.planning.post(locale.zone_name() else "UTC", details, weeks)
+    router.push(if weeks == 1 { "/sessions/{id}" } else { "/" })
+  }
+
+  <title>"Post a session"</title>
+  <h1>"Post a session"</h1>
+  <form class="session-form" edits={edit @draft} key={1} on.submit={await post(form)}>
+    <SessionFields draft={edit @draft}/>
+    <label>
+      "Repeat"
+      <select name="weeks" value="1">
+        <option value="1">"Just once"</option>
+        for weeks in 2..=12 { <option value="{weeks}">"Weekly, for {weeks} weeks"</option> }
+      </select>
+    </label>
+    <footer>
+      <button type="button" on.click={router.push("/")}>"Cancel"</button>
+      <button class="primary">"Post"</button>
+    </footer>
+  </form>
+}
+
+view SessionFields(edit draft: Draft<Details>) {
+  <div class="card stack">
+    <h2>"When and where"</h2>
+    <div class="columns">
+      <Field label="Title" value={edit @draft.plan.title} required/>
+      <Field label="Pool" value={edit @draft.plan.pool} required/>
+    </div>
+    <div class="columns">
+      <Field label="Date" type="date" value={edit @draft.plan.date} required/>
+      <Field label="Start" type="time" value={edit @draft.plan.start} required/>
+      <Field label="Minutes" type="number" value={edit @draft.plan.minutes} required/>
+    </div>
+  </div>
+  <div class="card stack">
+    <hgroup>
+      <h2>"Limits"</h2>
+      <p>"The gap is in seconds per 100 m, between a lane's fastest swimmer and its slowest."</p>
+    </hgroup>
+    <div class="columns">
+      <Field label="Lanes" type="number" value={edit @draft.limits.lanes} required/>
+      <Field label="Swimmers per lane" type="number" value={edit @draft.limits.per_lane} required/>
+      <Field label="Widest pace gap" type="number" value={edit @draft.limits.gap} required/>
+    </div>
+  </div>
+  <WorkoutFields plan={edit @draft.plan}/>
+}
+
+view WorkoutFields(edit plan: Draft<Plan>) {
+  live others =
+    Workout.all.filter(workout => not @plan.offers.any(it => it.workout.value() == workout))
+
+  <div class="card stack">
+    <hgroup>
+      <h2>"Workouts"</h2><p>"Each one that's chosen needs at least a lane of its own."</p>
+    </hgroup>
+    for i, offer in @plan.offers {
+      workout = offer.workout.value() else continue
+      <div class="offer-fields">
+        <div>
+          <label>
+            "{workout.label} set"
+            <textarea
+              value={edit @plan.offers[i].main_set}
+              placeholder="Such as 8 × 200, with 20 s rest"
+            ></textarea>
+          </label>
+        </div>
+        <button
+          type="button"
+          class="ghost icon"
+          aria-label="Remove {workout.name}"
+          disabled={@plan.offers.size == 1}
+          on.click={_ = @plan.offers.remove(i)}
+        >
+          <Icon name={icons.x}/>
+        </button>
+      </div>
+    }
+    <div class="row">
+      for workout in @others key workout {
+        <button type="button" class="small" on.click={@plan.offers.add().set(Offer { workout })}>
+          <Icon name={icons.plus}/>"Add {workout.name}"
+        </button>
+      }
+    </div>
+  </div>
+}

@@ -1,0 +1,49 @@
+import test_tabs { css }
+import server/scenarios { wait }
+import ./account { signed_in }
+import ./main { play }
+import ./planning { day, posted, tuesday }
+import ./schedule
+import ./sign_ups { signed_up }
+
+with scenarios
+
+test "the list is in date order, with how full each session is and where you stand" with test_tabs {
+  play(() => {
+    coach = signed_in("admin")
+    var friday = tuesday()
+    friday.plan.date = day("2027-03-05")
+    (_, id) = (posted(coach, friday), posted(coach, tuesday()))
+    (ann, _, _) = (
+      signed_up(id, "ann", 100),
+      signed_up(id, "bo", 90, workout: :speed),
+      signed_up(id, "cy", 101),
+    )
+    tab = signed_up(id, "di", 140).open_tab("/")
+    expect tab.texts(css("time")) == ["Tue 2 Mar", "Fri 5 Mar"]
+    expect tab.texts(css(".about p"))[0] == "7:00 PM – 8:00 PM · Harbor Baths"
+    expect tab.texts(css(".occupancy small")) == ["3 swimming, 1 waiting", "0 swimming"]
+    expect tab.count(css("i.workout-endurance")) == 2 and tab.count(css(".small-pool i")) == 8
+    expect tab.texts(css(".standing")) == ["Waiting, number 1"]
+      and not tab.is_visible("Post a session")
+    expect ann.open_tab("/").texts(css(".standing")) == ["Lane 2"]
+  })
+}
+
+test "a session is listed until it ends, and is then among the past ones" with test_tabs {
+  play(() => {
+    coach = signed_in("admin")
+    for _ in 0..21 { _ = posted(coach, tuesday()) }
+    wait(34h + 30m)
+    expect coach.send(Server.schedule.upcoming()).count(it => it.stage is :started) == 21
+    wait(31m)
+    tab = coach.open_tab("/")
+    expect tab.is_visible("No sessions are coming up.")
+    tab.click("Past sessions")
+    expect tab.count(css(".listing")) == 20
+    tab.click("Older sessions")
+    tab.click("Tuesday squad")
+    expect tab.is_visible("Sign-up closed when this session started.")
+      and not tab.is_visible("Log trial")
+  })
+}
