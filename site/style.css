@@ -62,3 +62,5 @@ fieldset[name=code] { display: contents }
 .session-form { max-width: 46rem }
 .session-form .columns { --column-width: 9rem; --gap: 1rem }
 .offer-fields { display: grid; grid-template-columns: minmax(0, 1fr) auto; gap: 0.5rem; align-items: center }
+
+.pool-preview { width: 52rem }

@@ -20,6 +20,8 @@ pub fn member(user: User) -> Member {
   Member { id: user.id, is_coach: user.role >= Role.coach.rank() }
 }
 
+pub fn as_member(coach: Staff) -> Member { Member { id: coach.id, is_coach: true } }
+
 // ## Sessions
 
 pub fn any_session(db: State, _viewer: Member, id: Str) -> Session {

@@ -58,7 +58,7 @@ fn set_up_users(name: Str) -> Customer {
   Customer {
     people: [user],
     staff: [copy admin, copy clerk],  // They may see every user's data.
-    staff_only: ["/_calls/people/*", "/_calls/planning/*"],
+    staff_only: ["/_calls/people/*", "/_calls/planning/*", "/_calls/more_room/*"],
     refused: [
       (signed_out, "/_calls/account/me"),
       (joined("new-{name}"), only_for_members),

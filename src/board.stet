@@ -47,8 +47,7 @@ export query show(user: User, now: Now, db: State, id: Text) -> Board {
     plan: session.plan,
     limits: sheet.limits,
     stage: session.stage(now),
-    lanes: grouping.arrange(sheet.confirmed, sheet.limits)
-      .map(lane => lane.map(swimmer => Entry(db, viewer, swimmer))),
+    lanes: lanes_of(db, viewer, sheet),
     waiting: sheet.waiting.map(swimmer => Waiter {
       entry: Entry(db, viewer, swimmer),
       obstacle: obstacle_for(swimmer, sheet),
@@ -62,6 +61,11 @@ export query show(user: User, now: Now, db: State, id: Text) -> Board {
       []
     },
   }
+}
+
+pub fn lanes_of(db: State, viewer: Member, sheet: Sheet) -> List<List<Entry>> {
+  arranged = grouping.arrange(sheet.confirmed, sheet.limits)
+  arranged.map(lane => lane.map(swimmer => Entry(db, viewer, swimmer)))
 }
 
 pub fn Entry.new(db: State, viewer: Member, swimmer: Swimmer) -> Entry {

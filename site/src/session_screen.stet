@@ -1,15 +1,18 @@
 // One session, with its lanes, its waiting list and its workouts.
 import locale
 import ../../share/swimming { stopwatch }
+import ../../src/account
 import ../../src/board { Board, Waiter }
 import ../../src/session { Offer }
 import ./layout { Club }
 import ./my_place { MyPlace }
+import ./one_more_lane { OneMoreLane }
 import ./pool { Pool }
 import ./session_parts { WorkoutBadge, hours }
 
 view SessionScreen(id: Text) at "/sessions/{id}" in Club {
   live shown = await Server.board.show(id)
+  live me = await Server.account.me()
   live plan = @shown.plan
   live is_open = @shown.stage is :open
 
@@ -27,7 +30,12 @@ view SessionScreen(id: Text) at "/sessions/{id}" in Club {
     <p class="alert">"Sign-up closed when this session started."</p>
   }
   <div class="with-panel">
-    if @is_open { <div class="panel stack"><MyPlace shown={@shown}/></div> }
+    if @is_open {
+      <div class="panel stack">
+        if @me.is_coach and not @shown.waiting.is_empty() { <OneMoreLane id={id}/> }
+        <MyPlace shown={@shown}/>
+      </div>
+    }
     <div class="stack" style.gap="2rem">
       <Lanes shown={@shown}/>
       if not @shown.waiting.is_empty() {

@@ -1,0 +1,43 @@
+import test_tabs { css }
+import server/scenarios
+import ./account { signed_in }
+import ./main { play }
+import ./more_room
+import ./planning { posted, tuesday }
+import ./sign_ups { sheet_text, signed_up }
+
+with scenarios
+
+test "those whom the coach is shown are those who get in when the lane is added" with test_tabs {
+  play(() => {
+    coach = signed_in("admin")
+    id = posted(coach, tuesday(lanes: 1))
+    for (name, pace) in [("ann", 100), ("bo", 130), ("cy", 80), ("di", 125)] {
+      _ = signed_up(id, name, pace)
+    }
+
+    tab = coach.open_tab("/sessions/{id}")
+    expect tab.is_visible("2 more could swim.")
+      and tab.texts(css(".one-more-lane .name")) == ["bo", "di"]
+    tab.click("See the lanes")
+    expect tab.texts(css(".marked b")) == ["di", "bo"] and sheet_text(coach, id) == "ann; bo cy di"
+    tab.click("Add the lane")
+    expect sheet_text(coach, id) == "ann | di bo; cy"
+    expect tab.texts(css(".one-more-lane .name")) == ["cy"]
+  })
+}
+
+test "a lane isn't added by a swimmer, or from a preview that's out of date" {
+  play(() => {
+    coach = signed_in("admin")
+    id = posted(coach, tuesday(lanes: 1))
+    (ann, bo) = (signed_up(id, "ann", 100), signed_up(id, "bo", 130))
+    shown = coach.send(Server.more_room.preview(id)) else never
+    adding = Server.more_room.add_lane(Seen.of(shown.proposal))
+    expect ann.send(Server.more_room.preview(id)) fails e and e.kind is :forbidden
+    expect ann.send(adding) fails e and e.kind is :forbidden
+    bo.send(Server.sign_ups.withdraw(id))
+    expect coach.send(adding) fails e and e.message.contains("has changed")
+    expect coach.send(Server.more_room.preview(posted(coach, tuesday(lanes: 10)))) is none
+  })
+}
