@@ -1,16 +1,22 @@
 // What a coach does to sessions.
-import calls
+import calls { Edit, Seen }
 import time
 import tzdata
 import zone { LocalTime }
 import server/backend { Now, Staff, Tx }
 import ../share/swimming { Limits }
+import ./access
 import ./session { Offer, Plan, Session }
 import ./sheet { Sheet }
+import ./sign_ups { Slot }
 import ./state { State }
 
 // All that the coach's form sets.
 pub data Details { plan: Plan, limits: Limits }
+
+fn Details.new(saved: Session) -> Details {
+  Details { plan: saved.plan, limits: saved.sheet.limits }
+}
 
 pub type Weeks = Int where 1 <= it <= 12, "Choose from 1 to 12 weeks."
 
@@ -62,6 +68,49 @@ export mutation post(
   }
 
   ids[0]
+}
+
+export query details_of(coach: Staff, db: State, id: Text) -> Details {
+  Details(access.any_session(db, access.as_member(coach), id))
+}
+
+export mutation update(
+  coach: Staff,
+  edit db: State,
+  edit tx: Tx,
+  id: Text,
+  change: Edit<Details>,
+) -> Details {
+  var saved = access.open_session(db, access.as_member(coach), id, tx.now)
+  Details { plan, limits } = change.over(Details(saved))
+  if saved.sheet.everyone().first_where(it => not plan.has_workout(it.workout)) is some(swimmer) {
+    fail calls.invalid("Someone has signed up for {swimmer.workout.name}, so it has to stay.")
+  }
+
+  saved.sheet.set_limits(limits) catch _ {
+    fail calls.invalid(
+      "The confirmed swimmers wouldn't all fit within those limits. Take someone off the sheet first."
+    )
+  }
+
+  saved.starts = start_of(plan, saved.zone, tx.now)
+  saved.plan = plan
+  db.sessions.put(id, saved)
+  Details(saved)
+}
+
+export mutation cancel(coach: Staff, edit db: State, edit tx: Tx, seen: Seen<Slot>) {
+  id = seen.value.id
+  var saved = access.open_session(db, access.as_member(coach), id, tx.now)
+  seen.check_unchanged(Slot(id, saved))
+  saved.is_canceled = true
+  db.sessions.put(id, saved)
+}
+
+export mutation take_off(coach: Staff, edit db: State, edit tx: Tx, id: Text, swimmer_id: Text) {
+  var saved = access.open_session(db, access.as_member(coach), id, tx.now)
+  saved.sheet.leave(swimmer_id)
+  db.sessions.put(id, saved)
 }
 
 // Fails unless the plan starts within the coming year.

@@ -5,6 +5,7 @@ import ./board
 import ./main { play }
 import ./planning
 import ./schedule
+import ./sign_ups { entering, sheet_text, signed_up }
 
 pub fn day(text: Str) -> time.Date { time.Date.parse(text) else panic("not a date") }
 pub fn clock(text: Str) -> time.TimeOfDay { time.TimeOfDay.parse(text) else panic("not a time") }
@@ -93,5 +94,49 @@ test "a weekly session keeps its time of day when the clocks change" with scenar
     starts = coach.send(Server.schedule.upcoming())
       .map(it => coach.send(Server.board.show(it.id)).slot.starts)
     expect starts.map(moment => time.time_of_day(moment).hour) == [19, 19, 19, 19, 18]
+  })
+}
+
+test "a lane can't be given up until the coach has taken off those who need it"
+    with scenarios, test_tabs {
+  play(() => {
+    coach = signed_in("admin")
+    id = posted(coach, tuesday())
+    _ = (signed_up(id, "ann", 100), signed_up(id, "bo", 130))
+    (editor, tab) = (coach.open_tab("/sessions/{id}/edit"), coach.open_tab("/sessions/{id}"))
+    editor.type("Lanes", "1")
+    editor.click("Save")
+    expect editor.screen().contains("wouldn't all fit") and sheet_text(coach, id) == "ann | bo; "
+
+    tab.click("Manage")
+    tab.click("Take someone off")
+    tab.type("Swimmer", "bo")
+    tab.click("Take off")
+    editor.click("Save")
+    expect editor.is_visible("1 of 2 places taken") and sheet_text(coach, id) == "ann; "
+
+    tab.click("Manage")
+    tab.click("Cancel the session")
+    tab.click("Yes, cancel it")
+    expect tab.is_visible("This session has been canceled.")
+    expect coach.send(entering(coach, id)) fails e and e.message.contains("canceled")
+  })
+}
+
+test "an edit keeps chosen workouts, and stops a sign-up for the old time" with scenarios {
+  play(() => {
+    coach = signed_in("admin")
+    id = posted(coach, tuesday())
+    ann = signed_up(id, "ann", 100)
+    stale = entering(ann, id)
+    var edited = tuesday()
+    edited.plan.start = clock("06:00")
+    moving = Server.planning.update(id, Edit.of(tuesday(), edited))
+    expect ann.send(moving) fails e and e.kind is :forbidden
+    moved = coach.send(moving)
+    expect ann.send(stale) fails e and e.message.contains("has moved")
+    edited.plan.offers = [Offer { workout: :speed }]
+    expect coach.send(Server.planning.update(id, Edit.of(moved, edited))) fails e
+      and e.message.contains("has to stay")
   })
 }

@@ -35,6 +35,29 @@ view PostScreen() at "/post" in Club {
   </form>
 }
 
+view EditScreen(id: Text) at "/sessions/{id}/edit" in Club {
+  live saved = await Server.planning.details_of(id)
+  var draft = Draft.of(@saved)
+
+  <title>"Edit the session"</title>
+  <h1>"Edit the session"</h1>
+  <form
+    class="session-form"
+    edits={edit @draft}
+    key={id}
+    on.submit={
+      await Server.planning.update(id, form)
+      router.push("/sessions/{id}")
+    }
+  >
+    <SessionFields draft={edit @draft}/>
+    <footer>
+      <button type="button" on.click={router.push("/sessions/{id}")}>"Cancel"</button>
+      <button class="primary">"Save"</button>
+    </footer>
+  </form>
+}
+
 view SessionFields(edit draft: Draft<Details>) {
   <div class="card stack">
     <h2>"When and where"</h2>

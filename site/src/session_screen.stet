@@ -4,6 +4,7 @@ import ../../share/swimming { stopwatch }
 import ../../src/account
 import ../../src/board { Board, Waiter }
 import ../../src/session { Offer }
+import ./coach_menu { CoachMenu }
 import ./layout { Club }
 import ./my_place { MyPlace }
 import ./one_more_lane { OneMoreLane }
@@ -22,6 +23,7 @@ view SessionScreen(id: Text) at "/sessions/{id}" in Club {
       <h1>{@plan.title}</h1>
       <p>"{locale.date(@plan.date, :full)} · {hours(@plan)} · {@plan.pool}"</p>
     </hgroup>
+    if @me.is_coach and @is_open { <CoachMenu shown={@shown}/> }
   </header>
   if @shown.stage is :canceled {
     <p class="alert danger">"This session has been canceled."</p>
