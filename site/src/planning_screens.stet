@@ -10,7 +10,7 @@ import ./layout { Club, Field }
 
 view PostScreen() at "/post" in Club {
   live suggested = await Server.planning.suggestion()
-  var draft = Draft.of(@suggested)
+  var draft = Draft<Details>.blank().preset((edit new) => new.set(@suggested))
 
   fn post(details: Details, weeks: Weeks) {
     id = await Server.planning.post(locale.zone_name() else "UTC", details, weeks)

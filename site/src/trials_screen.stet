@@ -64,6 +64,7 @@ view Summary(latest: Trial, previous: Trial?) {
 pub view TrialForm() {
   <form
     on.submit={
+      // allow(unchecked-edit): This only adds a trial, and suggests today's date.
       await Server.trials.log(form)
       form.reset()
     }
