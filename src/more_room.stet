@@ -4,6 +4,7 @@ import server/backend { Now, Staff, Tx }
 import ../share/swimming { LaneCount, Limits }
 import ./access
 import ./board { Entry }
+import ./notices
 import ./sheet { Sheet }
 import ./state { State }
 
@@ -35,7 +36,7 @@ export mutation add_lane(coach: Staff, edit db: State, edit tx: Tx, seen: Seen<P
     message: "The sheet has changed. Check who would get in now.",
   )
   session.sheet = wider
-  db.sessions.put(id, session)
+  notices.save_and_tell(edit db, edit tx, id, session)
 }
 
 fn with_another_lane(take sheet: Sheet) -> Sheet? {

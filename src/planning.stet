@@ -6,6 +6,7 @@ import zone { LocalTime }
 import server/backend { Now, Staff, Tx }
 import ../share/swimming { Limits }
 import ./access
+import ./notices
 import ./session { Offer, Plan, Session }
 import ./sheet { Sheet }
 import ./sign_ups { Slot }
@@ -95,7 +96,7 @@ export mutation update(
 
   saved.starts = start_of(plan, saved.zone, tx.now)
   saved.plan = plan
-  db.sessions.put(id, saved)
+  notices.save_and_tell(edit db, edit tx, id, saved)
   Details(saved)
 }
 
@@ -104,13 +105,13 @@ export mutation cancel(coach: Staff, edit db: State, edit tx: Tx, seen: Seen<Slo
   var saved = access.open_session(db, access.as_member(coach), id, tx.now)
   seen.check_unchanged(Slot(id, saved))
   saved.is_canceled = true
-  db.sessions.put(id, saved)
+  notices.save_and_tell(edit db, edit tx, id, saved)
 }
 
 export mutation take_off(coach: Staff, edit db: State, edit tx: Tx, id: Text, swimmer_id: Text) {
   var saved = access.open_session(db, access.as_member(coach), id, tx.now)
   saved.sheet.leave(swimmer_id)
-  db.sessions.put(id, saved)
+  notices.save_and_tell(edit db, edit tx, id, saved)
 }
 
 // Fails unless the plan starts within the coming year.

@@ -4,6 +4,7 @@ import server/backend { Tx, User }
 import ../share/swimming { Pace, Workout, trial_lasts_days }
 import ./access { Member }
 import ./lanes { Swimmer }
+import ./notices
 import ./session { Plan, Session }
 import ./state { State }
 
@@ -32,7 +33,7 @@ export mutation enter(user: User, edit db: State, edit tx: Tx, seen: Seen<Slot>,
     fail calls.invalid("No lane has room for that change, so you've kept the place that you had.")
   }
 
-  db.sessions.put(id, session)
+  notices.save_and_tell(edit db, edit tx, id, session)
 }
 
 fn recent_pace(db: State, member: Member, plan: Plan) -> Pace {
@@ -49,5 +50,5 @@ export mutation withdraw(user: User, edit db: State, edit tx: Tx, id: Text) {
   member = access.member(user)
   var session = access.open_session(db, member, id, tx.now)
   session.sheet.leave(member.id)
-  db.sessions.put(id, session)
+  notices.save_and_tell(edit db, edit tx, id, session)
 }

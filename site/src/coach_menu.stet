@@ -13,7 +13,7 @@ pub view CoachMenu(shown: Board) {
   action cancel() {
     skip if running
 
-    detail = "This can't be undone."
+    detail = "Everyone on the sheet will be emailed. This can't be undone."
     if await dialog.confirm(
       "Cancel this session?",
       detail: detail,
@@ -50,7 +50,7 @@ view TakeOffDialog(shown: Board, on.close) {
     >
       <hgroup>
         <h2>"Take someone off the sheet"</h2>
-        <p>"They'll lose their place, or their turn for one."</p>
+        <p>"They'll lose their place, or their turn for one, and be told by email."</p>
       </hgroup>
       <label>
         "Swimmer"

@@ -17,7 +17,7 @@ pub view MyPlace(shown: Board) {
         }
         :waiting(turn) => {
           <h2 class="warning">"You're number {turn} on the waiting list"</h2>
-          <p>"You'll get a place as soon as a lane can take you."</p>
+          <p>"We'll email you as soon as a lane can take you."</p>
         }
       }
     </hgroup>

@@ -1,0 +1,36 @@
+import calls { Edit, Seen }
+import server/scenarios { Checkpoint, checkpoint, last_as_reply, wait }
+import ./account { signed_in }
+import ./board
+import ./main { play }
+import ./planning { clock, posted, tuesday }
+import ./sign_ups { signed_up }
+
+fn mail_to(name: Str, since: Checkpoint) -> Text {
+  wait(30s)
+  sent = since.outgoing_calls("MAIL {name}@example.com")
+  if sent.is_empty() { "" } else { copy last_as_reply(sent).body }
+}
+
+test "swimmers are mailed about just the changes that affect them" with scenarios {
+  play(() => {
+    coach = signed_in("admin")
+    id = posted(coach, tuesday(lanes: 1))
+    (ann, _, _) = (signed_up(id, "ann", 100), signed_up(id, "bo", 130), signed_up(id, "cy", 80))
+    since = checkpoint()
+    ann.send(Server.sign_ups.withdraw(id))
+    expect mail_to("bo", since).contains("You have a place")
+    expect mail_to("ann", since) == "" and mail_to("cy", since) == ""
+
+    var moved = tuesday(lanes: 1)
+    moved.plan.start = clock("06:05")
+    _ = coach.send(Server.planning.update(id, Edit.of(tuesday(lanes: 1), moved)))
+    expect mail_to("cy", since).contains("2027-03-02 at 6:05")
+
+    shown = coach.send(Server.board.show(id))
+    coach.send(Server.planning.take_off(id, shown.waiting[0].entry.id))
+    coach.send(Server.planning.cancel(Seen.of(shown.slot)))
+    expect mail_to("cy", since).contains("taken you off")
+      and mail_to("bo", since).contains("canceled")
+  })
+}
