@@ -25,7 +25,7 @@ The store refuses any change after which the confirmed swimmers wouldn't fit, so
 - That the grouping has the least overtaking, and each lane's fastest swimmer leads. It's compared with every possible grouping of up to seven swimmers.
 - That a sign-up uses your latest trial, and that it's recent.
 - That the preview of one more lane is what happens.
-- Who may see what, races, lost replies and crashes, and all that the page shows.
+- Who may see what, the mail to swimmers, races, lost replies and crashes, and all that the page shows.
 
 ## Reading the code
 Start with src/lanes.stet, src/grouping.stet and src/sheet.stet, which are pure. src/state.stet has the saved data and its rules, and src/access.stet says who may see it. The page starts in site/src/app.stet. To check it all, run `stet prove --thorough` and `stet test --thorough --scripts`.

@@ -1,10 +1,11 @@
 import server/access_test { Customer }
 import server/scenarios { anonymous }
 import server/two_worlds
+import ../share/swimming { Trial, TrialTime }
 import ./account { joined, signed_in }
 import ./main { play }
 import ./people { invited }
-import ./planning { posted, tuesday }
+import ./planning { day, posted, tuesday }
 import ./sign_ups { entering }
 import ./trials { swimmer_at }
 
@@ -33,6 +34,20 @@ test "only a coach can tell what a member's email address is" with scenarios {
       outsiders: [bo, anonymous()],
       () => admin.post_call(Server.people.invite("Ann", "ann@example.com", :swimmer)),
       () => admin.post_call(Server.people.invite("Ann", "amy@example.com", :swimmer)),
+    )
+  })
+}
+
+test "other swimmers can't tell what trials someone has logged" with scenarios {
+  set_time_limit(5m)
+  two_worlds.run(play, worlds => {
+    (ann, bo) = (swimmer_at("ann", 100), swimmer_at("bo", 100))
+    ann.send(entering(ann, posted(signed_in("admin"), tuesday())))
+    trial = Trial { swum_on: day("2027-02-27"), clocked: TrialTime { seconds: 555 } }
+    _ = worlds.secretly(
+      owner: ann,
+      outsiders: [bo, anonymous()],
+      () => ann.post_call(Server.trials.log(trial)),
     )
   })
 }

@@ -14,6 +14,7 @@ import ./access
 import ./account
 import ./account { UserName }
 import ./account_mail
+import ./notices
 import ./roles
 import ./roles { Role }
 import ./state { database, State }
@@ -108,17 +109,27 @@ export mutation set_role(staff: Staff, edit _db: State, edit tx: Tx, id: Text, r
   members.set_role(edit tx, id, role.rank(), members.as_staff(staff), database)
 }
 
-// For someone who has left. They're signed out and can't sign in, and their rows stay.
+// For someone who has left. They're signed out and can't sign in, and their places go to others.
 export mutation set_disabled(
   staff: Staff,
-  edit _db: State,
+  edit db: State,
   edit tx: Tx,
   id: Text,
   is_disabled: Bool,
 ) {
   if is_disabled {
     members.disable(edit tx, id, members.as_staff(staff), database)
+    leave_open_sessions(edit db, edit tx, id)
   } else {
     members.enable(edit tx, id, members.as_staff(staff), database)
+  }
+}
+
+fn leave_open_sessions(edit db: State, edit tx: Tx, swimmer_id: Str) {
+  for id in db.upcoming_ids(tx.now) {
+    var session = db.sessions.get(id) else continue
+    if session.stage(tx.now) is not :open or session.sheet.find(swimmer_id) is none { continue }
+    session.sheet.leave(swimmer_id)
+    notices.save_and_tell(edit db, edit tx, id, session)
   }
 }

@@ -3,8 +3,10 @@ import server/scenarios { TestClient, anonymous, becomes_true, checkpoint }
 import ./account { join_by_form, joined, mailed_code, signed_in }
 import ./main { play }
 import ./people
+import ./planning { posted, tuesday }
 import ./reset
 import ./roles { Role }
+import ./sign_ups { sheet_text, signed_up }
 
 // Returns someone whom the admin has invited, and their account's id.
 pub fn invited(name: Str, role: Role = :swimmer) -> (TestClient, Text) {
@@ -38,6 +40,7 @@ test "an admin invites someone as a coach, demotes them, and disables them"
     expect ann.send(Server.people.list()) fails e and e.kind is :forbidden
     office.click("Manage ann@example.com")
     office.click("Disable")
+    office.click("Yes, disable")
     expect ann.send(Server.people.list()) fails e and e.kind is :signed_out
   })
 }
@@ -85,5 +88,15 @@ test "only a coach can let someone in, and doing so late demotes nobody" with sc
 
     admin.send(Server.people.let_in(cy_id))
     expect signed_in("cy").send(Server.account.me()).is_coach
+  })
+}
+
+test "a disabled swimmer's place goes to someone who is waiting" with scenarios {
+  play(() => {
+    admin = signed_in("admin")
+    id = posted(admin, tuesday(lanes: 1))
+    _ = (signed_up(id, "ann", 100), signed_up(id, "bo", 130))
+    admin.send(Server.people.set_disabled(id_of(admin, "ann"), true))
+    expect sheet_text(admin, id) == "bo; "
   })
 }

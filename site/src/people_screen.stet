@@ -86,6 +86,20 @@ view Roster(everyone: List<Person>, is_admin: Bool) {
 }
 
 view PersonMenu(person: Person, is_admin: Bool) {
+  action disable() {
+    skip if running
+
+    detail = "They'll be signed out, and taken off the sheet of every session to come."
+    if await dialog.confirm(
+      "Disable {person.name}?",
+      detail: detail,
+      accept: "Yes, disable",
+      is_destructive: true,
+    ) {
+      await Server.people.set_disabled(person.id, true)
+    }
+  }
+
   <menus.Menu class="ghost icon small" aria-label="Manage {person.email}">
     view label() { <Icon name={icons.ellipsis}/> }
     for role in Role.all.filter(it => is_admin and it != person.role and it is not :newcomer)
@@ -99,9 +113,7 @@ view PersonMenu(person: Person, is_admin: Bool) {
         "Enable"
       </menus.MenuItem>
     } else {
-      <menus.MenuItem on.click={await Server.people.set_disabled(person.id, true)}>
-        "Disable"
-      </menus.MenuItem>
+      <menus.MenuItem on.click={disable()}>"Disable"</menus.MenuItem>
     }
     if person.is_invited {
       <menus.MenuItem on.click={await Server.people.withdraw(person.id)}>
