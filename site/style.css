@@ -64,3 +64,4 @@ fieldset[name=code] { display: contents }
 .offer-fields { display: grid; grid-template-columns: minmax(0, 1fr) auto; gap: 0.5rem; align-items: center }
 
 .pool-preview { width: 52rem }
+.waiting small { white-space: normal }
