@@ -29,7 +29,7 @@ The brief doesn't settle these. Each has the answer that the app gives today.
 |-|-|
 | A visitor | Create an account, sign in and reset their password |
 | A newcomer | Wait for a coach to let them in. They see nothing of the club |
-| A swimmer | See every session's lanes and waiting list, with names and paces. Log their own trials, sign up, change their own sign-up and withdraw. Read their own notices |
+| A swimmer | See every session's lanes and waiting list, with names and paces. Log their own trials, sign up, change their own sign-up and withdraw |
 | A coach | Also post, edit and cancel sessions, see what more room would do, and take someone off a sheet. See everyone's email address and latest trial. Let in, invite and disable swimmers |
 | An admin | Also give roles, and disable coaches and other admins |
 

@@ -10,8 +10,8 @@ Then open http://127.0.0.1:8081 and sign in as that admin, who is also a coach. 
 These are proved of the functions that group swimmers and edit a sheet.
 - If the confirmed swimmers fit, each is in exactly one lane. Each lane has one workout and keeps the limits on numbers and pace, and there are no more lanes than the session has. Lanes are in the order of their leaders' paces.
 - Swimmers are only said not to fit if no grouping at all would keep the limits.
-- A sign-up, a change to one, someone else's withdrawal or new limits never cost a confirmed swimmer their place, and leave nobody waiting who would fit.
-- Each place is given to the first on the waiting list who fits.
+- A sign-up, a change to one, someone else's withdrawal or new limits never cost a confirmed swimmer their place, and leave nobody waiting who would fit. That the sign-up or withdrawal itself is recorded is only tested.
+- The step that gives out a place picks the first on the waiting list who fits. That no other code jumps the queue is checked on every change.
 
 These are proved of every mutation.
 - Only a coach can post a session, or change its plan or limits.
