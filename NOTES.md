@@ -13,7 +13,7 @@ The brief doesn't settle these. Each has the answer that the app gives today.
 ### Lanes
 1. Everyone in a lane does the same workout.
 2. No lane has more swimmers than the limit, or a wider gap in pace than the limit, and no more lanes are used than the session has.
-3. Every confirmed swimmer is in exactly one lane. The fastest lane comes first, and so does the fastest swimmer in each.
+3. Every confirmed swimmer is in exactly one lane. The fastest lane comes first, and so does the fastest swimmer in each. Lanes are of neighbors in pace, so nobody is faster than someone in an earlier lane that does their workout.
 
 ### Places
 4. Regrouping never ejects a confirmed swimmer, even when two people sign up together. You only lose your place by withdrawing, or if a coach takes you off the sheet or cancels the session.

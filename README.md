@@ -1,6 +1,6 @@
 # Swim Lanes by Pace
 
-A sign-up sheet for a triathlon club's pool sessions. The coach posts a session with its lanes and limits. Swimmers sign up with a recent 400 m trial and a workout, and the lanes regroup to fit them in, with as little overtaking as the pool allows. Those who don't fit wait their turn, and the coach sees who else could swim with one more lane. NOTES.md has the rules.
+A sign-up sheet for a triathlon club's pool sessions. The coach posts a session with its lanes and limits. Swimmers sign up with a recent 400 m trial and a workout, and the lanes regroup to fit them in, each with neighbors in pace. Those who don't fit wait their turn, and the coach sees who else could swim with one more lane. NOTES.md has the rules.
 
     ADMIN_EMAIL=you@example.com ADMIN_PASSWORD=… stet run --watch
 
@@ -22,7 +22,7 @@ These are proved of every mutation.
 The store refuses any change after which the confirmed swimmers wouldn't fit, someone waiting would, a confirmed swimmer is waiting again, a turn has been jumped, or someone is listed twice or was signed up by another person.
 
 ## What's only tested
-- That the grouping has the least overtaking, and each lane's fastest swimmer leads. It's compared with every possible grouping of up to seven swimmers.
+- That each lane is of neighbors in pace, with its fastest swimmer leading, and that no other grouping of neighbors has less friction. Friction counts, for each pair in a lane, the gap between their paces plus one. It's compared with every such grouping of up to seven swimmers. Mixing paces can have less: two lanes of three are 90 95 | 95 95 100, at 19, though 90 100 | 95 95 95 would be 14.
 - That a sign-up uses your latest trial, and that it's recent.
 - That the preview of one more lane is what happens.
 - Who may see what, the mail to swimmers, races, lost replies and crashes, and all that the page shows.

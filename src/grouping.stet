@@ -63,7 +63,8 @@ fn friction(lane: [Swimmer]) -> Int {
 // A way to cut up the end of a line-up, and where each of its lanes ends.
 data Cuts { friction: Int, ends: List<Int> }
 
-// Cuts a line-up into the lanes with the least friction. It returns no lanes if they can't fit.
+// Cuts a line-up where that gives the least friction. Mixing it up might give less, but a coach
+// wants lanes of neighbors in pace. It returns no lanes if they can't fit.
 fn spread_out(line: [Swimmer], limits: Limits) -> List<Lane> {
   // `best[start]` is for those from `line[start]` on, and each round allows them one more lane.
   var best = List<Cuts?>.filled(line.size, none)

@@ -17,15 +17,69 @@ test "the fastest lane comes first, whatever its workout" {
   expect paces(arrange(swimmers, limits)) == [[80], [90], [100], [120]]
 }
 
-test "the lanes keep the limits, and no other grouping has less friction" (
+test "a lane is of neighbors in pace, even where mixing them would have less friction" {
+  swimmers = [at(90), at(95), at(95), at(95), at(100)]
+  arranged = paces(arrange(swimmers, Limits { lanes: 2, per_lane: 3, gap: 10 }))
+  expect arranged == [[90, 95], [95, 95, 100]]
+  expect total_friction(arranged) == 19 and total_friction([[90, 100], [95, 95, 95]]) == 14
+}
+
+// This doesn't call `friction`, so that a slip there shows.
+fn total_friction(grouping: [List<Int>]) -> Int {
+  var total = 0
+  for lane in grouping {
+    for second in 0..lane.size {
+      for first in 0..second { total += 1 + (lane[first] - lane[second]).abs() }
+    }
+  }
+
+  total
+}
+
+// Of any two lanes that do one workout, all of one is at least as fast as all of the other.
+fn is_of_neighbors(grouping: [Lane]) -> Bool {
+  for i, lane in grouping {
+    for other in grouping[..i] {
+      is_mixed = lane.any(a => other.any(b => a.pace < b.pace))
+        and lane.any(a => other.any(b => a.pace > b.pace))
+      if is_mixed and lane[0].workout == other[0].workout { return false }
+    }
+  }
+
+  true
+}
+
+fn expect_best_of_neighbors(swimmers: [Swimmer], limits: Limits) {
+  rivals = all_groupings(swimmers, limits).filter(rival => is_of_neighbors(rival))
+  expect can_fit(swimmers, limits) == (rivals.size > 0)
+  least = rivals.map(rival => total_friction(paces(rival))).min() else return
+  arranged = arrange(swimmers, limits)
+  expect is_of_neighbors(arranged) and total_friction(paces(arranged)) == least
+  expect arranged.flatten().sorted_by(swimmer => swimmer.id) == swimmers
+  expect paces(arranged).all(lane => lane == lane.sorted())
+}
+
+test "no other grouping of neighbors in pace has less friction" (
   drawn: List<Drawn>,
   pool: DrawnLimits,
 ) {
-  (swimmers, limits) = (up_to_seven(drawn), pool.limits())
-  least = all_groupings(swimmers, limits).map(other => other.sum(lane => friction(lane))).min()
-    else return
-  arranged = arrange(swimmers, limits)
-  expect arranged.sum(lane => friction(lane)) == least
-  expect arranged.flatten().sorted_by(swimmer => swimmer.id) == swimmers
-  expect paces(arranged).all(lane => lane == lane.sorted())
+  expect_best_of_neighbors(up_to_seven(drawn), pool.limits())
+}
+
+// Drawn swimmers seldom tie or fill the lanes, so this tries every group of up to six at four
+// paces.
+test "nor has any where several swimmers tie" {
+  limits = Limits { lanes: each(2, 3), per_lane: each(2, 3, 4), gap: each(5, 10) }
+  var groups = [List<Swimmer>()].list()
+  for pace in [90, 95, 100, 102] {
+    for group in copy groups {
+      for count in 1..=6 - group.size {
+        more = List.filled_by(count, i => Swimmer { ..at(pace), id: "{group.size + i}" })
+        groups.push(group + more)
+      }
+    }
+  }
+
+  expect groups.size == 210
+  for group in groups { expect_best_of_neighbors(group, limits) }
 }
