@@ -8,7 +8,7 @@ Then open http://127.0.0.1:8081 and sign in as that admin, who is also a coach. 
 
 ## What's proved
 These are proved of the functions that group swimmers and edit a sheet.
-- If the confirmed swimmers fit, each is in exactly one lane. Each lane has one workout and keeps the limits on numbers and pace, and there are no more lanes than the session has. Lanes are in the order of their leaders' paces.
+- If the confirmed swimmers fit, each is in exactly one lane. Each lane has one workout and keeps the limits on numbers and pace, and there are no more lanes than the session has. Lanes are in the order of their leaders' paces, and each has its fastest swimmer first. They're of neighbors in pace, so nobody is faster than someone in an earlier lane that does their workout.
 - Swimmers are only said not to fit if no grouping at all would keep the limits.
 - A sign-up, a change to one, someone else's withdrawal or new limits never cost a confirmed swimmer their place, and leave nobody waiting who would fit. That the sign-up or withdrawal itself is recorded is only tested.
 - The step that gives out a place picks the first on the waiting list who fits. That no other code jumps the queue is checked on every change.
@@ -22,7 +22,7 @@ These are proved of every mutation.
 The store refuses any change after which the confirmed swimmers wouldn't fit, someone waiting would, a confirmed swimmer is waiting again, a turn has been jumped, or someone is listed twice or was signed up by another person.
 
 ## What's only tested
-- That each lane is of neighbors in pace, with its fastest swimmer leading, and that no other grouping of neighbors has less friction. Friction counts, for each pair in a lane, the gap between their paces plus one. It's compared with every such grouping of up to seven swimmers. Mixing paces can have less: two lanes of three are 90 95 | 95 95 100, at 19, though 90 100 | 95 95 95 would be 14.
+- That no other grouping of neighbors has less friction. Friction counts, for each pair in a lane, the gap between their paces plus one. It's compared with every such grouping of up to seven swimmers. Mixing paces can have less: two lanes of three are 90 95 | 95 95 100, at 19, though 90 100 | 95 95 95 would be 14.
 - That a sign-up uses your latest trial, and that it's recent.
 - That the preview of one more lane is what happens.
 - Who may see what, the mail to swimmers, races, lost replies and crashes, and all that the page shows.

@@ -2,21 +2,57 @@
 // but it would crowd the first lanes and leave the last ones empty.
 import ../share/swimming { Limits }
 import ./lanes {
-  Lane, Swimmer, can_fit, can_share, everyone_in, is_valid_grouping, lane_end, line_up, pack,
+  Lane, Swimmer, can_fit, can_share, everyone_in, is_lined_up, is_valid_grouping, lane_end, line_up,
+  pack,
 }
 
 pub fn arrange(swimmers: [Swimmer], limits: Limits) -> List<Lane> {
   claim if can_fit(swimmers, limits) { is_valid_grouping(result, swimmers, limits) }
   claim every i in 1..result.size { lead_pace(result[i - 1]) <= lead_pace(result[i]) }
+  claim every lane in result {
+    every i in 1..lane.size { lane[i - 1].pace <= lane[i].pace }
+  }
+
+  claim every j in 0..result.size {
+    every i in 0..j { is_no_slower(result[i], result[j]) }
+  }
 
   // The search only proposes, so it needs no proof of its own.
   line = line_up(swimmers)
   proposed = spread_out(line, limits)
   chosen = if is_sound(proposed, line, limits) { proposed } else { pack(swimmers, limits) }
   spec unsorted = chosen
+  proof cuts_keep_order(unsorted)
   fastest_first = chosen.sorted_by(lane => lead_pace(lane))
   proof reordering_keeps_everyone(fastest_first, unsorted)
   fastest_first
+}
+
+spec fn is_ahead(lane: [Swimmer], other: [Swimmer]) -> Bool {
+  every a in lane {
+    every b in other { a.mark() <= b.mark() }
+  }
+}
+
+// If two lanes do one workout, all of the first is at least as fast as all of the second.
+spec fn is_no_slower(first: [Swimmer], second: [Swimmer]) -> Bool {
+  every a in first {
+    every b in second { a.workout != b.workout or a.pace <= b.pace }
+  }
+}
+
+proof fn cuts_keep_order(cut: [Lane]) {
+  require is_lined_up(everyone_in(cut))
+  claim every lane in cut { is_lined_up(lane) }
+  claim every j in 0..cut.size {
+    every i in 0..j { is_ahead(cut[i], cut[j]) }
+  }
+
+  if cut.is_empty() { return }
+  (lane, rest) = (cut[0], everyone_in(cut[1..]))
+  prove identical(everyone_in(cut), lane + rest)
+  prove is_lined_up(lane) and is_lined_up(rest) and is_ahead(lane, rest)
+  cuts_keep_order(cut[1..])
 }
 
 proof fn reordering_keeps_everyone(a: [Lane], b: [Lane]) {
@@ -41,7 +77,9 @@ proof fn counts_by_lane(grouping: [Lane], swimmer: Swimmer) {
 fn lead_pace(lane: [Swimmer]) -> Int { lane.first()?.pace else 0 }
 
 fn is_sound(proposed: [Lane], line: [Swimmer], limits: Limits) -> Bool {
-  claim if result { is_valid_grouping(proposed, line, limits) }
+  claim if result {
+    is_valid_grouping(proposed, line, limits) and identical(everyone_in(proposed), line)
+  }
 
   proposed.flatten() == line
     and proposed.size <= limits.lanes

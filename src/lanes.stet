@@ -44,6 +44,7 @@ pub fn line_up(swimmers: [Swimmer]) -> List<Swimmer> {
 // left leads each lane, and it takes all who can follow them.
 pub fn pack(swimmers: [Swimmer], limits: Limits) -> List<Lane> {
   claim is_permutation(everyone_in(result), swimmers)
+  claim identical(everyone_in(result), line_up(swimmers))
   claim every lane in result { is_valid_lane(lane, limits) }
   claim result.size == lanes_from(line_up(swimmers), 0, limits)
 
