@@ -10,8 +10,9 @@ Then open http://127.0.0.1:8081 and sign in as that admin, who is also a coach. 
 These are proved of the functions that group swimmers and edit a sheet.
 - If the confirmed swimmers fit, each is in exactly one lane. Each lane has one workout and keeps the limits on numbers and pace, and there are no more lanes than the session has. Lanes are in the order of their leaders' paces, and each has its fastest swimmer first. They're of neighbors in pace, so nobody is faster than someone in an earlier lane that does their workout.
 - Swimmers are only said not to fit if no grouping at all would keep the limits.
-- A sign-up, a change to one, someone else's withdrawal or new limits never cost a confirmed swimmer their place, and leave nobody waiting who would fit. That the sign-up or withdrawal itself is recorded is only tested.
-- The step that gives out a place picks the first on the waiting list who fits. That no other code jumps the queue is checked on every change.
+- After a sign-up, a change to one, a withdrawal or new limits, the places are just what you get by going down the waiting list once, from the longest-waiting, and admitting each who can be fitted in by then. The rest wait in the same order. A newcomer joins at the end, and someone who changes their entry keeps their place or turn.
+- The sign-up or withdrawal is recorded, and nobody else's pace or workout changes. No other confirmed swimmer loses their place. If the confirmed swimmers fitted before, they still do, and nobody is left waiting who would fit.
+- A newcomer to a sheet is never refused. A changed entry or new limits are refused just when the confirmed swimmers wouldn't fit, and the sheet then stays as it was.
 
 These are proved of every mutation.
 - Only a coach can post a session, or change its plan or limits.

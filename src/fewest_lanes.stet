@@ -5,14 +5,14 @@
 // least as many open, so it can't end with fewer.
 import ../share/swimming { Limits }
 import ./lanes {
-  Lane, Swimmer, can_fit, everyone_in, is_lined_up, is_valid_grouping, is_valid_lane, lane_end,
-  lanes_from, line_up,
+  Lane, Swimmer, everyone_in, is_lined_up, is_valid_grouping, is_valid_lane, lane_end, lanes_from,
+  line_up,
 }
 
 // So `can_fit` never turns down swimmers who could have been grouped in some other way.
 pub proof fn finds_room_if_any(swimmers: [Swimmer], rival: [Lane], limits: Limits) {
   require is_valid_grouping(rival, swimmers, limits)
-  claim can_fit(swimmers, limits)
+  claim lanes_from(line_up(swimmers), 0, limits) <= limits.lanes
 
   line = line_up(swimmers)
   if line.size > 0 { rival_keeps_up(line, rival, limits, 0, 0, 0) }

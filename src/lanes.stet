@@ -1,5 +1,6 @@
 // What makes a lane fit to train in, and how few of them a group of swimmers needs.
 import ../share/swimming { Limits, Pace, Workout }
+import ./fewest_lanes
 
 pub data Swimmer { id: Text, pace: Pace, workout: Workout }
 
@@ -22,6 +23,22 @@ pub spec fn is_valid_grouping(lanes: [Lane], swimmers: [Swimmer], limits: Limits
   is_permutation(everyone_in(lanes), swimmers)
     and lanes.size <= limits.lanes
     and every lane in lanes { is_valid_lane(lane, limits) }
+}
+
+pub spec data Grouping { lanes: [Lane] }
+
+// There's some way to group these swimmers within the limits.
+pub spec fn fits(swimmers: [Swimmer], limits: Limits) -> Bool {
+  opaque
+
+  any grouping: Grouping { is_valid_grouping(grouping.lanes, swimmers, limits) }
+}
+
+pub proof fn fits_as(lanes: [Lane], swimmers: [Swimmer], limits: Limits) {
+  require is_valid_grouping(lanes, swimmers, limits)
+  claim fits(swimmers, limits)
+
+  prove is_valid_grouping(Grouping { lanes }.lanes, swimmers, limits)
 }
 
 // Puts every swimmer on one scale, on which the workouts are further apart than any gap.
@@ -96,6 +113,18 @@ pub spec fn lanes_from(line: [Swimmer], start: Int, limits: Limits) -> Int {
 
 pub fn can_fit(swimmers: [Swimmer], limits: Limits) -> Bool {
   claim result == (lanes_from(line_up(swimmers), 0, limits) <= limits.lanes)
+  claim result == fits(swimmers, limits)
 
-  pack(swimmers, limits).size <= limits.lanes
+  packed = pack(swimmers, limits)
+  prove if packed.size <= limits.lanes { fits(swimmers, limits) } by {
+    fits_as(packed, swimmers, limits)
+  }
+
+  prove every rival: Grouping {
+    if is_valid_grouping(rival.lanes, swimmers, limits) { packed.size <= limits.lanes }
+  } by {
+    fewest_lanes.finds_room_if_any(swimmers, rival.lanes, limits)
+  }
+
+  packed.size <= limits.lanes
 }

@@ -1,8 +1,9 @@
 // A session's sign-up sheet, which says who has a place and who is waiting. A place isn't in any
 // one lane, so regrouping can't take it away.
 import ../share/swimming { Limits }
-import ./fewest_lanes
-import ./lanes { Lane, Swimmer, can_fit, is_valid_grouping }
+import ./fewer_swimmers { some_still_fit }
+import ./lanes { Lane, Swimmer, can_fit, fits, fits_as, is_valid_grouping }
+import ./turns { Places, served }
 
 // `confirmed` is in the order that they got their places, and `waiting` that they signed up.
 pub data Sheet { limits: Limits, confirmed: List<Swimmer> = [], waiting: List<Swimmer> = [] }
@@ -19,11 +20,17 @@ pub fn Sheet.find(self, id: Str) -> Swimmer? {
 pub fn Sheet.is_confirmed(self, id: Str) -> Bool { @confirmed.any(swimmer => swimmer.id == id) }
 
 pub fn Sheet.has_room_for(self, swimmer: Swimmer) -> Bool {
+  claim result == fits(@confirmed + [swimmer], @limits)
+
   can_fit(@confirmed + [swimmer], @limits)
 }
 
 // The confirmed swimmers fit in the lanes, and nobody who is waiting would.
 pub fn Sheet.is_settled(self) -> Bool {
+  claim result
+    == (fits(@confirmed, @limits)
+      and every swimmer in @waiting { not fits(@confirmed + [swimmer], @limits) })
+
   can_fit(@confirmed, @limits) and not @waiting.any(swimmer => @has_room_for(swimmer))
 }
 
@@ -34,14 +41,15 @@ pub proof fn nobody_waits_needlessly(sheet: Sheet, position: Int, regrouped: [La
 
   swimmers = sheet.confirmed + [sheet.waiting[position]]
   if is_valid_grouping(regrouped, swimmers, sheet.limits) {
-    fewest_lanes.finds_room_if_any(swimmers, regrouped, sheet.limits)
+    fits_as(regrouped, swimmers, sheet.limits)
   }
 }
 
 // Gives a place to the longest-waiting swimmer who can be fitted in, if there is one.
 fn Sheet.admit_next(edit self) -> Bool {
   spec was = old self
-  claim @limits == was.limits
+  claim @limits == was.limits and identical(@due_places(), was.due_places())
+  claim is_permutation(@entries(), was.entries())
   claim if result {
     any i in 0..was.waiting.size {
       was.has_room_for(was.waiting[i])
@@ -54,46 +62,98 @@ fn Sheet.admit_next(edit self) -> Bool {
   }
 
   position = @waiting.find_where(swimmer => @has_room_for(swimmer)) else return false
+  proof turns.serves_first_who_fits(@confirmed, @waiting, position, @limits)
   @confirmed.push(@waiting.remove(position))
   true
 }
 
 fn Sheet.fill_places(edit self) {
   claim @limits == old @limits and (old @confirmed).is_prefix_of(@confirmed)
-  claim if can_fit(old @confirmed, @limits) { @is_settled() }
+  claim if fits(old @confirmed, @limits) { @is_settled() }
+  claim @is_served_from(old @confirmed, old @waiting)
+  claim is_permutation(@entries(), (old self).entries())
 
   while @admit_next() {
     invariant @limits == old @limits and (old @confirmed).is_prefix_of(@confirmed)
-    invariant if can_fit(old @confirmed, @limits) { can_fit(@confirmed, @limits) }
+    invariant if fits(old @confirmed, @limits) { fits(@confirmed, @limits) }
+    invariant identical(@due_places(), (old self).due_places())
+    invariant is_permutation(@entries(), (old self).entries())
   }
+
+  proof turns.serves_nobody(@confirmed, @waiting, @limits)
 }
 
 // Signs someone up, or changes their entry if they have one.
 pub fn Sheet.enter(edit self, swimmer: Swimmer) {
-  if @find(swimmer.id) is none { @join(swimmer) } else { @amend(swimmer) }
+  spec was = old self
+  claim succeeds == was.can_take(swimmer)
+  claim if fails { identical(self, was) } else { @follows_entry(was, swimmer) }
+
+  // It's recorded, and nobody else's entry is changed, dropped or sent back to wait.
+  claim if succeeds { @entries().has(swimmer) }
+  claim every entry in @entries() { fails or entry.id != swimmer.id or entry == swimmer }
+  claim is_permutation(apart_from(@entries(), swimmer.id), apart_from(was.entries(), swimmer.id))
+  claim every other in was.confirmed {
+    @confirmed.has(if other.id == swimmer.id and succeeds { swimmer } else { other })
+  }
+
+  claim if succeeds and fits(was.confirmed, @limits) { @is_settled() }
+
+  if @find(swimmer.id) is none {
+    @join(swimmer)
+    proof permutation_filter(@entries(), was.entries() + [swimmer], it => it.id != swimmer.id)
+  } else {
+    @amend(swimmer)
+    proof permutation_filter(
+      @entries(),
+      replacing(was.entries(), swimmer),
+      it => it.id != swimmer.id,
+    )
+    proof replacing_spares_others(was.entries(), swimmer)
+  }
 }
 
 fn Sheet.join(edit self, swimmer: Swimmer) {
-  claim if (old self).is_settled() { @is_settled() }
+  claim if fits(old @confirmed, @limits) { @is_settled() }
   claim every other in old @confirmed { @confirmed.has(other) }
+  claim @limits == old @limits and @is_served_from(old @confirmed, old @waiting + [swimmer])
+  claim is_permutation(@entries(), (old self).entries() + [swimmer])
 
   @waiting.push(swimmer)
   @fill_places()
 }
 
 pub fn Sheet.leave(edit self, id: Str) {
+  spec was = old self
+  claim @follows_leaving(was, id)
+
+  // They're gone, and nobody else's entry is changed, dropped or sent back to wait.
+  claim is_permutation(@entries(), apart_from(was.entries(), id))
+  claim every other in was.confirmed { other.id == id or @confirmed.has(other) }
+  claim if fits(was.confirmed, @limits) { @is_settled() }
   claim every swimmer in @waiting { not @has_room_for(swimmer) }
-  claim every other in old @confirmed { other.id == id or @confirmed.has(other) }
 
   @confirmed.retain(swimmer => swimmer.id != id)
   @waiting.retain(swimmer => swimmer.id != id)
+  prove if fits(was.confirmed, @limits) { fits(@confirmed, @limits) } by {
+    some_still_fit(@confirmed, was.confirmed.filter(it => it.id == id), was.confirmed, @limits)
+  }
+
   @fill_places()
 }
 
 // Changes someone's pace or workout. They keep their place, or their turn for one.
 fn Sheet.amend(edit self, amended: Swimmer) {
-  claim if fails { identical(self, old self) } else { @is_settled() }
-  claim every other in old @confirmed { @is_confirmed(other.id) }
+  spec was = old self
+  claim succeeds == fits(replacing(was.confirmed, amended), @limits)
+  claim if fails { identical(self, was) } else { @is_settled() }
+  claim every other in was.confirmed { @is_confirmed(other.id) }
+  claim if succeeds {
+    @limits == was.limits
+      and replacing(was.confirmed, amended).is_prefix_of(@confirmed)
+      and @is_served_from(replacing(was.confirmed, amended), replacing(was.waiting, amended))
+      and is_permutation(@entries(), replacing(was.entries(), amended))
+  }
 
   confirmed = with_amended(@confirmed, amended)
   if not can_fit(confirmed, @limits) { fail NoRoom {} }
@@ -103,13 +163,19 @@ fn Sheet.amend(edit self, amended: Swimmer) {
 }
 
 fn with_amended(swimmers: [Swimmer], amended: Swimmer) -> List<Swimmer> {
+  claim identical(result, replacing(swimmers, amended))
+
   swimmers.map(swimmer => if swimmer.id == amended.id { amended } else { swimmer })
 }
 
 pub fn Sheet.set_limits(edit self, limits: Limits) {
-  claim succeeds == can_fit(old @confirmed, limits)
-  claim if fails { identical(self, old self) } else { @limits == limits and @is_settled() }
-  claim every other in old @confirmed { @confirmed.has(other) }
+  spec was = old self
+  claim succeeds == fits(was.confirmed, limits)
+  claim if fails { identical(self, was) } else { @follows_limits(was, limits) and @is_settled() }
+
+  // Nobody's entry is changed, dropped or sent back to wait.
+  claim is_permutation(@entries(), was.entries())
+  claim every other in was.confirmed { @confirmed.has(other) }
 
   if not can_fit(@confirmed, limits) { fail NoRoom {} }
   @limits = limits
@@ -119,4 +185,53 @@ pub fn Sheet.set_limits(edit self, limits: Limits) {
 // Those who have a place on this sheet, and had none on an earlier one.
 pub fn Sheet.admitted_since(self, earlier: Sheet) -> List<Swimmer> {
   @confirmed.filter(swimmer => not earlier.is_confirmed(swimmer.id))
+}
+
+// ## What each change has to leave
+// Each of these allows just one sheet, so it fixes everyone's pace, workout, place and turn.
+
+// A newcomer joins the end of the queue, and anyone else's entry is changed where it stands.
+pub spec fn Sheet.follows_entry(self, was: Sheet, swimmer: Swimmer) -> Bool {
+  @limits == was.limits
+    and if was.lists(swimmer.id) {
+      @is_served_from(replacing(was.confirmed, swimmer), replacing(was.waiting, swimmer))
+    } else {
+      @is_served_from(was.confirmed, was.waiting + [swimmer])
+    }
+}
+
+pub spec fn Sheet.follows_leaving(self, was: Sheet, id: Str) -> Bool {
+  @limits == was.limits
+    and @is_served_from(apart_from(was.confirmed, id), apart_from(was.waiting, id))
+}
+
+pub spec fn Sheet.follows_limits(self, was: Sheet, limits: Limits) -> Bool {
+  @limits == limits and @is_served_from(was.confirmed, was.waiting)
+}
+
+// A newcomer can always wait. A change is only refused if the confirmed swimmers wouldn't fit.
+pub spec fn Sheet.can_take(self, swimmer: Swimmer) -> Bool {
+  not @lists(swimmer.id) or fits(replacing(@confirmed, swimmer), @limits)
+}
+
+spec fn Sheet.is_served_from(self, confirmed: [Swimmer], queue: [Swimmer]) -> Bool {
+  identical(Places { confirmed: @confirmed, waiting: @waiting }, served(confirmed, queue, @limits))
+}
+
+spec fn Sheet.due_places(self) -> Places { served(@confirmed, @waiting, @limits) }
+
+pub spec fn Sheet.entries(self) -> [Swimmer] { @confirmed + @waiting }
+
+pub spec fn Sheet.lists(self, id: Str) -> Bool {
+  any entry in @entries() { entry.id == id }
+}
+
+spec fn apart_from(swimmers: [Swimmer], id: Str) -> [Swimmer] { swimmers.filter(it => it.id != id) }
+
+spec fn replacing(swimmers: [Swimmer], entry: Swimmer) -> [Swimmer] {
+  swimmers.map(it => if it.id == entry.id { entry } else { it })
+}
+
+proof fn replacing_spares_others(swimmers: [Swimmer], entry: Swimmer) {
+  claim identical(apart_from(replacing(swimmers, entry), entry.id), apart_from(swimmers, entry.id))
 }
