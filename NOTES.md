@@ -35,7 +35,7 @@ The brief doesn't settle these. Each has the answer that the app gives today.
 
 ## Other rules
 - A pace is a quarter of the 400 m time, to the nearest second. A trial's time is from 3:00 to 20:00.
-- A sign-up keeps the pace that it was made with, until the swimmer chooses to use a newer one.
+- A sign-up keeps the pace that it was made with, until the swimmer chooses to use a newer one. It stands even if that trial is deleted, or the session is put off until the trial is over 90 days old.
 - Changing your workout or pace keeps your turn on the waiting list. Withdrawing doesn't.
 - Spare lanes are used to spread people out, and are taken back when a newcomer needs one. So a place is safe, but a lane number may change.
 - A session has 1 to 10 lanes of 1 to 12 swimmers, and a gap of 0 to 60 seconds per 100 m. It offers some of four workouts, and one that's been chosen can't be removed.

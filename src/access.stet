@@ -48,6 +48,12 @@ pub fn own_trials(db: State, viewer: Member) -> List<(Text, Trial)> {
 }
 
 pub fn own_latest_trial(db: State, viewer: Member) -> Trial? {
+  claim if result is some(trial) {
+    is_latest_trial(db, viewer.id, trial)
+  } else {
+    every id: Text { saved_trial(db, viewer.id, id) is none }
+  }
+
   own_trials(db, viewer).first().map(((_, trial)) => trial)
 }
 
@@ -58,8 +64,22 @@ pub fn latest_trial_of(db: State, _coach: Staff, swimmer_id: Str) -> Trial? {
 
 // Of two on one day, the one that was logged last comes first.
 fn read_trials(db: State, reader: private_rows.Reader) -> List<(Text, Trial)> {
+  claim every entry in result { saved_trial(db, reader.owner, entry.0) == some(entry.1) }
+  claim every id: Text {
+    if saved_trial(db, reader.owner, id) is some(trial) { result.has((id, trial)) }
+  }
+
+  claim every entry in result { entry.1.swum_on <= result[0].1.swum_on }
+
   var found = List<(Text, Trial)>()
   for row in db.trials.all().under(reader.owner) {
+    invariant every entry in found { saved_trial(db, reader.owner, entry.0) == some(entry.1) }
+    invariant every id: Text {
+      if saved_trial(db, reader.owner, id) is some(trial) {
+        _rest.rows_left().has((reader.owner, id)) or found.has((id, trial))
+      }
+    }
+
     stored = row.value()
     saved = stored.read(reader) else continue
     trial = Trial { swum_on: saved.swum_on, clocked: TrialTime { seconds: saved.seconds } }
@@ -67,4 +87,17 @@ fn read_trials(db: State, reader: private_rows.Reader) -> List<(Text, Trial)> {
   }
 
   found.sorted_by(((_, trial)) => trial.swum_on).reversed()
+}
+
+// The swimmer has logged this trial, and none that was swum on a later day.
+pub spec fn is_latest_trial(db: State, swimmer_id: Str, trial: Trial) -> Bool {
+  (any id: Text { saved_trial(db, swimmer_id, id) == some(trial) }) and every id: Text {
+    if saved_trial(db, swimmer_id, id) is some(other) { other.swum_on <= trial.swum_on }
+  }
+}
+
+pub spec fn saved_trial(db: State, swimmer_id: Str, id: Str) -> Trial? {
+  stored = try db.trials.row((swimmer_id, id))
+  saved = try stored.read(private_rows.read_as(swimmer_id))
+  Trial { swum_on: saved.swum_on, clocked: TrialTime { seconds: saved.seconds } }
 }

@@ -18,7 +18,11 @@ import ./routes
 import ./state { database }
 
 // Only these functions can look inside a private row.
-claim never uses private_rows.read_as except [access.own_trials, access.latest_trial_of]
+claim never uses private_rows.read_as except [
+  access.own_trials,
+  access.latest_trial_of,
+  state.has_recent_trial,
+]
 
 fn main() {
   system.private_file_modes()  // so that this machine's other users can't read what it saves

@@ -1,7 +1,8 @@
 // Getting on a session's sheet, and off it.
 import calls { Seen }
+import time
 import server/backend { Tx, User }
-import ../share/swimming { Pace, Workout, trial_lasts_days }
+import ../share/swimming { Pace, Trial, Workout, trial_lasts_days }
 import ./access { Member }
 import ./lanes { Swimmer }
 import ./notices
@@ -18,6 +19,25 @@ pub fn Slot.new(id: Str, session: Session) -> Slot {
 // Signs the user up at their latest pace. If they're on the sheet already, this changes their
 // entry, and they keep their place or their turn.
 export mutation enter(user: User, edit db: State, edit tx: Tx, seen: Seen<Slot>, workout: Workout) {
+  // What's saved is the user's own entry, at the pace of their latest trial, which is recent.
+  claim if succeeds {
+    (old db).sessions.row(seen.value.id) is some(was)
+      and db.sessions.row(seen.value.id) is some(now)
+      and now == Session { ..was, sheet: now.sheet }
+      and was.plan.has_workout(workout)
+      and any trial: Trial {
+        access.is_latest_trial(old db, user.id, trial)
+          and time.days_between(trial.swum_on, was.plan.date) <= 90
+          and now.sheet.follows_entry(was.sheet, Swimmer {
+            id: user.id,
+            pace: trial.clocked.pace(),
+            workout,
+          })
+      }
+  }
+
+  claim db.sessions.differs_only_at((old db).sessions, seen.value.id)
+
   (member, id) = (access.member(user), seen.value.id)
   var session = access.open_session(db, member, id, tx.now)
   seen.check_unchanged(
@@ -47,6 +67,8 @@ fn recent_pace(db: State, member: Member, plan: Plan) -> Pace {
 }
 
 export mutation withdraw(user: User, edit db: State, edit tx: Tx, id: Text) {
+  claim if succeeds { db.has_taken_off(old db, id, user.id) }
+
   member = access.member(user)
   var session = access.open_session(db, member, id, tx.now)
   session.sheet.leave(member.id)

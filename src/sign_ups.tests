@@ -1,11 +1,11 @@
-import calls { ExportCall }
+import calls { Edit, ExportCall }
 import tasks
 import server/scenarios { TestClient, anonymous, kill, start, wait }
 import ./account { joined, signed_in }
 import ./board
 import ./main { play }
 import ./people { invited }
-import ./planning { posted, tuesday }
+import ./planning { day, posted, tuesday }
 import ./sign_ups
 import ./trials { log_pace, swimmer_at }
 
@@ -111,6 +111,23 @@ test "signing up takes a recent trial, and a workout that's offered" with scenar
     expect ann.send(entering(ann, id, workout: :technique)) fails e
       and e.message.contains("doesn't offer")
     ann.send(entering(ann, id))
+  })
+}
+
+test "a sign-up stands when its trial is deleted, or its session is put off past the 90 days"
+    with scenarios {
+  play(() => {
+    coach = signed_in("admin")
+    id = posted(coach, tuesday(lanes: 1))
+    (ann, bo) = (signed_up(id, "ann", 100), signed_up(id, "bo", 130))
+    bo.send(Server.trials.delete(bo.send(Server.trials.mine())[0].id))
+    var put_off = tuesday(lanes: 1)
+    put_off.plan.date = day("2027-05-22")
+    _ = coach.send(Server.planning.update(id, Edit.of(tuesday(lanes: 1), put_off)))
+    expect ann.send(Server.board.show(id)).trial is none
+    expect ann.send(entering(ann, id, workout: :speed)) fails e and e.message.contains("90 days")
+    ann.send(Server.sign_ups.withdraw(id))
+    expect bo.send(Server.board.show(id)).lanes.flatten().map(it => Int(it.pace)) == [130]
   })
 }
 

@@ -5,7 +5,8 @@ import server/members
 import server/private_rows { Private }
 import server/saved_state
 import server/store
-import ../share/swimming { TrialSeconds }
+import ../share/swimming { TrialSeconds, TrialTime, trial_lasts_days }
+import ./lanes { Swimmer }
 import ./roles { Role }
 import ./session { Session }
 import ./sheet { Sheet }
@@ -40,6 +41,15 @@ pub fn State.upcoming_ids(self, now: Moment) -> List<Text> {
     .from(now)
     .keys()
     .sorted_by(id => @sessions.get(id)?.starts else now)
+}
+
+// All that has changed in the sessions is that this swimmer has left this one.
+pub spec fn State.has_taken_off(self, before: State, id: Str, swimmer_id: Str) -> Bool {
+  @sessions.differs_only_at(before.sessions, id)
+    and before.sessions.row(id) is some(was)
+    and @sessions.row(id) is some(now)
+    and now == Session { ..was, sheet: now.sheet }
+    and now.sheet.follows_leaving(was.sheet, swimmer_id)
 }
 
 pub const database = saved_state.Database<State>.new()
@@ -126,8 +136,33 @@ fn guard_sheets(before: State, after: State, edit tx: saved_state.Tx) {
 
   tx.guard_rule("only you can make or change your sign-up", only_own_entry)
 
+  has_own_pace = after.sessions.all_changes(before.sessions, (_, was, now) => {
+    saved = now else return true
+    earlier = was?.sheet else Sheet { limits: saved.sheet.limits }
+    entries = sheet_rules.new_entries(earlier, saved.sheet)
+    entries.all(swimmer => has_recent_trial(after, swimmer, saved.plan.date))
+  })
+
+  tx.guard_rule("a sign-up is at the pace of your own latest, recent trial", has_own_pace)
+
   keeps_turns = all_sheets(before, after, sheet_rules.keeps_turns)
   tx.guard_rule("a vacancy goes to the longest-waiting swimmer who fits", keeps_turns)
+}
+
+// This doesn't ask access.stet for the trial, so that a slip there is caught. Of two on one day,
+// the one that was logged last counts.
+fn has_recent_trial(db: State, swimmer: Swimmer, day: time.Date) -> Bool {
+  reader = private_rows.read_as(swimmer.id)
+  var latest: SavedTrial? = none
+  for stored in db.trials.all().under(swimmer.id).values() {
+    saved = stored.read(reader) else continue
+    if latest is some(other) and other.swum_on > saved.swum_on { continue }
+    latest = saved
+  }
+
+  trial = latest else return false
+  TrialTime { seconds: trial.seconds }.pace() == swimmer.pace
+    and time.days_between(trial.swum_on, day) <= trial_lasts_days
 }
 
 // Tests each sheet that has changed, as it was and as it is. A new session's was empty.

@@ -1,7 +1,7 @@
 // These tests break each rule in `State.rules` on purpose. The mutations never do, so nothing else
 // would notice if a rule were weakened or removed.
 import ./lanes { at }
-import ./planning { tuesday }
+import ./planning { day, tuesday }
 import ./sheet { sheet_of }
 
 const coach = Role.coach.rank()
@@ -16,15 +16,26 @@ fn sample() -> Session {
   }
 }
 
+// Some trials, each with its swimmer, its day and its seconds, in the order that they were logged.
+type Logged = (Str, Str, Int)
+
+const usual_trials: [Logged] = [("95", "2027-02-20", 380), ("91", "2027-02-20", 364)]
+
 // Returns the rule that stops `user_id` from making this edit to a session, or "" if none does.
 fn broken_by(
   user_id: Str,
   role: Int = 0,
   saved: Session = sample(),
+  trials: [Logged] = usual_trials,
   make_edit: fn(edit Session),
 ) -> Text {
   var before = State {}, edited = copy saved
   before.sessions.insert("1", saved)
+  for i, (owner, swum_on, seconds) in trials {
+    trial = SavedTrial { swum_on: day(swum_on), seconds }
+    before.trials.insert((owner, "{i}"), Private(owner, trial))
+  }
+
   var after = copy before
   make_edit(edit edited)
   after.sessions.put("1", edited)
@@ -95,6 +106,27 @@ test "only you can make or change your sign-up" {
   expect broken_by("cy", role: coach, session => session.sheet.waiting.push(at(95)))
     .contains("your sign-up")
   expect broken_by("92", session => session.sheet.confirmed[0].pace = 89).contains("your sign-up")
+}
+
+// The session is on 2027-03-02, and 380 seconds is a pace of 95.
+fn sign_up_after(trials: [Logged]) -> Text {
+  broken_by("95", trials: trials, session => session.sheet.waiting.push(at(95)))
+}
+
+test "a sign-up is at the pace of your own latest trial, from the last 90 days" {
+  expect sign_up_after([("95", "2026-12-02", 380)]) == ""
+  expect sign_up_after([("95", "2027-02-20", 380), ("95", "2027-02-19", 400)]) == ""
+  expect sign_up_after([("95", "2027-02-20", 400), ("95", "2027-02-20", 380)]) == ""
+
+  expect sign_up_after([]).contains("recent trial")
+  expect sign_up_after([("950", "2027-02-20", 380)]).contains("recent trial")
+  expect sign_up_after([("95", "2026-12-01", 380)]).contains("recent trial")
+  expect sign_up_after([("95", "2027-02-20", 382)]).contains("recent trial")
+  expect sign_up_after([("95", "2027-02-21", 400), ("95", "2027-02-20", 380)])
+    .contains("recent trial")
+  expect sign_up_after([("95", "2027-02-20", 380), ("95", "2027-02-20", 400)])
+    .contains("recent trial")
+  expect broken_by("91", session => session.sheet.waiting[2].pace = 93).contains("recent trial")
 }
 
 test "a vacancy goes to the longest-waiting swimmer who fits" {
