@@ -14,9 +14,11 @@ These are proved of the functions that group swimmers and edit a sheet.
 - The sign-up or withdrawal is recorded, and nobody else's pace or workout changes. No other confirmed swimmer loses their place. If the confirmed swimmers fitted before, they still do, and nobody is left waiting who would fit.
 - A newcomer to a sheet is never refused. A changed entry or new limits are refused just when the confirmed swimmers wouldn't fit, and the sheet then stays as it was.
 
-These are proved of the mutations that do them.
+These are proved of the server's calls, when they succeed.
 - Signing up saves just that change to the sheet, for the user, with a workout that's offered. The pace is from a trial of their own, swum at most 90 days before the session, and none of theirs is from a later day. Which of two on one day counts is checked on every change.
-- Withdrawing saves just that change to the sheet, for the user.
+- Withdrawing, or a coach's taking someone off, saves just that change to the sheet. Editing a session does nothing to its sheet but apply the new limits.
+- Adding a lane adds exactly one, and admits just the people whom the preview named, whatever has happened since. Straight after a preview it isn't refused as out of date, and gives the very lanes that were shown. Every open session of under 10 lanes has a preview.
+- A session's screen is sent the lanes that the grouping makes of the saved sheet, and the saved waiting list, with each swimmer's own pace and workout.
 
 These are proved of every mutation.
 - Only a coach can post a session, or change its plan or limits.
@@ -28,7 +30,6 @@ The store refuses any change after which the confirmed swimmers wouldn't fit, so
 
 ## What's only tested
 - That no other grouping of neighbors has less friction. Friction counts, for each pair in a lane, the gap between their paces plus one. It's compared with every such grouping of up to seven swimmers. Mixing paces can have less: two lanes of three are 90 95 | 95 95 100, at 19, though 90 100 | 95 95 95 would be 14.
-- That the preview of one more lane is what happens.
 - Who may see what, the mail to swimmers, races, lost replies and crashes, and all that the page shows.
 
 ## Reading the code

@@ -37,6 +37,14 @@ pub data Board {
 }
 
 export query show(user: User, now: Now, db: State, id: Text) -> Board {
+  // What's sent is the saved sheet, with each swimmer's own pace and workout.
+  claim if succeeds {
+    db.sessions.row(id) is some(saved)
+      and result.limits == saved.sheet.limits
+      and as_swimmers(result.lanes) == grouping.arrange(saved.sheet.confirmed, saved.sheet.limits)
+      and result.waiting.map(waiter => waiter.entry.swimmer()) == saved.sheet.waiting
+  }
+
   viewer = access.member(user)
   session = access.any_session(db, viewer, id)
   sheet = session.sheet
@@ -63,7 +71,15 @@ export query show(user: User, now: Now, db: State, id: Text) -> Board {
   }
 }
 
+spec fn Entry.swimmer(self) -> Swimmer { Swimmer { id: @id, pace: @pace, workout: @workout } }
+
+spec fn as_swimmers(shown: [List<Entry>]) -> [[Swimmer]] {
+  shown.map(lane => lane.map(entry => entry.swimmer()))
+}
+
 pub fn lanes_of(db: State, viewer: Member, sheet: Sheet) -> List<List<Entry>> {
+  claim as_swimmers(result) == grouping.arrange(sheet.confirmed, sheet.limits)
+
   arranged = grouping.arrange(sheet.confirmed, sheet.limits)
   arranged.map(lane => lane.map(swimmer => Entry(db, viewer, swimmer)))
 }

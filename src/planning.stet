@@ -82,6 +82,16 @@ export mutation update(
   id: Text,
   change: Edit<Details>,
 ) -> Details {
+  // An edit does nothing to the sheet but apply the limits that it returns.
+  claim if succeeds {
+    (old db).sessions.row(id) is some(was)
+      and db.sessions.row(id) is some(now)
+      and now.plan == result.plan
+      and now.sheet.follows_limits(was.sheet, result.limits)
+  }
+
+  claim db.sessions.differs_only_at((old db).sessions, id)
+
   var saved = access.open_session(db, access.as_member(coach), id, tx.now)
   Details { plan, limits } = change.over(Details(saved))
   if saved.sheet.everyone().first_where(it => not plan.has_workout(it.workout)) is some(swimmer) {
@@ -109,6 +119,8 @@ export mutation cancel(coach: Staff, edit db: State, edit tx: Tx, seen: Seen<Slo
 }
 
 export mutation take_off(coach: Staff, edit db: State, edit tx: Tx, id: Text, swimmer_id: Text) {
+  claim if succeeds { db.has_taken_off(old db, id, swimmer_id) }
+
   var saved = access.open_session(db, access.as_member(coach), id, tx.now)
   saved.sheet.leave(swimmer_id)
   notices.save_and_tell(edit db, edit tx, id, saved)
