@@ -24,6 +24,7 @@ These are proved of every mutation.
 - Only a coach can post a session, or change its plan or limits.
 - A session that has started or been canceled never changes.
 - Only you can log or delete your trials.
+- On a new sheet, the confirmed swimmers fit, nobody waits who would, and nobody is listed twice. A change to such a sheet keeps all that true, and sends no confirmed swimmer back to wait.
 
 ## What's checked on every change
 The store refuses any change after which the confirmed swimmers wouldn't fit, someone waiting would, a confirmed swimmer is waiting again, a turn has been jumped, or someone is listed twice, was signed up by another person, or has a new entry that isn't at the pace of their own latest, recent trial.

@@ -127,6 +127,14 @@ export mutation set_disabled(
 
 fn leave_open_sessions(edit db: State, edit tx: Tx, swimmer_id: Str) {
   for id in db.upcoming_ids(tx.now) {
+    invariant every any_id: Text {
+      if db.sessions.row(any_id) is some(now) {
+        (old db).sessions.row(any_id) is some(was)
+          and (every waiter in now.sheet.waiting { was.sheet.waiting.has(waiter) })
+          and if was.sheet.is_in_order() { now.sheet.is_in_order() }
+      }
+    }
+
     var session = db.sessions.get(id) else continue
     if session.stage(tx.now) is not :open or session.sheet.find(swimmer_id) is none { continue }
     session.sheet.leave(swimmer_id)

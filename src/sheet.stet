@@ -71,11 +71,14 @@ fn Sheet.fill_places(edit self) {
   claim @limits == old @limits and (old @confirmed).is_prefix_of(@confirmed)
   claim if fits(old @confirmed, @limits) { @is_settled() }
   claim @is_served_from(old @confirmed, old @waiting)
+  claim every waiter in @waiting { (old @waiting).has(waiter) }
   claim is_permutation(@entries(), (old self).entries())
+  claim if fits(old @confirmed, @limits) and are_distinct((old self).entries()) { @is_in_order() }
 
   while @admit_next() {
     invariant @limits == old @limits and (old @confirmed).is_prefix_of(@confirmed)
     invariant if fits(old @confirmed, @limits) { fits(@confirmed, @limits) }
+    invariant every waiter in @waiting { (old @waiting).has(waiter) }
     invariant identical(@due_places(), (old self).due_places())
     invariant is_permutation(@entries(), (old self).entries())
   }
@@ -98,6 +101,7 @@ pub fn Sheet.enter(edit self, swimmer: Swimmer) {
   }
 
   claim if succeeds and fits(was.confirmed, @limits) { @is_settled() }
+  claim if was.is_in_order() { @is_in_order() and @keeps_places_of(was) }
 
   if @find(swimmer.id) is none {
     @join(swimmer)
@@ -118,6 +122,7 @@ fn Sheet.join(edit self, swimmer: Swimmer) {
   claim every other in old @confirmed { @confirmed.has(other) }
   claim @limits == old @limits and @is_served_from(old @confirmed, old @waiting + [swimmer])
   claim is_permutation(@entries(), (old self).entries() + [swimmer])
+  claim if (old self).is_in_order() and not (old self).lists(swimmer.id) { @is_in_order() }
 
   @waiting.push(swimmer)
   @fill_places()
@@ -130,11 +135,15 @@ pub fn Sheet.leave(edit self, id: Str) {
   // They're gone, and nobody else's entry is changed, dropped or sent back to wait.
   claim is_permutation(@entries(), apart_from(was.entries(), id))
   claim every other in was.confirmed { other.id == id or @confirmed.has(other) }
+  claim every waiter in @waiting { was.waiting.has(waiter) }
   claim if fits(was.confirmed, @limits) { @is_settled() }
   claim every swimmer in @waiting { not @has_room_for(swimmer) }
+  claim if was.is_in_order() { @is_in_order() and @keeps_places_of(was) }
 
   @confirmed.retain(swimmer => swimmer.id != id)
   @waiting.retain(swimmer => swimmer.id != id)
+  prove identical(@entries(), apart_from(was.entries(), id))
+  proof leaving_keeps_distinct(was.entries(), id)
   prove if fits(was.confirmed, @limits) { fits(@confirmed, @limits) } by {
     some_still_fit(@confirmed, was.confirmed.filter(it => it.id == id), was.confirmed, @limits)
   }
@@ -148,6 +157,7 @@ fn Sheet.amend(edit self, amended: Swimmer) {
   claim succeeds == fits(replacing(was.confirmed, amended), @limits)
   claim if fails { identical(self, was) } else { @is_settled() }
   claim every other in was.confirmed { @is_confirmed(other.id) }
+  claim if was.is_in_order() { @is_in_order() }
   claim if succeeds {
     @limits == was.limits
       and replacing(was.confirmed, amended).is_prefix_of(@confirmed)
@@ -176,6 +186,7 @@ pub fn Sheet.set_limits(edit self, limits: Limits) {
   // Nobody's entry is changed, dropped or sent back to wait.
   claim is_permutation(@entries(), was.entries())
   claim every other in was.confirmed { @confirmed.has(other) }
+  claim if was.is_in_order() { @is_in_order() and @keeps_places_of(was) }
 
   if not can_fit(@confirmed, limits) { fail NoRoom {} }
   @limits = limits
@@ -185,6 +196,31 @@ pub fn Sheet.set_limits(edit self, limits: Limits) {
 // Those who have a place on this sheet, and had none on an earlier one.
 pub fn Sheet.admitted_since(self, earlier: Sheet) -> List<Swimmer> {
   @confirmed.filter(swimmer => not earlier.is_confirmed(swimmer.id))
+}
+
+// The confirmed swimmers fit, nobody who is waiting would, and nobody is listed twice.
+pub spec fn Sheet.is_in_order(self) -> Bool {
+  opaque
+
+  fits(@confirmed, @limits)
+    and (every swimmer in @waiting { not fits(@confirmed + [swimmer], @limits) })
+    and are_distinct(@entries())
+}
+
+spec fn are_distinct(swimmers: [Swimmer]) -> Bool { swimmers.all_distinct(swimmer => swimmer.id) }
+
+// Nobody who had a place is waiting.
+pub spec fn Sheet.keeps_places_of(self, was: Sheet) -> Bool {
+  every waiter in @waiting {
+    every other in was.confirmed { other.id != waiter.id }
+  }
+}
+
+pub proof fn empty_sheet_is_in_order(sheet: Sheet) {
+  about sheet.is_in_order()
+  claim if sheet.entries().is_empty() { sheet.is_in_order() }
+
+  fits_as([], [], sheet.limits)
 }
 
 // ## What each change has to leave
@@ -234,4 +270,8 @@ spec fn replacing(swimmers: [Swimmer], entry: Swimmer) -> [Swimmer] {
 
 proof fn replacing_spares_others(swimmers: [Swimmer], entry: Swimmer) {
   claim identical(apart_from(replacing(swimmers, entry), entry.id), apart_from(swimmers, entry.id))
+}
+
+proof fn leaving_keeps_distinct(swimmers: [Swimmer], id: Str) {
+  claim if are_distinct(swimmers) { are_distinct(apart_from(swimmers, id)) }
 }

@@ -101,6 +101,9 @@ pub State is saved_state.Stored {
     proved require kept_open
 
     guard_sheets(before, after, edit tx)
+    if not tx.skips_proof {
+      proved require keeps_sheets_in_order(before, after)
+    }
   }
 
   // These also run over every saved session when a new release starts.
@@ -116,6 +119,21 @@ pub State is saved_state.Stored {
     })
 
     checks.guard_rule("everyone does a workout that's offered", is_offered)
+  }
+}
+
+// A new sheet is in order, one that was stays so, and nobody goes back to waiting. The guards would
+// refuse any other change, and this says that they never have to.
+spec fn keeps_sheets_in_order(before: State, after: State) -> Bool {
+  every id: Text {
+    if after.sessions.row(id) is some(now) {
+      match before.sessions.row(id) {
+        some(was) => if was.sheet.is_in_order() {
+          now.sheet.is_in_order() and now.sheet.keeps_places_of(was.sheet)
+        }
+        none => now.sheet.is_in_order()
+      }
+    }
   }
 }
 
