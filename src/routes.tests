@@ -1,0 +1,188 @@
+// These compare the server with a plain model of one session, which finds room by trying every
+// grouping and shares no code with sheet.stet.
+import calls { Edit, ExportCall, Seen }
+import server/scenarios { TestClient, kill, start }
+import ../share/swimming { Limits, Trial, TrialTime, Workout }
+import ./account { signed_in }
+import ./board { Entry }
+import ./lanes { Drawn, DrawnLimits, Swimmer, all_groupings }
+import ./main { play }
+import ./people { invited }
+import ./planning { Details, day, posted, tuesday }
+import ./sign_ups { entering }
+import ./trials { log_pace }
+
+with scenarios
+
+type Who = ann | bo | cy | di | ed
+
+type Step =
+  | enter(Who, Workout)
+  | withdraw(Who)
+  | take_off(Who)
+  | log(Who, Int)
+  | set_limits(Limits)
+  | add_lane
+
+// A swimmer's id here is their name.
+data Model {
+  limits: Limits,
+  paces: List<Int> = [90, 95, 100, 105, 110],
+  confirmed: List<Swimmer> = [],
+  waiting: List<Swimmer> = [],
+}
+
+// Returns false if the step should be refused.
+fn Model.apply(edit self, step: Step) -> Bool {
+  var next = copy self
+  match step {
+    :enter(who, workout) => {
+      entry = Swimmer { id: who.name, pace: @paces[Int(who)], workout }
+      if @confirmed.find_where(it => it.id == who.name) is some(place) {
+        next.confirmed[place] = entry
+      } else if @waiting.find_where(it => it.id == who.name) is some(turn) {
+        next.waiting[turn] = entry
+      } else {
+        next.waiting.push(entry)
+      }
+    }
+    :withdraw(who) | :take_off(who) => {
+      next.confirmed.retain(it => it.id != who.name)
+      next.waiting.retain(it => it.id != who.name)
+    }
+    :log(who, pace) => next.paces[Int(who)] = pace
+    :set_limits(limits) => next.limits = limits
+    :add_lane => {
+      if @limits.lanes == 10 { return false }
+      next.limits.lanes += 1
+    }
+  }
+
+  if all_groupings(next.confirmed, next.limits).is_empty() { return false }
+  self = Model { ..next, waiting: [] }
+  for swimmer in next.waiting {
+    has_room = all_groupings(@confirmed + [swimmer], @limits).size > 0
+    if has_room { @confirmed.push(swimmer) } else { @waiting.push(swimmer) }
+  }
+
+  true
+}
+
+// What a session's screen has to show, leaving out which lane each swimmer is in.
+data Outcome { limits: Limits, confirmed: List<Swimmer>, waiting: List<Swimmer> }
+
+fn Model.outcome(self) -> Outcome {
+  Outcome { limits: @limits, confirmed: @confirmed.sorted_by(it => it.id), waiting: @waiting }
+}
+
+// `members` has each swimmer's client and the id of their account.
+data Club { coach: TestClient, members: List<(TestClient, Text)> }
+
+fn Club.new() -> Club {
+  members = Who.all.map(who => invited(who.name))
+  for i, (member, _) in members { log_pace(member, 90 + 5 * i) }
+  Club { coach: signed_in("admin"), members }
+}
+
+fn Club.outcome(self, id: Str) -> Outcome {
+  shown = @coach.send(Server.board.show(id))
+  Outcome {
+    limits: shown.limits,
+    confirmed: shown.lanes.flatten().map(entry => named(entry)).sorted_by(it => it.id),
+    waiting: shown.waiting.map(waiter => named(waiter.entry)),
+  }
+}
+
+fn named(entry: Entry) -> Swimmer {
+  Swimmer { id: entry.name, pace: entry.pace, workout: entry.workout }
+}
+
+// Returns false if the step was refused. Any other failure fails the test.
+fn Club.apply(self, id: Str, step: Step) -> Bool {
+  match step {
+    :enter(who, workout) => {
+      member = @members[Int(who)].0
+      member.send(entering(member, id, workout: workout))
+    }
+    :withdraw(who) => @members[Int(who)].0.send(Server.sign_ups.withdraw(id))
+    :take_off(who) => @coach.send(Server.planning.take_off(id, @members[Int(who)].1))
+    :log(who, pace) => log_pace(@members[Int(who)].0, pace)
+    :set_limits(limits) => {
+      was = @coach.send(Server.planning.details_of(id))
+      _ = @coach.send(Server.planning.update(id, Edit.of(was, Details { ..was, limits })))
+    }
+    :add_lane => {
+      preview = @coach.send(Server.more_room.preview(id)) else return false
+      @coach.send(Server.more_room.add_lane(Seen.of(preview.proposal)))
+      expect @coach.send(Server.board.show(id)).lanes == preview.lanes
+    }
+  }
+
+  true
+}
+
+fn Club.is_accepted(self, id: Str, step: Step) -> Bool {
+  @apply(id, step) catch e {
+    expect e.kind is :invalid
+    false
+  }
+}
+
+// Each swimmer is offered just what they would get by choosing it.
+fn Club.check_choices(self, id: Str, who: Who, model: Model) {
+  for choice in @members[Int(who)].0.send(Server.board.show(id)).choices {
+    var after = copy model
+    is_accepted = after.apply(:enter(who, choice.offer.workout))
+    match (is_accepted, after.waiting.find_where(it => it.id == who.name)) {
+      (false, _) => expect choice.outcome is none
+      (true, some(turn)) => expect choice.outcome == some(:waiting(turn + 1))
+      (true, none) => expect choice.outcome is some(:in_lane(_))
+    }
+  }
+}
+
+type Action =
+  | enter(Who, Drawn)
+  | withdraw(Who)
+  | take_off(Who)
+  | set_limits(DrawnLimits)
+  | add_lane
+  | crash
+
+type Actions = List<Action> where it.size <= 24
+
+fn steps_of(action: Action) -> List<Step> {
+  match action {
+    :enter(who, drawn) => [:log(who, drawn.pace), :enter(who, drawn.swimmer("").workout)]
+    :withdraw(who) => [:withdraw(who)]
+    :take_off(who) => [:take_off(who)]
+    :set_limits(drawn) => [:set_limits(drawn.limits())]
+    :add_lane => [:add_lane]
+    :crash => []
+  }
+}
+
+test "the server agrees with a plain model of a session" (pool: DrawnLimits, actions: Actions) {
+  play(() => {
+    club = Club()
+    var model = Model { limits: pool.limits() }
+    id = posted(club.coach, Details { ..tuesday(), limits: pool.limits() })
+
+    // Everyone signs up first, so that most runs have a waiting list.
+    opening =
+      Who.all.map(who => Action.enter(who, Drawn { pace: 90 + 5 * Int(who), is_sprinter: false }))
+    for action in opening + actions {
+      if action is :crash {
+        kill()
+        start([])
+      }
+
+      for step in steps_of(action) {
+        if step is :enter(who, _) { club.check_choices(id, who, model) }
+        expect club.is_accepted(id, step) == model.apply(step)
+      }
+
+      expect club.outcome(id) == model.outcome()
+    }
+  })
+}
