@@ -1,7 +1,8 @@
 // These compare the server with a plain model of one session, which finds room by trying every
 // grouping and shares no code with sheet.stet.
-import calls { Edit, ExportCall, Seen }
-import server/scenarios { TestClient, kill, start }
+import calls { Edit, Seen }
+import tasks
+import server/scenarios { TestClient, kill, start, wait }
 import ../share/swimming { Limits, Trial, TrialTime, Workout }
 import ./account { signed_in }
 import ./board { Entry }
@@ -9,7 +10,7 @@ import ./lanes { Drawn, DrawnLimits, Swimmer, all_groupings }
 import ./main { play }
 import ./people { invited }
 import ./planning { Details, day, posted, tuesday }
-import ./sign_ups { entering }
+import ./sign_ups { Lag, Slot }
 import ./trials { log_pace }
 
 with scenarios
@@ -97,13 +98,14 @@ fn named(entry: Entry) -> Swimmer {
   Swimmer { id: entry.name, pace: entry.pace, workout: entry.workout }
 }
 
-// Returns false if the step was refused. Any other failure fails the test.
-fn Club.apply(self, id: Str, step: Step) -> Bool {
+fn Club.post(self, limits: Limits) -> Slot {
+  @coach.send(Server.board.show(posted(@coach, Details { ..tuesday(), limits }))).slot
+}
+
+fn Club.apply(self, slot: Slot, step: Step) -> Bool {
+  id = slot.id
   match step {
-    :enter(who, workout) => {
-      member = @members[Int(who)].0
-      member.send(entering(member, id, workout: workout))
-    }
+    :enter(who, workout) => @members[Int(who)].0.send(Server.sign_ups.enter(Seen.of(slot), workout))
     :withdraw(who) => @members[Int(who)].0.send(Server.sign_ups.withdraw(id))
     :take_off(who) => @coach.send(Server.planning.take_off(id, @members[Int(who)].1))
     :log(who, pace) => log_pace(@members[Int(who)].0, pace)
@@ -121,8 +123,9 @@ fn Club.apply(self, id: Str, step: Step) -> Bool {
   true
 }
 
-fn Club.is_accepted(self, id: Str, step: Step) -> Bool {
-  @apply(id, step) catch e {
+// Any failure but a plain refusal fails the test.
+fn Club.is_accepted(self, slot: Slot, step: Step) -> Bool {
+  @apply(slot, step) catch e {
     expect e.kind is :invalid
     false
   }
@@ -166,7 +169,7 @@ test "the server agrees with a plain model of a session" (pool: DrawnLimits, act
   play(() => {
     club = Club()
     var model = Model { limits: pool.limits() }
-    id = posted(club.coach, Details { ..tuesday(), limits: pool.limits() })
+    slot = club.post(pool.limits())
 
     // Everyone signs up first, so that most runs have a waiting list.
     opening =
@@ -178,11 +181,106 @@ test "the server agrees with a plain model of a session" (pool: DrawnLimits, act
       }
 
       for step in steps_of(action) {
-        if step is :enter(who, _) { club.check_choices(id, who, model) }
-        expect club.is_accepted(id, step) == model.apply(step)
+        if step is :enter(who, _) { club.check_choices(slot.id, who, model) }
+        expect club.is_accepted(slot, step) == model.apply(step)
       }
 
-      expect club.outcome(id) == model.outcome()
+      expect club.outcome(slot.id) == model.outcome()
+    }
+  })
+}
+
+// ## Races
+
+// `before` is done one step at a time, and `rivals` together. Ann's pace is 90, Bo's 95 and so on.
+data Race { limits: Limits, before: List<Step>, rivals: List<Step> }
+
+const one_by_two = Limits { lanes: 1, per_lane: 2, gap: 10 }
+
+fn joining(who: Who) -> Step { :enter(who, :endurance) }
+
+fn races() -> List<Race> {
+  [
+    // Four go for the last place.
+    Race {
+      limits: one_by_two,
+      before: [joining(:cy)],
+      rivals: [joining(:ann), joining(:bo), joining(:di), joining(:ed)],
+    },
+    // Two each fit beside Cy, but not beside each other, and Cy may have left.
+    Race {
+      limits: Limits { ..one_by_two, per_lane: 3 },
+      before: [joining(:cy)],
+      rivals: [joining(:ann), joining(:ed), :withdraw(:cy)],
+    },
+    // Two places are freed as two more sign up, behind one who was waiting.
+    Race {
+      limits: one_by_two,
+      before: [joining(:ann), joining(:bo), joining(:ed)],
+      rivals: [:withdraw(:ann), :take_off(:bo), joining(:cy), joining(:di)],
+    },
+    // The coach, a newcomer and a swimmer who changes workout all want the spare lane.
+    Race {
+      limits: Limits { ..one_by_two, lanes: 2 },
+      before: [joining(:ann), joining(:bo)],
+      rivals: [:set_limits(one_by_two), joining(:ed), :enter(:bo, :speed)],
+    },
+  ]
+}
+
+// Every order of the numbers below `count`.
+fn orders(count: Int) -> List<List<Int>> {
+  if count == 0 { return [[]] }
+  orders(count - 1)
+    .flat_map(order => List.filled_by(count, at => order[..at] + [count - 1] + order[at..]))
+}
+
+// Which of the rivals were accepted, and the sheet that they left.
+data Ending { accepted: List<Bool>, outcome: Outcome }
+
+fn Race.ending_in(self, order: [Int]) -> Ending {
+  var model = Model { limits: @limits }, accepted = List.filled(order.size, false)
+  for step in @before { _ = model.apply(step) }
+  for i in order { accepted[i] = model.apply(@rivals[i]) }
+  Ending { accepted, outcome: model.outcome() }
+}
+
+fn Club.set_up(self, race: Race) -> Slot {
+  slot = @post(race.limits)
+  for step in race.before { expect @is_accepted(slot, step) }
+  slot
+}
+
+fn Race.endings(self) -> List<Ending> { orders(@rivals.size).map(order => @ending_in(order)) }
+
+// Starts the rivals together, each after its own lag.
+fn Club.run(self, slot: Slot, rivals: [Step], lags: [Int]) -> Ending {
+  accepted = tasks.map_index(rivals.size, i => {
+    wait(1ms * lags[i])
+    @is_accepted(slot, rivals[i])
+  })
+
+  Ending { accepted, outcome: @outcome(slot.id) }
+}
+
+test "each race is run in every order, and ends as the model does in that order" {
+  race = races()[each(0..4)]
+  play(() => {
+    club = Club()
+    for order in orders(race.rivals.size) {
+      lags = List.filled_by(order.size, rival => 100 * (order.find(rival) else never))
+      expect club.run(club.set_up(race), race.rivals, lags) == race.ending_in(order)
+    }
+  })
+}
+
+test "a close race ends as if its steps were taken one at a time" (lags: [Lag; 4]) {
+  play(() => {
+    club = Club()
+    for race in races() {
+      slot = club.set_up(race)
+      ending = simulate(only: [], () => club.run(slot, race.rivals, lags.map(lag => Int(lag))))
+      expect race.endings().has(ending)
     }
   })
 }

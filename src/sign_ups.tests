@@ -27,8 +27,13 @@ pub fn sheet_text(viewer: TestClient, id: Str) -> Text {
   "{by_lane}; {shown.waiting.map(waiter => waiter.entry.name).join(" ")}"
 }
 
-test "of four who sign up together for the last place, one gets it and nobody loses theirs"
-    with scenarios {
+// A scene is too long for `simulate` to repeat often, but each drawn input gets an order of its
+// own.
+pub type Lag = Int where 0 <= it <= 3
+
+test "of four who sign up together for the last place, one gets it and nobody loses theirs" (
+  lags: [Lag; 4],
+) with scenarios {
   play(() => {
     id = posted(signed_in("admin"), tuesday(lanes: 1))
     ann = signed_up(id, "ann", 100)
@@ -36,7 +41,11 @@ test "of four who sign up together for the last place, one gets it and nobody lo
       ((name, pace)) => swimmer_at(name, pace)
     )
     call = entering(ann, id)
-    replies = simulate(only: [], () => tasks.map_index(rivals.size, i => rivals[i].post_call(call)))
+    replies = simulate(only: [], () => tasks.map_index(rivals.size, i => {
+      wait(1ms * lags[i])
+      rivals[i].post_call(call)
+    }))
+
     expect replies.all(reply => reply.status() == 200)
     shown = ann.send(Server.board.show(id))
     expect shown.standing == :in_lane(1)
@@ -45,13 +54,15 @@ test "of four who sign up together for the last place, one gets it and nobody lo
   })
 }
 
-test "someone who signs up just as a place is freed doesn't get it before one who waited"
-    with scenarios {
+test "someone who signs up just as a place is freed doesn't get it before one who waited" (
+  lags: [Lag; 2],
+) with scenarios {
   play(() => {
     id = posted(signed_in("admin"), tuesday(lanes: 1, per_lane: 1))
     (ann, _, cy) = (signed_up(id, "ann", 100), signed_up(id, "bo", 130), swimmer_at("cy", 100))
     call = entering(cy, id)
     _ = simulate(only: [], () => tasks.map_index(2, i => {
+      wait(1ms * lags[i])
       if i == 0 { ann.post_call(Server.sign_ups.withdraw(id)) } else { cy.post_call(call) }
     }))
 
