@@ -1,12 +1,15 @@
+import calls { Edit, Seen }
+import time
 import server/access_test { Customer }
-import server/scenarios { anonymous }
+import server/scenarios { TestClient, anonymous }
 import server/two_worlds
-import ../share/swimming { Trial, TrialTime }
+import ../share/swimming { Trial, TrialTime, Workout }
 import ./account { joined, signed_in }
 import ./main { play }
-import ./people { invited }
+import ./people { id_of, invited }
 import ./planning { day, posted, tuesday }
-import ./sign_ups { entering }
+import ./session { Offer }
+import ./sign_ups { Slot, entering }
 import ./trials { swimmer_at }
 
 // This fails if a user can see or change what's another's, or use what's only for coaches. It finds
@@ -29,12 +32,15 @@ test "only a coach can tell what a member's email address is" with scenarios {
   set_time_limit(5m)
   two_worlds.run(play, worlds => {
     (admin, (bo, _)) = (signed_in("admin"), invited("bo"))
+    id = posted(admin, tuesday())
     _ = worlds.secretly_either(
       owner: admin,
       outsiders: [bo, anonymous()],
       () => admin.post_call(Server.people.invite("Ann", "ann@example.com", :swimmer)),
       () => admin.post_call(Server.people.invite("Ann", "amy@example.com", :swimmer)),
     )
+
+    try_writes([bo, anonymous()], id)
   })
 }
 
@@ -42,14 +48,73 @@ test "other swimmers can't tell what trials someone has logged" with scenarios {
   set_time_limit(5m)
   two_worlds.run(play, worlds => {
     (ann, bo) = (swimmer_at("ann", 100), swimmer_at("bo", 100))
-    ann.send(entering(ann, posted(signed_in("admin"), tuesday())))
-    trial = Trial { swum_on: day("2027-02-27"), clocked: TrialTime { seconds: 555 } }
+    id = posted(signed_in("admin"), tuesday())
+    ann.send(entering(ann, id))
     _ = worlds.secretly(
       owner: ann,
       outsiders: [bo, anonymous()],
-      () => ann.post_call(Server.trials.log(trial)),
+      () => ann.post_call(Server.trials.log(slow_trial("2027-02-27"))),
     )
+
+    try_writes([bo, anonymous()], id)
   })
+}
+
+test "a coach can't tell what trials came before a swimmer's latest" with scenarios {
+  set_time_limit(5m)
+  two_worlds.run(play, worlds => {
+    (ann, coach) = (swimmer_at("ann", 100), signed_in("admin"))
+    id = posted(coach, tuesday())
+    ann.send(entering(ann, id))
+    _ = worlds.secretly(
+      owner: ann,
+      outsiders: [coach],
+      () => ann.post_call(Server.trials.log(slow_trial("2027-01-15"))),
+    )
+
+    try_writes([coach], id)
+    coach.send(Server.people.invite("cy", "cy@example.com", :swimmer))
+    coach.send(Server.people.withdraw(id_of(coach, "cy")))
+  })
+}
+
+test "someone who hasn't been let in can't tell that there's a session" with scenarios {
+  set_time_limit(5m)
+  two_worlds.run(play, worlds => {
+    (admin, mal) = (signed_in("admin"), joined("mal"))
+    reply = worlds.secretly(
+      owner: admin,
+      outsiders: [mal, anonymous()],
+      () => admin.post_call(Server.planning.post("Europe/London", tuesday(), 1)),
+    )
+
+    id = reply.text_at("")
+    try_writes([mal, anonymous()], id)
+    slot = Slot { id, starts: time.parse("2027-03-02T19:00:00Z") else never, pool: "Harbor Baths" }
+    for outsider in [mal, anonymous()] {
+      _ = outsider.post_call(Server.sign_ups.enter(Seen.of(slot), :endurance))
+    }
+
+    _ = invited("cy")  // so that an outsider has set a password
+  })
+}
+
+fn slow_trial(swum_on: Str) -> Trial {
+  Trial { swum_on: day(swum_on), clocked: TrialTime { seconds: 555 } }
+}
+
+// `two_worlds` can't make up these arguments. They repeat the secret's own, since a refusal of a
+// duplicate would give it away.
+fn try_writes(outsiders: [TestClient], session_id: Str) {
+  for outsider in outsiders {
+    _ = outsider.post_call(Server.planning.post("Europe/London", tuesday(), 1))
+    _ = outsider.post_call(
+      Server.planning.update(session_id, Edit.of(tuesday(), tuesday(lanes: 3)))
+    )
+    for swum_on in ["2027-01-15", "2027-02-27"] {
+      _ = outsider.post_call(Server.trials.log(slow_trial(swum_on)))
+    }
+  }
 }
 
 // List what a lower role may use after `except`, so that a route that's added later is refused too.
@@ -69,7 +134,10 @@ fn set_up_users(name: Str) -> Customer {
   expect signed_out.post("/_calls/sign_out", "").status() == 204
   ((clerk, _), (leaver, leaver_id)) =
     (invited("clerk-{name}", :coach), invited("left-{name}", :coach))
-  user.send(entering(user, posted(admin, tuesday())))
+  var details = tuesday()
+  details.plan.offers = Workout.all.map(workout => Offer { workout })
+  id = posted(admin, details)
+  for workout in Workout.all { user.send(entering(user, id, workout: workout)) }
   Customer {
     people: [user],
     staff: [copy admin, copy clerk],  // They may see every user's data.
