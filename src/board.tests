@@ -7,6 +7,7 @@ import ./people { invited }
 import ./planning { posted, tuesday }
 import ./sign_ups { entering, sheet_text, signed_up }
 import ./trials { log_pace, swimmer_at }
+import ./more_room
 
 with scenarios
 
@@ -95,5 +96,111 @@ test "a sign-up is made once, whatever the network does" with test_tabs {
     tab.click("Sign up")
     wait(45s)
     expect sheet_text(ann, id) == "ann; " and tab.is_visible("You're in lane 1")
+  })
+}
+
+// No two of these figures are alike, so that one can't stand in for another.
+test "a pool of three lanes shows each lane's range, and who is waiting for what" with test_tabs {
+  play(() => {
+    var details = tuesday(lanes: 3, per_lane: 4, gap: 7)
+    details.plan.minutes = 75
+    id = posted(signed_in("admin"), details)
+    for (name, pace) in [("ann", 100), ("bo", 103), ("cy", 107), ("di", 130)] {
+      _ = signed_up(id, name, pace)
+    }
+
+    _ = (signed_up(id, "ed", 80, workout: :speed), signed_up(id, "flo", 150))
+    tab = signed_up(id, "gus", 95, workout: :speed).open_tab("/sessions/{id}")
+    expect tab.is_visible("Tuesday, March 2, 2027 · 7:00 PM – 8:15 PM · Harbor Baths")
+    expect tab.is_visible("5 of 12 places taken")
+    expect tab.texts(css(".lane-facts strong")) == ["1:20", "1:40–1:47", "2:10"]
+    expect tab.texts(css(".lane-facts small")) == ["1 of 4", "3 of 4", "1 of 4"]
+    expect tab.texts(css(".waiting .workout")) == ["Endurance", "Speed"]
+    expect tab.texts(css(".waiting small"))
+      == ["Nobody swimming endurance is within 7 s", "Nobody swimming speed is within 7 s"]
+    expect tab.texts(css(".turn.mine")) == ["2"]
+  })
+}
+
+test "a swimmer joins the waiting list, and only leaves it if they confirm that" with test_tabs {
+  play(() => {
+    id = posted(signed_in("admin"), tuesday(lanes: 1))
+    ann = signed_up(id, "ann", 100)
+    tab = swimmer_at("bo", 130).open_tab("/sessions/{id}")
+    expect tab.is_visible("Your pace is 2:10 per 100 m.") and not tab.is_visible("Withdraw")
+    tab.click("Join the waiting list")
+    tab.click("Withdraw")
+    tab.click("Stay")
+    expect sheet_text(ann, id) == "ann; bo"
+    tab.click("Withdraw")
+    tab.click("Yes, withdraw")
+    expect sheet_text(ann, id) == "ann; "
+  })
+}
+
+test "taking up a slower pace keeps the workout that was chosen" with test_tabs {
+  play(() => {
+    id = posted(signed_in("admin"), tuesday())
+    ann = signed_up(id, "ann", 100, workout: :speed)
+    tab = ann.open_tab("/sessions/{id}")
+    expect tab.is_checked("Speed Lane 1") and tab.texts(css(".my-place button")) == ["Withdraw"]
+    log_pace(ann, 104)
+    tab.reload()
+    expect tab.texts(css(".swimmer")) == ["ann 1:40 · you"]
+    tab.click("Use my new pace")
+    expect tab.texts(css(".swimmer")) == ["ann 1:44 · you"]
+    expect tab.texts(css(".lane .workout")) == ["Speed"]
+  })
+}
+
+test "a trial that will be 91 days old on the day isn't offered" with test_tabs {
+  play(() => {
+    (id, (ann, _)) = (posted(signed_in("admin"), tuesday()), invited("ann"))
+    log_pace(ann, 100, swum_on: "2026-12-01")
+    tab = ann.open_tab("/sessions/{id}")
+    expect tab.is_visible("Log trial") and not tab.is_visible("Sign up")
+    log_pace(ann, 100, swum_on: "2026-12-02")
+    tab.reload()
+    expect tab.is_visible("Sign up") and not tab.is_visible("Log trial")
+  })
+}
+
+test "only a coach has a coach's controls, and a canceled session has none at all" with test_tabs {
+  play(() => {
+    coach = signed_in("admin")
+    id = posted(coach, tuesday(lanes: 1))
+    (ann, _) = (signed_up(id, "ann", 100), signed_up(id, "bo", 130))
+    (office, tab) = (coach.open_tab("/sessions/{id}"), ann.open_tab("/sessions/{id}"))
+    for control in ["Manage", "See the lanes", "People"] {
+      expect office.is_visible(control) and not tab.is_visible(control)
+    }
+
+    office.click("Manage")
+    office.click("Cancel the session")
+    office.click("Keep it")
+    expect ann.send(Server.board.show(id)).stage is :open
+    office.click("Manage")
+    office.click("Cancel the session")
+    office.click("Yes, cancel it")
+    expect not office.is_visible("Manage") and not office.is_visible("See the lanes")
+    expect coach.send(Server.more_room.preview(id)) is none
+    expect becomes_true(15s, () => tab.is_visible("This session has been canceled."))
+    expect not tab.is_visible("Withdraw") and tab.count(css(".choice")) == 0
+    tab.visit("/")
+    expect tab.texts(css(".standing")) == ["Canceled"]
+  })
+}
+
+test "a coach can take off someone who is waiting" with test_tabs {
+  play(() => {
+    coach = signed_in("admin")
+    id = posted(coach, tuesday(lanes: 1))
+    _ = (signed_up(id, "ann", 100), signed_up(id, "bo", 130))
+    tab = coach.open_tab("/sessions/{id}")
+    tab.click("Manage")
+    tab.click("Take someone off")
+    tab.type("Swimmer", "bo")
+    tab.click("Take off")
+    expect sheet_text(coach, id) == "ann; " and not tab.is_visible("With one more lane")
   })
 }

@@ -41,3 +41,30 @@ test "a lane isn't added by a swimmer, or from a preview that's out of date" {
     expect coach.send(Server.more_room.preview(posted(coach, tuesday(lanes: 10)))) is none
   })
 }
+
+test "the preview gives each person's workout and pace, and adds nothing until it's accepted"
+    with test_tabs {
+  play(() => {
+    coach = signed_in("admin")
+    id = posted(coach, tuesday(lanes: 1, per_lane: 4))
+    _ = signed_up(id, "ann", 100)
+    for (name, pace) in [("bo", 84), ("cy", 130), ("di", 80), ("ed", 88)] {
+      _ = signed_up(id, name, pace, workout: :speed)
+    }
+
+    tab = coach.open_tab("/sessions/{id}")
+    expect tab.is_visible("3 more could swim.")
+    expect tab.texts(css(".one-more-lane .number")) == ["1:24", "1:20", "1:28"]
+    expect tab.texts(css(".one-more-lane .workout")) == ["Speed", "Speed", "Speed"]
+    tab.click("See the lanes")
+    expect tab.is_visible("The pool with 2 lanes")
+    shown = tab.texts(css(".pool-preview .swimmer"))
+    expect shown == ["di 1:20", "bo 1:24", "ed 1:28", "ann 1:40"]
+    tab.click("Not now")
+    expect sheet_text(coach, id) == "ann; bo cy di ed"
+
+    tab.click("See the lanes")
+    tab.click("Add the lane")
+    expect tab.texts(css(".swimmer")) == shown and not tab.is_visible("Add the lane")
+  })
+}
