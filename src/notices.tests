@@ -3,6 +3,7 @@ import server/scenarios { Checkpoint, checkpoint, last_as_reply, wait }
 import ./account { signed_in }
 import ./board
 import ./main { play }
+import ./people { id_of }
 import ./planning { clock, posted, tuesday }
 import ./sign_ups { signed_up }
 
@@ -32,5 +33,21 @@ test "swimmers are mailed about just the changes that affect them" with scenario
     coach.send(Server.planning.cancel(Seen.of(shown.slot)))
     expect mail_to("cy", since).contains("taken you off")
       and mail_to("bo", since).contains("canceled")
+  })
+}
+
+test "a change of pool is mailed, but not to someone who has been disabled" with scenarios {
+  play(() => {
+    coach = signed_in("admin")
+    id = posted(coach, tuesday())
+    _ = (signed_up(id, "ann", 100), signed_up(id, "bo", 100))
+    since = checkpoint()
+    coach.send(Server.people.set_disabled(id_of(coach, "bo"), true))
+    var moved = tuesday()
+    moved.plan.pool = "The lido"
+    _ = coach.send(Server.planning.update(id, Edit.of(tuesday(), moved)))
+    mail = mail_to("ann", since)
+    expect mail.contains("has moved") and mail.contains("The lido")
+    expect mail_to("bo", since) == ""
   })
 }

@@ -1,12 +1,16 @@
+import calls { Seen }
 import test_tabs { open_tab }
-import server/scenarios { TestClient, anonymous, becomes_true, checkpoint }
+import server/scenarios { TestClient, anonymous, becomes_true, checkpoint, wait }
 import ./account { join_by_form, joined, mailed_code, signed_in }
 import ./main { play }
 import ./people
 import ./planning { posted, tuesday }
 import ./reset
 import ./roles { Role }
-import ./sign_ups { sheet_text, signed_up }
+import ./sign_ups { entering, sheet_text, signed_up }
+import ./trials { swimmer_at }
+import ./schedule
+import ./board
 
 // Returns someone whom the admin has invited, and their account's id.
 pub fn invited(name: Str, role: Role = :swimmer) -> (TestClient, Text) {
@@ -98,5 +102,53 @@ test "a disabled swimmer's place goes to someone who is waiting" with scenarios 
     _ = (signed_up(id, "ann", 100), signed_up(id, "bo", 130))
     admin.send(Server.people.set_disabled(id_of(admin, "ann"), true))
     expect sheet_text(admin, id) == "bo; "
+  })
+}
+
+test "disabling someone takes them off every open sheet, and no other" with scenarios {
+  play(() => {
+    (admin, ann) = (signed_in("admin"), swimmer_at("ann", 100))
+    _ = admin.send(Server.planning.post("Europe/London", tuesday(), 4))
+    ids = admin.send(Server.schedule.upcoming()).map(it => it.id)
+    for id in ids { ann.send(entering(ann, id)) }
+    admin.send(Server.planning.cancel(Seen.of(admin.send(Server.board.show(ids[1])).slot)))
+    wait(34h + 10m)  // The first is now being swum.
+    admin.send(Server.people.set_disabled(id_of(admin, "ann"), true))
+    expect ids.map(id => sheet_text(admin, id)) == ["ann; ", "ann; ", "; ", "; "]
+  })
+}
+
+test "a coach turns a newcomer away, enables them again, and withdraws an invitation"
+    with scenarios, test_tabs {
+  play(() => {
+    ((coach, _), mal) = (invited("cy", :coach), joined("mal"))
+    coach.send(Server.people.invite("di", "di@example.com", :swimmer))
+    office = coach.open_tab("/people")
+    office.click("Turn mal@example.com away")
+    expect mal.send(Server.account.my_name()) fails e and e.kind is :signed_out
+    expect not office.is_visible("Asking to join")
+    office.click("Manage mal@example.com")
+    office.click("Enable")
+    expect office.is_visible("Asking to join")
+    expect signed_in("mal").send(Server.account.is_newcomer())
+
+    office.click("Manage di@example.com")
+    office.click("Withdraw the invitation")
+    expect not coach.send(Server.people.list()).any(it => it.name == "di")
+  })
+}
+
+test "a coach is only offered what they may do, and is asked before disabling someone"
+    with scenarios, test_tabs {
+  play(() => {
+    ((coach, _), (ann, _)) = (invited("cy", :coach), invited("ann"))
+    office = coach.open_tab("/people")
+    expect not office.is_visible("Manage admin@example.com")
+      and not office.is_visible("Manage cy@example.com")
+    office.click("Manage ann@example.com")
+    expect not office.is_visible("Make coach")
+    office.click("Disable")
+    office.click("Cancel")
+    expect ann.send(Server.account.me()).name == "ann"
   })
 }

@@ -1,6 +1,6 @@
-import test_tabs { css }
+import test_tabs { BrowserTab, css, open_blank_tab }
 import server/scenarios { TestClient }
-import ./account { joined, signed_in }
+import ./account { joined, sign_in_by_form, signed_in }
 import ./board
 import ./main { play }
 import ./planning
@@ -138,5 +138,53 @@ test "an edit keeps chosen workouts, and stops a sign-up for the old time" with 
     edited.plan.offers = [Offer { workout: :speed }]
     expect coach.send(Server.planning.update(id, Edit.of(moved, edited))) fails e
       and e.message.contains("has to stay")
+  })
+}
+
+// Signs the admin in on a device that's in this zone.
+fn tab_in(time_zone: Str, address: Str) -> BrowserTab {
+  tab = open_blank_tab(browser: time_zone)
+  tab.set_time_zone(time_zone)
+  tab.visit(address)
+  sign_in_by_form(tab, "admin", "a-password")
+  tab
+}
+
+test "the form saves each limit as it was typed, and the time by the device's clock"
+    with scenarios, test_tabs {
+  play(() => {
+    coach = signed_in("admin")
+    tab = tab_in("Asia/Tokyo", "/post")
+    tab.type("Lanes", "3")
+    tab.type("Swimmers per lane", "6")
+    tab.type("Widest pace gap", "8")
+    tab.type("Minutes", "45")
+    tab.click("Remove technique")
+    expect tab.is_disabled("Remove endurance")
+    tab.type("Repeat", "Weekly, for 12 weeks")
+    tab.click("Post")
+    listed = coach.send(Server.schedule.upcoming())
+    expect listed.size == 12 and listed[0].plan.minutes == 45
+    expect listed.all(it => it.limits == Limits { lanes: 3, per_lane: 6, gap: 8 })
+    id = listed[0].id
+    expect "{coach.send(Server.board.show(id)).slot.starts}".starts_with("2027-03-02T10:00:00")
+
+    tab.visit("/sessions/{id}/edit")
+    tab.type("Start", "18:30")
+    tab.click("Save")
+    expect "{coach.send(Server.board.show(id)).slot.starts}".starts_with("2027-03-02T09:30:00")
+  })
+}
+
+test "a session isn't canceled if it has moved since the coach saw it" with scenarios {
+  play(() => {
+    coach = signed_in("admin")
+    id = posted(coach, tuesday())
+    canceling = Server.planning.cancel(Seen.of(coach.send(Server.board.show(id)).slot))
+    var moved = tuesday()
+    moved.plan.pool = "The lido"
+    _ = coach.send(Server.planning.update(id, Edit.of(tuesday(), moved)))
+    expect coach.send(canceling) fails e and e.message.contains("changed")
+    expect coach.send(Server.board.show(id)).stage is :open
   })
 }

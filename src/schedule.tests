@@ -47,3 +47,26 @@ test "a session is listed until it ends, and is then among the past ones" with t
       and not tab.is_visible("Log trial")
   })
 }
+
+test "a listing has each workout, a dot for each place, and your own turn" with test_tabs {
+  play(() => {
+    id = posted(signed_in("admin"), tuesday(lanes: 1, per_lane: 3))
+    (_, bo, _) = (signed_up(id, "ann", 100), signed_up(id, "bo", 130), signed_up(id, "cy", 80))
+    tab = bo.open_tab("/")
+    expect tab.texts(css(".about .workout")) == ["Endurance", "Speed"]
+    expect tab.count(css(".small-pool i")) == 3
+    expect tab.texts(css(".occupancy small")) == ["1 swimming, 2 waiting"]
+    expect tab.texts(css(".standing")) == ["Waiting, number 1"]
+  })
+}
+
+test "past sessions are listed with the latest first" with test_tabs {
+  play(() => {
+    coach = signed_in("admin")
+    var wednesday = tuesday()
+    wednesday.plan.date = day("2027-03-03")
+    _ = (posted(coach, wednesday), posted(coach, tuesday()))
+    wait(60h)
+    expect coach.open_tab("/past").texts(css("time")) == ["Wed 3 Mar", "Tue 2 Mar"]
+  })
+}

@@ -1,5 +1,5 @@
 import test_tabs { css }
-import server/scenarios { TestClient }
+import server/scenarios { TestClient, wait }
 import ../share/swimming { TrialTime }
 import ./account { signed_in }
 import ./main { play }
@@ -66,5 +66,29 @@ test "the coach's roster has each swimmer's latest pace" with scenarios, test_ta
     log_pace(ann, 90, swum_on: "2027-01-01")
     cells = signed_in("admin").open_tab("/people").texts(css("tbody td"))
     expect cells.has("1:45") and cells.has("Feb 20, 2027") and not cells.has("1:30")
+  })
+}
+
+test "a trial is compared with the one just before it, and is only deleted if that's confirmed"
+    with scenarios, test_tabs {
+  play(() => {
+    ann = swimmer_at("ann", 100)
+    log_pace(ann, 110, swum_on: "2027-01-01")
+    tab = ann.open_tab("/pace")
+    tab.type("400 m time", "6:49")
+    tab.click("Log trial")
+    expect tab.is_visible("9 s slower than before") and tab.value("400 m time") == ""
+    tab.click("Delete 6:49 on Mar 1, 2027")
+    tab.click("Cancel")
+    expect ann.send(Server.trials.mine()).size == 3
+  })
+}
+
+test "a tab that's left open overnight suggests the new day" with scenarios, test_tabs {
+  play(() => {
+    tab = invited("ann").0.open_tab("/pace")
+    expect tab.value("Swum on") == "2027-03-01"
+    wait(16h)
+    expect tab.value("Swum on") == "2027-03-02"
   })
 }
