@@ -118,7 +118,10 @@ test "a pool of three lanes shows each lane's range, and who is waiting for what
     expect tab.texts(css(".waiting .workout")) == ["Endurance", "Speed"]
     expect tab.texts(css(".waiting small"))
       == ["Nobody swimming endurance is within 7 s", "Nobody swimming speed is within 7 s"]
-    expect tab.texts(css(".turn.mine")) == ["2"]
+    expect tab.texts(css(".turn.mine")) == ["2"] and tab.is_visible("2 waiting")
+    expect tab.texts(css(".choice")) == ["Endurance Waiting list", "Speed Waiting list"]
+    expect tab.texts(css(".main-sets p")) == ["3 × 800", "The coach will give the set on the day."]
+    expect signed_in("di").open_tab("/sessions/{id}").is_visible("You're in lane 3")
   })
 }
 
@@ -162,6 +165,18 @@ test "a trial that will be 91 days old on the day isn't offered" with test_tabs 
     log_pace(ann, 100, swum_on: "2026-12-02")
     tab.reload()
     expect tab.is_visible("Sign up") and not tab.is_visible("Log trial")
+  })
+}
+
+test "someone who has deleted their trial can still withdraw" with test_tabs {
+  play(() => {
+    id = posted(signed_in("admin"), tuesday())
+    ann = signed_up(id, "ann", 100)
+    ann.send(Server.trials.delete(ann.send(Server.trials.mine())[0].id))
+    tab = ann.open_tab("/sessions/{id}")
+    tab.click("Withdraw")
+    tab.click("Yes, withdraw")
+    expect sheet_text(ann, id) == "; "
   })
 }
 

@@ -60,6 +60,7 @@ test "the preview gives each person's workout and pace, and adds nothing until i
     expect tab.is_visible("The pool with 2 lanes")
     shown = tab.texts(css(".pool-preview .swimmer"))
     expect shown == ["di 1:20", "bo 1:24", "ed 1:28", "ann 1:40"]
+    expect tab.texts(css(".pool-preview .lane-facts small")) == ["3 of 4", "1 of 4"]
     tab.click("Not now")
     expect sheet_text(coach, id) == "ann; bo cy di ed"
 

@@ -1,5 +1,5 @@
 import calls { Seen }
-import test_tabs { open_tab }
+import test_tabs { css, open_tab }
 import server/scenarios { TestClient, anonymous, becomes_true, checkpoint, wait }
 import ./account { join_by_form, joined, mailed_code, signed_in }
 import ./main { play }
@@ -127,6 +127,7 @@ test "a coach turns a newcomer away, enables them again, and withdraws an invita
     office.click("Turn mal@example.com away")
     expect mal.send(Server.account.my_name()) fails e and e.kind is :signed_out
     expect not office.is_visible("Asking to join")
+    expect office.texts(css("td .badge")) == ["Invited", "Disabled"]
     office.click("Manage mal@example.com")
     office.click("Enable")
     expect office.is_visible("Asking to join")
@@ -150,5 +151,18 @@ test "a coach is only offered what they may do, and is asked before disabling so
     office.click("Disable")
     office.click("Cancel")
     expect ann.send(Server.account.me()).name == "ann"
+    office.click("Invite someone")
+    expect office.count(css("select[name=role] option")) == 1
+  })
+}
+
+test "an admin makes a swimmer a coach" with scenarios, test_tabs {
+  play(() => {
+    (ann, _) = invited("ann")
+    office = signed_in("admin").open_tab("/people")
+    office.click("Manage ann@example.com")
+    office.click("Make coach")
+    me = ann.send(Server.account.me())
+    expect me.is_coach and not me.is_admin
   })
 }

@@ -1,5 +1,5 @@
 import test_tabs { BrowserTab, css, open_blank_tab }
-import server/scenarios { TestClient }
+import server/scenarios { TestClient, move_clock }
 import ./account { joined, sign_in_by_form, signed_in }
 import ./board
 import ./main { play }
@@ -186,5 +186,13 @@ test "a session isn't canceled if it has moved since the coach saw it" with scen
     _ = coach.send(Server.planning.update(id, Edit.of(tuesday(), moved)))
     expect coach.send(canceling) fails e and e.message.contains("changed")
     expect coach.send(Server.board.show(id)).stage is :open
+  })
+}
+
+test "after a long break, the next session is suggested for tomorrow" with scenarios {
+  play(() => {
+    _ = posted(signed_in("admin"), tuesday())
+    move_clock(24h * 20)
+    expect signed_in("admin").send(Server.planning.suggestion()).plan.date == day("2027-03-22")
   })
 }

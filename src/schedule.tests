@@ -70,3 +70,17 @@ test "past sessions are listed with the latest first" with test_tabs {
     expect coach.open_tab("/past").texts(css("time")) == ["Wed 3 Mar", "Tue 2 Mar"]
   })
 }
+
+test "a listing leads to its own session, and that to its own form" with test_tabs {
+  play(() => {
+    coach = signed_in("admin")
+    var friday = tuesday()
+    (friday.plan.title, friday.plan.date) = ("Friday sprints", day("2027-03-05"))
+    (_, id) = (posted(coach, tuesday()), posted(coach, friday))
+    tab = coach.open_tab("/")
+    tab.click("Friday sprints")
+    tab.click("Manage")
+    tab.click("Edit the session")
+    expect tab.address() == "/sessions/{id}/edit" and tab.value("Date") == "2027-03-05"
+  })
+}

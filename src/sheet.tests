@@ -1,3 +1,4 @@
+import ./grouping
 import ./lanes { at }
 
 // Two lanes of two, with a gap of 10 seconds.
@@ -45,6 +46,16 @@ test "someone who changes workout while waiting keeps their turn, and gets in if
   expect sheet.waiting == [at(91, :technique), at(150)]
   sheet.amend(at(91))
   expect ids(sheet.confirmed) == "90 120 91"
+}
+
+test "the largest pool fills, and a lane that's added admits the next twelve in turn" {
+  var sheet = Sheet { limits: Limits { lanes: 9, per_lane: 12, gap: 60 } }
+  for i in 0..160 { sheet.enter(Swimmer { ..at(90 + i % 60), id: "{i}" }) }
+  expect sheet.confirmed.size == 108
+  sheet.set_limits(Limits { ..sheet.limits, lanes: 10 })
+  expect sheet.everyone().map(it => it.id) == List.filled_by(160, i => "{i}")
+  arranged = grouping.arrange(sheet.confirmed, sheet.limits)
+  expect arranged.map(lane => lane.size) == List.filled(10, 12)
 }
 
 test "the limits can't be tightened past a confirmed swimmer" {

@@ -92,3 +92,21 @@ test "a tab that's left open overnight suggests the new day" with scenarios, tes
     expect tab.value("Swum on") == "2027-03-02"
   })
 }
+
+test "a new trial is only asked for once the latest is over 90 days old" with scenarios, test_tabs {
+  play(() => {
+    (ann, _) = invited("ann")
+    (swum_on, is_stale) = each(("2026-11-30", true), ("2026-12-01", false))
+    log_pace(ann, 100, swum_on: swum_on)
+    expect ann.open_tab("/pace").is_visible("It's time for a new trial") == is_stale
+  })
+}
+
+test "a trial can be logged as soon as its day has begun anywhere" with scenarios {
+  play(() => {
+    (ann, _) = invited("ann")
+    wait(1h)  // It's now just after midnight on Kiritimati.
+    log_pace(ann, 100, swum_on: "2027-03-02")
+    expect ann.send(Server.trials.mine()).size == 1
+  })
+}
