@@ -7,34 +7,45 @@ A sign-up sheet for a triathlon club's pool sessions. The coach posts a session 
 Then open http://127.0.0.1:8081 and sign in as that admin, who is also a coach. Others create an account, and a coach lets them in under People. `stet run` prints the mail that it would send, and needs Node 22.15 or later. Any admin can demote or disable another.
 
 ## What's proved
-These are proved of the functions that group swimmers and edit a sheet.
-- If the confirmed swimmers fit, each is in exactly one lane. Each lane has one workout and keeps the limits on numbers and pace, and there are no more lanes than the session has. Lanes are in the order of their leaders' paces, and each has its fastest swimmer first. They're of neighbors in pace, so nobody is faster than someone in an earlier lane that does their workout.
-- Swimmers are only said not to fit if no grouping at all would keep the limits.
-- After a sign-up, a change to one, a withdrawal or new limits, the places are just what you get by going down the waiting list once, from the longest-waiting, and admitting each who can be fitted in by then. The rest wait in the same order. A newcomer joins at the end, and someone who changes their entry keeps their place or turn.
-- The sign-up or withdrawal is recorded, and nobody else's pace or workout changes. No other confirmed swimmer loses their place. If the confirmed swimmers fitted before, they still do, and nobody is left waiting who would fit.
-- A newcomer to a sheet is never refused. A changed entry or new limits are refused just when the confirmed swimmers wouldn't fit, and the sheet then stays as it was.
+The proofs are about calls that return, and take the store's word for what it saves. "Fit" means that some grouping keeps the limits, whether or not the app would choose it.
 
-These are proved of the server's calls, when they succeed.
+These are proved of the functions that group swimmers and edit a sheet.
+- If the confirmed swimmers fit, each is in exactly one lane. Each lane has one workout and keeps the limits on numbers and pace, and there are no more lanes than the session has.
+- Lanes are in the order of their leaders' paces, and each has its fastest swimmer first. They're of neighbors in pace, so nobody is faster than someone in an earlier lane that does their workout.
+- Swimmers are said to fit just when they do.
+- After a sign-up, a change to one, a withdrawal or new limits, the places are just what you get by going down the waiting list once, from the longest-waiting, and admitting each who fits by then. The rest wait in the same order. A new sign-up joins at the end, and someone who changes their entry keeps their place or turn.
+- The sign-up or withdrawal is recorded, and nobody else's pace or workout changes. No other confirmed swimmer loses their place. If the confirmed swimmers fitted before, they still do, and nobody is left waiting who would fit.
+- A new sign-up is never refused for lack of room. A changed entry or new limits are refused just when the confirmed swimmers wouldn't fit, and the sheet then stays as it was.
+
+These are proved of the server's calls, when they succeed. That a valid call does succeed is only tested.
 - Signing up saves just that change to the sheet, for the user, with a workout that's offered. The pace is from a trial of their own, swum at most 90 days before the session, and none of theirs is from a later day. Which of two on one day counts is checked on every change.
-- Withdrawing, or a coach's taking someone off, saves just that change to the sheet. Editing a session does nothing to its sheet but apply the new limits.
-- Adding a lane adds exactly one, and admits just the people whom the preview named, whatever has happened since. Straight after a preview it isn't refused as out of date, and gives the very lanes that were shown. Every open session of under 10 lanes has a preview.
+- Withdrawing, or a coach's taking someone off, saves just that change to the sheet. Editing a session does nothing to its sheet but apply the limits that are saved. That those are the ones that were typed is only tested.
+- Adding a lane adds exactly one, and admits just the people whom the preview named, or else it's refused. Straight after a preview it isn't refused as out of date, and gives the very lanes that were shown. Every open session of under 10 lanes has a preview.
 - A session's screen is sent the lanes that the grouping makes of the saved sheet, and the saved waiting list, with each swimmer's own pace and workout.
 
-These are proved of every mutation.
+These are proved of every mutation, including any that's added later.
 - Only a coach can post a session, or change its plan or limits.
 - A session that has started or been canceled never changes.
 - Only you can log or delete your trials.
 - On a new sheet, the confirmed swimmers fit, nobody waits who would, and nobody is listed twice. A change to such a sheet keeps all that true, and sends no confirmed swimmer back to wait.
 
 ## What's checked on every change
-The store refuses any change after which the confirmed swimmers wouldn't fit, someone waiting would, a confirmed swimmer is waiting again, a turn has been jumped, or someone is listed twice, was signed up by another person, or has a new entry that isn't at the pace of their own latest, recent trial.
+The store checks those last four again as it runs. It also refuses any change in which:
+- a turn is jumped, or the waiting list is reordered
+- someone is signed up by another person, or taken off by anyone but themselves or a coach
+- several people leave one sheet, or someone leaves as its limits change
+- a new or changed entry isn't at the pace of that swimmer's latest, recent trial
+- someone is down for a workout that isn't offered
 
 ## What's only tested
 - That no other grouping of neighbors has less friction. Friction counts, for each pair in a lane, the gap between their paces plus one. It's compared with every such grouping of up to seven swimmers. Mixing paces can have less: two lanes of three are 90 95 | 95 95 100, at 19, though 90 100 | 95 95 95 would be 14.
-- Who may see what, the mail to swimmers, races, lost replies and crashes, and all that the page shows.
+- That valid calls are accepted, and that the outcome shown beside each workout is what choosing it gives. src/routes.tests compares the server with a plain model.
+- Races. Four races of three or four people are run in every order, and about 200 times each with the calls close together. Lost replies and crashes are tested too.
+- Who may see what. src/access.tests plays scenes with and without a secret: an email address, a swimmer's trials, the trials before their latest, and a session that a newcomer mustn't see.
+- That disabling someone takes them off every open sheet, the mail to swimmers, the list of sessions, the reasons for waiting, and all that the page shows.
 
 ## Reading the code
-Start with src/lanes.stet, src/grouping.stet and src/sheet.stet, which are pure. src/state.stet has the saved data and its rules, and src/access.stet says who may see it. The page starts in site/src/app.stet. To check it all, run `stet prove --thorough` and `stet test --thorough --scripts`.
+Start with src/lanes.stet, src/grouping.stet and src/sheet.stet, which are pure. src/turns.stet says who should get a place, for the proofs. src/state.stet has the saved data and its rules, and src/access.stet says who may see it. The page starts in site/src/app.stet. To check it all, run `stet prove --thorough` and `stet test --thorough --scripts`.
 
 The page uses Stet's look, data table, dialogs, menus, toasts, avatars and icons. The pool and the waiting list are plain lists, since only the rules may put them in order.
 
