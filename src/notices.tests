@@ -1,5 +1,5 @@
 import calls { Edit, Seen }
-import server/scenarios { Checkpoint, checkpoint, last_as_reply, wait }
+import server/scenarios { Checkpoint, checkpoint, last_as_reply, set_peer, wait }
 import ./account { signed_in }
 import ./board
 import ./main { play }
@@ -11,6 +11,10 @@ fn mail_to(name: Str, since: Checkpoint) -> Text {
   wait(30s)
   sent = since.outgoing_calls("MAIL {name}@example.com")
   if sent.is_empty() { "" } else { copy last_as_reply(sent).body }
+}
+
+fn subjects_to(name: Str, since: Checkpoint) -> List<Text> {
+  since.outgoing_calls("MAIL {name}@example.com").map(mail => Text(mail.header("subject")))
 }
 
 test "swimmers are mailed about just the changes that affect them" with scenarios {
@@ -49,5 +53,22 @@ test "a change of pool is mailed, but not to someone who has been disabled" with
     mail = mail_to("ann", since)
     expect mail.contains("has moved") and mail.contains("The lido")
     expect mail_to("bo", since) == ""
+  })
+}
+
+test "a mail that was held up doesn't offer a place in a session that's been canceled"
+    with scenarios {
+  play(() => {
+    coach = signed_in("admin")
+    id = posted(coach, tuesday(lanes: 1))
+    (ann, _) = (signed_up(id, "ann", 100), signed_up(id, "bo", 130))
+    since = checkpoint()
+    set_peer("smtp", :down)
+    ann.send(Server.sign_ups.withdraw(id))
+    wait(1m)
+    coach.send(Server.planning.cancel(Seen.of(coach.send(Server.board.show(id)).slot)))
+    set_peer("smtp", :ok)
+    wait(5m)
+    expect subjects_to("bo", since) == ["Your session is canceled"]
   })
 }
