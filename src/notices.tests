@@ -1,11 +1,12 @@
 import calls { Edit, Seen }
-import server/scenarios { Checkpoint, checkpoint, last_as_reply, set_peer, wait }
+import server/scenarios { Checkpoint, TestClient, checkpoint, last_as_reply, set_peer, wait }
 import ./account { signed_in }
-import ./board
+import ./board { Board }
 import ./main { play }
 import ./people { id_of }
 import ./planning { clock, posted, tuesday }
-import ./sign_ups { signed_up }
+import ./sign_ups { entering, signed_up }
+import ./trials { log_pace, swimmer_at }
 
 fn mail_to(name: Str, since: Checkpoint) -> Text {
   wait(30s)
@@ -70,5 +71,102 @@ test "a mail that was held up doesn't offer a place in a session that's been can
     set_peer("smtp", :ok)
     wait(5m)
     expect subjects_to("bo", since) == ["Your session is canceled"]
+  })
+}
+
+// ## Whatever happens while the relay is down
+
+// They sign up in this order, for one place. The admin is the coach, who swims too.
+type Who = ann | bo | admin
+
+type Step =
+  | enter(Who)
+  | withdraw(Who)
+  | take_off(Who)
+  | disable(Who)
+  | replan(lanes: Int, is_early: Bool, is_at_lido: Bool)
+  | cancel
+
+fn all_steps() -> List<Step> {
+  var steps: List<Step> = [
+    :replan(lanes: 2, is_early: false, is_at_lido: false),
+    :replan(lanes: 2, is_early: true, is_at_lido: false),
+    :replan(lanes: 3, is_early: false, is_at_lido: true),
+    :cancel,
+  ]
+
+  for who in Who.all {
+    steps.extend([:enter(who), :withdraw(who), :take_off(who), :disable(who)])
+  }
+
+  steps
+}
+
+data Club { id: Text, members: List<TestClient> }
+
+fn Club.new() -> Club {
+  coach = signed_in("admin")
+  log_pace(coach, 100)
+  id = posted(coach, tuesday(lanes: 1, per_lane: 1))
+  members = Who.all.map(who => if who is :admin { copy coach } else { swimmer_at(who.name, 100) })
+  for member in members { member.send(entering(member, id)) }
+  Club { id, members }
+}
+
+fn Club.client(self, who: Who) -> TestClient { @members[Int(who)] }
+fn Club.board(self) -> Board { @client(:admin).send(Server.board.show(@id)) }
+
+fn Club.apply(self, step: Step) {
+  coach = @client(:admin)
+  match step {
+    :enter(who) => @client(who).send(entering(coach, @id))
+    :withdraw(who) => @client(who).send(Server.sign_ups.withdraw(@id))
+    :take_off(who) => coach.send(Server.planning.take_off(@id, id_of(coach, who.name)))
+    :disable(who) => coach.send(Server.people.set_disabled(id_of(coach, who.name), true))
+    :replan(lanes, is_early, is_at_lido) => {
+      var details = tuesday(lanes: lanes, per_lane: 1)
+      if is_early { details.plan.start = clock("06:05") }
+      if is_at_lido { details.plan.pool = "The lido" }
+      was = coach.send(Server.planning.details_of(@id))
+      _ = coach.send(Server.planning.update(@id, Edit.of(was, details)))
+    }
+    :cancel => coach.send(Server.planning.cancel(Seen.of(@board().slot)))
+  }
+}
+
+// What a swimmer needs to know, to turn up just when there's a place for them.
+type Status = absent | canceled | waiting | confirmed
+
+fn status_of(who: Who, shown: Board) -> Status {
+  is_confirmed = shown.lanes.flatten().any(entry => entry.name.lower_ascii() == who.name)
+  is_waiting = shown.waiting.any(waiter => waiter.entry.name.lower_ascii() == who.name)
+  if not is_confirmed and not is_waiting { return :absent }
+  if shown.stage is :canceled { :canceled } else if is_confirmed { :confirmed } else { :waiting }
+}
+
+table is_true(subject: Str, status: Status) -> Bool {
+  "You have a place"                    | :confirmed             => true
+  "A coach has taken you off the sheet" | :absent                => true
+  "Your session has moved"              | :waiting or :confirmed => true
+  "Your session is canceled"            | :canceled              => true
+  _                                     | _                      => false
+}
+
+test "after any two steps, every mail is true when it's sent" with scenarios {
+  steps = [all_steps()[each(0..16)], all_steps()[each(0..16)]]
+  play(() => {
+    club = Club()
+    since = checkpoint()
+    set_peer("smtp", :down, optional: true)
+    for step in steps {
+      club.apply(step) catch e { expect e.kind is :invalid | :forbidden | :signed_out }
+    }
+
+    set_peer("smtp", :ok, optional: true)
+    wait(1m)
+    shown = club.board()
+    for who in Who.all {
+      for subject in subjects_to(who.name, since) { expect is_true(subject, status_of(who, shown)) }
+    }
   })
 }
