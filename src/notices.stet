@@ -15,8 +15,29 @@ table News  | subject: Str {
   canceled  | "Your session is canceled"
 }
 
-data Notice { swimmer_id: Text, session_id: Text, subject: Text }
-Notice is Json { is_saved = true }
+News is Json
+
+data Notice { swimmer_id: Text, session_id: Text, news: News }
+
+Notice is Json {
+  is_saved = true
+  version = 2
+
+  fn upgrade(take old: NoticeV1) -> Notice {
+    news: News = match old.subject {
+      "You have a place" => :admitted
+      "A coach has taken you off the sheet" => :taken_off
+      "Your session is canceled" => :canceled
+      else => :moved
+    }
+
+    Notice { swimmer_id: old.swimmer_id, session_id: old.session_id, news }
+  }
+}
+
+// An earlier release may have left some of these in the queue, each with one of four subjects.
+data NoticeV1 { swimmer_id: Text, session_id: Text, subject: Text }
+NoticeV1 is Json
 
 data Notices {}
 
@@ -31,11 +52,7 @@ pub fn save_and_tell(edit db: State, edit tx: Tx, id: Str, changed: Session) {
   for swimmer in was.sheet.everyone() {
     if swimmer.id == tx.user_id { continue }
     news = news_for(swimmer.id, was, changed) else continue
-    Notices {}.add(edit tx, id, Notice {
-      swimmer_id: swimmer.id,
-      session_id: id,
-      subject: news.subject,
-    })
+    Notices {}.add(edit tx, id, Notice { swimmer_id: swimmer.id, session_id: id, news })
   }
 
   db.sessions.put(id, changed)
@@ -51,6 +68,17 @@ fn news_for(swimmer_id: Str, was: Session, now: Session) -> News? {
   if now.starts != was.starts or now.plan.pool != was.plan.pool { :moved } else { none }
 }
 
+// Notices are retried in any order, so a later change may have overtaken one.
+fn Notice.is_still_true(self, session: Session) -> Bool {
+  is_listed = session.sheet.find(@swimmer_id) is not none
+  match @news {
+    :admitted => session.sheet.is_confirmed(@swimmer_id) and not session.is_canceled
+    :taken_off => not is_listed
+    :moved => is_listed and not session.is_canceled
+    :canceled => true
+  }
+}
+
 // Sends the notices until the server stops.
 pub fn send_all() {
   Notices {}.run_calls(database, :one_peer, job => send(job.value))
@@ -60,15 +88,18 @@ fn send(notice: Notice) {
   member = database.members().get(notice.swimmer_id) else return
   if member.disabled { return }
   address = smtp.Address.parse_international(member.name) else return
-  plan = database.state().sessions.get(notice.session_id)?.plan else return
+  session =
+    database.state().sessions.get(notice.session_id) else panic("a session is never deleted")
+  if not notice.is_still_true(session) { return }
+  (plan, subject) = (session.plan, notice.news.subject)
   start: Text = "{plan.start.hour}:{plan.start.minute.zero_pad(2)}"
   link: Href = "{mail_settings.site_url()}/sessions/{notice.session_id}"
   mailer = mail_settings.mailer()
   message = smtp.Mail {
     sender: smtp.Mailbox { name: "", address: mailer.sender },
     to: [smtp.Mailbox { name: "", address }],
-    subject: notice.subject,
-    text: "{notice.subject}.\n\n{plan.title}\n{plan.date} at {start}\n{plan.pool}\n\n{link}\n",
+    subject,
+    text: "{subject}.\n\n{plan.title}\n{plan.date} at {start}\n{plan.pool}\n\n{link}\n",
   }
 
   with mail.Transport = mailer.relay { jobs.require_sent(mail.try_send("", message)) }

@@ -74,6 +74,18 @@ test "a mail that was held up doesn't offer a place in a session that's been can
   })
 }
 
+test "a notice that an earlier release queued keeps its news" {
+  (subject, news) = each(
+    ("You have a place", News.admitted),
+    ("A coach has taken you off the sheet", News.taken_off),
+    ("Your session has moved", News.moved),
+    ("Your session is canceled", News.canceled),
+  )
+
+  saved = json.fill(`{"swimmer_id": "ann", "session_id": "1", "subject": ?}`, subject)
+  expect json.decode_saved<Notice>(saved) == Notice { swimmer_id: "ann", session_id: "1", news }
+}
+
 // ## Whatever happens while the relay is down
 
 // They sign up in this order, for one place. The admin is the coach, who swims too.
