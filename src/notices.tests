@@ -74,6 +74,34 @@ test "a mail that was held up doesn't offer a place in a session that's been can
   })
 }
 
+test "someone who gets a place as the session is moved is told both" with scenarios {
+  play(() => {
+    coach = signed_in("admin")
+    id = posted(coach, tuesday(lanes: 1))
+    _ = (signed_up(id, "ann", 100), signed_up(id, "bo", 130))
+    since = checkpoint()
+    var moved = tuesday(lanes: 2)
+    moved.plan.pool = "The lido"
+    _ = coach.send(Server.planning.update(id, Edit.of(tuesday(lanes: 1), moved)))
+    wait(30s)
+    expect subjects_to("bo", since).sorted() == ["You have a place", "Your session has moved"]
+  })
+}
+
+test "a coach who is waiting is told of the place that they get by disabling someone"
+    with scenarios {
+  play(() => {
+    coach = signed_in("admin")
+    id = posted(coach, tuesday(lanes: 1))
+    _ = signed_up(id, "ann", 100)
+    log_pace(coach, 130)
+    coach.send(entering(coach, id))
+    since = checkpoint()
+    coach.send(Server.people.set_disabled(id_of(coach, "ann"), true))
+    expect mail_to("admin", since).contains("You have a place")
+  })
+}
+
 test "a notice that an earlier release queued keeps its news" {
   (subject, news) = each(
     ("You have a place", News.admitted),
