@@ -5,7 +5,7 @@ import ./board { Board }
 import ./main { play }
 import ./people { id_of }
 import ./planning { clock, posted, tuesday }
-import ./sign_ups { entering, signed_up }
+import ./sign_ups { Slot, entering, signed_up }
 import ./trials { log_pace, swimmer_at }
 
 fn mail_to(name: Str, since: Checkpoint) -> Text {
@@ -192,21 +192,56 @@ table is_true(subject: Str, status: Status) -> Bool {
   _                                     | _                      => false
 }
 
-test "after any two steps, every mail is true when it's sent" with scenarios {
+// Whoever takes a step on the session's screen sees how it ends.
+fn Step.watcher(self) -> Who? {
+  match self {
+    :enter(who) | :withdraw(who) => who
+    :take_off(_) | :replan(_, _, _) | :cancel => :admin
+    :disable(_) => none
+  }
+}
+
+// What a swimmer last saw or was told.
+data Belief { status: Status, slot: Slot }
+
+fn Belief.new(who: Who, shown: Board) -> Belief {
+  Belief { status: status_of(who, shown), slot: shown.slot }
+}
+
+test "after any two steps, each mail is true, and everyone knows whether and where to swim"
+    with scenarios {
   steps = [all_steps()[each(0..16)], all_steps()[each(0..16)]]
   play(() => {
     club = Club()
+    var beliefs = Who.all.map(who => Belief(who, club.board()))
     since = checkpoint()
     set_peer("smtp", :down, optional: true)
     for step in steps {
-      club.apply(step) catch e { expect e.kind is :invalid | :forbidden | :signed_out }
+      club.apply(step) catch e {
+        expect e.kind is :invalid | :forbidden | :signed_out
+        continue
+      }
+
+      if step.watcher() is some(who) { beliefs[Int(who)] = Belief(who, club.board()) }
     }
 
     set_peer("smtp", :ok, optional: true)
     wait(1m)
-    shown = club.board()
     for who in Who.all {
-      for subject in subjects_to(who.name, since) { expect is_true(subject, status_of(who, shown)) }
+      truth = Belief(who, club.board())
+      edit belief = beliefs[Int(who)]
+      for subject in subjects_to(who.name, since) {
+        expect is_true(subject, truth.status)
+        if subject.contains("moved") {
+          belief.slot = truth.slot
+        } else {
+          belief.status = truth.status
+        }
+      }
+
+      if who is not :admin and steps.has(:disable(who)) { continue }
+      expect belief.status == truth.status
+      if truth.status is :waiting | :confirmed { expect belief.slot == truth.slot }
     }
   })
 }
