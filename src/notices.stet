@@ -1,4 +1,4 @@
-// Tells swimmers by mail when someone else's change affects them.
+// Tells swimmers by mail when a change affects them.
 import json { Json }
 import smtp
 import server/jobs
@@ -50,22 +50,27 @@ Notices is jobs.Queue {
 pub fn save_and_tell(edit db: State, edit tx: Tx, id: Str, changed: Session) {
   was = db.sessions.get(id) else panic("only a saved session is changed")
   for swimmer in was.sheet.everyone() {
-    if swimmer.id == tx.user_id { continue }
-    news = news_for(swimmer.id, was, changed) else continue
-    Notices {}.add(edit tx, id, Notice { swimmer_id: swimmer.id, session_id: id, news })
+    for news in news_for(swimmer.id, was, changed) {
+      // People know what they've done, but a coach may not see that it has let them in too.
+      is_side_effect = news is :admitted and changed.sheet.confirmed.has(swimmer)
+      if swimmer.id == tx.user_id and not is_side_effect { continue }
+      Notices {}.add(edit tx, id, Notice { swimmer_id: swimmer.id, session_id: id, news })
+    }
   }
 
   db.sessions.put(id, changed)
 }
 
-fn news_for(swimmer_id: Str, was: Session, now: Session) -> News? {
-  if now.is_canceled { return :canceled }
-  if now.sheet.find(swimmer_id) is none { return :taken_off }
+fn news_for(swimmer_id: Str, was: Session, now: Session) -> List<News> {
+  if now.is_canceled { return [:canceled] }
+  if now.sheet.find(swimmer_id) is none { return [:taken_off] }
+  var news = List<News>()
   if now.sheet.is_confirmed(swimmer_id) and not was.sheet.is_confirmed(swimmer_id) {
-    return :admitted
+    news.push(:admitted)
   }
 
-  if now.starts != was.starts or now.plan.pool != was.plan.pool { :moved } else { none }
+  if now.starts != was.starts or now.plan.pool != was.plan.pool { news.push(:moved) }
+  news
 }
 
 // Notices are retried in any order, so a later change may have overtaken one.

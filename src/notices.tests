@@ -5,7 +5,7 @@ import ./board { Board }
 import ./main { play }
 import ./people { id_of }
 import ./planning { clock, posted, tuesday }
-import ./sign_ups { Slot, entering, signed_up }
+import ./sign_ups { Slot, entering, sheet_text, signed_up }
 import ./trials { log_pace, swimmer_at }
 
 fn mail_to(name: Str, since: Checkpoint) -> Text {
@@ -99,6 +99,16 @@ test "a coach who is waiting is told of the place that they get by disabling som
     since = checkpoint()
     coach.send(Server.people.set_disabled(id_of(coach, "ann"), true))
     expect mail_to("admin", since).contains("You have a place")
+  })
+}
+
+test "nobody is mailed about a place that they get by changing their own sign-up" with scenarios {
+  play(() => {
+    id = posted(signed_in("admin"), tuesday(lanes: 1))
+    (ann, bo) = (signed_up(id, "ann", 100), signed_up(id, "bo", 100, workout: :speed))
+    since = checkpoint()
+    bo.send(entering(bo, id))
+    expect sheet_text(ann, id) == "ann bo; " and mail_to("bo", since) == ""
   })
 }
 
