@@ -8,7 +8,7 @@ import ./planning { posted, tuesday }
 import ./reset
 import ./roles { Role }
 import ./sign_ups { entering, sheet_text, signed_up }
-import ./trials { swimmer_at }
+import ./trials { log_pace, swimmer_at }
 import ./schedule
 import ./board
 
@@ -164,5 +164,22 @@ test "an admin makes a swimmer a coach" with scenarios, test_tabs {
     office.click("Make coach")
     me = ann.send(Server.account.me())
     expect me.is_coach and not me.is_admin
+  })
+}
+
+test "turning someone away is refused once another coach has let them in"
+    with scenarios, test_tabs {
+  play(() => {
+    (admin, ann) = (signed_in("admin"), joined("ann"))
+    id = posted(admin, tuesday())
+    office = invited("cy", :coach).0.open_tab("/people")
+    office.set_network(:late_request(5s))
+    office.click("Turn ann@example.com away")
+    admin.send(Server.people.let_in(id_of(admin, "ann")))
+    log_pace(ann, 100)
+    ann.send(entering(ann, id))
+    wait(20s)
+    expect sheet_text(admin, id) == "ann; "
+    expect office.screen().contains("They've just been let in.")
   })
 }
