@@ -183,3 +183,44 @@ test "turning someone away is refused once another coach has let them in"
     expect office.screen().contains("They've just been let in.")
   })
 }
+
+type Outsider = asking | turned_away | invited
+
+// Disabling is the only decision here that may cost someone a place, and it asks first.
+test "no button that's pressed for an outsider shuts out the member that they've since become"
+    with scenarios, test_tabs {
+  play(() => {
+    (admin, since) = (signed_in("admin"), checkpoint())
+    id = posted(admin, tuesday())
+    outsider = each(Outsider.asking, Outsider.turned_away, Outsider.invited)
+    if outsider is :invited {
+      admin.send(Server.people.invite("ann", "ann@example.com", :swimmer))
+    } else {
+      _ = joined("ann")
+    }
+
+    ann_id = id_of(admin, "ann")
+    if outsider is :turned_away { admin.send(Server.people.set_disabled(ann_id, true)) }
+
+    // This finds the buttons on the screen, so it covers any that are added.
+    office = admin.open_tab("/people")
+    is_in_menu = outsider is not :asking or each(false, true)
+    if is_in_menu { office.click("Manage ann@example.com") }
+    buttons: Literal = if is_in_menu { "[role=menuitem]" } else { ".list button" }
+    labels = office.texts(css(buttons))
+    office.set_network(:late_request(10s))
+    office.click(css(buttons, text: labels[each(0..labels.size)]))
+
+    if outsider is :invited {
+      anonymous().send(Server.reset.set_password(mailed_code("ann", since), "a-password"))
+    }
+
+    admin.send(Server.people.set_disabled(ann_id, false))
+    admin.send(Server.people.let_in(ann_id))
+    ann = signed_in("ann")
+    log_pace(ann, 100)
+    ann.send(entering(ann, id))
+    wait(30s)
+    expect sheet_text(admin, id) == "ann; " and ann.send(Server.account.me()).name == "ann"
+  })
+}
