@@ -120,7 +120,7 @@ fn try_writes(outsiders: [TestClient], session_id: Str) {
 // List what a lower role may use after `except`, so that a route that's added later is refused too.
 const only_for_admins = """
   /_calls/people/* except /_calls/people/list /_calls/people/invite /_calls/people/withdraw
-  /_calls/people/set_disabled /_calls/people/let_in
+  /_calls/people/set_disabled /_calls/people/let_in /_calls/people/turn_away
   """
 
 const only_for_members = """

@@ -97,6 +97,16 @@ export mutation let_in(staff: Staff, edit _db: State, edit tx: Tx, id: Text) {
   members.set_role(edit tx, id, Role.swimmer.rank(), members.as_staff(staff), database)
 }
 
+// This is refused if they've been let in since, as they may have places to lose by now.
+export mutation turn_away(staff: Staff, edit _db: State, edit tx: Tx, id: Text) {
+  rank = tx.members.get(id)?.role else fail calls.not_found("That account has gone.")
+  if rank != Role.newcomer.rank() {
+    fail calls.invalid("They've just been let in. To keep them out, disable their account.")
+  }
+
+  members.disable(edit tx, id, members.as_staff(staff), database)
+}
+
 fn check_may_give(staff: Staff, role: Role) {
   roles.check_is_admin(staff.role)
   if role is :newcomer {

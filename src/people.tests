@@ -208,8 +208,10 @@ test "no button that's pressed for an outsider shuts out the member that they've
     if is_in_menu { office.click("Manage ann@example.com") }
     buttons: Literal = if is_in_menu { "[role=menuitem]" } else { ".list button" }
     labels = office.texts(css(buttons))
-    office.set_network(:late_request(10s))
-    office.click(css(buttons, text: labels[each(0..labels.size)]))
+    label = labels[each(0..labels.size)]
+    office.set_network(:late_request(10s), optional: label == "Disable")
+    office.click(css(buttons, text: label))
+    expect office.is_visible("Yes, disable") == (label == "Disable")
 
     if outsider is :invited {
       anonymous().send(Server.reset.set_password(mailed_code("ann", since), "a-password"))
