@@ -219,3 +219,26 @@ test "a coach can take off someone who is waiting" with test_tabs {
     expect sheet_text(coach, id) == "ann; " and not tab.is_visible("With one more lane")
   })
 }
+
+test "a coach who takes someone off can tell two swimmers of one name apart" with test_tabs {
+  play(() => {
+    coach = signed_in("admin")
+    id = posted(coach, tuesday(lanes: 1))
+    _ = signed_up(id, "ann", 100)
+    for (name, pace) in [("sam1", 100), ("sam2", 130)] {
+      (sam, _) = invited(name, shown_as: "Sam Lee")
+      log_pace(sam, pace)
+      sam.send(entering(sam, id))
+    }
+
+    tab = coach.open_tab("/sessions/{id}")
+    tab.click("Manage")
+    tab.click("Take someone off")
+    expect tab.texts(css("option")) == [
+      "Choose someone",
+      "Sam Lee (lane 1, sam1@example.com)",
+      "Sam Lee (waiting, sam2@example.com)",
+      "ann (lane 1, ann@example.com)",
+    ]
+  })
+}
