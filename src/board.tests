@@ -1,6 +1,6 @@
 // These scenes use a session's screen.
 import test_tabs { css }
-import server/scenarios { becomes_true, wait }
+import server/scenarios { TestClient, becomes_true, wait }
 import ./account { signed_in }
 import ./main { play }
 import ./people { invited }
@@ -240,5 +240,38 @@ test "a coach who takes someone off can tell two swimmers of one name apart" wit
       "Sam Lee (waiting, sam2@example.com)",
       "ann (lane 1, ann@example.com)",
     ]
+  })
+}
+
+// A browser draws the first two alike. The paces put people in one lane, in two, and in the queue.
+test "whatever people are called, a coach can pick out each one, and takes off only them"
+    with test_tabs {
+  names = ["Sam Lee", each("Sam Lee", "Sam  Lee ", "Jo"), "Sam Lee"]
+  paces = [100, each(100, 130), each(100, 160)]
+  play(() => {
+    coach = signed_in("admin")
+    id = posted(coach, tuesday())
+    var swimmers = List<TestClient>()
+    for i, name in names {
+      (swimmer, _) = invited("s{i}", shown_as: name)
+      log_pace(swimmer, paces[i])
+      swimmer.send(entering(swimmer, id))
+      swimmers.push(swimmer)
+    }
+
+    tab = coach.open_tab("/sessions/{id}")
+    tab.click("Manage")
+    tab.click("Take someone off")
+    target = each(0..3)
+    labels = tab.texts(css("option")).filter(label => label.contains("s{target}@example.com"))
+    expect labels.size == 1
+    standing = swimmers[target].send(Server.board.show(id)).standing
+    expect labels[0].contains(if standing is :in_lane(lane) { "lane {lane}" } else { "waiting" })
+
+    tab.type("Swimmer", labels[0])
+    tab.click("Take off")
+    for i, swimmer in swimmers {
+      expect (swimmer.send(Server.board.show(id)).standing is :absent) == (i == target)
+    }
   })
 }
