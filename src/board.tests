@@ -214,7 +214,7 @@ test "a coach can take off someone who is waiting" with test_tabs {
     tab = coach.open_tab("/sessions/{id}")
     tab.click("Manage")
     tab.click("Take someone off")
-    tab.type("Swimmer", "bo")
+    tab.type("Swimmer", "bo (waiting, bo@example.com)")
     tab.click("Take off")
     expect sheet_text(coach, id) == "ann; " and not tab.is_visible("With one more lane")
   })

@@ -110,7 +110,7 @@ test "a lane can't be given up until the coach has taken off those who need it"
 
     tab.click("Manage")
     tab.click("Take someone off")
-    tab.type("Swimmer", "bo")
+    tab.type("Swimmer", "bo (lane 2, bo@example.com)")
     tab.click("Take off")
     editor.click("Save")
     expect editor.is_visible("1 of 2 places taken") and sheet_text(coach, id) == "ann; "

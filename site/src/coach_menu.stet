@@ -3,7 +3,8 @@ import calls
 import icons { Icon }
 import widgets/dialog
 import widgets/menus
-import ../../src/board { Board }
+import ../../src/board { Board, Entry }
+import ../../src/people { Person }
 import ../../src/planning
 
 pub view CoachMenu(shown: Board) {
@@ -40,6 +41,7 @@ pub view CoachMenu(shown: Board) {
 
 view TakeOffDialog(shown: Board, on.close) {
   live everyone = shown.lanes.flatten() + shown.waiting.map(waiter => waiter.entry)
+  live club = Server.people.list()
 
   <dialog.Dialog aria-label="Take someone off the sheet" on.close={on.close()}>
     <form
@@ -56,8 +58,10 @@ view TakeOffDialog(shown: Board, on.close) {
         "Swimmer"
         <select name="swimmer_id" required>
           <option value="">"Choose someone"</option>
-          for entry in @everyone.sorted_by(it => it.name) {
-            <option value={entry.id}>{entry.name}</option>
+          if @club is some(club) {
+            for entry in @everyone.sorted_by(it => it.name) {
+              <option value={entry.id}>{describe(entry, shown, club)}</option>
+            }
           }
         </select>
       </label>
@@ -67,4 +71,16 @@ view TakeOffDialog(shown: Board, on.close) {
       </footer>
     </form>
   </dialog.Dialog>
+}
+
+// Two members may share a name, but never an address.
+fn describe(entry: Entry, shown: Board, club: [Person]) -> Text {
+  place: Text = match shown.lanes.find_where(lane => lane.has(entry)) {
+    some(index) => "lane {index + 1}"
+    none => "waiting"
+  }
+
+  // Someone who has only just joined may not be in the list yet.
+  person = club.first_where(it => it.id == entry.id) else return "{entry.name} ({place})"
+  "{entry.name} ({place}, {person.email})"
 }
