@@ -4,7 +4,7 @@ import server/scenarios { TestClient, becomes_true, wait }
 import ./account { signed_in }
 import ./main { play }
 import ./people { invited }
-import ./planning { posted, tuesday }
+import ./planning { day, posted, tuesday }
 import ./sign_ups { entering, sheet_text, signed_up }
 import ./trials { log_pace, swimmer_at }
 import ./more_room
@@ -273,5 +273,16 @@ test "whatever people are called, a coach can pick out each one, and takes off o
     for i, swimmer in swimmers {
       expect (swimmer.send(Server.board.show(id)).standing is :absent) == (i == target)
     }
+  })
+}
+
+test "a session that no trial could count for yet says when one will" with test_tabs {
+  play(() => {
+    var details = tuesday()
+    details.plan.date = day("2027-07-01")
+    id = posted(signed_in("admin"), details)
+    tab = swimmer_at("ann", 100).open_tab("/sessions/{id}")
+    expect not tab.is_visible("Log trial")
+    expect tab.screen().contains("You can choose a workout from Apr 2, 2027")
   })
 }
