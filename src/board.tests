@@ -286,3 +286,18 @@ test "a session that no trial could count for yet says when one will" with test_
     expect tab.screen().contains("You can choose a workout from Apr 2, 2027")
   })
 }
+
+test "however far off a session is, it asks for a trial just when today's would count"
+    with test_tabs {
+  days_ahead = each(0, 1, 89, 90, 91, 92, 365)
+  play(() => {
+    var details = tuesday()
+    details.plan.date = day("2027-03-01").plus_days(days_ahead) else never
+    (id, (ann, _)) = (posted(signed_in("admin"), details), invited("ann"))
+    tab = ann.open_tab("/sessions/{id}")
+    was_asked = tab.is_visible("Log trial")
+    log_pace(ann, 100, swum_on: "2027-03-01")
+    tab.reload()
+    expect was_asked == tab.is_visible("Sign up")
+  })
+}
