@@ -39,6 +39,6 @@ The brief doesn't settle these. Each has the answer that the app gives today.
 - Changing your workout or pace keeps your turn on the waiting list. Withdrawing doesn't.
 - Spare lanes are used to spread people out, and are taken back when a newcomer needs one. So a place is safe, but a lane number may change.
 - A session has 1 to 10 lanes of 1 to 12 swimmers, and a gap of 0 to 60 seconds per 100 m. It offers some of four workouts, and one that's been chosen can't be removed.
-- A session is posted up to a year ahead, for up to 12 weeks at once. Its time is in the zone of the device that posted it, and it's listed until it ends.
+- A session is posted up to a year ahead, for up to 12 weeks at once. Its time is in the zone of the device that posted it, and it's listed until it ends. Until 90 days before it, no trial would count, so its screen gives the day from which one will.
 - Swimmers are mailed when they come off the waiting list, are taken off a sheet, or their session is moved or canceled. They aren't mailed about what they've done themselves, apart from a coach whose change to a session also lets them in, nor once they're disabled. A mail that's been held up is dropped if it's no longer true.
 - Disabling someone takes them off every open sheet. Turning a newcomer away disables them too, but it's refused once they've been let in.

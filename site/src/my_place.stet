@@ -1,9 +1,11 @@
 // The panel in which a swimmer signs up, changes their sign-up or withdraws.
 import calls
+import locale
 import widgets/dialog
 import ../../share/swimming { Workout, stopwatch, trial_lasts_days }
 import ../../src/board { Board, Choice, Standing }
 import ../../src/sign_ups
+import ./today
 import ./trials_screen { TrialForm }
 
 pub view MyPlace(shown: Board) {
@@ -23,6 +25,10 @@ pub view MyPlace(shown: Board) {
     </hgroup>
     if shown.trial is some(trial) {
       <SignUpForm shown={shown} pace={trial.clocked.pace()}/>
+    } else if shown.plan.date.plus_days(-trial_lasts_days) is some(opens) and today.date < opens {
+      <p>
+        "You can choose a workout from {locale.date(opens)}, since your trial has to be from the {trial_lasts_days} days before this session."
+      </p>
     } else {
       <p>
         "To choose a workout, log a 400 m trial from the {trial_lasts_days} days before this session."
