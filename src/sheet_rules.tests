@@ -27,3 +27,35 @@ test "whatever people do, a sheet keeps its rules" (pool: DrawnLimits, steps: Li
     expect all_groupings(sheet.confirmed + [waiter], sheet.limits).is_empty()
   }
 }
+
+// Every way to put these swimmers in order.
+fn orders_of(swimmers: [Swimmer]) -> List<List<Swimmer>> {
+  first = swimmers.first() else return [List<Swimmer>()]
+  orders_of(swimmers[1..])
+    .flat_map(order => List.filled_by(swimmers.size, at => order[..at] + [first] + order[at..]))
+}
+
+// The store's checks are all that stop a later mutation from choosing who gets a vacancy.
+test "after one step, the checks refuse any other choice of who has a place and who is next" (
+  pool: DrawnLimits,
+  drawn: [Drawn; 5],
+  step: Step,
+) {
+  var was = Sheet { limits: pool.limits() }
+  for i, entry in drawn { was.enter(entry.swimmer("{i}")) }
+  var fair = copy was
+  match step {
+    :enter(person, entry) => fair.enter(entry.swimmer("{person}")) catch _ { return }
+    :leave(person) => fair.leave("{person}")
+    :set_limits(limits) => fair.set_limits(limits.limits()) catch _ { return }
+  }
+
+  for order in orders_of(fair.everyone()) {
+    for places in 0..=order.size {
+      rival = Sheet { limits: fair.limits, confirmed: order[..places], waiting: order[places..] }
+      if keeps_places(was, rival) and keeps_turns(was, rival) and rival.is_settled() {
+        expect rival.waiting == fair.waiting
+      }
+    }
+  }
+}
