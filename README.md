@@ -20,6 +20,7 @@ These are proved of the functions that group swimmers and edit a sheet.
 These are proved of the server's calls, when they succeed. That a valid call does succeed is only tested.
 - Signing up saves just that change to the sheet, for the user, with a workout that's offered. The pace is from a trial of their own, swum at most 90 days before the session, and none of theirs is from a later day. Which of two on one day counts is checked on every change.
 - Withdrawing, or a coach's taking someone off, saves just that change to the sheet. Editing a session does nothing to its sheet but apply the limits that are saved. That those are the ones that were typed is only tested.
+- Disabling someone leaves each session as it was, or with just their withdrawal. That it reaches every open sheet is only tested.
 - Adding a lane adds exactly one, and admits just the people whom the preview named, or else it's refused. Straight after a preview it isn't refused as out of date, and gives the very lanes that were shown. Every open session of under 10 lanes has a preview.
 - A session's screen is sent the lanes that the grouping makes of the saved sheet, and the saved waiting list, with each swimmer's own pace and workout.
 
@@ -37,12 +38,16 @@ The store checks those last four again as it runs. It also refuses any change in
 - a new or changed entry isn't at the pace of that swimmer's latest, recent trial
 - someone is down for a workout that isn't offered
 
+The store can't tell whom a coach meant to take off. So a coach's mutation that's added later needs a claim of its own that nobody else is dropped.
+
 ## What's only tested
 - That no other grouping of neighbors has less friction. Friction counts, for each pair in a lane, the gap between their paces plus one. It's compared with every such grouping of up to seven swimmers. Mixing paces can have less: two lanes of three are 90 95 | 95 95 100, at 19, though 90 100 | 95 95 95 would be 14.
 - That valid calls are accepted, and that the outcome shown beside each workout is what choosing it gives. src/routes.tests compares the server with a plain model.
 - Races. Four races of three or four people are run in every order, and about 200 times each with the calls close together. Lost replies and crashes are tested too.
 - Who may see what. src/access.tests plays scenes with and without a secret: an email address, a swimmer's trials, the trials before their latest, and a session that a newcomer mustn't see.
-- That disabling someone takes them off every open sheet, the mail to swimmers, the list of sessions, the reasons for waiting, and all that the page shows.
+- The mail to swimmers. After every pair of sixteen steps with the relay down, each mail is true when it's sent, and everyone knows whether and where to swim. Mails that are already on their way can still arrive out of order.
+- The moment at which a session starts, which comes from its date, time and zone.
+- The list of sessions, the reasons for waiting, and all that the page shows, including the number of your own lane.
 
 ## Reading the code
 Start with src/lanes.stet, src/grouping.stet and src/sheet.stet, which are pure. src/turns.stet says who should get a place, for the proofs. src/state.stet has the saved data and its rules, and src/access.stet says who may see it. The page starts in site/src/app.stet. To check it all, run `stet prove --thorough` and `stet test --thorough --scripts`.

@@ -17,6 +17,7 @@ import ./account_mail
 import ./notices
 import ./roles
 import ./roles { Role }
+import ./session { Session }
 import ./state { database, State }
 
 // If the role went to whoever joined first, a stranger could take over a new server. If no admin
@@ -127,6 +128,9 @@ export mutation set_disabled(
   id: Text,
   is_disabled: Bool,
 ) {
+  // The store's rules let a coach take anyone off, so only this says that nobody else is.
+  claim if succeeds { takes_off_only(old db, db, id) }
+
   if is_disabled {
     members.disable(edit tx, id, members.as_staff(staff), database)
     leave_open_sessions(edit db, edit tx, id)
@@ -135,8 +139,22 @@ export mutation set_disabled(
   }
 }
 
+// Each session is as it was, or else all that has changed is that this swimmer has left it.
+spec fn takes_off_only(before: State, after: State, swimmer_id: Str) -> Bool {
+  every id: Text {
+    if before.sessions.row(id) is some(was) {
+      after.sessions.row(id) is some(now)
+        and (identical(now, was)
+          or (now == Session { ..was, sheet: now.sheet }
+            and now.sheet.follows_leaving(was.sheet, swimmer_id)
+            and not now.sheet.lists(swimmer_id)))
+    }
+  }
+}
+
 fn leave_open_sessions(edit db: State, edit tx: Tx, swimmer_id: Str) {
   for id in db.upcoming_ids(tx.now) {
+    invariant takes_off_only(old db, db, swimmer_id)
     invariant every any_id: Text {
       if db.sessions.row(any_id) is some(now) {
         (old db).sessions.row(any_id) is some(was)
