@@ -5,8 +5,11 @@ The brief doesn't settle these. Each has the answer that the app gives today.
 
 - **Which trial counts, and how recent is it?** It's 400 m, since times over different distances don't compare, swum at most 90 days before the session. Swimmers report their own, and their latest one counts.
 - **May a newcomer get in while others wait?** Yes, but only into a place that none of them could be fitted into.
-- **May a coach take a confirmed swimmer out?** Yes, by name and one at a time, as when the pool takes a lane back. The swimmer is told. Changing a session's limits never does it.
+- **Should a sign-up outlive its trial?** It does, if the trial is deleted or the session is put off past its 90 days. So someone who mistypes 4:40 for 8:40 and then corrects it stays in the fast lane, unless there's room at their real pace, and keeps out a swimmer who would fit. The alternative is to refuse to delete a trial while an open sheet uses it, or to show such sign-ups to the coach.
+- **May a coach take a confirmed swimmer out?** Yes, one at a time, and the swimmer is told. Changing a session's limits never does it.
+- **How does a coach give up a lane while people wait?** Only by first taking off those who are waiting and would fit, who lose their turns. Otherwise each place that the coach frees goes straight to one of them, who is mailed "You have a place", and the lane is still needed. The alternative is one step that lowers the limits and names who goes back to the head of the queue, which would be an exception to rule 4.
 - **May a confirmed swimmer change workout while others wait?** Yes, if every confirmed swimmer still fits. They keep their place, so there's no vacancy to offer.
+- **How many trials may a swimmer keep?** Any number. A member with a script can add about 100,000 in half a minute, which take about 40 MB, and nobody else can delete them. The alternative is a limit, such as 1,000 each.
 
 ## Rules that must always hold
 
@@ -35,7 +38,7 @@ The brief doesn't settle these. Each has the answer that the app gives today.
 
 ## Other rules
 - A pace is a quarter of the 400 m time, to the nearest second. A trial's time is from 3:00 to 20:00.
-- A sign-up keeps the pace that it was made with, until the swimmer chooses to use a newer one. It stands even if that trial is deleted, or the session is put off until the trial is over 90 days old.
+- A sign-up keeps the pace that it was made with, until the swimmer takes up their latest one or changes workout, which takes it up too.
 - Changing your workout or pace keeps your turn on the waiting list. Withdrawing doesn't.
 - Spare lanes are used to spread people out, and are taken back when a newcomer needs one. So a place is safe, but a lane number may change.
 - A session has 1 to 10 lanes of 1 to 12 swimmers, and a gap of 0 to 60 seconds per 100 m. It offers some of four workouts, and one that's been chosen can't be removed.
