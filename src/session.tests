@@ -1,0 +1,70 @@
+// These scenes fill every screen with the longest texts that the forms accept, and measure it.
+import test_tabs { BrowserTab, css }
+import server/scenarios { TestClient, anonymous, checkpoint, move_clock }
+import ./account { mailed_code, signed_in }
+import ./main { play }
+import ./people { invited }
+import ./planning { posted, tuesday }
+import ./sign_ups { entering }
+import ./trials { log_pace }
+
+with scenarios, test_tabs
+
+// Posts a session with one swimmer in its lane, and a coach who waits. Someone else asks to join.
+fn crowded_with(letter: Str) -> (TestClient, Text) {
+  var details = tuesday(lanes: 1, per_lane: 1)
+  (details.plan.title, details.plan.pool) = (letter.repeat(60), letter.repeat(60))
+  details.plan.offers[0].main_set = letter.repeat(500)
+  (id, name) = (posted(signed_in("admin"), details), letter.repeat(100))
+  ((ann, _), (coach, _)) = (invited("ann", shown_as: name), invited("bo", :coach, shown_as: name))
+  for swimmer in [ann, copy coach] {
+    log_pace(swimmer, 100)
+    swimmer.send(entering(swimmer, id))
+  }
+
+  since = checkpoint()
+  _ = anonymous().post_call(Server.account.join(name, "cy@example.com", "a-password", none))
+  code = mailed_code("cy", since)
+  _ = anonymous().post_call(Server.account.join(name, "cy@example.com", "a-password", code))
+  (coach, id)
+}
+
+// A dialog or a table scrolls by itself, so the page's own width doesn't show that it's too wide.
+fn expect_to_fit(tab: BrowserTab) {
+  for part in ["html", "main", "header", "dialog", ".card", ".pool", ".list", ".data-table", "td"] {
+    if tab.count(css(part)) > 0 { expect not tab.overflows_horizontally(css(part)) }
+  }
+}
+
+// Neither letter gives a line anywhere to break, and the second is as wide as several W's.
+test "no title, pool, name or set makes any screen or dialog wider than the window" {
+  set_time_limit(2m)
+  (letter, width) = (each("W", "⸻"), each(390, 768, 1280))
+  play(() => {
+    (coach, id) = crowded_with(letter)
+    tab = coach.open_tab("/")
+    tab.resize(width, 800)
+    for address in ["/", "/post", "/sessions/{id}/edit", "/pace", "/account", "/people"] {
+      tab.visit(address)
+      expect_to_fit(tab)
+    }
+
+    tab.click("Manage ann@example.com")
+    tab.click("Disable")
+    expect_to_fit(tab)
+
+    tab.visit("/sessions/{id}")
+    expect_to_fit(tab)
+    tab.click("See the lanes")
+    expect_to_fit(tab)
+    tab.click("Not now")
+    tab.click("Manage")
+    tab.click("Take someone off")
+    expect_to_fit(tab)
+
+    move_clock(48h)
+    tab.visit("/past")
+    expect tab.count(css(".listing")) == 1
+    expect_to_fit(tab)
+  })
+}
