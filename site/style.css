@@ -9,6 +9,11 @@
   --water-deep: light-dark(#b9e3f6, #0a2638);
 }
 
+/* What people type may have no space in it, and still has to stay within the screen. */
+h1, h2, p, td.typed { overflow-wrap: anywhere }
+td.typed { min-width: 8rem; white-space: normal }
+.own-name { max-width: 20vw; overflow: hidden; text-overflow: ellipsis }
+
 /* Outside the club */
 .entrance { display: grid; grid-template-columns: 1fr 1fr; min-height: 100dvh }
 .entrance > aside {
@@ -54,7 +59,7 @@ fieldset[name=code] { display: contents }
 .badge.workout { color: var(--workout); background: color-mix(in srgb, var(--workout) 10%, var(--card)) }
 
 .main-sets { --column-width: 12rem; --gap: 1rem; align-items: stretch }
-.main-sets p { margin-top: 0.5rem; white-space: pre-line; overflow-wrap: anywhere }
+.main-sets p { margin-top: 0.5rem; white-space: pre-line }
 
 .turn { flex: none; width: 2rem; border-radius: 50%; line-height: 2rem; text-align: center; background: var(--muted) }
 .turn.mine { color: #3b2f00; background: #fde047 }

@@ -30,20 +30,24 @@ fn crowded_with(letter: Str) -> (TestClient, Text) {
 }
 
 // A dialog or a table scrolls by itself, so the page's own width doesn't show that it's too wide.
+// The middle width is just enough for the wide layout.
 fn expect_to_fit(tab: BrowserTab) {
-  for part in ["html", "main", "header", "dialog", ".card", ".pool", ".list", ".data-table", "td"] {
-    if tab.count(css(part)) > 0 { expect not tab.overflows_horizontally(css(part)) }
+  for width in [390, 800, 1280] {
+    tab.resize(width, 800)
+    expect not tab.overflows_horizontally(css("html, main, header, dialog, .card, .pool, .list"))
+    for box in tab.bounding_boxes(css("main, dialog, table")) {
+      expect box.x >= 0.0 and box.x + box.width <= F64(width)
+    }
   }
 }
 
 // Neither letter gives a line anywhere to break, and the second is as wide as several W's.
 test "no title, pool, name or set makes any screen or dialog wider than the window" {
   set_time_limit(2m)
-  (letter, width) = (each("W", "⸻"), each(390, 768, 1280))
+  letter = each("W", "⸻")
   play(() => {
     (coach, id) = crowded_with(letter)
     tab = coach.open_tab("/")
-    tab.resize(width, 800)
     for address in ["/", "/post", "/sessions/{id}/edit", "/pace", "/account", "/people"] {
       tab.visit(address)
       expect_to_fit(tab)

@@ -52,7 +52,7 @@ pub view Club(children: view()) in Layout {
       </nav>
       <menus.Menu class="ghost" aria-label="Your menu">
         view label() {
-          <Avatar name={@me.name}/><span class="wide-only">{@me.name}</span>
+          <Avatar name={@me.name}/><span class="wide-only own-name">{@me.name}</span>
         }
         <menus.MenuLink href="/account">"Your account"</menus.MenuLink>
         <menus.MenuItem on.click={Server.sign_out("/")}>"Sign out"</menus.MenuItem>

@@ -59,7 +59,7 @@ view Newcomer(person: Person) {
 
 view Roster(everyone: List<Person>, is_admin: Bool) {
   live columns = [
-    data_table.column("name", "Name"),
+    data_table.column("name", "Name", cell_class: "typed"),
     data_table.column("email", "Email"),
     data_table.column("role", "Role"),
     data_table.column("last_trial", "Latest trial"),

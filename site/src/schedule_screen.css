@@ -18,7 +18,7 @@
 time { display: grid; line-height: 1.2; text-align: center; color: var(--muted-foreground) }
 time b { font-size: 1.8rem; color: var(--primary-text) }
 
-.about { --gap: 0.4rem; display: grid; gap: 0.35rem; overflow-wrap: anywhere }
+.about { --gap: 0.4rem; display: grid; gap: 0.35rem }
 .occupancy { display: grid; gap: 0.25rem; text-align: center }
 .small-pool { border-radius: 0.5rem; background: linear-gradient(90deg, var(--water), var(--water-deep)) }
 .small-pool > div { display: flex; justify-content: space-evenly; padding: 4px }
