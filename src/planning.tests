@@ -1,5 +1,6 @@
 import test_tabs { BrowserTab, css, open_blank_tab }
 import server/scenarios { TestClient, move_clock }
+import ../share/swimming { Workout }
 import ./account { joined, sign_in_by_form, signed_in }
 import ./board
 import ./main { play }
@@ -84,6 +85,40 @@ test "a coach posts a session by the form, and the next starts from it" with sce
     tab.type("Repeat", "Weekly, for 2 weeks")
     tab.click("Post")
     expect tab.texts(css("time")) == ["Thu 4 Mar", "Thu 11 Mar", "Thu 18 Mar"]
+  })
+}
+
+test "each workout has the set that was typed for it" with scenarios, test_tabs {
+  play(() => {
+    tab = signed_in("admin").open_tab("/post")
+    tab.type("Endurance set", "3 × 800")
+    tab.type("Technique set", "Catch-up drills")
+    tab.click("Post")
+    expect tab.texts(css(".main-sets .workout")) == ["Endurance", "Technique"]
+    expect tab.texts(css(".main-sets p")) == ["3 × 800", "Catch-up drills"]
+  })
+}
+
+test "whichever workout is removed, each of the others keeps its own set"
+    with scenarios, test_tabs {
+  removed = Workout.all[each(0..4)]
+  play(() => {
+    coach = signed_in("admin")
+    var details = tuesday()
+    details.plan.offers =
+      Workout.all.map(workout => Offer { workout, main_set: "Old {workout.name}" })
+    id = posted(coach, details)
+    tab = coach.open_tab("/sessions/{id}/edit")
+    tab.click("Remove {removed.name}")
+    kept = Workout.all.filter(workout => workout != removed)
+    for workout in kept {
+      expect tab.value("{workout.label} set") == "Old {workout.name}"
+      tab.type("{workout.label} set", "New {workout.name}")
+    }
+
+    tab.click("Save")
+    expect tab.texts(css(".main-sets .workout")) == kept.map(workout => Text(workout.label))
+    expect tab.texts(css(".main-sets p")) == kept.map(workout => "New {workout.name}")
   })
 }
 
