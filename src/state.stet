@@ -18,6 +18,8 @@ pub type UserName = Text
 
 pub data SavedTrial { swum_on: time.Date, seconds: TrialSeconds }
 
+pub const max_trials = 1000  // for each swimmer
+
 pub data SessionIndexes { ends: store.Index<Moment> }
 
 pub SessionIndexes is store.Indexes<Text, Session> {
@@ -85,6 +87,13 @@ pub State is saved_state.Stored {
     only_own_trials = trials.all_changes(before.trials, (key, _, _) => key.0 == tx.user_id)
     kept_trials = tx.keeps_rule("only a swimmer can log or delete their trials", only_own_trials)
     proved require kept_trials
+
+    // This isn't an invariant, since someone may have logged more before there was a limit.
+    within_limit = trials.all_changes(before.trials, (key, _, now) => {
+      now is none or trials.count_under(key.0) <= max_trials
+    })
+
+    tx.guard_rule("a swimmer may keep 1,000 trials", within_limit)
 
     only_coaches = tx.role >= Role.coach.rank()
       or sessions.all_changes(before.sessions, (_, was, now) => {

@@ -80,6 +80,19 @@ test "only a swimmer can log or delete their trials" {
   expect broken_rule(empty, logged, "cy", coach).contains("their trials")
 }
 
+fn with_trials(count: Int) -> State {
+  var state = State {}
+  trial = SavedTrial { swum_on: tuesday().plan.date, seconds: 400 }
+  for i in 0..count { state.trials.insert(("ann", "{i}"), Private("ann", trial)) }
+  state
+}
+
+test "a swimmer may keep 1,000 trials, and one who has more can still delete them" {
+  expect broken_rule(with_trials(999), with_trials(1000), "ann", 0) == ""
+  expect broken_rule(with_trials(1000), with_trials(1001), "ann", 0).contains("1,000 trials")
+  expect broken_rule(with_trials(1005), with_trials(1004), "ann", 0) == ""
+}
+
 test "a confirmed swimmer never goes back to waiting" {
   rule = broken_by("cy", role: coach, session => {
     session.sheet.confirmed[1] = at(100)

@@ -5,7 +5,7 @@ import server/backend { Tx, User }
 import server/private_rows { Private }
 import ../share/swimming { Trial }
 import ./access
-import ./state { SavedTrial, State }
+import ./state { SavedTrial, State, max_trials }
 
 pub data LoggedTrial { key id: Text, trial: Trial }
 
@@ -20,6 +20,10 @@ export mutation log(user: User, edit db: State, edit tx: Tx, trial: Trial) {
   // No clock is more than 14 hours ahead of UTC.
   if trial.swum_on > time.date(tx.now + 14h) {
     fail calls.invalid("That day hasn't come yet.", field: "swum_on")
+  }
+
+  if db.trials.count_under(member.id) >= max_trials {
+    fail calls.invalid("You can keep {max_trials.with_commas()} trials. Delete an old one first.")
   }
 
   saved = SavedTrial { swum_on: trial.swum_on, seconds: trial.clocked.seconds }

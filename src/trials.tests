@@ -1,3 +1,4 @@
+import tasks
 import test_tabs { css }
 import server/scenarios { TestClient, wait }
 import ../share/swimming { TrialTime }
@@ -108,5 +109,31 @@ test "a trial can be logged as soon as its day has begun anywhere" with scenario
     wait(1h)  // It's now just after midnight on Kiritimati.
     log_pace(ann, 100, swum_on: "2027-03-02")
     expect ann.send(Server.trials.mine()).size == 1
+  })
+}
+
+test "a swimmer who has 1,000 trials has to delete one to log another" with scenarios, test_tabs {
+  set_time_limit(2m)
+  play(() => {
+    (ann, _) = invited("ann")
+    for _ in 0..999 { log_pace(ann, 100) }
+
+    // Of three that arrive together, only one is the thousandth.
+    trial = Trial { swum_on: day("2027-02-21"), clocked: TrialTime { seconds: 404 } }
+    replies = tasks.map_index(3, _ => ann.post_call(Server.trials.log(trial)))
+    expect replies.count(reply => reply.status() == 200) == 1
+
+    tab = ann.open_tab("/pace")
+    tab.type("400 m time", "7:00")
+    tab.click("Log trial")
+    expect tab.is_visible("You can keep 1,000 trials. Delete an old one first.")
+    expect ann.send(Server.trials.mine()).size == 1000
+    expect swimmer_at("bo", 100).send(Server.trials.mine()).size == 1
+
+    tab.click("Delete 6:44 on Feb 21, 2027")
+    tab.click("Delete")
+    tab.click("Log trial")
+    logged = ann.send(Server.trials.mine())
+    expect logged.size == 1000 and logged[0].trial.clocked.seconds == 420
   })
 }
