@@ -70,3 +70,4 @@ fieldset[name=code] { display: contents }
 
 .pool-preview { width: 52rem }
 .waiting small { white-space: normal }
+.outdated { justify-self: start }

@@ -60,6 +60,21 @@ test "other swimmers can't tell what trials someone has logged" with scenarios {
   })
 }
 
+test "other swimmers can't tell that a sign-up has outlived its trial" with scenarios {
+  set_time_limit(5m)
+  two_worlds.run(play, worlds => {
+    (ann, bo) = (swimmer_at("ann", 100), swimmer_at("bo", 100))
+    id = posted(signed_in("admin"), tuesday())
+    for swimmer in [copy ann, copy bo] { swimmer.send(entering(swimmer, id)) }
+    trial_id = ann.send(Server.trials.mine())[0].id
+    _ = worlds.secretly(owner: ann, outsiders: [bo, anonymous()], () => {
+      ann.post_call(Server.trials.delete(trial_id))
+    })
+
+    try_writes([bo, anonymous()], id)
+  })
+}
+
 test "a coach can't tell what trials came before a swimmer's latest" with scenarios {
   set_time_limit(5m)
   two_worlds.run(play, worlds => {
@@ -141,7 +156,9 @@ fn set_up_users(name: Str) -> Customer {
   Customer {
     people: [user],
     staff: [copy admin, copy clerk],  // They may see every user's data.
-    staff_only: ["/_calls/people/*", "/_calls/planning/*", "/_calls/more_room/*"],
+    staff_only: [
+      "/_calls/people/*", "/_calls/planning/*", "/_calls/more_room/*", "/_calls/outdated/*",
+    ],
     refused: [
       (signed_out, "/_calls/account/me"),
       (joined("new-{name}"), only_for_members),

@@ -6,6 +6,7 @@ import ./account_mail
 import ./board
 import ./more_room
 import ./notices
+import ./outdated
 import ./people
 import ./planning
 import ./reset
@@ -26,6 +27,7 @@ pub fn add(edit router: backend.Router) {
   account.add_routes(edit router)
   board.add_routes(edit router)
   more_room.add_routes(edit router)
+  outdated.add_routes(edit router)
   people.add_routes(edit router)
   planning.add_routes(edit router)
   reset.add_routes(edit router)

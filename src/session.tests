@@ -20,6 +20,7 @@ fn crowded_with(letter: Str) -> (TestClient, Text) {
   for swimmer in [ann, copy coach] {
     log_pace(swimmer, 100)
     swimmer.send(entering(swimmer, id))
+    log_pace(swimmer, 101)  // so that the coach sees a mark beside each
   }
 
   since = checkpoint()

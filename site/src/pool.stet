@@ -2,16 +2,22 @@
 import icons { Icon }
 import ../../share/swimming { Limits, stopwatch }
 import ../../src/board { Entry }
-import ./session_parts { WorkoutBadge }
+import ../../src/outdated { Outdated }
+import ./session_parts { OutdatedBadge, WorkoutBadge }
 
 // The swimmers whose ids are in `marked` stand out.
-pub view Pool(lanes: List<List<Entry>>, limits: Limits, marked: List<Text>) {
+pub view Pool(
+  lanes: List<List<Entry>>,
+  limits: Limits,
+  marked: List<Text>,
+  outdated: List<Outdated> = [],
+) {
   <ol class="pool" aria-label="Lanes">
     for index in 0..limits.lanes {
       <li class="lane">
         <span class="lane-number"><span class="sr-only">"Lane "</span>"{index + 1}"</span>
         if lanes.get(index) is some(lane) {
-          <Lane swimmers={lane} size={limits.per_lane} marked={marked}/>
+          <Lane swimmers={lane} size={limits.per_lane} marked={marked} outdated={outdated}/>
         } else {
           <p class="free-lane"><Icon name={icons.waves_ladder}/>"Free for any pace or workout"</p>
         }
@@ -20,7 +26,7 @@ pub view Pool(lanes: List<List<Entry>>, limits: Limits, marked: List<Text>) {
   </ol>
 }
 
-view Lane(swimmers: List<Entry>, size: Int, marked: List<Text>) {
+view Lane(swimmers: List<Entry>, size: Int, marked: List<Text>, outdated: List<Outdated>) {
   leader = swimmers.first() else return
   last = swimmers.last() else return
 
@@ -39,6 +45,7 @@ view Lane(swimmers: List<Entry>, size: Int, marked: List<Text>) {
         <small>
           " {stopwatch(swimmer.pace)}" if swimmer.is_mine { " · you" }
         </small>
+        <OutdatedBadge id={swimmer.id} outdated={outdated}/>
       </li>
     }
   </ol>

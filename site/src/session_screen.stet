@@ -3,13 +3,14 @@ import locale
 import ../../share/swimming { stopwatch }
 import ../../src/account
 import ../../src/board { Board, Waiter }
+import ../../src/outdated { Outdated }
 import ../../src/session { Offer }
 import ./coach_menu { CoachMenu }
 import ./layout { Club }
 import ./my_place { MyPlace }
 import ./one_more_lane { OneMoreLane }
 import ./pool { Pool }
-import ./session_parts { WorkoutBadge, hours }
+import ./session_parts { OutdatedBadge, WorkoutBadge, hours }
 
 view SessionScreen(id: Text) at "/sessions/{id}" in Club {
   live shown = await Server.board.show(id)
@@ -39,16 +40,26 @@ view SessionScreen(id: Text) at "/sessions/{id}" in Club {
       </div>
     }
     <div class="stack" style.gap="2rem">
-      <Lanes shown={@shown}/>
-      if not @shown.waiting.is_empty() {
-        <WaitingList waiting={@shown.waiting} gap={@shown.limits.gap}/>
-      }
+      if @me.is_coach { <CoachSheet shown={@shown}/> } else { <Sheet shown={@shown}/> }
       <Workouts offers={@plan.offers}/>
     </div>
   </div>
 }
 
-view Lanes(shown: Board) {
+view CoachSheet(shown: Board) {
+  live outdated = Server.outdated.entries(shown.slot.id)
+
+  <Sheet shown={shown} outdated={@outdated else []}/>
+}
+
+view Sheet(shown: Board, outdated: List<Outdated> = []) {
+  <Lanes shown={shown} outdated={outdated}/>
+  if not shown.waiting.is_empty() {
+    <WaitingList waiting={shown.waiting} gap={shown.limits.gap} outdated={outdated}/>
+  }
+}
+
+view Lanes(shown: Board, outdated: List<Outdated>) {
   live swimming = shown.lanes.flatten()
   live limits = shown.limits
 
@@ -61,11 +72,12 @@ view Lanes(shown: Board) {
       lanes={shown.lanes}
       limits={@limits}
       marked={@swimming.filter(it => it.is_mine).map(it => it.id)}
+      outdated={outdated}
     />
   </div>
 }
 
-view WaitingList(waiting: List<Waiter>, gap: Int) {
+view WaitingList(waiting: List<Waiter>, gap: Int, outdated: List<Outdated>) {
   <div class="stack">
     <hgroup>
       <h2>"{waiting.size} waiting"</h2>
@@ -76,7 +88,9 @@ view WaitingList(waiting: List<Waiter>, gap: Int) {
         <li>
           <span class="turn" class.mine={waiter.entry.is_mine}>"{turn + 1}"</span>
           <div>
-            <span class="name">{waiter.entry.name}</span><small>{reason(waiter, gap)}</small>
+            <span class="name">{waiter.entry.name}</span>
+            <OutdatedBadge id={waiter.entry.id} outdated={outdated}/>
+            <small>{reason(waiter, gap)}</small>
           </div>
           <WorkoutBadge workout={waiter.entry.workout}/>
           <span class="number">{stopwatch(waiter.entry.pace)}</span>
