@@ -19,6 +19,11 @@ pub type PaceGap = Int where 0 <= it <= 60, "Choose a gap of 0 to 60 seconds."
 // `gap` is how much slower than a lane's fastest swimmer its slowest may be.
 pub data Limits { lanes: LaneCount, per_lane: LaneSize, gap: PaceGap }
 
+// Whether any one of these limits is lower, whatever has happened to the others.
+pub fn Limits.tightens(self, earlier: Limits) -> Bool {
+  @lanes < earlier.lanes or @per_lane < earlier.per_lane or @gap < earlier.gap
+}
+
 // Writes seconds as a stopwatch shows them, as in 1:05.
 pub fn stopwatch(seconds: Int) -> Text { "{seconds / 60}:{(seconds % 60).zero_pad(2)}" }
 

@@ -41,7 +41,7 @@ export mutation add_lane(coach: Staff, edit db: State, edit tx: Tx, seen: Seen<P
     (old db).sessions.row(seen.value.id) is some(was)
       and db.sessions.row(seen.value.id) is some(now)
       and is_one_lane_wider(seen.value.limits, was.sheet.limits)
-      and now.sheet.follows_limits(was.sheet, seen.value.limits)
+      and now.sheet.follows_limits(was.sheet, seen.value.limits, [])
       and seen.value.admitted == newly_placed(was.sheet, now.sheet)
   }
 

@@ -14,7 +14,7 @@ fn mail_to(name: Str, since: Checkpoint) -> Text {
   if sent.is_empty() { "" } else { copy last_as_reply(sent).body }
 }
 
-fn subjects_to(name: Str, since: Checkpoint) -> List<Text> {
+pub fn subjects_to(name: Str, since: Checkpoint) -> List<Text> {
   since.outgoing_calls("MAIL {name}@example.com").map(mail => Text(mail.header("subject")))
 }
 
@@ -135,6 +135,7 @@ type Step =
   | take_off(Who)
   | disable(Who)
   | replan(lanes: Int, is_early: Bool, is_at_lido: Bool)
+  | replace(Who)  // by naming them in an edit that tightens the gap
   | cancel
 
 fn all_steps() -> List<Step> {
@@ -146,7 +147,7 @@ fn all_steps() -> List<Step> {
   ]
 
   for who in Who.all {
-    steps.extend([:enter(who), :withdraw(who), :take_off(who), :disable(who)])
+    steps.extend([:enter(who), :withdraw(who), :take_off(who), :disable(who), :replace(who)])
   }
 
   steps
@@ -180,6 +181,13 @@ fn Club.apply(self, step: Step) {
       was = coach.send(Server.planning.details_of(@id))
       _ = coach.send(Server.planning.update(@id, Edit.of(was, details)))
     }
+    :replace(who) => {
+      was = coach.send(Server.planning.details_of(@id))
+      var details = copy was
+      details.limits.gap -= 1
+      leaving: List<Text> = [id_of(coach, who.name)]
+      _ = coach.send(Server.planning.update(@id, Edit.of(was, details), leaving: leaving))
+    }
     :cancel => coach.send(Server.planning.cancel(Seen.of(@board().slot)))
   }
 }
@@ -206,7 +214,7 @@ table is_true(subject: Str, status: Status) -> Bool {
 fn Step.watcher(self) -> Who? {
   match self {
     :enter(who) | :withdraw(who) => who
-    :take_off(_) | :replan(_, _, _) | :cancel => :admin
+    :take_off(_) | :replan(_, _, _) | :replace(_) | :cancel => :admin
     :disable(_) => none
   }
 }
@@ -220,7 +228,7 @@ fn Belief.new(who: Who, shown: Board) -> Belief {
 
 test "after any two steps, each mail is true, and everyone knows whether and where to swim"
     with scenarios {
-  steps = [all_steps()[each(0..16)], all_steps()[each(0..16)]]
+  steps = [all_steps()[each(0..19)], all_steps()[each(0..19)]]
   play(() => {
     club = Club()
     var beliefs = Who.all.map(who => Belief(who, club.board()))

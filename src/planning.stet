@@ -75,19 +75,22 @@ export query details_of(coach: Staff, db: State, id: Text) -> Details {
   Details(access.any_session(db, access.as_member(coach), id))
 }
 
+// `leaving` has the ids of the confirmed swimmers who come off to make the new limits fit.
 export mutation update(
   coach: Staff,
   edit db: State,
   edit tx: Tx,
   id: Text,
   change: Edit<Details>,
+  leaving: List<Text> = [],
 ) -> Details {
-  // An edit does nothing to the sheet but apply the limits that it returns.
+  // An edit does nothing to the sheet but take off those named, and apply the limits that it
+  // returns.
   claim if succeeds {
     (old db).sessions.row(id) is some(was)
       and db.sessions.row(id) is some(now)
       and now.plan == result.plan
-      and now.sheet.follows_limits(was.sheet, result.limits)
+      and now.sheet.follows_limits(was.sheet, result.limits, leaving)
   }
 
   claim db.sessions.differs_only_at((old db).sessions, id)
@@ -98,9 +101,13 @@ export mutation update(
     fail calls.invalid("Someone has signed up for {swimmer.workout.name}, so it has to stay.")
   }
 
-  saved.sheet.set_limits(limits) catch _ {
+  if not leaving.is_empty() and not limits.tightens(saved.sheet.limits) {
+    fail calls.invalid("No limit is any tighter, so nobody has to come off.")
+  }
+
+  saved.sheet.set_limits(limits, leaving: leaving) catch _ {
     fail calls.invalid(
-      "The confirmed swimmers wouldn't all fit within those limits. Take someone off the sheet first."
+      "The confirmed swimmers wouldn't all fit within those limits. Choose who comes off."
     )
   }
 

@@ -1,9 +1,11 @@
 import test_tabs { BrowserTab, css, open_blank_tab }
-import server/scenarios { TestClient, move_clock }
+import server/scenarios { Checkpoint, TestClient, checkpoint, move_clock, wait }
 import ../share/swimming { Workout }
 import ./account { joined, sign_in_by_form, signed_in }
 import ./board
 import ./main { play }
+import ./notices { subjects_to }
+import ./people { id_of }
 import ./planning
 import ./schedule
 import ./sign_ups { entering, sheet_text, signed_up }
@@ -229,5 +231,101 @@ test "after a long break, the next session is suggested for tomorrow" with scena
     _ = posted(signed_in("admin"), tuesday())
     move_clock(24h * 20)
     expect signed_in("admin").send(Server.planning.suggestion()).plan.date == day("2027-03-22")
+  })
+}
+
+// ## Giving up a lane
+
+const squad: [(Str, Int)] = [
+  ("ann", 90), ("bo", 92), ("cy", 110), ("di", 112), ("ed", 111), ("flo", 113),
+]
+
+// Posts two lanes of two, which are "ann bo | cy di; ed flo".
+pub fn full_session(coach: TestClient) -> Text {
+  id = posted(coach, tuesday())
+  for (name, pace) in squad { _ = signed_up(id, name, pace) }
+  id
+}
+
+// Gives each mail as in "ed: You have a place".
+pub fn mail_to_squad(since: Checkpoint) -> List<Text> {
+  wait(30s)
+  squad.flat_map(((name, _)) => subjects_to(name, since).map(subject => "{name}: {subject}"))
+}
+
+fn replan(coach: TestClient, id: Str, details: Details, named: [Str]) {
+  leaving = named.map(name => id_of(coach, name))
+  _ = coach.send(Server.planning.update(id, Edit.of(tuesday(), details), leaving: leaving))
+}
+
+test "a lane is given up in one step, and those who wait keep their turns" with scenarios {
+  play(() => {
+    coach = signed_in("admin")
+    (id, since) = (full_session(coach), checkpoint())
+    var moved = tuesday(lanes: 1)
+    moved.plan.pool = "The lido"
+    expect replan(coach, id, moved, ["cy"]) fails e and e.message.contains("wouldn't all fit")
+    expect sheet_text(coach, id) == "ann bo | cy di; ed flo" and mail_to_squad(since).is_empty()
+    expect coach.send(Server.planning.details_of(id)) == tuesday()
+
+    replan(coach, id, tuesday(lanes: 1), ["cy", "di"])
+    expect sheet_text(coach, id) == "ann bo; ed flo"
+    expect mail_to_squad(since)
+      == ["cy: A coach has taken you off the sheet", "di: A coach has taken you off the sheet"]
+  })
+}
+
+test "a place that's left over goes to the longest-waiting, under the new limits" with scenarios {
+  play(() => {
+    coach = signed_in("admin")
+    (id, since) = (full_session(coach), checkpoint())
+    replan(coach, id, tuesday(lanes: 1), ["ann", "bo", "di"])
+    expect sheet_text(coach, id) == "cy ed; flo"
+    expect mail_to_squad(since) == [
+      "ann: A coach has taken you off the sheet",
+      "bo: A coach has taken you off the sheet",
+      "di: A coach has taken you off the sheet",
+      "ed: You have a place",
+    ]
+  })
+}
+
+test "someone who has got in since the coach chose isn't taken off unless they're named"
+    with scenarios {
+  play(() => {
+    coach = signed_in("admin")
+    id = full_session(coach)
+    signed_in("di").send(Server.sign_ups.withdraw(id))
+    expect replan(coach, id, tuesday(lanes: 1), ["cy", "di"]) fails e
+      and e.message.contains("wouldn't all fit")
+    expect sheet_text(coach, id) == "ann bo | cy ed; flo"
+    replan(coach, id, tuesday(lanes: 1), ["cy", "ed"])
+    expect sheet_text(coach, id) == "ann bo; flo"
+  })
+}
+
+test "someone who is named but has no place is passed over, even if they're waiting"
+    with scenarios {
+  play(() => {
+    coach = signed_in("admin")
+    (id, di) = (full_session(coach), signed_in("di"))
+    di.send(Server.sign_ups.withdraw(id))
+    di.send(entering(di, id))
+    wait(30s)
+    since = checkpoint()
+    replan(coach, id, tuesday(lanes: 1), ["cy", "di", "ed", "cy", "admin"])
+    expect sheet_text(coach, id) == "ann bo; flo di"
+    expect mail_to_squad(since)
+      == ["cy: A coach has taken you off the sheet", "ed: A coach has taken you off the sheet"]
+  })
+}
+
+test "an edit that tightens no limit can't take anyone off" with scenarios {
+  details = each(tuesday(), tuesday(lanes: 3), tuesday(gap: 11))
+  play(() => {
+    coach = signed_in("admin")
+    id = full_session(coach)
+    expect replan(coach, id, details, ["cy", "di"]) fails e and e.message.contains("any tighter")
+    expect sheet_text(coach, id) == "ann bo | cy di; ed flo"
   })
 }

@@ -22,7 +22,7 @@ type Step =
   | withdraw(Who)
   | take_off(Who)
   | log(Who, Int)
-  | set_limits(Limits)
+  | set_limits(Limits, List<Who>)
   | add_lane
 
 // A swimmer's id here is their name.
@@ -52,7 +52,14 @@ fn Model.apply(edit self, step: Step) -> Bool {
       next.waiting.retain(it => it.id != who.name)
     }
     :log(who, pace) => next.paces[Int(who)] = pace
-    :set_limits(limits) => next.limits = limits
+    :set_limits(limits, named) => {
+      is_no_tighter = limits.lanes >= @limits.lanes
+        and limits.per_lane >= @limits.per_lane
+        and limits.gap >= @limits.gap
+      if is_no_tighter and named.size > 0 { return false }
+      for who in named { next.confirmed.retain(it => it.id != who.name) }
+      next.limits = limits
+    }
     :add_lane => {
       if @limits.lanes == 10 { return false }
       next.limits.lanes += 1
@@ -109,9 +116,12 @@ fn Club.apply(self, slot: Slot, step: Step) -> Bool {
     :withdraw(who) => @members[Int(who)].0.send(Server.sign_ups.withdraw(id))
     :take_off(who) => @coach.send(Server.planning.take_off(id, @members[Int(who)].1))
     :log(who, pace) => log_pace(@members[Int(who)].0, pace)
-    :set_limits(limits) => {
+    :set_limits(limits, named) => {
       was = @coach.send(Server.planning.details_of(id))
-      _ = @coach.send(Server.planning.update(id, Edit.of(was, Details { ..was, limits })))
+      change = Edit.of(was, Details { ..was, limits })
+      _ = @coach.send(
+        Server.planning.update(id, change, leaving: named.map(who => @members[Int(who)].1))
+      )
     }
     :add_lane => {
       preview = @coach.send(Server.more_room.preview(id)) else return false
@@ -149,6 +159,7 @@ type Action =
   | withdraw(Who)
   | take_off(Who)
   | set_limits(DrawnLimits)
+  | make_room(DrawnLimits, List<Who>)
   | add_lane
   | crash
 
@@ -159,7 +170,8 @@ fn steps_of(action: Action) -> List<Step> {
     :enter(who, drawn) => [:log(who, drawn.pace), :enter(who, drawn.swimmer("").workout)]
     :withdraw(who) => [:withdraw(who)]
     :take_off(who) => [:take_off(who)]
-    :set_limits(drawn) => [:set_limits(drawn.limits())]
+    :set_limits(drawn) => [:set_limits(drawn.limits(), [])]
+    :make_room(drawn, named) => [:set_limits(drawn.limits(), named)]
     :add_lane => [:add_lane]
     :crash => []
   }
@@ -223,7 +235,13 @@ fn races() -> List<Race> {
     Race {
       limits: Limits { ..one_by_two, lanes: 2 },
       before: [joining(:ann), joining(:bo)],
-      rivals: [:set_limits(one_by_two), joining(:ed), :enter(:bo, :speed)],
+      rivals: [:set_limits(one_by_two, []), joining(:ed), :enter(:bo, :speed)],
+    },
+    // The coach gives up Cy and Di's lane, as Di withdraws and signs up again, with Ed waiting.
+    Race {
+      limits: Limits { ..one_by_two, lanes: 2 },
+      before: Who.all.map(who => joining(who)),
+      rivals: [:set_limits(one_by_two, [:cy, :di]), :withdraw(:di), joining(:di), :withdraw(:ann)],
     },
   ]
 }
@@ -264,7 +282,7 @@ fn Club.run(self, slot: Slot, rivals: [Step], lags: [Int]) -> Ending {
 }
 
 test "each race is run in every order, and ends as the model does in that order" {
-  race = races()[each(0..4)]
+  race = races()[each(0..5)]
   play(() => {
     club = Club()
     for order in orders(race.rivals.size) {

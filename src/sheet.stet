@@ -178,19 +178,33 @@ fn with_amended(swimmers: [Swimmer], amended: Swimmer) -> List<Swimmer> {
   swimmers.map(swimmer => if swimmer.id == amended.id { amended } else { swimmer })
 }
 
-pub fn Sheet.set_limits(edit self, limits: Limits) {
+// Those in `leaving` who have a place come off first, so that no place that they free is given away
+// under the old limits.
+pub fn Sheet.set_limits(edit self, limits: Limits, leaving: [Text] = []) {
   spec was = old self
-  claim succeeds == fits(was.confirmed, limits)
-  claim if fails { identical(self, was) } else { @follows_limits(was, limits) and @is_settled() }
+  claim succeeds == fits(unnamed(was.confirmed, leaving), limits)
+  claim if fails {
+    identical(self, was)
+  } else {
+    @follows_limits(was, limits, leaving) and @is_settled()
+  }
 
-  // Nobody's entry is changed, dropped or sent back to wait.
-  claim is_permutation(@entries(), was.entries())
-  claim every other in was.confirmed { @confirmed.has(other) }
+  // Nobody else's entry is changed, dropped or sent back to wait.
+  claim fails or is_permutation(@entries(), unnamed(was.confirmed, leaving) + was.waiting)
+  claim every other in was.confirmed { leaving.has(other.id) or @confirmed.has(other) }
   claim if was.is_in_order() { @is_in_order() and @keeps_places_of(was) }
 
-  if not can_fit(@confirmed, limits) { fail NoRoom {} }
+  staying = @confirmed_apart_from(leaving)
+  if not can_fit(staying, limits) { fail NoRoom {} }
+  @confirmed = staying
   @limits = limits
   @fill_places()
+}
+
+pub fn Sheet.confirmed_apart_from(self, leaving: [Text]) -> List<Swimmer> {
+  claim identical(result, unnamed(@confirmed, leaving))
+
+  @confirmed.filter(swimmer => not leaving.has(swimmer.id))
 }
 
 // Those who have a place on this sheet, and had none on an earlier one.
@@ -241,8 +255,8 @@ pub spec fn Sheet.follows_leaving(self, was: Sheet, id: Str) -> Bool {
     and @is_served_from(apart_from(was.confirmed, id), apart_from(was.waiting, id))
 }
 
-pub spec fn Sheet.follows_limits(self, was: Sheet, limits: Limits) -> Bool {
-  @limits == limits and @is_served_from(was.confirmed, was.waiting)
+pub spec fn Sheet.follows_limits(self, was: Sheet, limits: Limits, leaving: [Text]) -> Bool {
+  @limits == limits and @is_served_from(unnamed(was.confirmed, leaving), was.waiting)
 }
 
 // A newcomer can always wait. A change is only refused if the confirmed swimmers wouldn't fit.
@@ -263,6 +277,10 @@ pub spec fn Sheet.lists(self, id: Str) -> Bool {
 }
 
 spec fn apart_from(swimmers: [Swimmer], id: Str) -> [Swimmer] { swimmers.filter(it => it.id != id) }
+
+spec fn unnamed(swimmers: [Swimmer], ids: [Text]) -> [Swimmer] {
+  swimmers.filter(it => not ids.has(it.id))
+}
 
 spec fn replacing(swimmers: [Swimmer], entry: Swimmer) -> [Swimmer] {
   swimmers.map(it => if it.id == entry.id { entry } else { it })

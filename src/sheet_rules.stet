@@ -14,12 +14,14 @@ pub fn keeps_places(was: Sheet, now: Sheet) -> Bool {
   not now.waiting.any(swimmer => was.is_confirmed(swimmer.id))
 }
 
-// People leave one at a time, by their own choice or a coach's, and never as the limits change.
+// People leave one at a time, by their own choice or a coach's, while the limits stay as they are.
+// The exception is a coach who tightens a limit, who may take off any of those who had a place.
 pub fn removes_fairly(was: Sheet, now: Sheet, user_id: Str, is_coach: Bool) -> Bool {
   staying = Set.of(ids(now.everyone()))
   gone = ids(was.everyone()).filter(id => not staying.has(id))
   gone.is_empty()
     or (gone.size == 1 and (is_coach or gone[0] == user_id) and was.limits == now.limits)
+    or (is_coach and now.limits.tightens(was.limits) and gone.all(id => was.is_confirmed(id)))
 }
 
 // The sign-ups that are new, or whose pace or workout has changed.

@@ -1,7 +1,9 @@
 import ./lanes { Drawn, DrawnLimits, all_groupings }
 
 type Person = Int where 0 <= it <= 6
-type Step = enter(Person, Drawn) | leave(Person) | set_limits(DrawnLimits)
+type Step = enter(Person, Drawn) | leave(Person) | set_limits(DrawnLimits, List<Person>)
+
+fn ids_of(people: [Person]) -> List<Text> { people.map(person => "{person}") }
 
 test "whatever people do, a sheet keeps its rules" (pool: DrawnLimits, steps: List<Step>) {
   var sheet = Sheet { limits: pool.limits() }, expected = Map<Text, Swimmer>()
@@ -16,7 +18,11 @@ test "whatever people do, a sheet keeps its rules" (pool: DrawnLimits, steps: Li
         sheet.leave("{person}")
         _ = expected.swap_remove("{person}")
       }
-      :set_limits(drawn) => sheet.set_limits(drawn.limits()) catch _ { continue }
+      :set_limits(drawn, named) => {
+        leaving = ids_of(named)
+        sheet.set_limits(drawn.limits(), leaving: leaving) catch _ { continue }
+        expected.retain((id, _) => not (leaving.has(id) and was.is_confirmed(id)))
+      }
     }
 
     expect sheet.everyone().sorted_by(it => it.id) == expected.values().sorted_by(it => it.id)
@@ -47,7 +53,9 @@ test "after one step, the checks refuse any other choice of who has a place and 
   match step {
     :enter(person, entry) => fair.enter(entry.swimmer("{person}")) catch _ { return }
     :leave(person) => fair.leave("{person}")
-    :set_limits(limits) => fair.set_limits(limits.limits()) catch _ { return }
+    :set_limits(limits, named) => {
+      fair.set_limits(limits.limits(), leaving: ids_of(named)) catch _ { return }
+    }
   }
 
   for order in orders_of(fair.everyone()) {
