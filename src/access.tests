@@ -155,12 +155,16 @@ fn set_up_users(name: Str) -> Customer {
   for workout in Workout.all { user.send(entering(user, id, workout: workout)) }
   var tighter = copy details
   tighter.limits.lanes = 1
-  _ = admin.send(Server.planning.update(id, Edit.of(details, tighter), leaving: [leaver_id]))
+  _ = admin.send(Server.planning.update(id, Edit.of(details, tighter), leaving: [
+    leaver_id,
+    id_of(admin, "old-{name}"),
+  ]))
   Customer {
     people: [user],
     staff: [copy admin, copy clerk],  // They may see every user's data.
     staff_only: [
-      "/_calls/people/*", "/_calls/planning/*", "/_calls/more_room/*", "/_calls/outdated/*",
+      "/_calls/people/*", "/_calls/planning/*", "/_calls/less_room/*", "/_calls/more_room/*",
+      "/_calls/outdated/*",
     ],
     refused: [
       (signed_out, "/_calls/account/me"),

@@ -4,6 +4,7 @@ import server/http
 import ./account
 import ./account_mail
 import ./board
+import ./less_room
 import ./more_room
 import ./notices
 import ./outdated
@@ -26,6 +27,7 @@ pub fn config() -> http.Config {
 pub fn add(edit router: backend.Router) {
   account.add_routes(edit router)
   board.add_routes(edit router)
+  less_room.add_routes(edit router)
   more_room.add_routes(edit router)
   outdated.add_routes(edit router)
   people.add_routes(edit router)

@@ -10,14 +10,14 @@ import ./trials { log_pace }
 
 with scenarios, test_tabs
 
-// Posts a session with one swimmer in its lane, and a coach who waits. Someone else asks to join.
+// Posts a session with two swimmers in its lane, and a coach who waits. Someone else asks to join.
 fn crowded_with(letter: Str) -> (TestClient, Text) {
-  var details = tuesday(lanes: 1, per_lane: 1)
+  var details = tuesday(lanes: 1, per_lane: 2)
   (details.plan.title, details.plan.pool) = (letter.repeat(60), letter.repeat(60))
   details.plan.offers[0].main_set = letter.repeat(500)
   (id, name) = (posted(signed_in("admin"), details), letter.repeat(100))
   ((ann, _), (coach, _)) = (invited("ann", shown_as: name), invited("bo", :coach, shown_as: name))
-  for swimmer in [ann, copy coach] {
+  for swimmer in [ann, invited("di", shown_as: name).0, copy coach] {
     log_pace(swimmer, 100)
     swimmer.send(entering(swimmer, id))
     log_pace(swimmer, 101)  // so that the coach sees a mark beside each
@@ -49,7 +49,7 @@ test "no title, pool, name or set makes any screen or dialog wider than the wind
   play(() => {
     (coach, id) = crowded_with(letter)
     tab = coach.open_tab("/")
-    for address in ["/", "/post", "/sessions/{id}/edit", "/pace", "/account", "/people"] {
+    for address in ["/", "/post", "/pace", "/account", "/people"] {
       tab.visit(address)
       expect_to_fit(tab)
     }
@@ -65,6 +65,11 @@ test "no title, pool, name or set makes any screen or dialog wider than the wind
     tab.click("Not now")
     tab.click("Manage")
     tab.click("Take someone off")
+    expect_to_fit(tab)
+
+    tab.visit("/sessions/{id}/edit")
+    tab.type("Swimmers per lane", "1")
+    expect tab.is_visible("Who comes off?")
     expect_to_fit(tab)
 
     move_clock(48h)

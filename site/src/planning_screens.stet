@@ -6,6 +6,7 @@ import router
 import ../../share/swimming { Limits, Workout }
 import ../../src/planning { Details, Weeks }
 import ../../src/session { Offer, Plan }
+import ./coming_off { ComingOff }
 import ./layout { Club, Field }
 
 view PostScreen() at "/post" in Club {
@@ -21,6 +22,7 @@ view PostScreen() at "/post" in Club {
   <h1>"Post a session"</h1>
   <form class="session-form" edits={edit @draft} key={1} on.submit={await post(form)}>
     <SessionFields draft={edit @draft}/>
+    <WorkoutFields plan={edit @draft.plan}/>
     <label>
       "Repeat"
       <select name="weeks" value="1">
@@ -51,6 +53,8 @@ view EditScreen(id: Text) at "/sessions/{id}/edit" in Club {
     }
   >
     <SessionFields draft={edit @draft}/>
+    <ComingOff id={id} limits={@draft.limits.value() else @saved.limits}/>
+    <WorkoutFields plan={edit @draft.plan}/>
     <footer>
       <button type="button" on.click={router.push("/sessions/{id}")}>"Cancel"</button>
       <button class="primary">"Save"</button>
@@ -82,7 +86,6 @@ view SessionFields(edit draft: Draft<Details>) {
       <Field label="Widest pace gap" type="number" value={edit @draft.limits.gap} required/>
     </div>
   </div>
-  <WorkoutFields plan={edit @draft.plan}/>
 }
 
 view WorkoutFields(edit plan: Draft<Plan>) {
