@@ -1,4 +1,5 @@
 // These scenes fill every screen with the longest texts that the forms accept, and measure it.
+import calls { Edit }
 import test_tabs { BrowserTab, css }
 import server/scenarios { TestClient, anonymous, checkpoint, move_clock }
 import ./account { mailed_code, signed_in }
@@ -75,6 +76,23 @@ test "no title, pool, name or set makes any screen or dialog wider than the wind
     move_clock(48h)
     tab.visit("/past")
     expect tab.count(css(".listing")) == 1
+    expect_to_fit(tab)
+  })
+}
+
+test "a long title or set that another coach has just saved is quoted within the window" {
+  set_time_limit(1m)
+  play(() => {
+    coach = signed_in("admin")
+    id = posted(coach, tuesday())
+    tab = coach.open_tab("/sessions/{id}/edit")
+    tab.type("Title", "Mine")
+    tab.type("Endurance set", "Mine")
+    var theirs = tuesday()
+    (theirs.plan.title, theirs.plan.offers[0].main_set) = ("W".repeat(60), "W".repeat(500))
+    _ = coach.send(Server.planning.update(id, Edit.of(tuesday(), theirs)))
+    tab.click("Save")
+    expect tab.count(css(".field-error", showing: "WWW")) == 2
     expect_to_fit(tab)
   })
 }
