@@ -10,7 +10,7 @@
 }
 
 /* What people type may have no space in it, and still has to stay within the screen. */
-h1, h2, p, td.typed { overflow-wrap: anywhere }
+h1, h2, p, td.typed, .field-error { overflow-wrap: anywhere }
 td.typed { min-width: 8rem; white-space: normal }
 .own-name { max-width: 20vw; overflow: hidden; text-overflow: ellipsis }
 
