@@ -59,6 +59,12 @@ pub fn own_latest_trial(db: State, viewer: Member) -> Trial? {
 
 // A coach may see anyone's latest trial, but not their history.
 pub fn latest_trial_of(db: State, _coach: Staff, swimmer_id: Str) -> Trial? {
+  claim if result is some(trial) {
+    is_latest_trial(db, swimmer_id, trial)
+  } else {
+    every id: Text { saved_trial(db, swimmer_id, id) is none }
+  }
+
   read_trials(db, private_rows.read_as(swimmer_id)).first().map(((_, trial)) => trial)
 }
 

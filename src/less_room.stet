@@ -4,7 +4,8 @@ import server/backend { Staff }
 import ../share/swimming { Limits }
 import ./access
 import ./board
-import ./lanes { can_fit }
+import ./lanes { can_fit, fits }
+import ./sheet { unnamed }
 import ./state { database, State }
 
 // Two members may share a name, but never an address.
@@ -39,6 +40,10 @@ export query rest_fit(
   limits: Limits,
   leaving: List<Text>,
 ) -> Bool {
+  claim if db.sessions.row(id) is some(saved) {
+    succeeds and result == fits(unnamed(saved.sheet.confirmed, leaving), limits)
+  }
+
   sheet = access.any_session(db, access.as_member(coach), id).sheet
   can_fit(sheet.confirmed_apart_from(leaving), limits)
 }

@@ -93,6 +93,17 @@ export mutation update(
       and now.sheet.follows_limits(was.sheet, result.limits, leaving)
   }
 
+  // It costs nobody else their place or their turn, and nobody has a place that's been given up.
+  claim if succeeds {
+    (old db).sessions.row(id) is some(was)
+      and db.sessions.row(id) is some(now)
+      and (every swimmer in was.sheet.confirmed {
+        leaving.has(swimmer.id) or now.sheet.confirmed.has(swimmer)
+      })
+      and (every waiter in was.sheet.waiting { now.sheet.entries().has(waiter) })
+      and now.sheet.is_settled()
+  }
+
   claim db.sessions.differs_only_at((old db).sessions, id)
 
   var saved = access.open_session(db, access.as_member(coach), id, tx.now)

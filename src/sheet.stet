@@ -278,7 +278,7 @@ pub spec fn Sheet.lists(self, id: Str) -> Bool {
 
 spec fn apart_from(swimmers: [Swimmer], id: Str) -> [Swimmer] { swimmers.filter(it => it.id != id) }
 
-spec fn unnamed(swimmers: [Swimmer], ids: [Text]) -> [Swimmer] {
+pub spec fn unnamed(swimmers: [Swimmer], ids: [Text]) -> [Swimmer] {
   swimmers.filter(it => not ids.has(it.id))
 }
 

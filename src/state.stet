@@ -93,7 +93,8 @@ pub State is saved_state.Stored {
       now is none or trials.count_under(key.0) <= max_trials
     })
 
-    tx.guard_rule("a swimmer may keep 1,000 trials", within_limit)
+    kept_limit = tx.keeps_rule("a swimmer may keep 1,000 trials", within_limit)
+    proved require kept_limit
 
     only_coaches = tx.role >= Role.coach.rank()
       or sessions.all_changes(before.sessions, (_, was, now) => {
