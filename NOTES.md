@@ -44,10 +44,10 @@
 - A confirmed swimmer may change workout while others wait, if every confirmed swimmer still fits. They keep their place, so there's no vacancy to offer.
 - Changing your workout or pace keeps your turn on the waiting list. Withdrawing doesn't.
 - A coach may take anyone off a sheet, one at a time, and that swimmer is told.
-- When the confirmed swimmers wouldn't fit a coach's new limits, the form lists them with their lane, pace and address, with nobody chosen, and says whether the rest would fit. If they don't when it's saved, nothing changes and nobody is mailed. Those named leave the sheet and are told, but one who no longer has a place is passed over, even if they're now waiting.
+- When the confirmed swimmers wouldn't fit a coach's new limits, the form lists them with their lane, pace and address, with nobody chosen, and says whether the rest would fit. If they don't when it's saved, nothing changes and nobody is mailed. Those named leave the sheet and are told, but one who no longer has a place is passed over, even if they're now waiting. An edit that names anyone and tightens no limit is refused.
 - Spare lanes are used to spread people out, and are taken back when a newcomer needs one. So a place is safe, but a lane number may change.
 - A session has 1 to 10 lanes of 1 to 12 swimmers, and a gap of 0 to 60 seconds per 100 m. It offers some of four workouts, and one that's been chosen can't be removed.
 - A session is posted up to a year ahead, for up to 12 weeks at once. Its time is in the zone of the device that posted it, and it's listed until it ends. Until 90 days before it, no trial would count, so its screen gives the day from which one will.
 - Swimmers are mailed when they come off the waiting list, are taken off a sheet, or their session is moved or canceled. They aren't mailed about what they've done themselves, apart from a coach whose change to a session also lets them in, nor once they're disabled. A mail that's been held up is dropped if it's no longer true.
 - Disabling someone takes them off every open sheet. Turning a newcomer away disables them too, but it's refused once they've been let in.
-- Any title, pool, name or set that the forms accept stays within the screen.
+- Any title, pool, name or set that the forms accept stays within the screen. Your own name in the top bar is cut short to fit.

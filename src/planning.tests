@@ -134,7 +134,7 @@ test "a weekly session keeps its time of day when the clocks change" with scenar
   })
 }
 
-test "a lane can't be given up until the coach has taken off those who need it"
+test "an edit that names nobody can't give up a lane until those who need it are off"
     with scenarios, test_tabs {
   play(() => {
     coach = signed_in("admin")
