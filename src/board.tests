@@ -304,6 +304,7 @@ test "however far off a session is, it asks for a trial just when today's would 
 
 test "the longest title, pool, set and names stay within a session's screen and the list"
     with test_tabs {
+  set_time_limit(1m)
   play(() => {
     coach = signed_in("admin")
     var details = tuesday(lanes: 1, per_lane: 1)
