@@ -46,6 +46,7 @@
 
 .swimmer {
   display: grid;
+  align-content: start;
   max-width: 100%;
   margin: 0;
   padding: 0.35rem 0.75rem 0.35rem 0.6rem;
