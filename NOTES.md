@@ -1,7 +1,7 @@
 # Notes
 
 ## Open questions
-- **Does a named swimmer come off if, by the time the edit is saved, everyone would fit?** Today they do, since the coach named them. It takes a withdrawal in the moment before the save, as the form stops naming anyone once it sees that everyone fits. The alternative is to refuse that save.
+None.
 
 ## Rules that must always hold
 
@@ -12,11 +12,11 @@
 
 ### Places
 4. Regrouping never ejects a confirmed swimmer, even when two people sign up together. You only lose your place by withdrawing, or if a coach takes you off the sheet, names you in an edit or cancels the session.
-5. A vacancy goes to the longest-waiting person who can be fitted in. Nobody moves ahead of someone who signed up before them, so a newcomer gets in while others wait only if none of them could be fitted into that place.
-6. Nobody is left waiting if there's any way to regroup the lanes that would fit them in.
-7. Nobody is on a sheet twice, and only you can sign yourself up or change your pace or workout.
-8. You sign up with a recent trial of your own, for a workout that the session offers.
-9. The people whom the coach is shown for one more lane are those who get in if it's added.
+5. A vacancy goes to the longest-waiting person who can be fitted in, in their first choice of workout if it can be, or else their second. They have one turn for both. Nobody moves ahead of someone who signed up before them, so a newcomer gets in while others wait only if none of them could be fitted into that place.
+6. Nobody is left waiting if there's any way to regroup the lanes that would fit them into either of their choices.
+7. Nobody is on a sheet twice, and only you can sign yourself up or change your pace or choices.
+8. You sign up with a recent trial of your own, for a workout that the session offers. A second choice is a different one that it offers.
+9. Adding a lane does just what the coach was shown: who gets in, with which workout, and who moves up. Otherwise it's refused as out of date.
 10. Once a session has started or been canceled, its sheet never changes.
 
 ### A coach's edit
@@ -24,8 +24,13 @@
 12. Nobody is given a place in a lane that the same edit gives up. Those named leave first, and only then is the waiting list served, under the new limits.
 13. Naming swimmers in an edit that tightens a limit is the only way for several people to leave a sheet at once, or for anyone to leave as its limits change.
 
+### Second choices
+14. You only ever swim a workout that you chose. Once you have your first choice, only your own change can take you out of it while you have a place. So nobody is moved down to make room for others, or by a coach's edit, and wherever the confirmed swimmers have to fit, each counts in the workout that they have now.
+15. Nobody is left in their second choice who could move to their first with every confirmed swimmer still fitting.
+16. Moving up costs nobody their place or turn, and nobody moves up while someone waiting could be fitted in.
+
 ### Who may see and do what
-14. Anyone who isn't a coach learns nothing of your trials beyond the pace that you signed up with.
+17. Anyone who isn't a coach learns nothing of your trials beyond the pace that you signed up with.
 
 | Who | May |
 |-|-|
@@ -39,15 +44,20 @@
 - A trial is 400 m, and counts if it was swum at most 90 days before the session. Swimmers report their own, and their latest one counts.
 - A swimmer may keep 1,000 trials. Another is refused, with a message to delete an old one first. Anyone who already has more keeps them.
 - A pace is a quarter of the 400 m time, to the nearest second. A trial's time is from 3:00 to 20:00.
-- A sign-up keeps the pace that it was made with, until the swimmer takes up their latest one or changes workout, which takes it up too.
+- A sign-up keeps the pace that it was made with, until the swimmer takes up their latest one or changes a choice, which takes it up too. Moving up isn't a change: it keeps that pace, and needs no trial.
 - A sign-up outlives its trial, if that's deleted or the session is put off past its 90 days. On an open sheet, coaches see a swimmer's latest pace beside them if it isn't their sign-up's, or that they have no trial left. Nobody else sees either mark, not even that swimmer.
-- A confirmed swimmer may change workout while others wait, if every confirmed swimmer still fits. They keep their place, so there's no vacancy to offer.
-- Changing your workout or pace keeps your turn on the waiting list. Withdrawing doesn't.
+- A sign-up has no second choice unless the swimmer picks one. Before saving, they see the lane and workout that they'd get, or that they'd wait.
+- Swimmers move up one at a time: of those who could, the one who got their place earliest. The waiting list is served before the first move and after each one, until nothing changes, all as one step.
+- A confirmed swimmer who changes their choices or pace gets their first choice if every confirmed swimmer still fits, or else their second. If neither fits, it's refused and nothing changes. They keep their place, so there's no vacancy to offer, and those who wait are served after the change.
+- Changing your choices or pace keeps your turn on the waiting list, or for moving up. Withdrawing doesn't.
+- The waiting list shows both choices, with a reason for each. In the lanes, a swimmer in their second choice is marked with their first. Your own panel says which workout you have, and whether you may still move up. The lanes are headed by how many are swimming, and not by places taken.
+- A coach is shown what one more lane would do whenever someone is waiting or in their second choice. Someone who would get in and then move up is listed as getting in, with the workout that they'd end in.
 - A coach may take anyone off a sheet, one at a time, and that swimmer is told.
-- When the confirmed swimmers wouldn't fit a coach's new limits, the form lists them with their lane, pace and address, with nobody chosen, and says whether the rest would fit. If they don't when it's saved, nothing changes and nobody is mailed. Those named leave the sheet and are told, but one who no longer has a place is passed over, even if they're now waiting. An edit that names anyone and tightens no limit is refused.
+- When the confirmed swimmers wouldn't fit a coach's new limits, the form lists them with their lane, pace and address, with nobody chosen, and says whether the rest would fit. If they don't when it's saved, nothing changes and nobody is mailed. Those named leave the sheet and are told, even if everyone would fit by then, but one who no longer has a place is passed over, even if they're now waiting. An edit that names anyone and tightens no limit is refused.
 - Spare lanes are used to spread people out, and are taken back when a newcomer needs one. So a place is safe, but a lane number may change.
-- A session has 1 to 10 lanes of 1 to 12 swimmers, and a gap of 0 to 60 seconds per 100 m. It offers some of four workouts, and one that's been chosen can't be removed.
+- A session has 1 to 10 lanes of 1 to 12 swimmers, and a gap of 0 to 60 seconds per 100 m. It offers some of four workouts, and one that's anyone's first or second choice can't be removed.
 - A session is posted up to a year ahead, for up to 12 weeks at once. Its time is in the zone of the device that posted it, and it's listed until it ends. Until 90 days before it, no trial would count, so its screen gives the day from which one will.
-- Swimmers are mailed when they come off the waiting list, are taken off a sheet, or their session is moved or canceled. They aren't mailed about what they've done themselves, apart from a coach whose change to a session also lets them in, nor once they're disabled. A mail that's been held up is dropped if it's no longer true.
+- Swimmers are mailed when they come off the waiting list, move up, are taken off a sheet, or their session is moved or canceled. They aren't mailed about what they've done themselves, apart from a coach whose change to a session also lets them in or moves them up, nor once they're disabled. A mail that's been held up is dropped if it's no longer true.
+- "You have a place" and "You have your first choice" name the workout that the swimmer has when the mail is sent. Someone who gets in and moves up in one step is sent only the first. The second is true for as long as they have a place in whatever their first choice is by then.
 - Disabling someone takes them off every open sheet. Turning a newcomer away disables them too, but it's refused once they've been let in.
 - Any title, pool, name or set that the forms accept stays within the screen. Your own name in the top bar is cut short to fit.
