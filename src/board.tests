@@ -24,7 +24,7 @@ test "a swimmer logs a first trial and signs up, and the lanes regroup around th
     tab.click("Log trial")
     expect tab.texts(css(".choice")) == ["Endurance Lane 2", "Speed Waiting list"]
     tab.click("Sign up")
-    expect tab.is_visible("You're in lane 2") and tab.is_visible("4 of 6 places taken")
+    expect tab.is_visible("You're in lane 2") and tab.is_visible("4 swimming")
     expect tab.is_visible("Up to 3 to a lane, within 10 s per 100 m of each other.")
     expect tab.texts(css(".lane-number")) == ["Lane 1", "Lane 2"]
     expect tab.texts(css(".lane-facts strong")) == ["1:30–1:40", "1:45–1:55"]
@@ -112,7 +112,7 @@ test "a pool of three lanes shows each lane's range, and who is waiting for what
     _ = (signed_up(id, "ed", 80, workout: :speed), signed_up(id, "flo", 150))
     tab = signed_up(id, "gus", 95, workout: :speed).open_tab("/sessions/{id}")
     expect tab.is_visible("Tuesday, March 2, 2027 · 7:00 PM – 8:15 PM · Harbor Baths")
-    expect tab.is_visible("5 of 12 places taken")
+    expect tab.is_visible("5 swimming")
     expect tab.texts(css(".lane-facts strong")) == ["1:20", "1:40–1:47", "2:10"]
     expect tab.texts(css(".lane-facts small")) == ["1 of 4", "3 of 4", "1 of 4"]
     expect tab.texts(css(".waiting .workout")) == ["Endurance", "Speed"]

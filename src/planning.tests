@@ -79,7 +79,7 @@ test "a coach posts a session by the form, and the next starts from it" with sce
     tab.type("Date", "2027-03-04")
     tab.click("Post")
     expect tab.is_visible("Thursday, March 4, 2027 · 7:00 PM – 8:00 PM · Main pool")
-    expect tab.is_visible("0 of 15 places taken") and tab.is_visible("16 × 50")
+    expect tab.is_visible("0 swimming") and tab.is_visible("16 × 50")
     expect tab.texts(css(".main-sets .workout")) == ["Endurance", "Speed"]
 
     tab.visit("/post")
@@ -150,7 +150,7 @@ test "an edit that names nobody can't give up a lane until those who need it are
     tab.type("Swimmer", "bo (lane 2, bo@example.com)")
     tab.click("Take off")
     editor.click("Save")
-    expect editor.is_visible("1 of 2 places taken") and sheet_text(coach, id) == "ann; "
+    expect editor.is_visible("1 swimming") and sheet_text(coach, id) == "ann; "
 
     tab.click("Manage")
     tab.click("Cancel the session")

@@ -65,7 +65,7 @@ view Lanes(shown: Board, outdated: List<Outdated>) {
 
   <div class="stack">
     <hgroup>
-      <h2>"{@swimming.size} of {@limits.lanes * @limits.per_lane} places taken"</h2>
+      <h2>"{@swimming.size} swimming"</h2>
       <p>"Up to {@limits.per_lane} to a lane, within {@limits.gap} s per 100 m of each other."</p>
     </hgroup>
     <Pool
