@@ -11,6 +11,10 @@ pub table Workout | label: Str {
   technique       | "Technique"
 }
 
+// What a swimmer chose besides the workout that they're down for. If they're in their second
+// choice, this is their first.
+pub type OtherChoice = second(Workout) | first(Workout)
+
 // A form shows the message that follows each `where`.
 pub type LaneCount = Int where 1 <= it <= 10, "Choose from 1 to 10 lanes."
 pub type LaneSize = Int where 1 <= it <= 12, "Choose from 1 to 12 swimmers."

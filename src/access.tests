@@ -153,6 +153,7 @@ fn set_up_users(name: Str) -> Customer {
   details.plan.offers = Workout.all.map(workout => Offer { workout })
   id = posted(admin, details)
   for workout in Workout.all { user.send(entering(user, id, workout: workout)) }
+  user.send(entering(user, id, workout: :speed, second: :technique))
   var tighter = copy details
   tighter.limits.lanes = 1
   _ = admin.send(Server.planning.update(id, Edit.of(details, tighter), leaving: [

@@ -1,6 +1,6 @@
 // One session as a member sees it, with its lanes, its waiting list and their own choices.
 import server/backend { Now, User }
-import ../share/swimming { Limits, Pace, Trial, Workout }
+import ../share/swimming { Limits, OtherChoice, Pace, Trial, Workout }
 import ./access { Member }
 import ./account
 import ./grouping
@@ -10,7 +10,14 @@ import ./sheet { Sheet }
 import ./sign_ups { Slot }
 import ./state { State }
 
-pub data Entry { key id: Text, name: Text, pace: Pace, workout: Workout, is_mine: Bool }
+pub data Entry {
+  key id: Text,
+  name: Text,
+  pace: Pace,
+  workout: Workout,
+  other: OtherChoice?,
+  is_mine: Bool,
+}
 
 // What keeps someone out of the lanes.
 pub type Obstacle = no_lane_for_workout | no_lane_at_pace | no_room
@@ -37,7 +44,7 @@ pub data Board {
 }
 
 export query show(user: User, now: Now, db: State, id: Text) -> Board {
-  // What's sent is the saved sheet, with each swimmer's own pace and workout.
+  // What's sent is the saved sheet, with each swimmer's own pace, workout and other choice.
   claim if succeeds {
     db.sessions.row(id) is some(saved)
       and result.limits == saved.sheet.limits
@@ -71,7 +78,9 @@ export query show(user: User, now: Now, db: State, id: Text) -> Board {
   }
 }
 
-spec fn Entry.swimmer(self) -> Swimmer { Swimmer { id: @id, pace: @pace, workout: @workout } }
+spec fn Entry.swimmer(self) -> Swimmer {
+  Swimmer { id: @id, pace: @pace, workout: @workout, other: @other }
+}
 
 spec fn as_swimmers(shown: [List<Entry>]) -> [[Swimmer]] {
   shown.map(lane => lane.map(entry => entry.swimmer()))
@@ -85,8 +94,8 @@ pub fn lanes_of(db: State, viewer: Member, sheet: Sheet) -> List<List<Entry>> {
 }
 
 pub fn Entry.new(db: State, viewer: Member, swimmer: Swimmer) -> Entry {
-  Swimmer { id, pace, workout } = swimmer
-  Entry { id, name: account.name_of(db, id), pace, workout, is_mine: id == viewer.id }
+  Swimmer { id, pace, workout, other } = swimmer
+  Entry { id, name: account.name_of(db, id), pace, workout, other, is_mine: id == viewer.id }
 }
 
 pub fn standing_of(id: Str, sheet: Sheet) -> Standing {

@@ -1,8 +1,35 @@
 // What makes a lane fit to train in, and how few of them a group of swimmers needs.
-import ../share/swimming { Limits, Pace, Workout }
+import ../share/swimming { Limits, OtherChoice, Pace, Workout }
 import ./fewest_lanes
 
-pub data Swimmer { id: Text, pace: Pace, workout: Workout }
+// `workout` is the one that they have now, which is all that a lane goes by. Someone who is waiting
+// is down for their first choice.
+pub data Swimmer { id: Text, pace: Pace, workout: Workout, other: OtherChoice? = none }
+
+pub fn Swimmer.new(id: Str, pace: Pace, first: Workout, second: Workout?) -> Swimmer {
+  Swimmer { id, pace, workout: first, other: second.map(workout => OtherChoice.second(workout)) }
+}
+
+// This is also their sign-up as they made it, whichever workout they've been given since.
+pub fn Swimmer.in_first(self) -> Swimmer {
+  some(:first(first)) = @other else return self
+  Swimmer { ..self, workout: first, other: :second(@workout) }
+}
+
+// Someone who has no second choice stays as they are.
+pub fn Swimmer.in_second(self) -> Swimmer {
+  some(:second(second)) = @other else return self
+  Swimmer { ..self, workout: second, other: :first(@workout) }
+}
+
+// The workouts that they chose, in order.
+pub fn Swimmer.choices(self) -> List<Workout> {
+  match @other {
+    none => [@workout]
+    some(:second(second)) => [@workout, second]
+    some(:first(first)) => [first, @workout]
+  }
+}
 
 pub type Lane = List<Swimmer>
 

@@ -108,8 +108,8 @@ export mutation update(
 
   var saved = access.open_session(db, access.as_member(coach), id, tx.now)
   Details { plan, limits } = change.over(Details(saved))
-  if saved.sheet.everyone().first_where(it => not plan.has_workout(it.workout)) is some(swimmer) {
-    fail calls.invalid("Someone has signed up for {swimmer.workout.name}, so it has to stay.")
+  if saved.sheet.chosen_workouts().first_where(it => not plan.has_workout(it)) is some(workout) {
+    fail calls.invalid("Someone has chosen {workout.name}, so it has to stay.")
   }
 
   if not leaving.is_empty() and not limits.tightens(saved.sheet.limits) {

@@ -8,7 +8,7 @@ import ./notices { subjects_to }
 import ./people { id_of }
 import ./planning
 import ./schedule
-import ./sign_ups { entering, sheet_text, signed_up }
+import ./sign_ups { entering, sheet_text, signed_up, three_workouts }
 
 pub fn day(text: Str) -> time.Date { time.Date.parse(text) else panic("not a date") }
 pub fn clock(text: Str) -> time.TimeOfDay { time.TimeOfDay.parse(text) else panic("not a time") }
@@ -175,6 +175,26 @@ test "an edit keeps chosen workouts, and stops a sign-up for the old time" with 
     edited.plan.offers = [Offer { workout: :speed }]
     expect coach.send(Server.planning.update(id, Edit.of(moved, edited))) fails e
       and e.message.contains("has to stay")
+  })
+}
+
+// Bo gets his first choice, Cy his second, and Di waits.
+test "a workout that's anyone's first or second choice can't be removed" with scenarios {
+  (name, pace, first, second): (Str, Int, Workout, Workout) = each(
+    ("bo", 102, :endurance, :technique),
+    ("cy", 102, :technique, :endurance),
+    ("di", 130, :speed, :technique),
+  )
+
+  play(() => {
+    coach = signed_in("admin")
+    id = posted(coach, three_workouts())
+    _ = (signed_up(id, "ann", 100), signed_up(id, "ed", 100, workout: :speed))
+    swimmer = signed_up(id, name, pace, workout: first, second: second)
+    removing = Server.planning.update(id, Edit.of(three_workouts(), tuesday()))
+    expect coach.send(removing) fails e and e.message.contains("technique, so it has to stay")
+    swimmer.send(Server.sign_ups.withdraw(id))
+    expect coach.send(removing) == tuesday()
   })
 }
 

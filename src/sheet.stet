@@ -1,9 +1,9 @@
 // A session's sign-up sheet, which says who has a place and who is waiting. A place isn't in any
 // one lane, so regrouping can't take it away.
-import ../share/swimming { Limits }
+import ../share/swimming { Limits, Workout }
 import ./fewer_swimmers { some_still_fit }
 import ./lanes { Lane, Swimmer, can_fit, fits, fits_as, is_valid_grouping }
-import ./turns { Places, served }
+import ./turns { Places, admitting, has_room, served }
 
 // `confirmed` is in the order that they got their places, and `waiting` that they signed up.
 pub data Sheet { limits: Limits, confirmed: List<Swimmer> = [], waiting: List<Swimmer> = [] }
@@ -19,17 +19,23 @@ pub fn Sheet.find(self, id: Str) -> Swimmer? {
 
 pub fn Sheet.is_confirmed(self, id: Str) -> Bool { @confirmed.any(swimmer => swimmer.id == id) }
 
-pub fn Sheet.has_room_for(self, swimmer: Swimmer) -> Bool {
-  claim result == fits(@confirmed + [swimmer], @limits)
+// Everyone's first and second choices.
+pub fn Sheet.chosen_workouts(self) -> List<Workout> {
+  @everyone().flat_map(swimmer => swimmer.choices())
+}
 
-  can_fit(@confirmed + [swimmer], @limits)
+pub fn Sheet.has_room_for(self, swimmer: Swimmer) -> Bool {
+  claim result == has_room(@confirmed, swimmer, @limits)
+
+  can_fit(@confirmed + [swimmer.in_first()], @limits)
+    or (swimmer.other is not none and can_fit(@confirmed + [swimmer.in_second()], @limits))
 }
 
 // The confirmed swimmers fit in the lanes, and nobody who is waiting would.
 pub fn Sheet.is_settled(self) -> Bool {
   claim result
     == (fits(@confirmed, @limits)
-      and every swimmer in @waiting { not fits(@confirmed + [swimmer], @limits) })
+      and every swimmer in @waiting { not has_room(@confirmed, swimmer, @limits) })
 
   can_fit(@confirmed, @limits) and not @waiting.any(swimmer => @has_room_for(swimmer))
 }
@@ -54,7 +60,7 @@ fn Sheet.admit_next(edit self) -> Bool {
     any i in 0..was.waiting.size {
       was.has_room_for(was.waiting[i])
         and (every earlier in 0..i { not was.has_room_for(was.waiting[earlier]) })
-        and @confirmed == was.confirmed + [was.waiting[i]]
+        and @confirmed == admitting(was.confirmed, was.waiting[i], @limits)
         and @waiting == was.waiting.without(i)
     }
   } else {
@@ -63,7 +69,9 @@ fn Sheet.admit_next(edit self) -> Bool {
 
   position = @waiting.find_where(swimmer => @has_room_for(swimmer)) else return false
   proof turns.serves_first_who_fits(@confirmed, @waiting, position, @limits)
-  @confirmed.push(@waiting.remove(position))
+  admitted = @waiting.remove(position)
+  is_first_free = can_fit(@confirmed + [admitted.in_first()], @limits)
+  @confirmed.push(if is_first_free { admitted.in_first() } else { admitted.in_second() })
   true
 }
 
@@ -151,22 +159,26 @@ pub fn Sheet.leave(edit self, id: Str) {
   @fill_places()
 }
 
-// Changes someone's pace or workout. They keep their place, or their turn for one.
+// Changes someone's pace or choices. They keep their place, or their turn for one.
 fn Sheet.amend(edit self, amended: Swimmer) {
   spec was = old self
-  claim succeeds == fits(replacing(was.confirmed, amended), @limits)
+  claim succeeds == fits(was.confirmed_with(amended), @limits)
   claim if fails { identical(self, was) } else { @is_settled() }
   claim every other in was.confirmed { @is_confirmed(other.id) }
   claim if was.is_in_order() { @is_in_order() }
   claim if succeeds {
     @limits == was.limits
-      and replacing(was.confirmed, amended).is_prefix_of(@confirmed)
-      and @is_served_from(replacing(was.confirmed, amended), replacing(was.waiting, amended))
+      and was.confirmed_with(amended).is_prefix_of(@confirmed)
+      and @is_served_from(was.confirmed_with(amended), replacing(was.waiting, amended))
       and is_permutation(@entries(), replacing(was.entries(), amended))
   }
 
-  confirmed = with_amended(@confirmed, amended)
-  if not can_fit(confirmed, @limits) { fail NoRoom {} }
+  var confirmed = with_amended(@confirmed, amended.in_first())
+  if not can_fit(confirmed, @limits) {
+    confirmed = with_amended(@confirmed, amended.in_second())
+    if not can_fit(confirmed, @limits) { fail NoRoom {} }
+  }
+
   @confirmed = confirmed
   @waiting = with_amended(@waiting, amended)
   @fill_places()
@@ -217,7 +229,7 @@ pub spec fn Sheet.is_in_order(self) -> Bool {
   opaque
 
   fits(@confirmed, @limits)
-    and (every swimmer in @waiting { not fits(@confirmed + [swimmer], @limits) })
+    and (every swimmer in @waiting { not has_room(@confirmed, swimmer, @limits) })
     and are_distinct(@entries())
 }
 
@@ -244,7 +256,7 @@ pub proof fn empty_sheet_is_in_order(sheet: Sheet) {
 pub spec fn Sheet.follows_entry(self, was: Sheet, swimmer: Swimmer) -> Bool {
   @limits == was.limits
     and if was.lists(swimmer.id) {
-      @is_served_from(replacing(was.confirmed, swimmer), replacing(was.waiting, swimmer))
+      @is_served_from(was.confirmed_with(swimmer), replacing(was.waiting, swimmer))
     } else {
       @is_served_from(was.confirmed, was.waiting + [swimmer])
     }
@@ -261,7 +273,14 @@ pub spec fn Sheet.follows_limits(self, was: Sheet, limits: Limits, leaving: [Tex
 
 // A newcomer can always wait. A change is only refused if the confirmed swimmers wouldn't fit.
 pub spec fn Sheet.can_take(self, swimmer: Swimmer) -> Bool {
-  not @lists(swimmer.id) or fits(replacing(@confirmed, swimmer), @limits)
+  not @lists(swimmer.id) or fits(@confirmed_with(swimmer), @limits)
+}
+
+// Someone who changes their entry has their first choice if everyone would fit, or else their
+// second.
+spec fn Sheet.confirmed_with(self, amended: Swimmer) -> [Swimmer] {
+  in_first = replacing(@confirmed, amended.in_first())
+  if fits(in_first, @limits) { in_first } else { replacing(@confirmed, amended.in_second()) }
 }
 
 spec fn Sheet.is_served_from(self, confirmed: [Swimmer], queue: [Swimmer]) -> Bool {

@@ -24,24 +24,60 @@ pub fn removes_fairly(was: Sheet, now: Sheet, user_id: Str, is_coach: Bool) -> B
     or (is_coach and now.limits.tightens(was.limits) and gone.all(id => was.is_confirmed(id)))
 }
 
-// The sign-ups that are new, or whose pace or workout has changed.
+// The sign-ups that are new, or whose pace or choices have changed. Being given one choice or the
+// other isn't a change.
 pub fn new_entries(was: Sheet, now: Sheet) -> List<Swimmer> {
-  earlier = was.everyone()
-  now.everyone().filter(swimmer => not earlier.has(swimmer))
+  earlier = was.everyone().map(swimmer => swimmer.in_first())
+  now.everyone().filter(swimmer => not earlier.has(swimmer.in_first()))
 }
 
-// The waiting list keeps its order, and whoever got a place only passed people who didn't fit.
+// The waiting list keeps its order, and each place went to whoever was due it, in the right
+// workout. Who could be fitted in depends on all that came before, so this retraces the change a
+// step at a time. It shares no step with sheet.stet, so that a slip there is caught.
 pub fn keeps_turns(was: Sheet, now: Sheet) -> Bool {
-  waiting_turns = now.waiting.map(swimmer => turn_of(swimmer, was))
-  if waiting_turns != waiting_turns.sorted() { return false }
-  everyone = now.everyone()
-  for i, admitted in now.confirmed {
-    if was.is_confirmed(admitted.id) { continue }
-    passed = everyone[i + 1..].filter(other => turn_of(other, was) < turn_of(admitted, was))
-    if passed.any(other => can_fit(now.confirmed[..i] + [other], now.limits)) { return false }
+  var due = before_any_step(was, now)
+  while due != now {
+    if not give_next_place(edit due) { return false }
   }
 
   true
+}
+
+// Those who are on the sheet now, with the places and turns that they had.
+fn before_any_step(was: Sheet, now: Sheet) -> Sheet {
+  entries = Map.of(now.everyone(), swimmer => (swimmer.id, swimmer.in_first()))
+  var confirmed = List<Swimmer>(), changed = List<Int>()
+  for swimmer in was.confirmed {
+    entry = entries.get(swimmer.id) else continue
+    is_changed = entry != swimmer.in_first()
+    if is_changed { changed.push(confirmed.size) }
+    confirmed.push(if is_changed { entry } else { swimmer })
+  }
+
+  for i in changed {
+    if not can_fit(confirmed, now.limits) { confirmed[i] = confirmed[i].in_second() }
+  }
+
+  queue = now.everyone().filter(swimmer => not was.is_confirmed(swimmer.id))
+  waiting = queue.map(swimmer => swimmer.in_first()).sorted_by(swimmer => turn_of(swimmer, was))
+  Sheet { limits: now.limits, confirmed, waiting }
+}
+
+fn give_next_place(edit due: Sheet) -> Bool {
+  for turn in 0..due.waiting.size {
+    placed = place_for(due.waiting[turn], due) else continue
+    due.confirmed.push(placed)
+    _ = due.waiting.remove(turn)
+    return true
+  }
+
+  false
+}
+
+fn place_for(waiter: Swimmer, due: Sheet) -> Swimmer? {
+  if can_fit(due.confirmed + [waiter], due.limits) { return waiter }
+  if waiter.other is none { return none }
+  if can_fit(due.confirmed + [waiter.in_second()], due.limits) { waiter.in_second() } else { none }
 }
 
 // Someone who has just signed up comes after all who were waiting.

@@ -18,13 +18,21 @@ pub fn Slot.new(id: Str, session: Session) -> Slot {
 
 // Signs the user up at their latest pace. If they're on the sheet already, this changes their
 // entry, and they keep their place or their turn.
-export mutation enter(user: User, edit db: State, edit tx: Tx, seen: Seen<Slot>, workout: Workout) {
+export mutation enter(
+  user: User,
+  edit db: State,
+  edit tx: Tx,
+  seen: Seen<Slot>,
+  workout: Workout,
+  second: Workout? = none,
+) {
   // What's saved is the user's own entry, at the pace of their latest trial, which is recent.
   claim if succeeds {
     (old db).sessions.row(seen.value.id) is some(was)
       and db.sessions.row(seen.value.id) is some(now)
       and now == Session { ..was, sheet: now.sheet }
       and was.plan.has_workout(workout)
+      and (if second is some(other) { was.plan.has_workout(other) and other != workout })
       and any trial: Trial {
         access.is_latest_trial(old db, user.id, trial)
           and time.days_between(trial.swum_on, was.plan.date) <= 90
@@ -32,6 +40,7 @@ export mutation enter(user: User, edit db: State, edit tx: Tx, seen: Seen<Slot>,
             id: user.id,
             pace: trial.clocked.pace(),
             workout,
+            other: if second is some(other) { some(:second(other)) } else { none },
           })
       }
   }
@@ -44,11 +53,15 @@ export mutation enter(user: User, edit db: State, edit tx: Tx, seen: Seen<Slot>,
     Slot(id, session),
     message: "The coach has moved this session. Check its time and pool, and try again.",
   )
-  if not session.plan.has_workout(workout) {
+  if not session.plan.has_workout(workout) or not session.plan.has_workout(second else workout) {
     fail calls.invalid("This session doesn't offer that workout.")
   }
 
-  swimmer = Swimmer { id: member.id, pace: recent_pace(db, member, session.plan), workout }
+  if second == workout {
+    fail calls.invalid("Your second choice has to be a different workout from your first.")
+  }
+
+  swimmer = Swimmer(member.id, recent_pace(db, member, session.plan), workout, second)
   session.sheet.enter(swimmer) catch _ {
     fail calls.invalid("No lane has room for that change, so you've kept the place that you had.")
   }

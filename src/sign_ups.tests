@@ -2,21 +2,33 @@ import calls { Edit, ExportCall }
 import tasks
 import server/scenarios { TestClient, anonymous, kill, start, wait }
 import ./account { joined, signed_in }
-import ./board
+import ./board { Entry }
 import ./main { play }
 import ./people { invited }
-import ./planning { day, posted, tuesday }
+import ./planning { Details, day, posted, tuesday }
+import ./session { Offer }
 import ./sign_ups
 import ./trials { log_pace, swimmer_at }
 
-pub fn entering(viewer: TestClient, id: Str, workout: Workout = :endurance) -> ExportCall<()> {
-  Server.sign_ups.enter(Seen.of(viewer.send(Server.board.show(id)).slot), workout)
+pub fn entering(
+  viewer: TestClient,
+  id: Str,
+  workout: Workout = :endurance,
+  second: Workout? = none,
+) -> ExportCall<()> {
+  Server.sign_ups.enter(Seen.of(viewer.send(Server.board.show(id)).slot), workout, second: second)
 }
 
 // Adds a swimmer to the club, and signs them up.
-pub fn signed_up(id: Str, name: Str, pace: Int, workout: Workout = :endurance) -> TestClient {
+pub fn signed_up(
+  id: Str,
+  name: Str,
+  pace: Int,
+  workout: Workout = :endurance,
+  second: Workout? = none,
+) -> TestClient {
   swimmer = swimmer_at(name, pace)
-  swimmer.send(entering(swimmer, id, workout: workout))
+  swimmer.send(entering(swimmer, id, workout: workout, second: second))
   swimmer
 }
 
@@ -159,5 +171,94 @@ test "a stranger can't see a sheet or get on it" with scenarios {
     expect anonymous().send(Server.board.show(id)) fails e and e.kind is :signed_out
     expect newcomer.send(Server.board.show(id)) fails e and e.kind is :forbidden
     expect newcomer.send(entering(coach, id)) fails e and e.kind is :forbidden
+  })
+}
+
+// ## Second choices
+
+pub fn three_workouts(per_lane: Int = 2) -> Details {
+  var details = tuesday(per_lane: per_lane)
+  details.plan.offers.push(Offer { workout: :technique })
+  details
+}
+
+// Posts two lanes of two, in which Di chooses speed, else endurance, and gets endurance.
+pub fn di_in_second(coach: TestClient) -> Text {
+  id = posted(coach, three_workouts())
+  _ = (signed_up(id, "ann", 90, workout: :speed), signed_up(id, "bo", 92, workout: :speed))
+  _ = (signed_up(id, "cy", 94), signed_up(id, "di", 96, workout: :speed, second: :endurance))
+  id
+}
+
+// This is `sheet_text` with each lane's workout, and a star for anyone in their second choice.
+pub fn workouts_text(viewer: TestClient, id: Str) -> Text {
+  shown = viewer.send(Server.board.show(id))
+  by_lane = shown.lanes.map(lane => "{lane.map(starred).join(" ")} ({lane[0].workout.name})")
+  "{by_lane.join(" | ")}; {shown.waiting.map(waiter => starred(waiter.entry)).join(" ")}"
+}
+
+fn starred(entry: Entry) -> Text {
+  if entry.other is some(:first(_)) { "{entry.name}*" } else { entry.name }
+}
+
+pub fn withdraws(name: Str, id: Str) { signed_in(name).send(Server.sign_ups.withdraw(id)) }
+
+test "someone who is waiting has one turn for both their choices" with scenarios {
+  play(() => {
+    coach = signed_in("admin")
+    id = di_in_second(coach)
+    _ = signed_up(id, "ed", 98, workout: :technique, second: :endurance)
+    flo = signed_up(id, "flo", 99)
+    expect workouts_text(coach, id) == "ann bo (speed) | cy di* (endurance); ed flo"
+    withdraws("cy", id)
+    expect workouts_text(coach, id) == "ann bo (speed) | di* ed* (endurance); flo"
+    expect flo.send(Server.board.show(id)).standing == :waiting(1)
+  })
+}
+
+test "a second choice has to be another workout that's offered, and can't be dropped while it's needed"
+    with scenarios {
+  (second, reason): (Workout?, Str) = each(
+    (none, "kept the place"),
+    (some(:speed), "different workout"),
+    (some(:threshold), "doesn't offer"),
+  )
+
+  play(() => {
+    (id, di) = (di_in_second(signed_in("admin")), signed_in("di"))
+    expect di.send(entering(di, id, workout: :speed, second: second)) fails e
+      and e.message.contains(reason)
+    expect workouts_text(di, id) == "ann bo (speed) | cy di* (endurance); "
+    expect di.send(Server.board.show(id)).my_entry?.other == some(:first(:speed))
+  })
+}
+
+test "nobody is moved down to make room, but they may give up their first choice" with scenarios {
+  play(() => {
+    id = posted(signed_in("admin"), three_workouts())
+    ann = signed_up(id, "ann", 90, workout: :speed, second: :endurance)
+    _ = (signed_up(id, "bo", 92), signed_up(id, "cy", 110))
+    expect workouts_text(ann, id) == "ann (speed) | bo (endurance); cy"
+    ann.send(entering(ann, id))
+    expect workouts_text(ann, id) == "ann bo (endurance) | cy (endurance); "
+  })
+}
+
+test "a new pace gives the second choice if the first won't fit, and is refused if neither will"
+    with scenarios {
+  play(() => {
+    id = posted(signed_in("admin"), three_workouts())
+    _ = (signed_up(id, "ann", 90, workout: :speed), signed_up(id, "bo", 96))
+    cy = signed_up(id, "cy", 94, second: :speed)
+    log_pace(cy, 79)
+    expect cy.send(entering(cy, id, second: :speed)) fails e
+      and e.message.contains("kept the place")
+    expect workouts_text(cy, id) == "ann (speed) | cy bo (endurance); "
+    log_pace(cy, 82)
+    cy.send(entering(cy, id, second: :speed))
+    expect workouts_text(cy, id) == "cy* ann (speed) | bo (endurance); "
+    log_pace(cy, 97)
+    cy.send(entering(cy, id, second: :speed))
+    expect workouts_text(cy, id) == "ann (speed) | bo cy (endurance); "
   })
 }

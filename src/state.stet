@@ -125,10 +125,16 @@ pub State is saved_state.Stored {
     checks.guard_rule("nobody is on a sheet twice", is_once)
 
     is_offered = after.sessions.all_changes(before.sessions, (_, _, now) => {
-      now is some(saved) and saved.sheet.everyone().all(it => saved.plan.has_workout(it.workout))
+      now is some(saved) and saved.sheet.chosen_workouts().all(it => saved.plan.has_workout(it))
     })
 
-    checks.guard_rule("everyone does a workout that's offered", is_offered)
+    checks.guard_rule("everyone's choices are workouts that are offered", is_offered)
+
+    is_different = all_sheets(before, after, (_, now) => {
+      now.everyone().all(it => it.other is none or it.in_first().workout != it.in_second().workout)
+    })
+
+    checks.guard_rule("a second choice isn't the same as the first", is_different)
   }
 }
 

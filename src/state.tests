@@ -1,6 +1,6 @@
 // These tests break each rule in `State.rules` on purpose. The mutations never do, so nothing else
 // would notice if a rule were weakened or removed.
-import ../share/swimming { Limits }
+import ../share/swimming { Limits, Workout }
 import ./lanes { at }
 import ./planning { day, tuesday }
 import ./sheet { sheet_of }
@@ -191,4 +191,16 @@ test "nobody is on a sheet twice, or down for a workout that isn't offered" {
   expect broken_by("91", session => session.sheet.waiting.push(at(91))).contains("twice")
   expect broken_by("95", session => session.sheet.waiting.push(at(95, :technique)))
     .contains("offered")
+}
+
+fn choosing(second: Workout) -> Text {
+  broken_by("95", session => session.sheet.waiting.push(Swimmer("95", 95, :endurance, second)))
+}
+
+test "a second choice is another workout that's offered" {
+  expect choosing(:speed) == ""
+  expect choosing(:technique).contains("offered")
+  expect choosing(:endurance).contains("same as the first")
+  expect broken_by("92", session => session.sheet.confirmed[0].other = :second(:speed))
+    .contains("your sign-up")
 }
