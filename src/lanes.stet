@@ -10,6 +10,8 @@ pub fn Swimmer.new(id: Str, pace: Pace, first: Workout, second: Workout?) -> Swi
   Swimmer { id, pace, workout: first, other: second.map(workout => OtherChoice.second(workout)) }
 }
 
+pub fn Swimmer.is_in_second(self) -> Bool { @other is some(:first(_)) }
+
 // This is also their sign-up as they made it, whichever workout they've been given since.
 pub fn Swimmer.in_first(self) -> Swimmer {
   some(:first(first)) = @other else return self

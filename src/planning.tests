@@ -3,12 +3,13 @@ import server/scenarios { Checkpoint, TestClient, checkpoint, move_clock, wait }
 import ../share/swimming { Workout }
 import ./account { joined, sign_in_by_form, signed_in }
 import ./board
+import ./less_room
 import ./main { play }
 import ./notices { subjects_to }
 import ./people { id_of }
 import ./planning
 import ./schedule
-import ./sign_ups { entering, sheet_text, signed_up, three_workouts }
+import ./sign_ups { di_in_second, entering, sheet_text, signed_up, three_workouts, workouts_text }
 
 pub fn day(text: Str) -> time.Date { time.Date.parse(text) else panic("not a date") }
 pub fn clock(text: Str) -> time.TimeOfDay { time.TimeOfDay.parse(text) else panic("not a time") }
@@ -275,7 +276,8 @@ pub fn mail_to_squad(since: Checkpoint) -> List<Text> {
 
 fn replan(coach: TestClient, id: Str, details: Details, named: [Str]) {
   leaving = named.map(name => id_of(coach, name))
-  _ = coach.send(Server.planning.update(id, Edit.of(tuesday(), details), leaving: leaving))
+  was = coach.send(Server.planning.details_of(id))
+  _ = coach.send(Server.planning.update(id, Edit.of(was, details), leaving: leaving))
 }
 
 test "a lane is given up in one step, and those who wait keep their turns" with scenarios {
@@ -347,5 +349,33 @@ test "an edit that tightens no limit can't take anyone off" with scenarios {
     id = full_session(coach)
     expect replan(coach, id, details, ["cy", "di"]) fails e and e.message.contains("any tighter")
     expect sheet_text(coach, id) == "ann bo | cy di; ed flo"
+  })
+}
+
+test "those who are named come off even if everyone would fit by then" with scenarios {
+  play(() => {
+    coach = signed_in("admin")
+    id = posted(coach, tuesday())
+    (_, _, cy) = (signed_up(id, "ann", 90), signed_up(id, "bo", 92), signed_up(id, "cy", 110))
+    cy.send(Server.sign_ups.withdraw(id))
+    replan(coach, id, tuesday(lanes: 1), ["bo"])
+    expect sheet_text(coach, id) == "ann; "
+  })
+}
+
+test "an edit may move someone up, and never moves them down again" with scenarios {
+  play(() => {
+    coach = signed_in("admin")
+    id = di_in_second(coach)
+    _ = signed_up(id, "ed", 98, second: :speed)
+    replan(coach, id, three_workouts(per_lane: 3), [])
+    expect workouts_text(coach, id) == "ann bo di (speed) | cy ed (endurance); "
+    expect coach.send(Server.less_room.rest_fit(id, three_workouts().limits, [id_of(coach, "ed")]))
+      == false
+    expect replan(coach, id, three_workouts(), ["ed"]) fails e
+      and e.message.contains("wouldn't all fit")
+    expect workouts_text(coach, id) == "ann bo di (speed) | cy ed (endurance); "
+    replan(coach, id, three_workouts(), ["ann", "ed"])
+    expect workouts_text(coach, id) == "bo di (speed) | cy (endurance); "
   })
 }

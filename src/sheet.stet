@@ -31,13 +31,33 @@ pub fn Sheet.has_room_for(self, swimmer: Swimmer) -> Bool {
     or (swimmer.other is not none and can_fit(@confirmed + [swimmer.in_second()], @limits))
 }
 
-// The confirmed swimmers fit in the lanes, and nobody who is waiting would.
+// Whether this confirmed swimmer is in their second choice, and could have their first.
+fn Sheet.can_move_up(self, place: Int) -> Bool {
+  require 0 <= place < @confirmed.size
+
+  if not @confirmed[place].is_in_second() { return false }
+  var moved = copy @confirmed
+  moved[place] = moved[place].in_first()
+  can_fit(moved, @limits)
+}
+
+fn Sheet.next_to_move_up(self) -> Int? {
+  for place in 0..@confirmed.size {
+    if @can_move_up(place) { return place }
+  }
+
+  none
+}
+
+// The confirmed swimmers fit in the lanes, nobody who is waiting would, and nobody could move up.
 pub fn Sheet.is_settled(self) -> Bool {
   claim result
     == (fits(@confirmed, @limits)
       and every swimmer in @waiting { not has_room(@confirmed, swimmer, @limits) })
 
-  can_fit(@confirmed, @limits) and not @waiting.any(swimmer => @has_room_for(swimmer))
+  can_fit(@confirmed, @limits)
+    and not @waiting.any(swimmer => @has_room_for(swimmer))
+    and @next_to_move_up() is none
 }
 
 // However the lanes were regrouped, someone who is waiting couldn't be fitted in.
@@ -75,7 +95,15 @@ fn Sheet.admit_next(edit self) -> Bool {
   true
 }
 
-fn Sheet.fill_places(edit self) {
+// Gives their first choice to whoever got their place earliest, of those who could have it.
+fn Sheet.move_up_next(edit self) -> Bool {
+  place = @next_to_move_up() else return false
+  @confirmed[place] = @confirmed[place].in_first()
+  true
+}
+
+// Someone only moves up when nobody who is waiting can be fitted in.
+fn Sheet.settle(edit self) {
   claim @limits == old @limits and (old @confirmed).is_prefix_of(@confirmed)
   claim if fits(old @confirmed, @limits) { @is_settled() }
   claim @is_served_from(old @confirmed, old @waiting)
@@ -83,7 +111,7 @@ fn Sheet.fill_places(edit self) {
   claim is_permutation(@entries(), (old self).entries())
   claim if fits(old @confirmed, @limits) and are_distinct((old self).entries()) { @is_in_order() }
 
-  while @admit_next() {
+  while @admit_next() or @move_up_next() {
     invariant @limits == old @limits and (old @confirmed).is_prefix_of(@confirmed)
     invariant if fits(old @confirmed, @limits) { fits(@confirmed, @limits) }
     invariant every waiter in @waiting { (old @waiting).has(waiter) }
@@ -133,7 +161,7 @@ fn Sheet.join(edit self, swimmer: Swimmer) {
   claim if (old self).is_in_order() and not (old self).lists(swimmer.id) { @is_in_order() }
 
   @waiting.push(swimmer)
-  @fill_places()
+  @settle()
 }
 
 pub fn Sheet.leave(edit self, id: Str) {
@@ -156,7 +184,7 @@ pub fn Sheet.leave(edit self, id: Str) {
     some_still_fit(@confirmed, was.confirmed.filter(it => it.id == id), was.confirmed, @limits)
   }
 
-  @fill_places()
+  @settle()
 }
 
 // Changes someone's pace or choices. They keep their place, or their turn for one.
@@ -181,7 +209,7 @@ fn Sheet.amend(edit self, amended: Swimmer) {
 
   @confirmed = confirmed
   @waiting = with_amended(@waiting, amended)
-  @fill_places()
+  @settle()
 }
 
 fn with_amended(swimmers: [Swimmer], amended: Swimmer) -> List<Swimmer> {
@@ -210,7 +238,7 @@ pub fn Sheet.set_limits(edit self, limits: Limits, leaving: [Text] = []) {
   if not can_fit(staying, limits) { fail NoRoom {} }
   @confirmed = staying
   @limits = limits
-  @fill_places()
+  @settle()
 }
 
 pub fn Sheet.confirmed_apart_from(self, leaving: [Text]) -> List<Swimmer> {

@@ -69,3 +69,14 @@ test "the limits can't be tightened past a confirmed swimmer" {
   expect sheet.set_limits(tighter) fails NoRoom {}
   sheet.set_limits(Limits { ..limits, gap: 5 })
 }
+
+test "swimmers who could only move up together stay put" {
+  (ann, bo) = (Swimmer("ann", 90, :speed, :endurance), Swimmer("bo", 91, :speed, :endurance))
+  var sheet = sheet_of([at(92), at(120), ann, at(121)])
+  sheet.set_limits(Limits { ..sheet.limits, per_lane: 3 })
+  sheet.enter(bo)
+  sheet.leave("92")
+  expect sheet.confirmed == [at(120), ann.in_second(), at(121), bo.in_second()]
+  sheet.leave("bo")
+  expect sheet.confirmed == [at(120), ann, at(121)]
+}

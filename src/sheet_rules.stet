@@ -14,6 +14,12 @@ pub fn keeps_places(was: Sheet, now: Sheet) -> Bool {
   not now.waiting.any(swimmer => was.is_confirmed(swimmer.id))
 }
 
+// Nobody but the user has lost their first choice, while keeping their place.
+pub fn keeps_first_choices(was: Sheet, now: Sheet, user_id: Str) -> Bool {
+  had_first = Set.of(ids(was.confirmed.filter(swimmer => not swimmer.is_in_second())))
+  not now.confirmed.any(it => it.is_in_second() and had_first.has(it.id) and it.id != user_id)
+}
+
 // People leave one at a time, by their own choice or a coach's, while the limits stay as they are.
 // The exception is a coach who tightens a limit, who may take off any of those who had a place.
 pub fn removes_fairly(was: Sheet, now: Sheet, user_id: Str, is_coach: Bool) -> Bool {
@@ -31,13 +37,13 @@ pub fn new_entries(was: Sheet, now: Sheet) -> List<Swimmer> {
   now.everyone().filter(swimmer => not earlier.has(swimmer.in_first()))
 }
 
-// The waiting list keeps its order, and each place went to whoever was due it, in the right
-// workout. Who could be fitted in depends on all that came before, so this retraces the change a
-// step at a time. It shares no step with sheet.stet, so that a slip there is caught.
+// The waiting list keeps its order, and each place and each move up went to whoever was due it. Who
+// could be fitted in depends on all that came before, so this retraces the change a step at a time.
+// It shares no step with sheet.stet, so that a slip there is caught.
 pub fn keeps_turns(was: Sheet, now: Sheet) -> Bool {
   var due = before_any_step(was, now)
   while due != now {
-    if not give_next_place(edit due) { return false }
+    if not give_next_place(edit due) and not give_next_move(edit due) { return false }
   }
 
   true
@@ -78,6 +84,17 @@ fn place_for(waiter: Swimmer, due: Sheet) -> Swimmer? {
   if can_fit(due.confirmed + [waiter], due.limits) { return waiter }
   if waiter.other is none { return none }
   if can_fit(due.confirmed + [waiter.in_second()], due.limits) { waiter.in_second() } else { none }
+}
+
+fn give_next_move(edit due: Sheet) -> Bool {
+  for place in 0..due.confirmed.size {
+    if not due.confirmed[place].is_in_second() { continue }
+    due.confirmed[place] = due.confirmed[place].in_first()
+    if can_fit(due.confirmed, due.limits) { return true }
+    due.confirmed[place] = due.confirmed[place].in_second()
+  }
+
+  false
 }
 
 // Someone who has just signed up comes after all who were waiting.

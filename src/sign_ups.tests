@@ -262,3 +262,56 @@ test "a new pace gives the second choice if the first won't fit, and is refused 
     expect workouts_text(cy, id) == "ann (speed) | bo cy (endurance); "
   })
 }
+
+test "a swimmer moves up when there's room, which may let in someone who is waiting"
+    with scenarios {
+  play(() => {
+    coach = signed_in("admin")
+    id = di_in_second(coach)
+    _ = signed_up(id, "ed", 98)
+    withdraws("ann", id)
+    expect workouts_text(coach, id) == "bo di (speed) | cy ed (endurance); "
+  })
+}
+
+test "someone who is waiting is served before anyone moves up" with scenarios {
+  play(() => {
+    coach = signed_in("admin")
+    id = di_in_second(coach)
+    _ = signed_up(id, "ed", 98, workout: :speed, second: :technique)
+    withdraws("ann", id)
+    expect workouts_text(coach, id) == "bo ed (speed) | cy di* (endurance); "
+  })
+}
+
+// Ed's change in between doesn't cost him his turn.
+test "of those who could move up, the one who got their place earliest does" with scenarios {
+  is_changed = each(false, true)
+  play(() => {
+    coach = signed_in("admin")
+    id = posted(coach, three_workouts(per_lane: 3))
+    for i, name in ["ann", "bo", "cy"] { _ = signed_up(id, name, 90 + i, workout: :speed) }
+    _ = signed_up(id, "di", 93)
+    ed = signed_up(id, "ed", 95, workout: :speed, second: :endurance)
+    _ = signed_up(id, "flo", 94, workout: :speed, second: :endurance)
+    if is_changed {
+      log_pace(ed, 96)
+      ed.send(entering(ed, id, workout: :speed, second: :endurance))
+    }
+
+    withdraws("ann", id)
+    expect workouts_text(coach, id) == "bo cy ed (speed) | di flo* (endurance); "
+    withdraws("di", id)
+    expect workouts_text(coach, id) == "bo cy (speed) | flo ed (speed); "
+  })
+}
+
+test "moving up keeps the pace that was signed up with, and needs no trial" with scenarios {
+  play(() => {
+    (id, di) = (di_in_second(signed_in("admin")), signed_in("di"))
+    di.send(Server.trials.delete(di.send(Server.trials.mine())[0].id))
+    if each(true, false) { log_pace(di, 130) }
+    withdraws("ann", id)
+    expect workouts_text(di, id) == "bo di (speed) | cy (endurance); "
+  })
+}

@@ -119,7 +119,10 @@ pub State is saved_state.Stored {
   // These also run over every saved session when a new release starts.
   fn invariants(before: State, after: State, edit checks: saved_state.Checks) {
     is_settled = all_sheets(before, after, (_, now) => now.is_settled())
-    checks.guard_rule("the confirmed swimmers fit, and nobody who is waiting would", is_settled)
+    checks.guard_rule(
+      "the confirmed swimmers fit, nobody who is waiting would, and nobody could move up",
+      is_settled,
+    )
 
     is_once = all_sheets(before, after, (_, now) => sheet_rules.lists_nobody_twice(now))
     checks.guard_rule("nobody is on a sheet twice", is_once)
@@ -157,6 +160,12 @@ fn guard_sheets(before: State, after: State, edit tx: saved_state.Tx) {
   keeps_places = all_sheets(before, after, sheet_rules.keeps_places)
   tx.guard_rule("a confirmed swimmer never goes back to waiting", keeps_places)
 
+  keeps_first = all_sheets(before, after, (was, now) => {
+    sheet_rules.keeps_first_choices(was, now, tx.user_id)
+  })
+
+  tx.guard_rule("only your own change can take you out of your first choice", keeps_first)
+
   is_coach = tx.role >= Role.coach.rank()
   removes_fairly = all_sheets(before, after, (was, now) => {
     sheet_rules.removes_fairly(was, now, tx.user_id, is_coach)
@@ -180,7 +189,10 @@ fn guard_sheets(before: State, after: State, edit tx: saved_state.Tx) {
   tx.guard_rule("a sign-up is at the pace of your own latest, recent trial", has_own_pace)
 
   keeps_turns = all_sheets(before, after, sheet_rules.keeps_turns)
-  tx.guard_rule("a vacancy goes to the longest-waiting swimmer who fits", keeps_turns)
+  tx.guard_rule(
+    "a vacancy goes to the longest-waiting swimmer who fits, and then people move up in turn",
+    keeps_turns,
+  )
 }
 
 // This doesn't ask access.stet for the trial, so that a slip there is caught. Of two on one day,

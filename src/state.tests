@@ -1,6 +1,6 @@
 // These tests break each rule in `State.rules` on purpose. The mutations never do, so nothing else
 // would notice if a rule were weakened or removed.
-import ../share/swimming { Limits, Workout }
+import ../share/swimming { Limits, Pace, Workout }
 import ./lanes { at }
 import ./planning { day, tuesday }
 import ./sheet { sheet_of }
@@ -203,4 +203,50 @@ test "a second choice is another workout that's offered" {
   expect choosing(:endurance).contains("same as the first")
   expect broken_by("92", session => session.sheet.confirmed[0].other = :second(:speed))
     .contains("your sign-up")
+}
+
+fn hoping(pace: Pace) -> Swimmer { Swimmer("{pace}", pace, :speed, :endurance) }
+
+// The swimmers at 90 to 92 do speed. Those at 94 and 96 would too, but do endurance with 93.
+fn with_hopes(waiting: List<Swimmer> = []) -> Session {
+  confirmed = [
+    hoping(90),
+    hoping(91),
+    hoping(92),
+    at(93),
+    hoping(94).in_second(),
+    hoping(96).in_second(),
+  ]
+  limits = Limits { lanes: 2, per_lane: 3, gap: 10 }
+  Session { ..sample(), sheet: Sheet { limits, confirmed, waiting } }
+}
+
+test "only your own change can take you out of your first choice" {
+  rule = broken_by("cy", role: coach, saved: with_hopes(), session => {
+    session.sheet.confirmed[2] = hoping(92).in_second()
+    session.sheet.confirmed[4] = hoping(94)
+  })
+
+  expect rule.contains("out of your first choice")
+}
+
+// Returns the rule that stops the swimmer at 90 from leaving, with these confirmed after 93.
+fn leaving_with(confirmed: List<Swimmer>, waiting: List<Swimmer> = []) -> Text {
+  broken_by("90", saved: with_hopes(waiting: waiting), session => {
+    session.sheet.confirmed = [hoping(91), hoping(92), at(93)] + confirmed
+    session.sheet.waiting.retain(waiter => not confirmed.any(it => it.id == waiter.id))
+  })
+}
+
+test "people move up as soon as they can, in turn, and after those who are waiting" {
+  (earlier, later, waiter) = (hoping(94), hoping(96), hoping(98))
+  expect leaving_with([earlier, later.in_second()]) == ""
+  expect leaving_with([earlier.in_second(), later]).contains("move up in turn")
+  expect leaving_with([later.in_second(), earlier]).contains("move up in turn")
+  expect leaving_with([earlier.in_second(), later.in_second()]).contains("could move up")
+
+  fair = [earlier.in_second(), later.in_second(), waiter]
+  expect leaving_with(fair, waiting: [waiter]) == ""
+  hasty = [earlier, later.in_second(), waiter.in_second()]
+  expect leaving_with(hasty, waiting: [waiter]).contains("move up in turn")
 }
