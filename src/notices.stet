@@ -4,6 +4,7 @@ import smtp
 import server/jobs
 import server/mail
 import server/saved_state { Tx }
+import ./lanes { Swimmer }
 import ./mail_settings
 import ./session { Session }
 import ./state { database, State }
@@ -13,6 +14,7 @@ table News  | subject: Str {
   taken_off | "A coach has taken you off the sheet"
   moved     | "Your session has moved"
   canceled  | "Your session is canceled"
+  moved_up  | "You have your first choice"
 }
 
 News is Json
@@ -50,9 +52,11 @@ Notices is jobs.Queue {
 pub fn save_and_tell(edit db: State, edit tx: Tx, id: Str, changed: Session) {
   was = db.sessions.get(id) else panic("only a saved session is changed")
   for swimmer in was.sheet.everyone() {
-    for news in news_for(swimmer.id, was, changed) {
-      // People know what they've done, but a coach may not see that it has let them in too.
-      is_side_effect = news is :admitted and changed.sheet.confirmed.has(swimmer)
+    for news in news_for(swimmer, was, changed) {
+      // People know what they've done, but a coach may not see that it has let them in too, or
+      // moved them up. Their own sign-up is then as it was.
+      is_side_effect = news is :admitted | :moved_up
+        and changed.sheet.confirmed.any(it => it.in_first() == swimmer.in_first())
       if swimmer.id == tx.user_id and not is_side_effect { continue }
       Notices {}.add(edit tx, id, Notice { swimmer_id: swimmer.id, session_id: id, news })
     }
@@ -61,27 +65,39 @@ pub fn save_and_tell(edit db: State, edit tx: Tx, id: Str, changed: Session) {
   db.sessions.put(id, changed)
 }
 
-fn news_for(swimmer_id: Str, was: Session, now: Session) -> List<News> {
+// `swimmer` is their entry as it was.
+fn news_for(swimmer: Swimmer, was: Session, now: Session) -> List<News> {
   if now.is_canceled { return [:canceled] }
-  if now.sheet.find(swimmer_id) is none { return [:taken_off] }
+  entry = now.sheet.find(swimmer.id) else return [:taken_off]
   var news = List<News>()
-  if now.sheet.is_confirmed(swimmer_id) and not was.sheet.is_confirmed(swimmer_id) {
+  if now.sheet.is_confirmed(swimmer.id) and not was.sheet.is_confirmed(swimmer.id) {
     news.push(:admitted)
   }
 
+  if swimmer.is_in_second() and not entry.is_in_second() { news.push(:moved_up) }
   if now.starts != was.starts or now.plan.pool != was.plan.pool { news.push(:moved) }
   news
 }
 
 // Notices are retried in any order, so a later change may have overtaken one.
 fn Notice.is_still_true(self, session: Session) -> Bool {
-  is_listed = session.sheet.find(@swimmer_id) is not none
+  entry = session.sheet.find(@swimmer_id)
+  is_listed = entry is not none
+  has_place = session.sheet.is_confirmed(@swimmer_id) and not session.is_canceled
   match @news {
-    :admitted => session.sheet.is_confirmed(@swimmer_id) and not session.is_canceled
+    :admitted => has_place
+    :moved_up => has_place and entry?.is_in_second() == false
     :taken_off => not is_listed
     :moved => is_listed and not session.is_canceled
     :canceled => true
   }
+}
+
+// The workout is looked up as the mail is sent, since it may have changed since it was queued.
+fn Notice.opening(self, session: Session) -> Text {
+  if @news is not :admitted | :moved_up { return "{@news.subject}." }
+  entry = session.sheet.find(@swimmer_id) else panic("a notice that's no longer true isn't sent")
+  "{@news.subject}. Your workout is {entry.workout.name}."
 }
 
 // Sends the notices until the server stops.
@@ -104,7 +120,7 @@ fn send(notice: Notice) {
     sender: smtp.Mailbox { name: "", address: mailer.sender },
     to: [smtp.Mailbox { name: "", address }],
     subject,
-    text: "{subject}.\n\n{plan.title}\n{plan.date} at {start}\n{plan.pool}\n\n{link}\n",
+    text: "{notice.opening(session)}\n\n{plan.title}\n{plan.date} at {start}\n{plan.pool}\n\n{link}\n",
   }
 
   with mail.Transport = mailer.relay { jobs.require_sent(mail.try_send("", message)) }

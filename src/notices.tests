@@ -1,11 +1,14 @@
 import calls { Edit, Seen }
 import server/scenarios { Checkpoint, TestClient, checkpoint, last_as_reply, set_peer, wait }
+import ../share/swimming { Workout }
 import ./account { signed_in }
 import ./board { Board }
 import ./main { play }
 import ./people { id_of }
 import ./planning { clock, posted, tuesday }
-import ./sign_ups { Slot, entering, sheet_text, signed_up }
+import ./sign_ups {
+  Slot, di_in_second, entering, sheet_text, signed_up, three_workouts, withdraws, workouts_text,
+}
 import ./trials { log_pace, swimmer_at }
 
 fn mail_to(name: Str, since: Checkpoint) -> Text {
@@ -122,6 +125,148 @@ test "a notice that an earlier release queued keeps its news" {
 
   saved = json.fill(`{"swimmer_id": "ann", "session_id": "1", "subject": ?}`, subject)
   expect json.decode_saved<Notice>(saved) == Notice { swimmer_id: "ann", session_id: "1", news }
+}
+
+// ## Second choices
+
+// Gives the first line of each mail, as in "ed: You have a place. Your workout is speed."
+pub fn openings(since: Checkpoint) -> List<Text> {
+  wait(1m)
+  var found = List<Text>()
+  for name in ["admin", "ann", "bo", "cy", "di", "ed", "flo"] {
+    for mail in since.outgoing_calls("MAIL {name}@example.com") {
+      opening = last_as_reply([mail]).body.lines()[0]
+      expect opening.starts_with(mail.header("subject"))
+      found.push("{name}: {opening}")
+    }
+  }
+
+  found
+}
+
+test "someone who moves up is told, and so is whoever that lets in" with scenarios {
+  play(() => {
+    id = di_in_second(signed_in("admin"))
+    _ = signed_up(id, "ed", 98)
+    since = checkpoint()
+    withdraws("ann", id)
+    expect openings(since) == [
+      "di: You have your first choice. Your workout is speed.",
+      "ed: You have a place. Your workout is endurance.",
+    ]
+  })
+}
+
+test "someone who gets in is told which of their choices they have" with scenarios {
+  (first, second, leaver, given): (Workout, Workout, Str, Str) =
+    each((:speed, :technique, "ann", "speed"), (:technique, :endurance, "cy", "endurance"))
+
+  play(() => {
+    id = di_in_second(signed_in("admin"))
+    _ = (signed_up(id, "ed", 98, workout: first, second: second), signed_up(id, "flo", 130))
+    since = checkpoint()
+    withdraws(leaver, id)
+    expect openings(since) == ["ed: You have a place. Your workout is {given}."]
+  })
+}
+
+// Ed gets endurance, Di moves up, and that leaves the lane to him.
+test "someone who gets in and moves up in one step is only told that they have a place"
+    with scenarios {
+  play(() => {
+    coach = signed_in("admin")
+    id = di_in_second(coach)
+    _ = signed_up(id, "ed", 98, workout: :technique, second: :endurance)
+    (since, leaving) = (checkpoint(), [id_of(coach, "ann"), id_of(coach, "cy")])
+    var tighter = three_workouts()
+    tighter.limits.gap = 9
+    _ = coach.send(Server.planning.update(id, Edit.of(three_workouts(), tighter), leaving: leaving))
+    expect workouts_text(coach, id) == "bo di (speed) | ed (technique); "
+    expect openings(since) == [
+      "ann: A coach has taken you off the sheet.",
+      "cy: A coach has taken you off the sheet.",
+      "di: You have your first choice. Your workout is speed.",
+      "ed: You have a place. Your workout is technique.",
+    ]
+  })
+}
+
+test "nobody is mailed about a workout that they get by their own sign-up" with scenarios {
+  play(() => {
+    id = posted(signed_in("admin"), three_workouts())
+    _ = (signed_up(id, "ann", 90, workout: :speed), signed_up(id, "bo", 96))
+    cy = swimmer_at("cy", 82)
+    since = checkpoint()
+    for (pace, expected) in [(82, "cy*"), (94, "cy bo"), (82, "cy*")] {
+      log_pace(cy, pace)
+      cy.send(entering(cy, id, second: :speed))
+      expect workouts_text(cy, id).contains(expected)
+    }
+
+    cy.send(entering(cy, id, workout: :speed))
+    expect openings(since).is_empty()
+  })
+}
+
+test "a coach is told if their change to a session moves them up" with scenarios {
+  play(() => {
+    coach = signed_in("admin")
+    id = posted(coach, tuesday(lanes: 1))
+    _ = signed_up(id, "ann", 100)
+    log_pace(coach, 100)
+    coach.send(entering(coach, id, workout: :speed, second: :endurance))
+    since = checkpoint()
+    coach.send(Server.planning.take_off(id, id_of(coach, "ann")))
+    expect openings(since) == [
+      "admin: You have your first choice. Your workout is speed.",
+      "ann: A coach has taken you off the sheet.",
+    ]
+  })
+}
+
+test "a mail that was held up names the workout that the swimmer has by then" with scenarios {
+  play(() => {
+    id = di_in_second(signed_in("admin"))
+    _ = signed_up(id, "ed", 98, workout: :technique, second: :endurance)
+    since = checkpoint()
+    set_peer("smtp", :down)
+    withdraws("cy", id)
+    wait(1m)
+    withdraws("di", id)
+    set_peer("smtp", :ok)
+    wait(5m)
+    expect openings(since).sorted() == [
+      "ed: You have a place. Your workout is technique.",
+      "ed: You have your first choice. Your workout is technique.",
+    ]
+  })
+}
+
+type Afterthought = withdraw | wait_again | move_down | cancel
+
+test "a held-up mail about a first choice is dropped if it's no longer true" with scenarios {
+  afterthought = Afterthought.all[each(0..4)]
+  play(() => {
+    coach = signed_in("admin")
+    (id, di) = (di_in_second(coach), signed_in("di"))
+    since = checkpoint()
+    set_peer("smtp", :down)
+    withdraws("ann", id)
+    wait(1m)
+    match afterthought {
+      :withdraw => withdraws("di", id)
+      :wait_again => {
+        withdraws("di", id)
+        di.send(entering(di, id, workout: :technique))
+      }
+      :move_down => di.send(entering(di, id, workout: :technique, second: :speed))
+      :cancel => coach.send(Server.planning.cancel(Seen.of(coach.send(Server.board.show(id)).slot)))
+    }
+
+    set_peer("smtp", :ok)
+    wait(5m)
+    expect not subjects_to("di", since).has("You have your first choice")
+  })
 }
 
 // ## Whatever happens while the relay is down
