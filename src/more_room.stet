@@ -1,17 +1,26 @@
-// Shows a coach who else could swim with one more lane, and adds it.
+// Shows a coach who else could swim with one more lane, and who would move up, and adds it.
 import calls { Seen }
 import server/backend { Now, Staff, Tx, User }
-import ../share/swimming { LaneCount, Limits }
+import ../share/swimming { LaneCount, Limits, Workout }
 import ./access
 import ./board { Entry }
+import ./lanes { Swimmer }
 import ./notices
 import ./sheet { Sheet }
 import ./state { State }
 
-// What a coach agrees to: the session's new limits, and the ids of those who would get in.
-pub data Proposal { id: Text, limits: Limits, admitted: List<Text> }
+// A swimmer's id, and the workout that they would have.
+pub data Placing { id: Text, workout: Workout }
 
-pub data Preview { proposal: Proposal, admitted: List<Entry>, lanes: List<List<Entry>> }
+// What a coach agrees to: the session's new limits, who would get in, and who would move up.
+pub data Proposal { id: Text, limits: Limits, admitted: List<Placing>, moved_up: List<Placing> }
+
+pub data Preview {
+  proposal: Proposal,
+  admitted: List<Entry>,
+  moved_up: List<Entry>,
+  lanes: List<List<Entry>>,
+}
 
 // Returns none if the session can't have another lane.
 export query preview(coach: Staff, now: Now, db: State, id: Text) -> Preview? {
@@ -21,7 +30,9 @@ export query preview(coach: Staff, now: Now, db: State, id: Text) -> Preview? {
   }
 
   claim if succeeds and result is some(shown) {
-    shown.admitted.map(entry => entry.id) == shown.proposal.admitted
+    shown.admitted.map(it => Placing { id: it.id, workout: it.workout }) == shown.proposal.admitted
+      and shown.moved_up.map(it => Placing { id: it.id, workout: it.workout })
+        == shown.proposal.moved_up
   }
 
   viewer = access.as_member(coach)
@@ -31,18 +42,21 @@ export query preview(coach: Staff, now: Now, db: State, id: Text) -> Preview? {
   Preview {
     proposal: Proposal(id, session.sheet, wider),
     admitted: wider.admitted_since(session.sheet).map(swimmer => Entry(db, viewer, swimmer)),
+    moved_up: wider.moved_up_since(session.sheet).map(swimmer => Entry(db, viewer, swimmer)),
     lanes: board.lanes_of(db, viewer, wider),
   }
 }
 
 export mutation add_lane(coach: Staff, edit db: State, edit tx: Tx, seen: Seen<Proposal>) {
-  // Whatever has happened since the preview, it adds one lane and admits just those who were shown.
+  // Whatever has happened since the preview, it adds one lane, and admits and moves up just those
+  // who were shown, in the workouts that were shown.
   claim if succeeds {
     (old db).sessions.row(seen.value.id) is some(was)
       and db.sessions.row(seen.value.id) is some(now)
       and is_one_lane_wider(seen.value.limits, was.sheet.limits)
       and now.sheet.follows_limits(was.sheet, seen.value.limits, [])
       and seen.value.admitted == newly_placed(was.sheet, now.sheet)
+      and seen.value.moved_up == newly_moved(was.sheet, now.sheet)
   }
 
   claim db.sessions.differs_only_at((old db).sessions, seen.value.id)
@@ -53,7 +67,7 @@ export mutation add_lane(coach: Staff, edit db: State, edit tx: Tx, seen: Seen<P
     else fail calls.invalid("A session can't have more than 10 lanes.")
   seen.check_unchanged(
     Proposal(id, session.sheet, wider),
-    message: "The sheet has changed. Check who would get in now.",
+    message: "The sheet has changed. Check who would get in or move up now.",
   )
   session.sheet = wider
   notices.save_and_tell(edit db, edit tx, id, session)
@@ -66,15 +80,33 @@ fn with_another_lane(take sheet: Sheet) -> Sheet? {
 }
 
 fn Proposal.new(id: Str, current: Sheet, wider: Sheet) -> Proposal {
-  Proposal { id, limits: wider.limits, admitted: wider.admitted_since(current).map(it => it.id) }
+  Proposal {
+    id,
+    limits: wider.limits,
+    admitted: wider.admitted_since(current).map(it => Placing(it)),
+    moved_up: wider.moved_up_since(current).map(it => Placing(it)),
+  }
 }
+
+fn Placing.new(swimmer: Swimmer) -> Placing { Placing { id: swimmer.id, workout: swimmer.workout } }
 
 spec fn is_one_lane_wider(wider: Limits, limits: Limits) -> Bool {
   wider.lanes == limits.lanes + 1 and wider.per_lane == limits.per_lane and wider.gap == limits.gap
 }
 
-spec fn newly_placed(was: Sheet, now: Sheet) -> [Text] {
-  now.confirmed.filter(swimmer => not was.confirmed.any(it => it.id == swimmer.id)).map(it => it.id)
+spec fn newly_placed(was: Sheet, now: Sheet) -> [Placing] {
+  now.confirmed
+    .filter(swimmer => not was.confirmed.any(it => it.id == swimmer.id))
+    .map(it => Placing { id: it.id, workout: it.workout })
+}
+
+spec fn newly_moved(was: Sheet, now: Sheet) -> [Placing] {
+  now.confirmed
+    .filter(
+      swimmer => not swimmer.is_in_second()
+        and was.confirmed.any(it => it.id == swimmer.id and it.is_in_second())
+    )
+    .map(it => Placing { id: it.id, workout: it.workout })
 }
 
 // Nothing calls this. It proves that adding the lane straight after a preview gives the very lanes

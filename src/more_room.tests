@@ -1,10 +1,11 @@
 import test_tabs { css }
-import server/scenarios
+import server/scenarios { checkpoint }
 import ./account { signed_in }
 import ./main { play }
 import ./more_room
+import ./notices { openings }
 import ./planning { posted, tuesday }
-import ./sign_ups { sheet_text, signed_up }
+import ./sign_ups { di_in_second, entering, sheet_text, signed_up, workouts_text }
 
 with scenarios
 
@@ -67,5 +68,78 @@ test "the preview gives each person's workout and pace, and adds nothing until i
     tab.click("See the lanes")
     tab.click("Add the lane")
     expect tab.texts(css(".swimmer")) == shown and not tab.is_visible("Add the lane")
+  })
+}
+
+// ## Second choices
+
+test "the coach is shown who would move up, even when nobody is waiting" with test_tabs {
+  play(() => {
+    coach = signed_in("admin")
+    (id, since) = (di_in_second(coach), checkpoint())
+    tab = coach.open_tab("/sessions/{id}")
+    expect tab.texts(css(".one-more-lane p"))
+      == ["Nobody is waiting.", "1 would move up to their first choice."]
+    expect tab.texts(css(".moved-up li")) == ["di Speed 1:36"] and tab.count(css(".admitted")) == 0
+    tab.click("See the lanes")
+    expect tab.is_visible("Those in yellow would move up to their first choice.")
+    expect tab.texts(css(".marked b")) == ["di"]
+    tab.click("Add the lane")
+    expect workouts_text(coach, id) == "ann bo (speed) | cy (endurance) | di (speed); "
+    expect not tab.is_visible("With one more lane")
+    expect openings(since) == ["di: You have your first choice. Your workout is speed."]
+  })
+}
+
+test "those who would get in are shown apart from those who would move up" with test_tabs {
+  play(() => {
+    coach = signed_in("admin")
+    id = di_in_second(coach)
+    _ = signed_up(id, "ed", 98, workout: :speed, second: :technique)
+    _ = signed_up(id, "flo", 130)
+    tab = coach.open_tab("/sessions/{id}")
+    expect tab.texts(css(".admitted li")) == ["ed Speed 1:38"]
+    expect tab.texts(css(".moved-up li")) == ["di Speed 1:36"]
+    _ = signed_up(id, "gus", 95, workout: :technique, second: :endurance)
+    tab.reload()
+    expect tab.texts(css(".admitted li")) == ["ed Speed 1:38", "gus Endurance 1:35"]
+    tab.click("See the lanes")
+    expect tab.texts(css(".marked b")) == ["gus", "di", "ed"]
+    tab.click("Add the lane")
+    expect workouts_text(coach, id) == "ann bo (speed) | cy gus* (endurance) | di ed (speed); flo"
+  })
+}
+
+test "a preview of a move up is out of date once someone is waiting for that lane" {
+  play(() => {
+    coach = signed_in("admin")
+    id = di_in_second(coach)
+    stale = coach.send(Server.more_room.preview(id)) else never
+    _ = signed_up(id, "ed", 98, workout: :technique)
+    expect coach.send(Server.more_room.add_lane(Seen.of(stale.proposal))) fails e
+      and e.message.contains("has changed")
+    shown = coach.send(Server.more_room.preview(id)) else never
+    expect shown.admitted.map(it => "{it.name} {it.workout.name}") == ["ed technique"]
+    expect shown.moved_up.is_empty()
+    coach.send(Server.more_room.add_lane(Seen.of(shown.proposal)))
+    expect workouts_text(coach, id) == "ann bo (speed) | cy di* (endurance) | ed (technique); "
+  })
+}
+
+test "a preview is out of date if the same people would get another workout" {
+  is_ed_waiting = each(false, true)
+  play(() => {
+    coach = signed_in("admin")
+    id = di_in_second(coach)
+    swimmer = if is_ed_waiting {
+      signed_up(id, "ed", 130, workout: :speed)
+    } else {
+      signed_in("di")
+    }
+
+    stale = coach.send(Server.more_room.preview(id)) else never
+    swimmer.send(entering(swimmer, id, workout: :technique, second: :endurance))
+    expect coach.send(Server.more_room.add_lane(Seen.of(stale.proposal))) fails e
+      and e.message.contains("has changed")
   })
 }

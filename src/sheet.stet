@@ -252,6 +252,15 @@ pub fn Sheet.admitted_since(self, earlier: Sheet) -> List<Swimmer> {
   @confirmed.filter(swimmer => not earlier.is_confirmed(swimmer.id))
 }
 
+// Those who have their first choice on this sheet, and had their second on an earlier one.
+pub fn Sheet.moved_up_since(self, earlier: Sheet) -> List<Swimmer> {
+  @confirmed.filter(swimmer => not swimmer.is_in_second() and earlier.is_in_second(swimmer.id))
+}
+
+fn Sheet.is_in_second(self, id: Str) -> Bool {
+  @confirmed.any(swimmer => swimmer.id == id and swimmer.is_in_second())
+}
+
 // The confirmed swimmers fit, nobody who is waiting would, and nobody is listed twice.
 pub spec fn Sheet.is_in_order(self) -> Bool {
   opaque

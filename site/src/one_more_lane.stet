@@ -1,7 +1,8 @@
-// The coach's panel that says who else could swim with one more lane.
+// The coach's panel that says who else could swim with one more lane, and who would move up.
 import calls
 import widgets/dialog
 import ../../share/swimming { stopwatch }
+import ../../src/board { Entry }
 import ../../src/more_room { Preview }
 import ./pool { Pool }
 import ./session_parts { WorkoutBadge }
@@ -19,17 +20,15 @@ view Offer(preview: Preview) {
   <div class="card stack one-more-lane">
     <hgroup>
       <h2>"With one more lane"</h2>
-      <p>"{preview.admitted.size} more could swim."</p>
+      <p>
+        if preview.admitted.is_empty() { "Nobody is waiting." } else { "{preview.admitted.size} more could swim." }
+      </p>
     </hgroup>
-    <ul class="list">
-      for entry in preview.admitted {
-        <li>
-          <div class="name">{entry.name}</div>
-          <WorkoutBadge workout={entry.workout}/>
-          <span class="number">{stopwatch(entry.pace)}</span>
-        </li>
-      }
-    </ul>
+    <Swimmers entries={preview.admitted} class="admitted"/>
+    if not preview.moved_up.is_empty() {
+      <p class="muted">"{preview.moved_up.size} would move up to their first choice."</p>
+    }
+    <Swimmers entries={preview.moved_up} class="moved-up"/>
     <button on.click={@is_open = true}>"See the lanes"</button>
   </div>
   if @is_open {
@@ -46,12 +45,12 @@ view Offer(preview: Preview) {
       >
         <hgroup>
           <h2>"The pool with {preview.proposal.limits.lanes} lanes"</h2>
-          <p>"Those in yellow would come off the waiting list."</p>
+          <p>"Those in yellow would {changes(preview)}."</p>
         </hgroup>
         <Pool
           lanes={preview.lanes}
           limits={preview.proposal.limits}
-          marked={preview.proposal.admitted}
+          marked={(preview.admitted + preview.moved_up).map(it => it.id)}
         />
         <footer>
           <button type="button" on.click={@is_open = false}>"Not now"</button>
@@ -60,4 +59,24 @@ view Offer(preview: Preview) {
       </form>
     </dialog.Dialog>
   }
+}
+
+view Swimmers(entries: List<Entry>, ...ul) {
+  if entries.is_empty() { return }
+
+  <ul class="list" ...>
+    for entry in entries {
+      <li>
+        <div class="name">{entry.name}</div>
+        <WorkoutBadge workout={entry.workout}/>
+        <span class="number">{stopwatch(entry.pace)}</span>
+      </li>
+    }
+  </ul>
+}
+
+fn changes(preview: Preview) -> Str {
+  if preview.moved_up.is_empty() { return "come off the waiting list" }
+  if preview.admitted.is_empty() { return "move up to their first choice" }
+  "come off the waiting list, or move up to their first choice"
 }

@@ -17,6 +17,7 @@ view SessionScreen(id: Text) at "/sessions/{id}" in Club {
   live me = await Server.account.me()
   live plan = @shown.plan
   live is_open = @shown.stage is :open
+  live needs_room = not @shown.waiting.is_empty() or @shown.lanes.flatten().any(it => it.other is some(:first(_)))
 
   <title>{@plan.title}</title>
   <header>
@@ -35,7 +36,7 @@ view SessionScreen(id: Text) at "/sessions/{id}" in Club {
   <div class="with-panel">
     if @is_open {
       <div class="panel stack">
-        if @me.is_coach and not @shown.waiting.is_empty() { <OneMoreLane id={id}/> }
+        if @me.is_coach and @needs_room { <OneMoreLane id={id}/> }
         <MyPlace shown={@shown}/>
       </div>
     }
