@@ -70,4 +70,5 @@ fieldset[name=code] { display: contents }
 
 .pool-preview { width: 52rem }
 .waiting small { white-space: normal }
+.wanted { display: grid; flex: none; gap: 0.25rem; justify-items: end; white-space: nowrap }
 .outdated { justify-self: start }

@@ -22,7 +22,8 @@ pub data Entry {
 // What keeps someone out of the lanes.
 pub type Obstacle = no_lane_for_workout | no_lane_at_pace | no_room
 
-pub data Waiter { entry: Entry, obstacle: Obstacle }
+// `obstacles` has one for each of their choices, in order.
+pub data Waiter { entry: Entry, obstacles: List<(Workout, Obstacle)> }
 
 // Lanes and turns count from 1.
 pub type Standing = absent | in_lane(Int) | waiting(Int)
@@ -65,7 +66,8 @@ export query show(user: User, now: Now, db: State, id: Text) -> Board {
     lanes: lanes_of(db, viewer, sheet),
     waiting: sheet.waiting.map(swimmer => Waiter {
       entry: Entry(db, viewer, swimmer),
-      obstacle: obstacle_for(swimmer, sheet),
+      obstacles: swimmer.choices()
+        .map(workout => (workout, obstacle_for(Swimmer { ..swimmer, workout }, sheet))),
     }),
     my_entry: sheet.find(viewer.id).map(swimmer => Entry(db, viewer, swimmer)),
     standing: standing_of(viewer.id, sheet),

@@ -5,7 +5,7 @@ import ./account { signed_in }
 import ./main { play }
 import ./people { invited }
 import ./planning { day, posted, tuesday }
-import ./sign_ups { entering, sheet_text, signed_up }
+import ./sign_ups { di_in_second, entering, sheet_text, signed_up, withdraws }
 import ./trials { log_pace, swimmer_at }
 import ./more_room
 
@@ -325,5 +325,46 @@ test "the longest title, pool, set and names stay within a session's screen and 
         expect not tab.overflows_horizontally(css("html"))
       }
     }
+  })
+}
+
+// ## Second choices
+
+test "the lanes mark who is in their second choice, and each panel says which workout it is"
+    with test_tabs {
+  play(() => {
+    id = di_in_second(signed_in("admin"))
+    (ann, di) =
+      (signed_in("ann").open_tab("/sessions/{id}"), signed_in("di").open_tab("/sessions/{id}"))
+    expect ann.texts(css(".swimmer"))
+      == ["ann 1:30 · you", "bo 1:32", "cy 1:34", "di 1:36 Wants speed"]
+    expect ann.texts(css(".my-workout")) == ["You're doing speed."]
+    expect di.texts(css(".my-workout")) == [
+      "You're doing endurance, your second choice. You may still move up to speed, and we'll email you if you do.",
+    ]
+
+    withdraws("ann", id)
+    expect becomes_true(15s, () => di.is_visible("3 swimming"))
+    expect di.texts(css(".swimmer")) == ["bo 1:32", "di 1:36 · you", "cy 1:34"]
+    expect di.texts(css(".my-workout"))
+      == ["You're doing speed, your first choice, and won't be moved from it."]
+  })
+}
+
+test "the waiting list shows both choices, with a reason for each" with test_tabs {
+  play(() => {
+    id = di_in_second(signed_in("admin"))
+    _ = signed_up(id, "ed", 98, workout: :technique, second: :endurance)
+    _ = signed_up(id, "flo", 104, workout: :speed, second: :technique)
+    tab = signed_up(id, "gus", 99).open_tab("/sessions/{id}")
+    expect tab.texts(css(".waiting .wanted"))
+      == ["Technique else Endurance", "Speed else Technique", "Endurance"]
+    expect tab.texts(css(".waiting small")) == [
+      "No lane can be freed for technique. No regrouping makes room for endurance at this pace",
+      "Nobody swimming speed is within 10 s. No lane can be freed for technique",
+      "No regrouping makes room at this pace",
+    ]
+
+    expect tab.count(css(".my-workout")) == 0
   })
 }

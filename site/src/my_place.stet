@@ -3,7 +3,7 @@ import calls
 import locale
 import widgets/dialog
 import ../../share/swimming { Workout, stopwatch, trial_lasts_days }
-import ../../src/board { Board, Choice, Standing }
+import ../../src/board { Board, Choice, Entry, Standing }
 import ../../src/sign_ups
 import ./today
 import ./trials_screen { TrialForm }
@@ -15,6 +15,7 @@ pub view MyPlace(shown: Board) {
         :absent => <h2>"Swim this session"</h2>
         :in_lane(lane) => {
           <h2 class="success">"You're in lane {lane}"</h2>
+          if shown.my_entry is some(entry) { <p class="my-workout">{describe_workout(entry)}</p> }
           <p>"Your lane may change as others sign up, but your place is safe."</p>
         }
         :waiting(turn) => {
@@ -37,6 +38,15 @@ pub view MyPlace(shown: Board) {
     }
     if shown.standing is not :absent { <WithdrawButton id={shown.slot.id}/> }
   </div>
+}
+
+fn describe_workout(entry: Entry) -> Text {
+  workout = entry.workout.name
+  match entry.other {
+    none => "You're doing {workout}."
+    some(:second(_)) => "You're doing {workout}, your first choice, and won't be moved from it."
+    some(:first(first)) => "You're doing {workout}, your second choice. You may still move up to {first.name}, and we'll email you if you do."
+  }
 }
 
 view SignUpForm(shown: Board, pace: Int) {

@@ -59,6 +59,7 @@
 }
 
 .swimmer b { font-weight: 600 }
+.swimmer .wants { font-style: italic }
 .swimmer.marked { color: #3b2f00; background: #fde047 }
 .swimmer.marked small { color: inherit }
 

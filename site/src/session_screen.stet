@@ -93,7 +93,12 @@ view WaitingList(waiting: List<Waiter>, gap: Int, outdated: List<Outdated>) {
             <OutdatedBadge id={waiter.entry.id} outdated={outdated}/>
             <small>{reason(waiter, gap)}</small>
           </div>
-          <WorkoutBadge workout={waiter.entry.workout}/>
+          <span class="wanted">
+            <WorkoutBadge workout={waiter.entry.workout}/>
+            if waiter.entry.other is some(:second(second)) {
+              <span class="muted">" else " <WorkoutBadge workout={second}/></span>
+            }
+          </span>
           <span class="number">{stopwatch(waiter.entry.pace)}</span>
         </li>
       }
@@ -102,12 +107,14 @@ view WaitingList(waiting: List<Waiter>, gap: Int, outdated: List<Outdated>) {
 }
 
 fn reason(waiter: Waiter, gap: Int) -> Text {
-  workout = waiter.entry.workout.name
-  match waiter.obstacle {
-    :no_lane_for_workout => "No lane can be freed for {workout}"
-    :no_lane_at_pace => "Nobody swimming {workout} is within {gap} s"
+  reasons = waiter.obstacles.map(((workout, obstacle)) => match obstacle {
+    :no_lane_for_workout => "No lane can be freed for {workout.name}"
+    :no_lane_at_pace => "Nobody swimming {workout.name} is within {gap} s"
+    :no_room if waiter.obstacles.size > 1 => "No regrouping makes room for {workout.name} at this pace"
     :no_room => "No regrouping makes room at this pace"
-  }
+  })
+
+  reasons.join(". ")
 }
 
 view Workouts(offers: List<Offer>) {
