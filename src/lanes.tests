@@ -42,6 +42,17 @@ pub fn Drawn.swimmer(self, id: Str) -> Swimmer {
   Swimmer { id, pace: @pace, workout: if @is_sprinter { :speed } else { :endurance } }
 }
 
+// A second choice is often the workout that others put first, so that people compete for lanes.
+pub type Fallback = nothing | the_other | technique
+
+pub fn Drawn.second(self, fallback: Fallback) -> Workout? {
+  match fallback {
+    :nothing => none
+    :the_other => if @is_sprinter { :endurance } else { :speed }
+    :technique => :technique
+  }
+}
+
 pub fn DrawnLimits.limits(self) -> Limits {
   Limits { lanes: @lanes, per_lane: @per_lane, gap: @gap }
 }

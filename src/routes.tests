@@ -6,11 +6,11 @@ import server/scenarios { TestClient, kill, start, wait }
 import ../share/swimming { Limits, Trial, TrialTime, Workout }
 import ./account { signed_in }
 import ./board { Entry }
-import ./lanes { Drawn, DrawnLimits, Swimmer, all_groupings }
+import ./lanes { Drawn, DrawnLimits, Fallback, Swimmer, all_groupings }
 import ./main { play }
 import ./people { invited }
-import ./planning { Details, day, posted, tuesday }
-import ./sign_ups { Lag, Slot }
+import ./planning { Details, day, posted }
+import ./sign_ups { Lag, Slot, three_workouts }
 import ./trials { log_pace }
 
 with scenarios
@@ -18,29 +18,56 @@ with scenarios
 type Who = ann | bo | cy | di | ed
 
 type Step =
-  | enter(Who, Workout)
+  | enter(Who, Workout, Workout?)
   | withdraw(Who)
   | take_off(Who)
   | log(Who, Int)
   | set_limits(Limits, List<Who>)
   | add_lane
 
-// A swimmer's id here is their name.
+// A swimmer's id here is their name. `workout` is the one that they have, or their first choice.
+data SignUp { id: Text, pace: Int, first: Workout, second: Workout?, workout: Workout }
+
+// The sign-up in its first choice, and then in any second.
+fn SignUp.options(self) -> List<SignUp> {
+  in_first = SignUp { ..self, workout: @first }
+  if @second is some(workout) { [in_first, SignUp { ..self, workout }] } else { [in_first] }
+}
+
 data Model {
   limits: Limits,
   paces: List<Int> = [90, 95, 100, 105, 110],
-  confirmed: List<Swimmer> = [],
-  waiting: List<Swimmer> = [],
+  confirmed: List<SignUp> = [],
+  waiting: List<SignUp> = [],
+}
+
+fn Model.would_fit(self, confirmed: [SignUp]) -> Bool {
+  swimmers = confirmed.map(it => Swimmer { id: it.id, pace: it.pace, workout: it.workout })
+  all_groupings(swimmers, @limits).size > 0
+}
+
+fn Model.with_change(self, changed: SignUp) -> List<SignUp> {
+  @confirmed.map(it => if it.id == changed.id { changed } else { it })
+}
+
+fn Model.serve(edit self) {
+  for waiter in replace(edit @waiting, []) {
+    match waiter.options().first_where(it => @would_fit(@confirmed + [it])) {
+      some(placed) => @confirmed.push(placed)
+      none => @waiting.push(waiter)
+    }
+  }
 }
 
 // Returns false if the step should be refused.
 fn Model.apply(edit self, step: Step) -> Bool {
   var next = copy self
   match step {
-    :enter(who, workout) => {
-      entry = Swimmer { id: who.name, pace: @paces[Int(who)], workout }
-      if @confirmed.find_where(it => it.id == who.name) is some(place) {
-        next.confirmed[place] = entry
+    :enter(who, first, second) => {
+      entry = SignUp { id: who.name, pace: @paces[Int(who)], first, second, workout: first }
+      if @confirmed.any(it => it.id == who.name) {
+        given = entry.options().first_where(it => @would_fit(@with_change(it))) else return false
+        next.confirmed = @with_change(given)
       } else if @waiting.find_where(it => it.id == who.name) is some(turn) {
         next.waiting[turn] = entry
       } else {
@@ -66,18 +93,18 @@ fn Model.apply(edit self, step: Step) -> Bool {
     }
   }
 
-  if all_groupings(next.confirmed, next.limits).is_empty() { return false }
-  self = Model { ..next, waiting: [] }
-  for swimmer in next.waiting {
-    has_room = all_groupings(@confirmed + [swimmer], @limits).size > 0
-    if has_room { @confirmed.push(swimmer) } else { @waiting.push(swimmer) }
+  if not next.would_fit(next.confirmed) { return false }
+  self = next
+  loop {
+    @serve()
+    hopes = @confirmed.filter(it => it.workout != it.first).map(it => it.options()[0])
+    mover = hopes.first_where(it => @would_fit(@with_change(it))) else return true
+    @confirmed = @with_change(mover)
   }
-
-  true
 }
 
 // What a session's screen has to show, leaving out which lane each swimmer is in.
-data Outcome { limits: Limits, confirmed: List<Swimmer>, waiting: List<Swimmer> }
+data Outcome { limits: Limits, confirmed: List<SignUp>, waiting: List<SignUp> }
 
 fn Model.outcome(self) -> Outcome {
   Outcome { limits: @limits, confirmed: @confirmed.sorted_by(it => it.id), waiting: @waiting }
@@ -101,18 +128,26 @@ fn Club.outcome(self, id: Str) -> Outcome {
   }
 }
 
-fn named(entry: Entry) -> Swimmer {
-  Swimmer { id: entry.name, pace: entry.pace, workout: entry.workout }
+fn named(entry: Entry) -> SignUp {
+  (first, second): (Workout, Workout?) = match entry.other {
+    none => (entry.workout, none)
+    some(:second(other)) => (entry.workout, other)
+    some(:first(other)) => (other, entry.workout)
+  }
+
+  SignUp { id: entry.name, pace: entry.pace, first, second, workout: entry.workout }
 }
 
 fn Club.post(self, limits: Limits) -> Slot {
-  @coach.send(Server.board.show(posted(@coach, Details { ..tuesday(), limits }))).slot
+  @coach.send(Server.board.show(posted(@coach, Details { ..three_workouts(), limits }))).slot
 }
 
 fn Club.apply(self, slot: Slot, step: Step) -> Bool {
   id = slot.id
   match step {
-    :enter(who, workout) => @members[Int(who)].0.send(Server.sign_ups.enter(Seen.of(slot), workout))
+    :enter(who, first, second) => {
+      @members[Int(who)].0.send(Server.sign_ups.enter(Seen.of(slot), first, second: second))
+    }
     :withdraw(who) => @members[Int(who)].0.send(Server.sign_ups.withdraw(id))
     :take_off(who) => @coach.send(Server.planning.take_off(id, @members[Int(who)].1))
     :log(who, pace) => log_pace(@members[Int(who)].0, pace)
@@ -145,7 +180,7 @@ fn Club.is_accepted(self, slot: Slot, step: Step) -> Bool {
 fn Club.check_choices(self, id: Str, who: Who, model: Model) {
   for choice in @members[Int(who)].0.send(Server.board.show(id)).choices {
     var after = copy model
-    is_accepted = after.apply(:enter(who, choice.offer.workout))
+    is_accepted = after.apply(:enter(who, choice.offer.workout, none))
     match (is_accepted, after.waiting.find_where(it => it.id == who.name)) {
       (false, _) => expect choice.outcome is none
       (true, some(turn)) => expect choice.outcome == some(:waiting(turn + 1))
@@ -155,7 +190,7 @@ fn Club.check_choices(self, id: Str, who: Who, model: Model) {
 }
 
 type Action =
-  | enter(Who, Drawn)
+  | enter(Who, Drawn, Fallback)
   | withdraw(Who)
   | take_off(Who)
   | set_limits(DrawnLimits)
@@ -167,7 +202,10 @@ type Actions = List<Action> where it.size <= 24
 
 fn steps_of(action: Action) -> List<Step> {
   match action {
-    :enter(who, drawn) => [:log(who, drawn.pace), :enter(who, drawn.swimmer("").workout)]
+    :enter(who, drawn, fallback) => [
+      :log(who, drawn.pace),
+      :enter(who, drawn.swimmer("").workout, drawn.second(fallback)),
+    ]
     :withdraw(who) => [:withdraw(who)]
     :take_off(who) => [:take_off(who)]
     :set_limits(drawn) => [:set_limits(drawn.limits(), [])]
@@ -177,15 +215,22 @@ fn steps_of(action: Action) -> List<Step> {
   }
 }
 
-test "the server agrees with a plain model of a session" (pool: DrawnLimits, actions: Actions) {
+test "the server agrees with a plain model of a session" (
+  pool: DrawnLimits,
+  wishes: [(Bool, Fallback); 5],
+  actions: Actions,
+) {
   play(() => {
     club = Club()
     var model = Model { limits: pool.limits() }
     slot = club.post(pool.limits())
 
     // Everyone signs up first, so that most runs have a waiting list.
-    opening =
-      Who.all.map(who => Action.enter(who, Drawn { pace: 90 + 5 * Int(who), is_sprinter: false }))
+    opening = Who.all.map(who => {
+      (is_sprinter, fallback) = wishes[Int(who)]
+      Action.enter(who, Drawn { pace: 90 + 5 * Int(who), is_sprinter }, fallback)
+    })
+
     for action in opening + actions {
       if action is :crash {
         kill()
@@ -193,7 +238,7 @@ test "the server agrees with a plain model of a session" (pool: DrawnLimits, act
       }
 
       for step in steps_of(action) {
-        if step is :enter(who, _) { club.check_choices(slot.id, who, model) }
+        if step is :enter(who, _, _) { club.check_choices(slot.id, who, model) }
         expect club.is_accepted(slot, step) == model.apply(step)
       }
 
@@ -209,7 +254,7 @@ data Race { limits: Limits, before: List<Step>, rivals: List<Step> }
 
 const one_by_two = Limits { lanes: 1, per_lane: 2, gap: 10 }
 
-fn joining(who: Who) -> Step { :enter(who, :endurance) }
+fn joining(who: Who) -> Step { :enter(who, :endurance, none) }
 
 fn races() -> List<Race> {
   [
@@ -235,13 +280,28 @@ fn races() -> List<Race> {
     Race {
       limits: Limits { ..one_by_two, lanes: 2 },
       before: [joining(:ann), joining(:bo)],
-      rivals: [:set_limits(one_by_two, []), joining(:ed), :enter(:bo, :speed)],
+      rivals: [:set_limits(one_by_two, []), joining(:ed), :enter(:bo, :speed, none)],
     },
     // The coach gives up Cy and Di's lane, as Di withdraws and signs up again, with Ed waiting.
     Race {
       limits: Limits { ..one_by_two, lanes: 2 },
       before: Who.all.map(who => joining(who)),
       rivals: [:set_limits(one_by_two, [:cy, :di]), :withdraw(:di), joining(:di), :withdraw(:ann)],
+    },
+    // Di could move up into Ann's place, as Ed and Cy ask for speed too and the coach widens the
+    // gap.
+    Race {
+      limits: Limits { ..one_by_two, lanes: 2 },
+      before: [
+        :enter(:ann, :speed, none), :enter(:bo, :speed, none), joining(:cy),
+        :enter(:di, :speed, :endurance),
+      ],
+      rivals: [
+        :withdraw(:ann),
+        :enter(:ed, :speed, :endurance),
+        :enter(:cy, :speed, :endurance),
+        :set_limits(Limits { lanes: 2, per_lane: 2, gap: 15 }, []),
+      ],
     },
   ]
 }
@@ -282,7 +342,7 @@ fn Club.run(self, slot: Slot, rivals: [Step], lags: [Int]) -> Ending {
 }
 
 test "each race is run in every order, and ends as the model does in that order" {
-  race = races()[each(0..5)]
+  race = races()[each(0..6)]
   play(() => {
     club = Club()
     for order in orders(race.rivals.size) {
