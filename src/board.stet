@@ -5,7 +5,7 @@ import ./access { Member }
 import ./account
 import ./grouping
 import ./lanes { Swimmer, can_share }
-import ./session { Offer, Plan, Session, Stage }
+import ./session { Plan, Session, Stage }
 import ./sheet { Sheet }
 import ./sign_ups { Slot }
 import ./state { State }
@@ -28,8 +28,11 @@ pub data Waiter { entry: Entry, obstacles: List<(Workout, Obstacle)> }
 // Lanes and turns count from 1.
 pub type Standing = absent | in_lane(Int) | waiting(Int)
 
-// Where the viewer would stand if they chose this workout now. It's none if that would be refused.
-pub data Choice { offer: Offer, outcome: Standing? }
+// `workout` is the one that they'd have, or their first choice if they'd wait.
+pub data Outcome { standing: Standing, workout: Workout }
+
+// What the viewer would get if they chose these workouts now. It's none if that would be refused.
+pub data Choice { first: Workout, second: Workout?, outcome: Outcome? }
 
 pub data Board {
   slot: Slot,
@@ -124,17 +127,46 @@ fn obstacle_for(waiter: Swimmer, sheet: Sheet) -> Obstacle {
   }
 }
 
+// Gives each workout by itself, and then each with each other one as its second choice.
 fn choices(session: Session, viewer: Member, pace: Pace) -> List<Choice> {
-  session.plan.offers.map(offer => Choice {
-    offer,
-    outcome: outcome_for(
-      Swimmer { id: viewer.id, pace, workout: offer.workout },
-      copy session.sheet,
-    ),
-  })
+  singles =
+    session.plan.offers.map(offer => Choice(session.sheet, viewer, pace, offer.workout, none))
+  var pairs = List<Choice>()
+  for single in singles {
+    for fallback in singles {
+      (first, second) = (single.first, fallback.first)
+      if first == second { continue }
+
+      // Trying a pair is slow on a full sheet, and most would never come to their second choice.
+      if single.gets_a_place() or not fallback.gets_a_place() {
+        pairs.push(Choice { first, second, outcome: single.outcome })
+      } else {
+        pairs.push(Choice(session.sheet, viewer, pace, first, second))
+      }
+    }
+  }
+
+  singles + pairs
 }
 
-fn outcome_for(swimmer: Swimmer, take sheet: Sheet) -> Standing? {
+fn Choice.new(
+  sheet: Sheet,
+  viewer: Member,
+  pace: Pace,
+  first: Workout,
+  second: Workout?,
+) -> Choice {
+  Choice {
+    first,
+    second,
+    outcome: outcome_for(Swimmer(viewer.id, pace, first, second), copy sheet),
+  }
+}
+
+fn Choice.gets_a_place(self) -> Bool { @outcome?.standing is some(:in_lane(_)) }
+
+fn outcome_for(swimmer: Swimmer, take sheet: Sheet) -> Outcome? {
   sheet.enter(swimmer) catch _ { return none }
-  standing_of(swimmer.id, sheet)
+  entry = sheet.find(swimmer.id) else panic("a sign-up that's accepted is on the sheet")
+  Outcome { standing: standing_of(swimmer.id, sheet), workout: entry.workout }
 }

@@ -1,11 +1,15 @@
 // These scenes use a session's screen.
+import calls { Edit }
 import test_tabs { css }
-import server/scenarios { TestClient, becomes_true, wait }
+import server/scenarios { TestClient, becomes_true, checkpoint, wait }
 import ./account { signed_in }
 import ./main { play }
+import ./notices { openings }
 import ./people { invited }
 import ./planning { day, posted, tuesday }
-import ./sign_ups { di_in_second, entering, sheet_text, signed_up, withdraws }
+import ./sign_ups {
+  di_in_second, entering, sheet_text, signed_up, three_workouts, withdraws, workouts_text,
+}
 import ./trials { log_pace, swimmer_at }
 import ./more_room
 
@@ -366,5 +370,96 @@ test "the waiting list shows both choices, with a reason for each" with test_tab
     ]
 
     expect tab.count(css(".my-workout")) == 0
+  })
+}
+
+test "a swimmer picks a second choice, and sees beforehand what they'd get" with test_tabs {
+  play(() => {
+    id = posted(signed_in("admin"), three_workouts())
+    _ = (signed_up(id, "ann", 90, workout: :speed), signed_up(id, "bo", 92, workout: :speed))
+    (cy, di) = (signed_up(id, "cy", 94), swimmer_at("di", 96))
+    (since, tab) = (checkpoint(), di.open_tab("/sessions/{id}"))
+    tab.click("Speed Waiting list")
+    expect tab.value("Second choice") == ""
+    expect tab.texts(css(".my-place option")) == ["None", "Endurance", "Technique"]
+    expect tab.texts(css(".outlook")) == ["You'd be number 1 on the waiting list."]
+    tab.type("Second choice", "Technique")
+    expect tab.is_visible("Join the waiting list")
+    tab.type("Second choice", "Endurance")
+    expect tab.texts(css(".outlook")) == ["You'd be in lane 2, doing endurance."]
+    expect tab.texts(css(".choice"))
+      == ["Endurance Lane 2", "Speed Lane 2, doing endurance", "Technique Lane 2, doing endurance"]
+
+    tab.click("Sign up")
+    expect workouts_text(cy, id) == "ann bo (speed) | cy di* (endurance); "
+    expect tab.texts(css(".my-place button")) == ["Withdraw"] and openings(since).is_empty()
+  })
+}
+
+test "the form starts from both saved choices, and a change to either is saved" with test_tabs {
+  play(() => {
+    (id, di) = (di_in_second(signed_in("admin")), signed_in("di"))
+    tab = di.open_tab("/sessions/{id}")
+    expect tab.is_checked("Speed Lane 2, doing endurance")
+      and tab.value("Second choice") == "endurance"
+    tab.type("Second choice", "None")
+    expect tab.is_disabled("Save my choices")
+      and tab.is_visible("No lane has room for that change.")
+    tab.type("Second choice", "Endurance")
+    tab.click("Technique Lane 2, doing endurance")
+    tab.click("Save my choices")
+    expect tab.texts(css(".wants")) == ["Wants technique"]
+
+    tab.click("Endurance Lane 2")
+    expect tab.value("Second choice") == ""
+    tab.click("Switch to endurance")
+    expect di.send(Server.board.show(id)).my_entry?.other is none
+    tab.click("Speed No room")
+    expect tab.value("Second choice") == ""
+  })
+}
+
+test "a swimmer is shown that a new pace would put them in their second choice" with test_tabs {
+  play(() => {
+    id = posted(signed_in("admin"), three_workouts())
+    _ = (signed_up(id, "ann", 90, workout: :speed), signed_up(id, "bo", 96))
+    cy = signed_up(id, "cy", 94, second: :speed)
+    log_pace(cy, 82)
+    tab = cy.open_tab("/sessions/{id}")
+    expect tab.texts(css(".outlook")) == ["You'd be in lane 1, doing speed."]
+    tab.click("Use my new pace")
+    expect workouts_text(cy, id) == "cy* ann (speed) | bo (endurance); "
+  })
+}
+
+// Cy can't have speed until Ann has taken the place that he leaves in the endurance lane.
+test "what's shown beforehand includes moving up in the same step" with test_tabs {
+  play(() => {
+    var details = three_workouts()
+    details.limits.lanes = 3
+    id = posted(signed_in("admin"), details)
+    (cy, _) = (signed_up(id, "cy", 94), signed_up(id, "di", 95))
+    _ = (signed_up(id, "bo", 90, workout: :speed), signed_up(id, "ed", 98, workout: :technique))
+    _ = signed_up(id, "ann", 91, second: :speed)
+    tab = cy.open_tab("/sessions/{id}")
+    tab.click("Speed No room")
+    tab.type("Second choice", "Technique")
+    expect tab.texts(css(".outlook")) == ["You'd be in lane 1, doing speed."]
+    tab.click("Save my choices")
+    expect workouts_text(cy, id) == "bo cy (speed) | ann di (endurance) | ed (technique); "
+  })
+}
+
+test "a second choice that the coach removes before it's saved is dropped from the form"
+    with test_tabs {
+  play(() => {
+    coach = signed_in("admin")
+    (id, ann) = (posted(coach, three_workouts()), swimmer_at("ann", 100))
+    tab = ann.open_tab("/sessions/{id}")
+    tab.type("Second choice", "Technique")
+    _ = coach.send(Server.planning.update(id, Edit.of(three_workouts(), tuesday())))
+    expect becomes_true(15s, () => tab.texts(css(".my-place option")) == ["None", "Speed"])
+    tab.click("Sign up")
+    expect tab.texts(css(".my-workout")) == ["You're doing endurance."]
   })
 }

@@ -178,13 +178,20 @@ fn Club.is_accepted(self, slot: Slot, step: Step) -> Bool {
 
 // Each swimmer is offered just what they would get by choosing it.
 fn Club.check_choices(self, id: Str, who: Who, model: Model) {
-  for choice in @members[Int(who)].0.send(Server.board.show(id)).choices {
+  choices = @members[Int(who)].0.send(Server.board.show(id)).choices
+  expect Set.of(choices.map(it => (it.first, it.second))).size == 9
+  for choice in choices {
     var after = copy model
-    is_accepted = after.apply(:enter(who, choice.offer.workout, none))
+    is_accepted = after.apply(:enter(who, choice.first, choice.second))
+    standing = choice.outcome?.standing
     match (is_accepted, after.waiting.find_where(it => it.id == who.name)) {
       (false, _) => expect choice.outcome is none
-      (true, some(turn)) => expect choice.outcome == some(:waiting(turn + 1))
-      (true, none) => expect choice.outcome is some(:in_lane(_))
+      (true, some(turn)) => expect standing == some(:waiting(turn + 1))
+      (true, none) => {
+        expect standing is some(:in_lane(_))
+        expect choice.outcome?.workout
+          == after.confirmed.first_where(it => it.id == who.name)?.workout
+      }
     }
   }
 }

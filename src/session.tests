@@ -2,6 +2,7 @@
 import calls { Edit }
 import test_tabs { BrowserTab, css }
 import server/scenarios { TestClient, anonymous, checkpoint, move_clock }
+import ../share/swimming { Workout }
 import ./account { mailed_code, signed_in }
 import ./main { play }
 import ./people { invited }
@@ -11,16 +12,23 @@ import ./trials { log_pace }
 
 with scenarios, test_tabs
 
-// Posts a session with two swimmers in its lane, and a coach who waits. Someone else asks to join.
+// Posts a session with two swimmers in its lane, one in their second choice, and a coach who waits
+// with two choices. Someone else asks to join.
 fn crowded_with(letter: Str) -> (TestClient, Text) {
   var details = tuesday(lanes: 1, per_lane: 2)
   (details.plan.title, details.plan.pool) = (letter.repeat(60), letter.repeat(60))
   details.plan.offers[0].main_set = letter.repeat(500)
   (id, name) = (posted(signed_in("admin"), details), letter.repeat(100))
   ((ann, _), (coach, _)) = (invited("ann", shown_as: name), invited("bo", :coach, shown_as: name))
-  for swimmer in [ann, invited("di", shown_as: name).0, copy coach] {
+  for i, swimmer in [ann, invited("di", shown_as: name).0, copy coach] {
+    (first, second): (Workout, Workout) = if i == 0 {
+      (:endurance, :speed)
+    } else {
+      (:speed, :endurance)
+    }
+
     log_pace(swimmer, 100)
-    swimmer.send(entering(swimmer, id))
+    swimmer.send(entering(swimmer, id, workout: first, second: second))
     log_pace(swimmer, 101)  // so that the coach sees a mark beside each
   }
 

@@ -3,7 +3,7 @@ import calls
 import locale
 import widgets/dialog
 import ../../share/swimming { Workout, stopwatch, trial_lasts_days }
-import ../../src/board { Board, Choice, Entry, Standing }
+import ../../src/board { Board, Choice, Entry }
 import ../../src/sign_ups
 import ./today
 import ./trials_screen { TrialForm }
@@ -49,52 +49,98 @@ fn describe_workout(entry: Entry) -> Text {
   }
 }
 
+// A swimmer's first choice of workout, and any second.
+data Wishes { first: Workout, second: Workout? }
+
+fn Wishes.new(entry: Entry) -> Wishes {
+  match entry.other {
+    none => Wishes { first: entry.workout, second: none }
+    some(:second(second)) => Wishes { first: entry.workout, second }
+    some(:first(first)) => Wishes { first, second: entry.workout }
+  }
+}
+
 view SignUpForm(shown: Board, pace: Int) {
   live decision = calls.deciding_on(shown.slot)
-  var picked: Workout? = none
-  live wanted = if @picked is none { shown.my_entry?.workout } else { @picked }
-  live chosen: Choice =
-    shown.choices.first_where(it => it.offer.workout == @wanted) else shown.choices[0]
+  live saved = shown.my_entry.map(entry => Wishes(entry))
+  var picked: Wishes? = none
+  live wanted: Wishes = @picked else @saved else Wishes { first: shown.choices[0].first, second: none }
+  live chosen = choice_for(shown, @wanted)
 
-  <form on.submit={await Server.sign_ups.enter(@decision.seen, @chosen.offer.workout)}>
+  fn save() {
+    // A second choice that was dropped isn't brought back by the next first choice.
+    @picked = Wishes { first: @chosen.first, second: @chosen.second }
+    await Server.sign_ups.enter(@decision.seen, @chosen.first, second: @chosen.second)
+  }
+
+  <form on.submit={await save()}>
     <p>"Your pace is " <a href="/pace">"{stopwatch(pace)} per 100 m"</a> "."</p>
     <div class="choices" role="radiogroup" aria-label="Workout">
-      for choice in shown.choices key choice.offer.workout {
-        workout = choice.offer.workout
+      for offer in shown.plan.offers {
+        workout = offer.workout
+        wishes = Wishes { first: workout, second: @wanted.second }
         <label class="choice workout-{workout.name}">
           <input
             type="radio"
             name="workout"
             value={workout.name}
-            checked={workout == @chosen.offer.workout}
-            on.change={@picked = workout}
+            checked={workout == @chosen.first}
+            on.change={@picked = wishes}
           />
           <b>{workout.label}</b>
-          <small>" {prospect(choice.outcome)}"</small>
+          <small>" {prospect(choice_for(shown, wishes))}"</small>
         </label>
       }
     </div>
+    if shown.plan.offers.size > 1 {
+      <label>
+        "Second choice"
+        <select aria-describedby="second-hint" value={@chosen.second} on.change={@picked = Wishes { first: @chosen.first, second: value }}>
+          <option value="">"None"</option>
+          for offer in shown.plan.offers if offer.workout != @chosen.first {
+            <option value={offer.workout.name}>{offer.workout.label}</option>
+          }
+        </select>
+      </label>
+      <small id="second-hint" class="muted">"You'd do this while there's no room in your first choice."</small>
+    }
     if button_label(shown, @chosen, pace) is some(label) {
+      <p class="outlook" role="status">{outlook(@chosen)}</p>
       <button class="primary" disabled={@chosen.outcome is none}>{label}</button>
     }
   </form>
 }
 
-fn prospect(outcome: Standing?) -> Text {
-  match outcome {
-    some(:in_lane(lane)) => "Lane {lane}"
-    some(:waiting(_)) => "Waiting list"
-    else => "No room"
+// A second choice is dropped if it's the same as the first, or if the coach has just removed it.
+fn choice_for(shown: Board, wishes: Wishes) -> Choice {
+  with_first = shown.choices.filter(it => it.first == wishes.first)
+  with_first.first_where(it => it.second == wishes.second) else with_first.first() else shown.choices[0]
+}
+
+fn prospect(choice: Choice) -> Text {
+  outcome = choice.outcome else return "No room"
+  :in_lane(lane) = outcome.standing else return "Waiting list"
+  if outcome.workout == choice.first { "Lane {lane}" } else { "Lane {lane}, doing {outcome.workout.name}" }
+}
+
+fn outlook(choice: Choice) -> Text {
+  outcome = choice.outcome else return "No lane has room for that change."
+  match outcome.standing {
+    :in_lane(lane) => "You'd be in lane {lane}, doing {outcome.workout.name}."
+    :waiting(turn) => "You'd be number {turn} on the waiting list."
+    :absent => panic("a sign-up that's accepted is on the sheet")
   }
 }
 
 // Returns none if the choice is just what they're signed up for.
 fn button_label(shown: Board, chosen: Choice, pace: Int) -> Text? {
   entry = shown.my_entry else {
-    return if chosen.outcome is some(:waiting(_)) { "Join the waiting list" } else { "Sign up" }
+    return if chosen.outcome?.standing is some(:waiting(_)) { "Join the waiting list" } else { "Sign up" }
   }
 
-  if entry.workout != chosen.offer.workout { return "Switch to {chosen.offer.workout.name}" }
+  saved = Wishes(entry)
+  if saved.first != chosen.first and chosen.second is none { return "Switch to {chosen.first.name}" }
+  if saved.first != chosen.first or saved.second != chosen.second { return "Save my choices" }
   if entry.pace != pace { "Use my new pace" } else { none }
 }
 
