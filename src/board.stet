@@ -131,15 +131,19 @@ fn obstacle_for(waiter: Swimmer, sheet: Sheet) -> Obstacle {
 fn choices(session: Session, viewer: Member, pace: Pace) -> List<Choice> {
   singles =
     session.plan.offers.map(offer => Choice(session.sheet, viewer, pace, offer.workout, none))
+  may_anyone_move = session.sheet.confirmed.any(swimmer => swimmer.is_in_second())
   var pairs = List<Choice>()
   for single in singles {
     for fallback in singles {
       (first, second) = (single.first, fallback.first)
       if first == second { continue }
 
-      // Trying a pair is slow on a full sheet, and most would never come to their second choice.
+      // Trying a pair is slow on a full sheet, and it ends as one of its workouts would by itself,
+      // unless the viewer gets their second choice and someone else's move then frees their first.
       if single.gets_a_place() or not fallback.gets_a_place() {
         pairs.push(Choice { first, second, outcome: single.outcome })
+      } else if not may_anyone_move {
+        pairs.push(Choice { first, second, outcome: fallback.outcome })
       } else {
         pairs.push(Choice(session.sheet, viewer, pace, first, second))
       }

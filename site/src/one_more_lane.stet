@@ -50,7 +50,7 @@ view Offer(preview: Preview) {
         <Pool
           lanes={preview.lanes}
           limits={preview.proposal.limits}
-          marked={(preview.admitted + preview.moved_up).map(it => it.id)}
+          marked={preview.admitted.map(it => it.id) + preview.moved_up.map(it => it.id)}
         />
         <footer>
           <button type="button" on.click={@is_open = false}>"Not now"</button>
