@@ -33,6 +33,15 @@ pub fn Swimmer.choices(self) -> List<Workout> {
   }
 }
 
+// The claims about a sheet share those helpers with its code, so this ties them to a sign-up.
+pub proof fn moves_only_between_choices(id: Text, pace: Pace, first: Workout, second: Workout?) {
+  spec made = Swimmer(id, pace, first, second)
+  spec down = made.in_second()
+  claim made.workout == first and not made.is_in_second() and made.in_first() == made
+  claim down.workout == (second else first) and down.is_in_second() == (second is not none)
+  claim down.id == id and down.pace == pace and down.in_first() == made and down.in_second() == down
+}
+
 pub type Lane = List<Swimmer>
 
 pub fn can_share(a: Swimmer, b: Swimmer, limits: Limits) -> Bool {

@@ -159,6 +159,9 @@ fn leave_open_sessions(edit db: State, edit tx: Tx, swimmer_id: Str) {
       if db.sessions.row(any_id) is some(now) {
         (old db).sessions.row(any_id) is some(was)
           and (every waiter in now.sheet.waiting { was.sheet.waiting.has(waiter) })
+          and (every other in was.sheet.confirmed {
+            other.id == swimmer_id or now.sheet.has_kept(other)
+          })
           and if was.sheet.is_in_order() { now.sheet.is_in_order() }
       }
     }

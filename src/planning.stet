@@ -93,15 +93,24 @@ export mutation update(
       and now.sheet.follows_limits(was.sheet, result.limits, leaving)
   }
 
-  // It costs nobody else their place or their turn, and nobody has a place that's been given up.
+  // It costs nobody else their place, their turn or their first choice, and nobody has a place
+  // that's been given up.
   claim if succeeds {
     (old db).sessions.row(id) is some(was)
       and db.sessions.row(id) is some(now)
       and (every swimmer in was.sheet.confirmed {
-        leaving.has(swimmer.id) or now.sheet.confirmed.has(swimmer)
+        leaving.has(swimmer.id) or now.sheet.has_kept(swimmer)
       })
-      and (every waiter in was.sheet.waiting { now.sheet.entries().has(waiter) })
+      and (every waiter in was.sheet.waiting { now.sheet.sign_ups().has(waiter.in_first()) })
       and now.sheet.is_settled()
+  }
+
+  // Everyone's first and second choices are still offered.
+  claim if succeeds and (old db).sessions.row(id) is some(was) {
+    every entry in was.sheet.entries() {
+      result.plan.has_workout(entry.in_first().workout)
+        and result.plan.has_workout(entry.in_second().workout)
+    }
   }
 
   claim db.sessions.differs_only_at((old db).sessions, id)

@@ -3,7 +3,9 @@
 import ../share/swimming { Limits, Workout }
 import ./fewer_swimmers { some_still_fit }
 import ./lanes { Lane, Swimmer, can_fit, fits, fits_as, is_valid_grouping }
-import ./turns { Places, admitting, has_room, served }
+import ./turns {
+  Places, admitting, could_move_up, has_room, moving_up, next_mover, nobody_could_move_up, settled,
+}
 
 // `confirmed` is in the order that they got their places, and `waiting` that they signed up.
 pub data Sheet { limits: Limits, confirmed: List<Swimmer> = [], waiting: List<Swimmer> = [] }
@@ -21,6 +23,10 @@ pub fn Sheet.is_confirmed(self, id: Str) -> Bool { @confirmed.any(swimmer => swi
 
 // Everyone's first and second choices.
 pub fn Sheet.chosen_workouts(self) -> List<Workout> {
+  claim every entry in @entries() {
+    result.has(entry.in_first().workout) and result.has(entry.in_second().workout)
+  }
+
   @everyone().flat_map(swimmer => swimmer.choices())
 }
 
@@ -34,6 +40,7 @@ pub fn Sheet.has_room_for(self, swimmer: Swimmer) -> Bool {
 // Whether this confirmed swimmer is in their second choice, and could have their first.
 fn Sheet.can_move_up(self, place: Int) -> Bool {
   require 0 <= place < @confirmed.size
+  claim result == could_move_up(@confirmed, place, @limits)
 
   if not @confirmed[place].is_in_second() { return false }
   var moved = copy @confirmed
@@ -42,7 +49,16 @@ fn Sheet.can_move_up(self, place: Int) -> Bool {
 }
 
 fn Sheet.next_to_move_up(self) -> Int? {
+  claim result == next_mover(@confirmed, @limits)
+  claim if result is some(place) {
+    could_move_up(@confirmed, place, @limits)
+  } else {
+    nobody_could_move_up(@confirmed, @limits)
+  }
+
   for place in 0..@confirmed.size {
+    invariant every earlier in 0..place { not could_move_up(@confirmed, earlier, @limits) }
+
     if @can_move_up(place) { return place }
   }
 
@@ -53,19 +69,27 @@ fn Sheet.next_to_move_up(self) -> Int? {
 pub fn Sheet.is_settled(self) -> Bool {
   claim result
     == (fits(@confirmed, @limits)
-      and every swimmer in @waiting { not has_room(@confirmed, swimmer, @limits) })
+      and (every swimmer in @waiting { not has_room(@confirmed, swimmer, @limits) })
+      and nobody_could_move_up(@confirmed, @limits))
 
   can_fit(@confirmed, @limits)
     and not @waiting.any(swimmer => @has_room_for(swimmer))
     and @next_to_move_up() is none
 }
 
-// However the lanes were regrouped, someone who is waiting couldn't be fitted in.
-pub proof fn nobody_waits_needlessly(sheet: Sheet, position: Int, regrouped: [Lane]) {
+// However the lanes were regrouped, someone who is waiting couldn't be fitted into either choice.
+pub proof fn nobody_waits_needlessly(
+  sheet: Sheet,
+  position: Int,
+  placed: Swimmer,
+  regrouped: [Lane],
+) {
   require sheet.is_settled() and 0 <= position < sheet.waiting.size
-  claim not is_valid_grouping(regrouped, sheet.confirmed + [sheet.waiting[position]], sheet.limits)
+  require placed == sheet.waiting[position].in_first()
+    or placed == sheet.waiting[position].in_second()
+  claim not is_valid_grouping(regrouped, sheet.confirmed + [placed], sheet.limits)
 
-  swimmers = sheet.confirmed + [sheet.waiting[position]]
+  swimmers = sheet.confirmed + [placed]
   if is_valid_grouping(regrouped, swimmers, sheet.limits) {
     fits_as(regrouped, swimmers, sheet.limits)
   }
@@ -75,7 +99,7 @@ pub proof fn nobody_waits_needlessly(sheet: Sheet, position: Int, regrouped: [La
 fn Sheet.admit_next(edit self) -> Bool {
   spec was = old self
   claim @limits == was.limits and identical(@due_places(), was.due_places())
-  claim is_permutation(@entries(), was.entries())
+  claim is_permutation(@sign_ups(), was.sign_ups())
   claim if result {
     any i in 0..was.waiting.size {
       was.has_room_for(was.waiting[i])
@@ -97,29 +121,41 @@ fn Sheet.admit_next(edit self) -> Bool {
 
 // Gives their first choice to whoever got their place earliest, of those who could have it.
 fn Sheet.move_up_next(edit self) -> Bool {
+  // Nobody moves up while someone who is waiting could be fitted in.
+  proved require every swimmer in @waiting { not has_room(@confirmed, swimmer, @limits) }
+  spec was = old self
+  claim @limits == was.limits and identical(@due_places(), was.due_places())
+  claim identical(@waiting, was.waiting) and identical(@sign_ups(), was.sign_ups())
+  claim if result {
+    fits(@confirmed, @limits) and @keeps_order_of(was.confirmed)
+  } else {
+    identical(self, was)
+      and nobody_could_move_up(@confirmed, @limits)
+      and @is_served_from(@confirmed, @waiting)
+  }
+
+  proof turns.serves_nobody(@confirmed, @waiting, @limits)
   place = @next_to_move_up() else return false
   @confirmed[place] = @confirmed[place].in_first()
   true
 }
 
-// Someone only moves up when nobody who is waiting can be fitted in.
+// Serves the waiting list before each move up, and after the last.
 fn Sheet.settle(edit self) {
-  claim @limits == old @limits and (old @confirmed).is_prefix_of(@confirmed)
+  claim @limits == old @limits and @keeps_order_of(old @confirmed)
   claim if fits(old @confirmed, @limits) { @is_settled() }
   claim @is_served_from(old @confirmed, old @waiting)
-  claim every waiter in @waiting { (old @waiting).has(waiter) }
-  claim is_permutation(@entries(), (old self).entries())
+  claim every waiter in @waiting { (old @waiting).has(waiter) and not @has_room_for(waiter) }
+  claim is_permutation(@sign_ups(), (old self).sign_ups())
   claim if fits(old @confirmed, @limits) and are_distinct((old self).entries()) { @is_in_order() }
 
   while @admit_next() or @move_up_next() {
-    invariant @limits == old @limits and (old @confirmed).is_prefix_of(@confirmed)
+    invariant @limits == old @limits and @keeps_order_of(old @confirmed)
     invariant if fits(old @confirmed, @limits) { fits(@confirmed, @limits) }
     invariant every waiter in @waiting { (old @waiting).has(waiter) }
     invariant identical(@due_places(), (old self).due_places())
-    invariant is_permutation(@entries(), (old self).entries())
+    invariant is_permutation(@sign_ups(), (old self).sign_ups())
   }
-
-  proof turns.serves_nobody(@confirmed, @waiting, @limits)
 }
 
 // Signs someone up, or changes their entry if they have one.
@@ -128,12 +164,15 @@ pub fn Sheet.enter(edit self, swimmer: Swimmer) {
   claim succeeds == was.can_take(swimmer)
   claim if fails { identical(self, was) } else { @follows_entry(was, swimmer) }
 
-  // It's recorded, and nobody else's entry is changed, dropped or sent back to wait.
-  claim if succeeds { @entries().has(swimmer) }
-  claim every entry in @entries() { fails or entry.id != swimmer.id or entry == swimmer }
-  claim is_permutation(apart_from(@entries(), swimmer.id), apart_from(was.entries(), swimmer.id))
+  // It's recorded, and nobody else's sign-up is changed, dropped, moved down or sent back to wait.
+  claim if succeeds { @sign_ups().has(swimmer.in_first()) }
+  claim every entry in @entries() {
+    fails or entry.id != swimmer.id or entry.in_first() == swimmer.in_first()
+  }
+
+  claim is_permutation(apart_from(@sign_ups(), swimmer.id), apart_from(was.sign_ups(), swimmer.id))
   claim every other in was.confirmed {
-    @confirmed.has(if other.id == swimmer.id and succeeds { swimmer } else { other })
+    if other.id == swimmer.id { @is_confirmed(other.id) } else { @has_kept(other) }
   }
 
   claim if succeeds and fits(was.confirmed, @limits) { @is_settled() }
@@ -141,23 +180,27 @@ pub fn Sheet.enter(edit self, swimmer: Swimmer) {
 
   if @find(swimmer.id) is none {
     @join(swimmer)
-    proof permutation_filter(@entries(), was.entries() + [swimmer], it => it.id != swimmer.id)
+    proof permutation_filter(
+      @sign_ups(),
+      was.sign_ups() + [swimmer.in_first()],
+      it => it.id != swimmer.id,
+    )
   } else {
     @amend(swimmer)
     proof permutation_filter(
-      @entries(),
-      replacing(was.entries(), swimmer),
+      @sign_ups(),
+      replacing(was.sign_ups(), swimmer.in_first()),
       it => it.id != swimmer.id,
     )
-    proof replacing_spares_others(was.entries(), swimmer)
+    proof replacing_spares_others(was.sign_ups(), swimmer.in_first())
   }
 }
 
 fn Sheet.join(edit self, swimmer: Swimmer) {
   claim if fits(old @confirmed, @limits) { @is_settled() }
-  claim every other in old @confirmed { @confirmed.has(other) }
+  claim every other in old @confirmed { @has_kept(other) }
   claim @limits == old @limits and @is_served_from(old @confirmed, old @waiting + [swimmer])
-  claim is_permutation(@entries(), (old self).entries() + [swimmer])
+  claim is_permutation(@sign_ups(), (old self).sign_ups() + [swimmer.in_first()])
   claim if (old self).is_in_order() and not (old self).lists(swimmer.id) { @is_in_order() }
 
   @waiting.push(swimmer)
@@ -168,9 +211,9 @@ pub fn Sheet.leave(edit self, id: Str) {
   spec was = old self
   claim @follows_leaving(was, id)
 
-  // They're gone, and nobody else's entry is changed, dropped or sent back to wait.
-  claim is_permutation(@entries(), apart_from(was.entries(), id))
-  claim every other in was.confirmed { other.id == id or @confirmed.has(other) }
+  // They're gone, and nobody else's sign-up is changed, dropped, moved down or sent back to wait.
+  claim is_permutation(@sign_ups(), apart_from(was.sign_ups(), id)) and not @lists(id)
+  claim every other in was.confirmed { other.id == id or @has_kept(other) }
   claim every waiter in @waiting { was.waiting.has(waiter) }
   claim if fits(was.confirmed, @limits) { @is_settled() }
   claim every swimmer in @waiting { not @has_room_for(swimmer) }
@@ -192,13 +235,16 @@ fn Sheet.amend(edit self, amended: Swimmer) {
   spec was = old self
   claim succeeds == fits(was.confirmed_with(amended), @limits)
   claim if fails { identical(self, was) } else { @is_settled() }
-  claim every other in was.confirmed { @is_confirmed(other.id) }
+  claim every other in was.confirmed {
+    @is_confirmed(other.id) and (other.id == amended.id or @has_kept(other))
+  }
+
   claim if was.is_in_order() { @is_in_order() }
   claim if succeeds {
     @limits == was.limits
-      and was.confirmed_with(amended).is_prefix_of(@confirmed)
+      and @keeps_order_of(was.confirmed_with(amended))
       and @is_served_from(was.confirmed_with(amended), replacing(was.waiting, amended))
-      and is_permutation(@entries(), replacing(was.entries(), amended))
+      and is_permutation(@sign_ups(), replacing(was.sign_ups(), amended.in_first()))
   }
 
   var confirmed = with_amended(@confirmed, amended.in_first())
@@ -209,6 +255,7 @@ fn Sheet.amend(edit self, amended: Swimmer) {
 
   @confirmed = confirmed
   @waiting = with_amended(@waiting, amended)
+  prove identical(@sign_ups(), replacing(was.sign_ups(), amended.in_first()))
   @settle()
 }
 
@@ -229,9 +276,9 @@ pub fn Sheet.set_limits(edit self, limits: Limits, leaving: [Text] = []) {
     @follows_limits(was, limits, leaving) and @is_settled()
   }
 
-  // Nobody else's entry is changed, dropped or sent back to wait.
-  claim fails or is_permutation(@entries(), unnamed(was.confirmed, leaving) + was.waiting)
-  claim every other in was.confirmed { leaving.has(other.id) or @confirmed.has(other) }
+  // Nobody else's sign-up is changed, dropped, moved down or sent back to wait.
+  claim fails or is_permutation(@sign_ups(), as_made(unnamed(was.confirmed, leaving) + was.waiting))
+  claim every other in was.confirmed { leaving.has(other.id) or @has_kept(other) }
   claim if was.is_in_order() { @is_in_order() and @keeps_places_of(was) }
 
   staying = @confirmed_apart_from(leaving)
@@ -261,12 +308,14 @@ fn Sheet.is_in_second(self, id: Str) -> Bool {
   @confirmed.any(swimmer => swimmer.id == id and swimmer.is_in_second())
 }
 
-// The confirmed swimmers fit, nobody who is waiting would, and nobody is listed twice.
+// The confirmed swimmers fit, nobody who is waiting would, nobody could move up, and nobody is
+// listed twice.
 pub spec fn Sheet.is_in_order(self) -> Bool {
   opaque
 
   fits(@confirmed, @limits)
     and (every swimmer in @waiting { not has_room(@confirmed, swimmer, @limits) })
+    and nobody_could_move_up(@confirmed, @limits)
     and are_distinct(@entries())
 }
 
@@ -276,6 +325,25 @@ spec fn are_distinct(swimmers: [Swimmer]) -> Bool { swimmers.all_distinct(swimme
 pub spec fn Sheet.keeps_places_of(self, was: Sheet) -> Bool {
   every waiter in @waiting {
     every other in was.confirmed { other.id != waiter.id }
+  }
+}
+
+// This swimmer still has a place, with the same sign-up, in the same workout or their first choice.
+pub spec fn Sheet.has_kept(self, swimmer: Swimmer) -> Bool {
+  @confirmed.has(swimmer) or @confirmed.has(swimmer.in_first())
+}
+
+// That's so of each of these swimmers, who also still come first, in the same order.
+spec fn Sheet.keeps_order_of(self, earlier: [Swimmer]) -> Bool {
+  earlier.size <= @confirmed.size and every i in 0..earlier.size {
+    @confirmed[i] == earlier[i] or @confirmed[i] == earlier[i].in_first()
+  }
+}
+
+// Nobody but the user has been moved down, unless they've left the sheet.
+pub spec fn Sheet.keeps_workouts_of(self, was: Sheet, user_id: Str) -> Bool {
+  every other in was.confirmed {
+    other.id == user_id or not @lists(other.id) or @has_kept(other)
   }
 }
 
@@ -321,12 +389,17 @@ spec fn Sheet.confirmed_with(self, amended: Swimmer) -> [Swimmer] {
 }
 
 spec fn Sheet.is_served_from(self, confirmed: [Swimmer], queue: [Swimmer]) -> Bool {
-  identical(Places { confirmed: @confirmed, waiting: @waiting }, served(confirmed, queue, @limits))
+  identical(Places { confirmed: @confirmed, waiting: @waiting }, settled(confirmed, queue, @limits))
 }
 
-spec fn Sheet.due_places(self) -> Places { served(@confirmed, @waiting, @limits) }
+spec fn Sheet.due_places(self) -> Places { settled(@confirmed, @waiting, @limits) }
 
 pub spec fn Sheet.entries(self) -> [Swimmer] { @confirmed + @waiting }
+
+// Everyone's pace and choices, whichever workout they've been given.
+pub spec fn Sheet.sign_ups(self) -> [Swimmer] { as_made(@entries()) }
+
+spec fn as_made(swimmers: [Swimmer]) -> [Swimmer] { swimmers.map(it => it.in_first()) }
 
 pub spec fn Sheet.lists(self, id: Str) -> Bool {
   any entry in @entries() { entry.id == id }

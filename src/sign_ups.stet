@@ -45,6 +45,13 @@ export mutation enter(
       }
   }
 
+  // They're only ever down for a workout that they chose.
+  claim if succeeds and db.sessions.row(seen.value.id) is some(now) {
+    every entry in now.sheet.entries() {
+      entry.id != user.id or entry.workout == workout or some(entry.workout) == second
+    }
+  }
+
   claim db.sessions.differs_only_at((old db).sessions, seen.value.id)
 
   (member, id) = (access.member(user), seen.value.id)

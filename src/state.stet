@@ -112,7 +112,7 @@ pub State is saved_state.Stored {
 
     guard_sheets(before, after, edit tx)
     if not tx.skips_proof {
-      proved require keeps_sheets_in_order(before, after)
+      proved require keeps_sheets_in_order(before, after, tx.user_id)
     }
   }
 
@@ -141,14 +141,16 @@ pub State is saved_state.Stored {
   }
 }
 
-// A new sheet is in order, one that was stays so, and nobody goes back to waiting. The guards would
-// refuse any other change, and this says that they never have to.
-spec fn keeps_sheets_in_order(before: State, after: State) -> Bool {
+// A new sheet is in order, one that was stays so, and nobody goes back to waiting or is moved down.
+// The guards would refuse any other change, and this says that they never have to.
+spec fn keeps_sheets_in_order(before: State, after: State, user_id: Str) -> Bool {
   every id: Text {
     if after.sessions.row(id) is some(now) {
       match before.sessions.row(id) {
         some(was) => if was.sheet.is_in_order() {
-          now.sheet.is_in_order() and now.sheet.keeps_places_of(was.sheet)
+          now.sheet.is_in_order()
+            and now.sheet.keeps_places_of(was.sheet)
+            and now.sheet.keeps_workouts_of(was.sheet, user_id)
         }
         none => now.sheet.is_in_order()
       }

@@ -1,5 +1,5 @@
-// Who should get a place, in the brief's terms. The claims in sheet.stet hold the code to this, and
-// none of it is compiled.
+// Who should get a place or move up, in the brief's terms. The claims in sheet.stet hold the code
+// to this, and none of it is compiled.
 import ../share/swimming { Limits }
 import ./fewer_swimmers { some_still_fit }
 import ./lanes { Swimmer, fits }
@@ -20,6 +20,7 @@ pub spec fn admitting(confirmed: [Swimmer], swimmer: Swimmer, limits: Limits) ->
 // Goes down the queue once, from the longest-waiting. Each gets a place just if there's any way to
 // fit them in with those who have one by then. The others go on waiting, in the same order.
 pub spec fn served(confirmed: [Swimmer], queue: [Swimmer], limits: Limits) -> Places {
+  claim steps_left(result.confirmed, result.waiting) <= steps_left(confirmed, queue)
   decreases queue.size
 
   first = queue.first() else return Places { confirmed, waiting: [] }
@@ -29,6 +30,49 @@ pub spec fn served(confirmed: [Swimmer], queue: [Swimmer], limits: Limits) -> Pl
 
   rest = served(confirmed, queue[1..], limits)
   Places { confirmed: rest.confirmed, waiting: [first] + rest.waiting }
+}
+
+// Gives one swimmer their first choice, and leaves everyone else in the workout that they have.
+pub spec fn moving_up(confirmed: [Swimmer], place: Int) -> [Swimmer] {
+  require 0 <= place < confirmed.size
+
+  confirmed.with_item_at(place, confirmed[place].in_first())
+}
+
+pub spec fn could_move_up(confirmed: [Swimmer], place: Int, limits: Limits) -> Bool {
+  0 <= place < confirmed.size
+    and confirmed[place].is_in_second()
+    and fits(moving_up(confirmed, place), limits)
+}
+
+pub spec fn nobody_could_move_up(confirmed: [Swimmer], limits: Limits) -> Bool {
+  every place in 0..confirmed.size { not could_move_up(confirmed, place, limits) }
+}
+
+// Of those who could move up, the one who got their place earliest.
+pub spec fn next_mover(confirmed: [Swimmer], limits: Limits) -> Int? {
+  claim if result is some(place) {
+    could_move_up(confirmed, place, limits)
+      and every earlier in 0..place { not could_move_up(confirmed, earlier, limits) }
+  } else {
+    nobody_could_move_up(confirmed, limits)
+  }
+
+  range_list(0, confirmed.size).find_where(place => could_move_up(confirmed, place, limits))
+}
+
+// Serves the queue, moves one swimmer up, and so on until nothing changes.
+pub spec fn settled(confirmed: [Swimmer], queue: [Swimmer], limits: Limits) -> Places {
+  decreases steps_left(confirmed, queue)
+
+  places = served(confirmed, queue, limits)
+  place = next_mover(places.confirmed, limits) else return places
+  settled(moving_up(places.confirmed, place), places.waiting, limits)
+}
+
+// Nobody gets in or moves up more than once, which is why that ends.
+pub spec fn steps_left(confirmed: [Swimmer], queue: [Swimmer]) -> Int {
+  2 * queue.size + confirmed.count(swimmer => swimmer.is_in_second())
 }
 
 // Admitting someone never makes room for those whom they passed.

@@ -64,7 +64,9 @@ view SignUpForm(shown: Board, pace: Int) {
   live decision = calls.deciding_on(shown.slot)
   live saved = shown.my_entry.map(entry => Wishes(entry))
   var picked: Wishes? = none
-  live wanted: Wishes = @picked else @saved else Wishes { first: shown.choices[0].first, second: none }
+  live wanted: Wishes = @picked
+    else @saved
+    else Wishes { first: shown.choices[0].first, second: none }
   live chosen = choice_for(shown, @wanted)
 
   fn save() {
@@ -95,14 +97,20 @@ view SignUpForm(shown: Board, pace: Int) {
     if shown.plan.offers.size > 1 {
       <label>
         "Second choice"
-        <select aria-describedby="second-hint" value={@chosen.second} on.change={@picked = Wishes { first: @chosen.first, second: value }}>
+        <select
+          aria-describedby="second-hint"
+          value={@chosen.second}
+          on.change={@picked = Wishes { first: @chosen.first, second: value }}
+        >
           <option value="">"None"</option>
           for offer in shown.plan.offers if offer.workout != @chosen.first {
             <option value={offer.workout.name}>{offer.workout.label}</option>
           }
         </select>
       </label>
-      <small id="second-hint" class="muted">"You'd do this while there's no room in your first choice."</small>
+      <small id="second-hint" class="muted">
+        "You'd do this while there's no room in your first choice."
+      </small>
     }
     if button_label(shown, @chosen, pace) is some(label) {
       <p class="outlook" role="status">{outlook(@chosen)}</p>
@@ -114,13 +122,19 @@ view SignUpForm(shown: Board, pace: Int) {
 // A second choice is dropped if it's the same as the first, or if the coach has just removed it.
 fn choice_for(shown: Board, wishes: Wishes) -> Choice {
   with_first = shown.choices.filter(it => it.first == wishes.first)
-  with_first.first_where(it => it.second == wishes.second) else with_first.first() else shown.choices[0]
+  with_first.first_where(it => it.second == wishes.second)
+    else with_first.first()
+    else shown.choices[0]
 }
 
 fn prospect(choice: Choice) -> Text {
   outcome = choice.outcome else return "No room"
   :in_lane(lane) = outcome.standing else return "Waiting list"
-  if outcome.workout == choice.first { "Lane {lane}" } else { "Lane {lane}, doing {outcome.workout.name}" }
+  if outcome.workout == choice.first {
+    "Lane {lane}"
+  } else {
+    "Lane {lane}, doing {outcome.workout.name}"
+  }
 }
 
 fn outlook(choice: Choice) -> Text {
@@ -135,11 +149,18 @@ fn outlook(choice: Choice) -> Text {
 // Returns none if the choice is just what they're signed up for.
 fn button_label(shown: Board, chosen: Choice, pace: Int) -> Text? {
   entry = shown.my_entry else {
-    return if chosen.outcome?.standing is some(:waiting(_)) { "Join the waiting list" } else { "Sign up" }
+    return if chosen.outcome?.standing is some(:waiting(_)) {
+      "Join the waiting list"
+    } else {
+      "Sign up"
+    }
   }
 
   saved = Wishes(entry)
-  if saved.first != chosen.first and chosen.second is none { return "Switch to {chosen.first.name}" }
+  if saved.first != chosen.first and chosen.second is none {
+    return "Switch to {chosen.first.name}"
+  }
+
   if saved.first != chosen.first or saved.second != chosen.second { return "Save my choices" }
   if entry.pace != pace { "Use my new pace" } else { none }
 }

@@ -21,7 +21,11 @@ view Offer(preview: Preview) {
     <hgroup>
       <h2>"With one more lane"</h2>
       <p>
-        if preview.admitted.is_empty() { "Nobody is waiting." } else { "{preview.admitted.size} more could swim." }
+        if preview.admitted.is_empty() {
+          "Nobody is waiting."
+        } else {
+          "{preview.admitted.size} more could swim."
+        }
       </p>
     </hgroup>
     <Swimmers entries={preview.admitted} class="admitted"/>

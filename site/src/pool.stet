@@ -45,7 +45,9 @@ view Lane(swimmers: List<Entry>, size: Int, marked: List<Text>, outdated: List<O
         <small>
           " {stopwatch(swimmer.pace)}" if swimmer.is_mine { " · you" }
         </small>
-        if swimmer.other is some(:first(first)) { <small class="wants">" Wants {first.name}"</small> }
+        if swimmer.other is some(:first(first)) {
+          <small class="wants">" Wants {first.name}"</small>
+        }
         <OutdatedBadge id={swimmer.id} outdated={outdated}/>
       </li>
     }

@@ -17,7 +17,8 @@ view SessionScreen(id: Text) at "/sessions/{id}" in Club {
   live me = await Server.account.me()
   live plan = @shown.plan
   live is_open = @shown.stage is :open
-  live needs_room = not @shown.waiting.is_empty() or @shown.lanes.flatten().any(it => it.other is some(:first(_)))
+  live needs_room =
+    not @shown.waiting.is_empty() or @shown.lanes.flatten().any(it => it.other is some(:first(_)))
 
   <title>{@plan.title}</title>
   <header>
@@ -110,7 +111,8 @@ fn reason(waiter: Waiter, gap: Int) -> Text {
   reasons = waiter.obstacles.map(((workout, obstacle)) => match obstacle {
     :no_lane_for_workout => "No lane can be freed for {workout.name}"
     :no_lane_at_pace => "Nobody swimming {workout.name} is within {gap} s"
-    :no_room if waiter.obstacles.size > 1 => "No regrouping makes room for {workout.name} at this pace"
+    :no_room if waiter.obstacles.size > 1 =>
+      "No regrouping makes room for {workout.name} at this pace"
     :no_room => "No regrouping makes room at this pace"
   })
 
