@@ -4,6 +4,7 @@ import ../share/swimming { Workout }
 import ./account { signed_in }
 import ./board { Board }
 import ./main { play }
+import ./more_room
 import ./people { id_of }
 import ./planning { clock, posted, tuesday }
 import ./sign_ups {
@@ -405,6 +406,72 @@ test "after any two steps, each mail is true, and everyone knows whether and whe
       if who is not :admin and steps.has(:disable(who)) { continue }
       expect belief.status == truth.status
       if truth.status is :waiting | :confirmed { expect belief.slot == truth.slot }
+    }
+  })
+}
+
+// ## Second choices while the relay is down
+
+// Ed waits for technique, else endurance, behind "ann bo (speed) | cy di* (endurance)".
+const hopefuls: [Str] = ["ann", "bo", "cy", "di", "ed"]
+
+type Shuffle = withdraw(Str) | choose(Str, Workout, Workout?) | add_lane
+
+fn all_shuffles() -> List<Shuffle> {
+  others: List<Shuffle> = [
+    :choose("di", :technique, :speed),
+    :choose("di", :endurance, none),
+    :choose("ed", :speed, :technique),
+    :add_lane,
+  ]
+
+  hopefuls.map(name => Shuffle.withdraw(name)) + others
+}
+
+fn workout_of(name: Str, shown: Board) -> Workout? {
+  shown.lanes.flatten().first_where(entry => entry.name == name)?.workout
+}
+
+test "after any two steps, everyone who has a place knows which workout they have" with scenarios {
+  shuffles = [all_shuffles()[each(0..9)], all_shuffles()[each(0..9)]]
+  play(() => {
+    coach = signed_in("admin")
+    id = di_in_second(coach)
+    _ = signed_up(id, "ed", 98, workout: :technique, second: :endurance)
+    at_first = coach.send(Server.board.show(id))
+    var known = Map.of(hopefuls, name => (Text(name), workout_of(name, at_first)))
+    since = checkpoint()
+    set_peer("smtp", :down, optional: true)
+    for shuffle in shuffles {
+      match shuffle {
+        :withdraw(name) => {
+          withdraws(name, id)
+          known[name] = none
+        }
+        :choose(name, first, second) => {
+          swimmer = signed_in(name)
+          swimmer.send(entering(swimmer, id, workout: first, second: second)) catch e {
+            expect e.message.contains("kept the place")
+          }
+
+          known[name] = workout_of(name, coach.send(Server.board.show(id)))
+        }
+        :add_lane => {
+          shown = coach.send(Server.more_room.preview(id)) else never
+          coach.send(Server.more_room.add_lane(Seen.of(shown.proposal)))
+        }
+      }
+    }
+
+    set_peer("smtp", :ok, optional: true)
+    (sent, shown) = (openings(since), coach.send(Server.board.show(id)))
+    for name in hopefuls {
+      mails = sent.filter(mail => mail.starts_with("{name}:"))
+      truth = workout_of(name, shown)
+      expect not mails.is_empty() or known.get(name) == some(truth)
+      for mail in mails {
+        expect truth is some(workout) and mail.ends_with("Your workout is {workout.name}.")
+      }
     }
   })
 }
