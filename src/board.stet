@@ -76,7 +76,7 @@ export query show(user: User, now: Now, db: State, id: Text) -> Board {
     standing: standing_of(viewer.id, sheet),
     trial,
     choices: if trial is some(recent) {
-      choices(session, viewer, recent.clocked.pace())
+      choices(session, viewer.id, recent.clocked.pace())
     } else {
       []
     },
@@ -128,9 +128,9 @@ fn obstacle_for(waiter: Swimmer, sheet: Sheet) -> Obstacle {
 }
 
 // Gives each workout by itself, and then each with each other one as its second choice.
-fn choices(session: Session, viewer: Member, pace: Pace) -> List<Choice> {
+fn choices(session: Session, viewer_id: Str, pace: Pace) -> List<Choice> {
   singles =
-    session.plan.offers.map(offer => Choice(session.sheet, viewer, pace, offer.workout, none))
+    session.plan.offers.map(offer => Choice(session.sheet, viewer_id, pace, offer.workout, none))
   may_anyone_move = session.sheet.confirmed.any(swimmer => swimmer.is_in_second())
   var pairs = List<Choice>()
   for single in singles {
@@ -145,7 +145,7 @@ fn choices(session: Session, viewer: Member, pace: Pace) -> List<Choice> {
       } else if not may_anyone_move {
         pairs.push(Choice { first, second, outcome: fallback.outcome })
       } else {
-        pairs.push(Choice(session.sheet, viewer, pace, first, second))
+        pairs.push(Choice(session.sheet, viewer_id, pace, first, second))
       }
     }
   }
@@ -153,18 +153,8 @@ fn choices(session: Session, viewer: Member, pace: Pace) -> List<Choice> {
   singles + pairs
 }
 
-fn Choice.new(
-  sheet: Sheet,
-  viewer: Member,
-  pace: Pace,
-  first: Workout,
-  second: Workout?,
-) -> Choice {
-  Choice {
-    first,
-    second,
-    outcome: outcome_for(Swimmer(viewer.id, pace, first, second), copy sheet),
-  }
+fn Choice.new(sheet: Sheet, id: Str, pace: Pace, first: Workout, second: Workout?) -> Choice {
+  Choice { first, second, outcome: outcome_for(Swimmer(id, pace, first, second), copy sheet) }
 }
 
 fn Choice.gets_a_place(self) -> Bool { @outcome?.standing is some(:in_lane(_)) }

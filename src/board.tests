@@ -463,3 +463,23 @@ test "a second choice that the coach removes before it's saved is dropped from t
     expect tab.texts(css(".my-workout")) == ["You're doing endurance."]
   })
 }
+
+// These are positions among the offers. If they're the same, there's no second choice.
+data Wish { first: Int where 0 <= it <= 2, second: Int where 0 <= it <= 2 }
+
+// Everyone is at one pace, so that the lanes are often full.
+test "the outcome of each pair of choices is what trying that pair gives" (wishes: [Wish; 7]) {
+  plan = three_workouts().plan
+  var sheet = Sheet { limits: Limits { lanes: 3, per_lane: 2, gap: 10 } }
+  for i, wish in wishes {
+    Wish { first, second } = wish
+    fallback = if second == first { none } else { some(plan.offers[second].workout) }
+    sheet.enter(Swimmer("{i}", 100, plan.offers[first].workout, fallback))
+    session = Session { plan, zone: "UTC", starts: Moment.epoch(), sheet }
+    for viewer in 0..=i + 1 {
+      for choice in choices(session, "{viewer}", 100) {
+        expect choice == Choice(sheet, "{viewer}", 100, choice.first, choice.second)
+      }
+    }
+  }
+}
