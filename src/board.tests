@@ -419,6 +419,18 @@ test "the form starts from both saved choices, and a change to either is saved" 
   })
 }
 
+test "once it's saved, the form follows choices that are changed on another device" with test_tabs {
+  play(() => {
+    (id, ann) = (posted(signed_in("admin"), three_workouts()), swimmer_at("ann", 100))
+    tab = ann.open_tab("/sessions/{id}")
+    tab.type("Second choice", "Speed")
+    tab.click("Sign up")
+    ann.send(entering(ann, id, second: :technique))
+    expect becomes_true(15s, () => tab.value("Second choice") == "technique")
+    expect tab.texts(css(".my-place button")) == ["Withdraw"]
+  })
+}
+
 test "a swimmer is shown that a new pace would put them in their second choice" with test_tabs {
   play(() => {
     id = posted(signed_in("admin"), three_workouts())

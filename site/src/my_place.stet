@@ -70,9 +70,8 @@ view SignUpForm(shown: Board, pace: Int) {
   live chosen = choice_for(shown, @wanted)
 
   fn save() {
-    // A second choice that was dropped isn't brought back by the next first choice.
-    @picked = Wishes { first: @chosen.first, second: @chosen.second }
     await Server.sign_ups.enter(@decision.seen, @chosen.first, second: @chosen.second)
+    @picked = none  // so that the form follows what's saved, even from another device
   }
 
   <form on.submit={await save()}>
