@@ -1,7 +1,7 @@
 # Notes
 
 ## Open questions
-None.
+- Should "Use my new pace for all" pass over a session in which the new pace would put you in your second choice? Today it doesn't: it's your own change, so it does what that session's button would. Unlike that button, it doesn't show the outcome first. The section says beforehand that this can happen, and afterwards where it has.
 
 ## Rules that must always hold
 
@@ -29,8 +29,12 @@ None.
 15. Nobody is left in their second choice who could move to their first with every confirmed swimmer still fitting.
 16. Moving up costs nobody their place or turn, and nobody moves up while someone waiting could be fitted in.
 
+### A new pace for all your sessions
+17. "Use my new pace for all" only changes sign-ups that you have when you press it, and never your choices of workout.
+18. Each session that you're told was updated has you at your latest pace.
+
 ### Who may see and do what
-17. Anyone who isn't a coach learns nothing of your trials beyond the pace that you signed up with.
+19. Anyone who isn't a coach learns nothing of your trials beyond the pace that you signed up with. Only you see your list of sign-ups at another pace.
 
 | Who | May |
 |-|-|
@@ -46,11 +50,14 @@ None.
 - A pace is a quarter of the 400 m time, to the nearest second. A trial's time is from 3:00 to 20:00.
 - A sign-up keeps the pace that it was made with, until the swimmer takes up their latest one or changes a choice, which takes it up too. Moving up isn't a change: it keeps that pace, and needs no trial.
 - A sign-up outlives its trial, if that's deleted or the session is put off past its 90 days. On an open sheet, coaches see a swimmer's latest pace beside them if it isn't their sign-up's, or that they have no trial left. Nobody else sees either mark, not even that swimmer.
+- My pace lists your sign-ups that aren't at your latest pace, with a place or waiting, soonest first. It leaves out sessions that have started or been canceled. The list is hidden when it's empty, or you have no trial.
+- "Use my new pace for all" does to each listed sign-up what its session's own button would, at the pace that's your latest when the press arrives. It passes over one where you'd lose your place, or for which your latest trial is too old, and updates the rest. Those passed over stay listed, with the reason.
+- Afterwards, My pace names each session that was updated, with your lane and workout or your number on the waiting list. That follows later changes until you leave the screen or press again, so a session is only named while it's open and has you at your latest pace.
 - A sign-up has no second choice unless the swimmer picks one. Before saving, they see the lane and workout that they'd get, or that they'd wait.
 - Swimmers move up one at a time: of those who could, the one who got their place earliest. The waiting list is served before the first move and after each one, until nothing changes, all as one step.
 - A confirmed swimmer who changes their choices or pace gets their first choice if every confirmed swimmer still fits, or else their second. If neither fits, it's refused and nothing changes. They keep their place, so there's no vacancy to offer, and those who wait are served after the change.
 - Changing your choices or pace keeps your turn on the waiting list, or for moving up. Withdrawing doesn't.
-- The waiting list shows both choices, with a reason for each. In the lanes, a swimmer in their second choice is marked with their first. Your own panel says which workout you have, and whether you may still move up. The lanes are headed by how many are swimming, and not by places taken.
+- The waiting list shows both choices, with a reason for each. If it's the same reason, it's given once and names both workouts. In the lanes, a swimmer in their second choice is marked with their first. Your own panel says which workout you have, and whether you may still move up. The lanes are headed by how many are swimming, and not by places taken.
 - A coach is shown what one more lane would do whenever someone is waiting or in their second choice. Someone who would get in and then move up is listed as getting in, with the workout that they'd end in.
 - A coach may take anyone off a sheet, one at a time, and that swimmer is told.
 - When the confirmed swimmers wouldn't fit a coach's new limits, the form lists them with their lane, pace and address, with nobody chosen, and says whether the rest would fit. If they don't when it's saved, nothing changes and nobody is mailed. Those named leave the sheet and are told, even if everyone would fit by then, but one who no longer has a place is passed over, even if they're now waiting. An edit that names anyone and tightens no limit is refused.
