@@ -7,6 +7,7 @@ import ./main { play }
 import ./notices { openings }
 import ./people { invited }
 import ./planning { day, posted, tuesday }
+import ./session { Offer }
 import ./sign_ups {
   di_in_second, entering, sheet_text, signed_up, three_workouts, withdraws, workouts_text,
 }
@@ -370,6 +371,24 @@ test "the waiting list shows both choices, with a reason for each" with test_tab
     ]
 
     expect tab.count(css(".my-workout")) == 0
+  })
+}
+
+test "a reason that both choices share is given once, and names them in order" with test_tabs {
+  play(() => {
+    var details = three_workouts()
+    details.plan.offers.push(Offer { workout: :threshold })
+    id = posted(signed_in("admin"), details)
+    _ = (signed_up(id, "ann", 90, workout: :speed), signed_up(id, "bo", 92, workout: :speed))
+    _ = (signed_up(id, "cy", 94), signed_up(id, "di", 96))
+    _ = signed_up(id, "ed", 98, workout: :speed, second: :endurance)
+    _ = signed_up(id, "flo", 130, workout: :speed, second: :endurance)
+    gus = signed_up(id, "gus", 95, workout: :threshold, second: :technique)
+    expect gus.open_tab("/sessions/{id}").texts(css(".waiting small")) == [
+      "No regrouping makes room for speed or endurance at this pace",
+      "Nobody swimming speed or endurance is within 10 s",
+      "No lane can be freed for threshold or technique",
+    ]
   })
 }
 

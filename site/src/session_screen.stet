@@ -2,7 +2,7 @@
 import locale
 import ../../share/swimming { stopwatch }
 import ../../src/account
-import ../../src/board { Board, Waiter }
+import ../../src/board { Board, Obstacle, Waiter }
 import ../../src/outdated { Outdated }
 import ../../src/session { Offer }
 import ./coach_menu { CoachMenu }
@@ -108,15 +108,20 @@ view WaitingList(waiting: List<Waiter>, gap: Int, outdated: List<Outdated>) {
 }
 
 fn reason(waiter: Waiter, gap: Int) -> Text {
-  reasons = waiter.obstacles.map(((workout, obstacle)) => match obstacle {
-    :no_lane_for_workout => "No lane can be freed for {workout.name}"
-    :no_lane_at_pace => "Nobody swimming {workout.name} is within {gap} s"
-    :no_room if waiter.obstacles.size > 1 =>
-      "No regrouping makes room for {workout.name} at this pace"
-    :no_room => "No regrouping makes room at this pace"
-  })
+  match waiter.obstacles {
+    [(_, :no_room)] => "No regrouping makes room at this pace"
+    [(first, obstacle), (second, other)] if obstacle == other =>
+      explain(obstacle, "{first.name} or {second.name}", gap)
+    else => waiter.obstacles.map(((workout, it)) => explain(it, workout.name, gap)).join(". ")
+  }
+}
 
-  reasons.join(". ")
+fn explain(obstacle: Obstacle, workouts: Str, gap: Int) -> Text {
+  match obstacle {
+    :no_lane_for_workout => "No lane can be freed for {workouts}"
+    :no_lane_at_pace => "Nobody swimming {workouts} is within {gap} s"
+    :no_room => "No regrouping makes room for {workouts} at this pace"
+  }
 }
 
 view Workouts(offers: List<Offer>) {
