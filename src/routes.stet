@@ -6,6 +6,7 @@ import ./account_mail
 import ./board
 import ./less_room
 import ./more_room
+import ./new_pace
 import ./notices
 import ./outdated
 import ./people
@@ -29,6 +30,7 @@ pub fn add(edit router: backend.Router) {
   board.add_routes(edit router)
   less_room.add_routes(edit router)
   more_room.add_routes(edit router)
+  new_pace.add_routes(edit router)
   outdated.add_routes(edit router)
   people.add_routes(edit router)
   planning.add_routes(edit router)

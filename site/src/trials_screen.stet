@@ -3,12 +3,15 @@ import icons { Icon }
 import locale
 import widgets/dialog
 import ../../share/swimming { Trial, stopwatch, trial_lasts_days }
+import ../../src/new_pace
 import ../../src/trials { LoggedTrial }
+import ./another_pace { AnotherPace }
 import ./layout { Club, Field }
 import ./today
 
 view TrialsScreen() at "/pace" in Club {
   live logged = await Server.trials.mine()
+  live at_another_pace = await Server.new_pace.at_another_pace()
 
   <title>"My pace"</title>
   <hgroup>
@@ -19,6 +22,7 @@ view TrialsScreen() at "/pace" in Club {
   </hgroup>
   if @logged.first() is some(latest) {
     <Summary latest={latest.trial} previous={@logged.get(1)?.trial}/>
+    <AnotherPace listed={@at_another_pace}/>
   }
   <div class="with-panel">
     <div class="card stack panel"><h2>"Log a trial"</h2><TrialForm/></div>
