@@ -10,7 +10,8 @@ import ./people { id_of, invited }
 import ./planning { day, posted, tuesday }
 import ./session { Offer }
 import ./sign_ups { Slot, entering }
-import ./trials { swimmer_at }
+import ./trials { log_pace, swimmer_at }
+import ./new_pace
 
 // This fails if a user can see or change what's another's, or use what's only for coaches. It finds
 // each export by itself, and the list has what the club is meant to share.
@@ -129,6 +130,8 @@ fn try_writes(outsiders: [TestClient], session_id: Str) {
     for swum_on in ["2027-01-15", "2027-02-27"] {
       _ = outsider.post_call(Server.trials.log(slow_trial(swum_on)))
     }
+
+    _ = outsider.post_call(Server.new_pace.use_for_all([session_id]))
   }
 }
 
@@ -145,15 +148,18 @@ const only_for_members = """
 // This is called for each of two users, on one server. If the test can't make an export work, it
 // prints a line to add here, and a release waits for that.
 fn set_up_users(name: Str) -> Customer {
-  (user, signed_out, admin) = (swimmer_at(name, 100), invited("old-{name}").0, signed_in("admin"))
+  swimmer_at(name, 100).send(Server.account.change_password("a-password", "a-password"))
+  (user, signed_out, admin) = (signed_in(name), invited("old-{name}").0, signed_in("admin"))
   expect signed_out.post("/_calls/sign_out", "").status() == 204
   ((clerk, _), (leaver, leaver_id)) =
     (invited("clerk-{name}", :coach), invited("left-{name}", :coach))
   var details = tuesday()
   details.plan.offers = Workout.all.map(workout => Offer { workout })
+  details.plan.title = "{name}'s squad"
   id = posted(admin, details)
   for workout in Workout.all { user.send(entering(user, id, workout: workout)) }
   user.send(entering(user, id, workout: :speed, second: :technique))
+  log_pace(user, 101)  // so that their sign-up is at another pace
   var tighter = copy details
   tighter.limits.lanes = 1
   _ = admin.send(Server.planning.update(id, Edit.of(details, tighter), leaving: [

@@ -1,9 +1,11 @@
 // Bringing all of a swimmer's sign-ups to their latest pace.
+import calls
 import time
-import server/backend { Now, User }
+import server/backend { Now, Tx, User }
 import ../share/swimming { Pace }
 import ./access { Member }
 import ./lanes { Swimmer }
+import ./notices
 import ./session { Session }
 import ./state { State }
 
@@ -19,6 +21,34 @@ export query at_another_pace(user: User, now: Now, db: State) -> List<SignUp> {
     if entry.pace == latest.clocked.pace() { return none }
     SignUp { id, title: session.plan.title, date: session.plan.date, pace: entry.pace }
   })
+}
+
+// The sessions in which a press put the user at `pace`, and those where no lane had room for that.
+pub data Report { pace: Pace, updated: List<Text> = [], without_room: List<Text> = [] }
+
+// `listed` has the sessions that the user saw, so that a late press can't reach one that they've
+// signed up for since. A sign-up that can't be updated is left as it is, and doesn't stop the rest.
+export mutation use_for_all(user: User, edit db: State, edit tx: Tx, listed: List<Text>) -> Report {
+  member = access.member(user)
+  trial = access.own_latest_trial(db, member)
+    else fail calls.invalid("You have no trial left, so there's no new pace to use.")
+  pace = trial.clocked.pace()
+  var report = Report { pace }
+  for id in db.upcoming_ids(tx.now) {
+    if not listed.has(id) { continue }
+    (saved, entry) = open_sign_up(db, member, id, tx.now) else continue
+    if entry.pace == pace or not trial.is_recent_on(saved.plan.date) { continue }
+    var session = saved
+    session.sheet.enter(Swimmer { ..entry.in_first(), pace }) catch _ {
+      report.without_room.push(id)
+      continue
+    }
+
+    notices.save_and_tell(edit db, edit tx, id, session)
+    report.updated.push(id)
+  }
+
+  report
 }
 
 // Returns none unless the member is on this session's sheet, and it may still be changed.

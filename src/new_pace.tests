@@ -1,12 +1,14 @@
 import calls { Seen }
 import test_tabs { BrowserTab, css }
-import server/scenarios { TestClient, becomes_true, wait }
+import server/scenarios { TestClient, becomes_true, checkpoint, wait }
 import ./account { signed_in }
 import ./board
 import ./main { play }
 import ./new_pace
+import ./notices { openings }
+import ./outdated
 import ./planning { day, posted, tuesday }
-import ./sign_ups { entering, sheet_text, signed_up }
+import ./sign_ups { entering, sheet_text, signed_up, workouts_text }
 import ./trials { log_pace, swimmer_at }
 
 with scenarios, test_tabs
@@ -120,5 +122,179 @@ test "a session that has started or been canceled isn't listed" {
     expect ann.send(Server.new_pace.at_another_pace()).size == 2
     close_tonight(tonight, is_canceled)
     expect listed(ann.open_tab("/pace")) == ["Monday swim at 1:30"]
+  })
+}
+
+// ## The button
+
+// Ann logs a pace of 1:36, opens My pace and presses the button.
+fn press_at_96(ann: TestClient) -> BrowserTab {
+  log_pace(ann, 96)
+  tab = ann.open_tab("/pace")
+  tab.click("Use my new pace for all")
+  tab
+}
+
+test "one press updates every sign-up, makes no new one and mails nobody" {
+  play(() => {
+    (wednesday, monday, friday) = (posted_on(:wednesday), posted_on(:monday), posted_on(:friday))
+    (ann, since) = (ann_in([wednesday, monday]), checkpoint())
+    tab = press_at_96(ann)
+    for id in [monday, wednesday] {
+      expect pace_in(ann, id) == 96
+      expect signed_in("admin").send(Server.outdated.entries(id)).is_empty()
+    }
+
+    expect listed(tab).is_empty() and pace_in(ann, friday) is none and openings(since).is_empty()
+  })
+}
+
+test "the lanes regroup around the new pace" {
+  play(() => {
+    id = posted_on(:monday)
+    ann = ann_in([id])
+    _ = (signed_up(id, "bo", 92), signed_up(id, "cy", 94), signed_up(id, "di", 98))
+    expect sheet_text(ann, id) == "ann bo | cy di; "
+    _ = press_at_96(ann)
+    expect sheet_text(ann, id) == "bo cy | ann di; "
+  })
+}
+
+test "someone whom the new pace lets in is mailed" {
+  play(() => {
+    id = posted_on(:monday)
+    ann = ann_in([id])
+    _ = (signed_up(id, "bo", 92, workout: :speed), signed_up(id, "cy", 104))
+    since = checkpoint()
+    _ = press_at_96(ann)
+    expect workouts_text(ann, id) == "bo (speed) | ann cy (endurance); "
+    expect openings(since) == ["cy: You have a place. Your workout is endurance."]
+  })
+}
+
+test "someone whom the new pace lets move up is mailed" {
+  play(() => {
+    id = posted_on(:monday)
+    ann = ann_in([id])
+    _ = (signed_up(id, "bo", 100, workout: :speed), signed_up(id, "cy", 104, second: :speed))
+    expect workouts_text(ann, id) == "ann (endurance) | bo cy* (speed); "
+    since = checkpoint()
+    _ = press_at_96(ann)
+    expect workouts_text(ann, id) == "ann cy (endurance) | bo (speed); "
+    expect openings(since) == ["cy: You have your first choice. Your workout is endurance."]
+  })
+}
+
+test "a swimmer who is waiting gets in where she now fits, and keeps her turn where she doesn't" {
+  play(() => {
+    (monday, wednesday) = (posted_on(:monday), posted_on(:wednesday))
+    (bo, _) = (signed_up(monday, "bo", 104), signed_up(monday, "cy", 120, workout: :speed))
+    ed = signed_up(monday, "ed", 75)
+    bo.send(entering(bo, wednesday))
+    for i, name in ["di", "flo", "gus"] { _ = signed_up(wednesday, name, 98 + 2 * i) }
+    ann = ann_in([monday, wednesday])
+    ed.send(entering(ed, wednesday))
+    expect sheet_text(ann, monday) == "bo | cy; ed ann"
+
+    since = checkpoint()
+    _ = press_at_96(ann)
+    expect sheet_text(ann, monday) == "ann bo | cy; ed"
+    expect sheet_text(ann, wednesday) == "di flo | gus bo; ann ed" and pace_in(ann, wednesday) == 96
+    expect openings(since).is_empty()
+  })
+}
+
+test "a swimmer in her second choice gets her first at the new pace, and keeps both choices" {
+  play(() => {
+    id = posted_on(:monday)
+    _ = (signed_up(id, "bo", 104, workout: :speed), signed_up(id, "cy", 92))
+    ann = signed_up(id, "ann", 90, workout: :speed, second: :endurance)
+    expect workouts_text(ann, id) == "ann* cy (endurance) | bo (speed); "
+    since = checkpoint()
+    _ = press_at_96(ann)
+    expect workouts_text(ann, id) == "cy (endurance) | ann bo (speed); "
+    expect ann.send(Server.board.show(id)).my_entry?.other == some(:second(:endurance))
+    expect openings(since).is_empty()
+  })
+}
+
+test "a swimmer whose first choice has no room at the new pace gets her second" {
+  play(() => {
+    id = posted_on(:monday)
+    _ = (signed_up(id, "bo", 82, workout: :speed), signed_up(id, "cy", 100))
+    ann = signed_up(id, "ann", 90, workout: :speed, second: :endurance)
+    _ = press_at_96(ann)
+    expect workouts_text(ann, id) == "bo (speed) | ann* cy (endurance); "
+    expect ann.send(Server.board.show(id)).my_entry?.other == some(:first(:speed))
+  })
+}
+
+test "deleting the new trial lists the sign-up again, and the button puts it back" {
+  play(() => {
+    id = posted_on(:monday)
+    ann = ann_in([id])
+    tab = press_at_96(ann)
+    delete_trial(tab, "6:24 on Feb 20, 2027")
+    expect listed(tab) == ["Monday swim at 1:36"]
+    tab.click("Use my new pace for all")
+    expect listed(tab).is_empty() and pace_in(ann, id) == 90
+  })
+}
+
+// ## Sign-ups that are passed over
+
+test "a sign-up that wouldn't fit keeps its place and says why, and the others are updated" {
+  play(() => {
+    (monday, wednesday, friday) = (posted_on(:monday), posted_on(:wednesday), posted_on(:friday))
+    _ = (signed_up(wednesday, "bo", 82), signed_up(wednesday, "cy", 100, workout: :speed))
+    ann = ann_in([monday, wednesday, friday])
+    tab = press_at_96(ann)
+    expect [monday, wednesday, friday].map(id => pace_in(ann, id) else 0) == [96, 90, 96]
+    expect sheet_text(ann, wednesday) == "bo ann | cy; "
+    expect listed(tab) == ["Wednesday swim at 1:30"]
+    expect tab.texts(css(".another-pace .warning"))
+      == ["No lane had room at 1:36, so you've kept the place that you had."]
+
+    log_trial(tab, "6:08")
+    expect listed(tab).size == 3 and tab.count(css(".another-pace .warning")) == 0
+    tab.click("Use my new pace for all")
+    expect listed(tab).is_empty() and pace_in(ann, wednesday) == 92
+  })
+}
+
+test "a trial that's 90 days before a session is used for it, and one that's 91 isn't" {
+  (swum_on, wednesdays_pace) = each(("2026-12-10", 96), ("2026-12-09", 90))
+  play(() => {
+    (monday, wednesday) = (posted_on(:monday), posted_on(:wednesday))
+    ann = ann_in([monday, wednesday])
+    log_pace(ann, 96, swum_on: swum_on)
+    tab = ann.open_tab("/pace")
+    delete_trial(tab, "6:00 on Feb 20, 2027")
+    tab.click("Use my new pace for all")
+    expect pace_in(ann, monday) == 96 and pace_in(ann, wednesday) == wednesdays_pace
+    is_passed_over = wednesdays_pace == 90
+    expect listed(tab).has("Wednesday swim at 1:30") == is_passed_over
+    expect tab.is_visible("To update this, log a trial from the 90 days before it.")
+      == is_passed_over
+  })
+}
+
+test "a press passes over a session that has closed since it was listed" {
+  is_canceled = each(true, false)
+  play(() => {
+    (ann, tonight, monday) = ann_tonight_and_monday()
+    close_tonight(tonight, is_canceled)
+    report = ann.send(Server.new_pace.use_for_all([tonight, monday, monday, "no such session"]))
+    expect report == Report { pace: 96, updated: [monday] } and pace_in(ann, tonight) == 90
+  })
+}
+
+test "a press is refused if the last trial has gone" {
+  play(() => {
+    id = posted_on(:monday)
+    ann = ann_in([id])
+    ann.send(Server.trials.delete(ann.send(Server.trials.mine())[0].id))
+    expect ann.send(Server.new_pace.use_for_all([id])) fails e and e.message.contains("no trial")
+    expect pace_in(ann, id) == 90
   })
 }

@@ -22,7 +22,7 @@ view TrialsScreen() at "/pace" in Club {
   </hgroup>
   if @logged.first() is some(latest) {
     <Summary latest={latest.trial} previous={@logged.get(1)?.trial}/>
-    <AnotherPace listed={@at_another_pace}/>
+    <AnotherPace latest={latest.trial} listed={@at_another_pace}/>
   }
   <div class="with-panel">
     <div class="card stack panel"><h2>"Log a trial"</h2><TrialForm/></div>
