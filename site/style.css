@@ -72,3 +72,4 @@ fieldset[name=code] { display: contents }
 .waiting small { white-space: normal }
 .wanted { display: grid; flex: none; gap: 0.25rem; justify-items: end; white-space: nowrap }
 .outdated { justify-self: start }
+.placing { max-width: 40%; text-align: end }

@@ -132,6 +132,7 @@ fn try_writes(outsiders: [TestClient], session_id: Str) {
     }
 
     _ = outsider.post_call(Server.new_pace.use_for_all([session_id]))
+    _ = outsider.post_call(Server.new_pace.placings([session_id]))
   }
 }
 
@@ -159,7 +160,12 @@ fn set_up_users(name: Str) -> Customer {
   id = posted(admin, details)
   for workout in Workout.all { user.send(entering(user, id, workout: workout)) }
   user.send(entering(user, id, workout: :speed, second: :technique))
-  log_pace(user, 101)  // so that their sign-up is at another pace
+
+  // They have one sign-up at another pace, and one at their latest.
+  log_pace(user, 101)
+  later_id = posted(admin, details)
+  user.send(entering(user, later_id))
+  _ = user.send(Server.new_pace.placings([later_id]))
   var tighter = copy details
   tighter.limits.lanes = 1
   _ = admin.send(Server.planning.update(id, Edit.of(details, tighter), leaving: [

@@ -2,8 +2,9 @@
 import calls
 import time
 import server/backend { Now, Tx, User }
-import ../share/swimming { Pace }
+import ../share/swimming { Pace, Workout }
 import ./access { Member }
+import ./board { Standing, standing_of }
 import ./lanes { Swimmer }
 import ./notices
 import ./session { Session }
@@ -49,6 +50,36 @@ export mutation use_for_all(user: User, edit db: State, edit tx: Tx, listed: Lis
   }
 
   report
+}
+
+// If they're waiting, `workout` is their first choice.
+pub data Placing {
+  key id: Text,
+  title: Text,
+  date: time.Date,
+  standing: Standing,
+  workout: Workout,
+  is_second_choice: Bool,
+}
+
+// What the user has in each of these sessions that has them at their latest pace. This isn't part
+// of the report, which could stay on a screen after another trial or a withdrawal made it false.
+export query placings(user: User, now: Now, db: State, ids: List<Text>) -> List<Placing> {
+  member = access.member(user)
+  latest = access.own_latest_trial(db, member) else return []
+  db.upcoming_ids(now).filter_map(id => {
+    if not ids.has(id) { return none }
+    (session, entry) = try open_sign_up(db, member, id, now)
+    if entry.pace != latest.clocked.pace() { return none }
+    Placing {
+      id,
+      title: session.plan.title,
+      date: session.plan.date,
+      standing: standing_of(member.id, session.sheet),
+      workout: entry.workout,
+      is_second_choice: entry.is_in_second(),
+    }
+  })
 }
 
 // Returns none unless the member is on this session's sheet, and it may still be changed.

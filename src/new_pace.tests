@@ -52,6 +52,13 @@ fn listed(tab: BrowserTab) -> List<Text> {
   List.filled_by(titles.size, i => "{titles[i]} at {paces[i]}")
 }
 
+// Gives what the swimmer is told after a press, as in "Monday swim: Lane 1, doing speed".
+fn told(tab: BrowserTab) -> List<Text> {
+  (titles, placings) = (tab.texts(css(".updated a")), tab.texts(css(".updated .placing")))
+  expect tab.is_visible("Updated to your new pace") == not titles.is_empty()
+  List.filled_by(titles.size, i => "{titles[i]}: {placings[i]}")
+}
+
 fn pace_in(swimmer: TestClient, id: Str) -> Int? {
   swimmer.send(Server.board.show(id)).my_entry.map(entry => Int(entry.pace))
 }
@@ -140,6 +147,8 @@ test "one press updates every sign-up, makes no new one and mails nobody" {
     (wednesday, monday, friday) = (posted_on(:wednesday), posted_on(:monday), posted_on(:friday))
     (ann, since) = (ann_in([wednesday, monday]), checkpoint())
     tab = press_at_96(ann)
+    expect told(tab)
+      == ["Monday swim: Lane 1, doing endurance", "Wednesday swim: Lane 1, doing endurance"]
     for id in [monday, wednesday] {
       expect pace_in(ann, id) == 96
       expect signed_in("admin").send(Server.outdated.entries(id)).is_empty()
@@ -155,7 +164,7 @@ test "the lanes regroup around the new pace" {
     ann = ann_in([id])
     _ = (signed_up(id, "bo", 92), signed_up(id, "cy", 94), signed_up(id, "di", 98))
     expect sheet_text(ann, id) == "ann bo | cy di; "
-    _ = press_at_96(ann)
+    expect told(press_at_96(ann)) == ["Monday swim: Lane 2, doing endurance"]
     expect sheet_text(ann, id) == "bo cy | ann di; "
   })
 }
@@ -166,7 +175,7 @@ test "someone whom the new pace lets in is mailed" {
     ann = ann_in([id])
     _ = (signed_up(id, "bo", 92, workout: :speed), signed_up(id, "cy", 104))
     since = checkpoint()
-    _ = press_at_96(ann)
+    expect told(press_at_96(ann)) == ["Monday swim: Lane 2, doing endurance"]
     expect workouts_text(ann, id) == "bo (speed) | ann cy (endurance); "
     expect openings(since) == ["cy: You have a place. Your workout is endurance."]
   })
@@ -197,7 +206,8 @@ test "a swimmer who is waiting gets in where she now fits, and keeps her turn wh
     expect sheet_text(ann, monday) == "bo | cy; ed ann"
 
     since = checkpoint()
-    _ = press_at_96(ann)
+    expect told(press_at_96(ann))
+      == ["Monday swim: Lane 1, doing endurance", "Wednesday swim: Number 1 on the waiting list"]
     expect sheet_text(ann, monday) == "ann bo | cy; ed"
     expect sheet_text(ann, wednesday) == "di flo | gus bo; ann ed" and pace_in(ann, wednesday) == 96
     expect openings(since).is_empty()
@@ -211,7 +221,7 @@ test "a swimmer in her second choice gets her first at the new pace, and keeps b
     ann = signed_up(id, "ann", 90, workout: :speed, second: :endurance)
     expect workouts_text(ann, id) == "ann* cy (endurance) | bo (speed); "
     since = checkpoint()
-    _ = press_at_96(ann)
+    expect told(press_at_96(ann)) == ["Monday swim: Lane 2, doing speed"]
     expect workouts_text(ann, id) == "cy (endurance) | ann bo (speed); "
     expect ann.send(Server.board.show(id)).my_entry?.other == some(:second(:endurance))
     expect openings(since).is_empty()
@@ -223,7 +233,7 @@ test "a swimmer whose first choice has no room at the new pace gets her second" 
     id = posted_on(:monday)
     _ = (signed_up(id, "bo", 82, workout: :speed), signed_up(id, "cy", 100))
     ann = signed_up(id, "ann", 90, workout: :speed, second: :endurance)
-    _ = press_at_96(ann)
+    expect told(press_at_96(ann)) == ["Monday swim: Lane 2, doing endurance, your second choice"]
     expect workouts_text(ann, id) == "bo (speed) | ann* cy (endurance); "
     expect ann.send(Server.board.show(id)).my_entry?.other == some(:first(:speed))
   })
@@ -235,9 +245,31 @@ test "deleting the new trial lists the sign-up again, and the button puts it bac
     ann = ann_in([id])
     tab = press_at_96(ann)
     delete_trial(tab, "6:24 on Feb 20, 2027")
-    expect listed(tab) == ["Monday swim at 1:36"]
+    expect listed(tab) == ["Monday swim at 1:36"] and told(tab).is_empty()
     tab.click("Use my new pace for all")
     expect listed(tab).is_empty() and pace_in(ann, id) == 90
+    expect told(tab) == ["Monday swim: Lane 1, doing endurance"]
+  })
+}
+
+test "what a swimmer was told follows the lanes, and leaves out a session that she's left" {
+  play(() => {
+    (monday, wednesday) = (posted_on(:monday), posted_on(:wednesday))
+    ann = ann_in([monday, wednesday])
+    tab = press_at_96(ann)
+    _ = signed_up(wednesday, "bo", 80)
+    ann.send(Server.sign_ups.withdraw(monday))
+    expect becomes_true(15s, () => told(tab) == ["Wednesday swim: Lane 2, doing endurance"])
+  })
+}
+
+test "a sign-up that was at the latest pace already isn't said to be updated" {
+  play(() => {
+    (monday, friday) = (posted_on(:monday), posted_on(:friday))
+    ann = ann_in([monday])
+    log_pace(ann, 96)
+    ann.send(entering(ann, friday))
+    expect told(press_at_96(ann)) == ["Monday swim: Lane 1, doing endurance"]
   })
 }
 
@@ -251,12 +283,16 @@ test "a sign-up that wouldn't fit keeps its place and says why, and the others a
     tab = press_at_96(ann)
     expect [monday, wednesday, friday].map(id => pace_in(ann, id) else 0) == [96, 90, 96]
     expect sheet_text(ann, wednesday) == "bo ann | cy; "
+    expect tab.texts(css(".updated a")) == ["Monday swim", "Friday swim"]
     expect listed(tab) == ["Wednesday swim at 1:30"]
     expect tab.texts(css(".another-pace .warning"))
       == ["No lane had room at 1:36, so you've kept the place that you had."]
+    tab.click("Use my new pace for all")
+    expect tab.is_visible("No session was updated.") and told(tab).is_empty()
 
     log_trial(tab, "6:08")
     expect listed(tab).size == 3 and tab.count(css(".another-pace .warning")) == 0
+    expect not tab.is_visible("No session was updated.")
     tab.click("Use my new pace for all")
     expect listed(tab).is_empty() and pace_in(ann, wednesday) == 92
   })

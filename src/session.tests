@@ -81,6 +81,12 @@ test "no title, pool, name or set makes any screen or dialog wider than the wind
     expect tab.is_visible("Who comes off?")
     expect_to_fit(tab)
 
+    tab.visit("/pace")
+    expect tab.is_visible("Signed up at another pace")
+    tab.click("Use my new pace for all")
+    expect tab.is_visible("Updated to your new pace")
+    expect_to_fit(tab)
+
     move_clock(48h)
     tab.visit("/past")
     expect tab.count(css(".listing")) == 1
