@@ -334,3 +334,61 @@ test "a press is refused if the last trial has gone" {
     expect pace_in(ann, id) == 90
   })
 }
+
+// ## Late, lost and repeated presses
+
+test "a press that arrives just after a withdrawal doesn't sign the swimmer up again" {
+  play(() => {
+    (monday, wednesday) = (posted_on(:monday), posted_on(:wednesday))
+    ann = ann_in([monday, wednesday])
+    log_pace(ann, 96)
+    tab = ann.open_tab("/pace")
+    tab.set_network(:late_request(2s))
+    tab.click("Use my new pace for all")
+    signed_in("ann").send(Server.sign_ups.withdraw(monday))
+    expect pace_in(ann, wednesday) == 90
+    expect becomes_true(15s, () => told(tab) == ["Wednesday swim: Lane 1, doing endurance"])
+
+    expect ann.send(Server.new_pace.use_for_all([monday, wednesday])) == Report { pace: 96 }
+    expect pace_in(ann, monday) is none and pace_in(ann, wednesday) == 96
+  })
+}
+
+test "a late press uses the pace and choices that it finds, and leaves a later sign-up alone" {
+  play(() => {
+    (monday, friday) = (posted_on(:monday), posted_on(:friday))
+    ann = ann_in([monday])
+    log_pace(ann, 96)
+    tab = ann.open_tab("/pace")
+    tab.set_network(:late_request(2s))
+    tab.click("Use my new pace for all")
+    for id in [monday, friday] { ann.send(entering(ann, id, workout: :speed)) }
+    log_pace(ann, 99)
+    expect becomes_true(15s, () => told(tab) == ["Monday swim: Lane 1, doing speed"])
+    expect pace_in(ann, monday) == 99 and listed(tab) == ["Friday swim at 1:36"]
+  })
+}
+
+test "the swimmer is told what was updated, whatever the network does" {
+  play(() => {
+    ann = ann_in([posted_on(:monday)])
+    log_pace(ann, 96)
+    tab = ann.open_tab("/pace")
+    tab.set_network(each(:lost_request(1), :lost_reply(1), :repeat(5s)))
+    tab.click("Use my new pace for all")
+    wait(45s)
+    expect told(tab) == ["Monday swim: Lane 1, doing endurance"] and listed(tab).is_empty()
+  })
+}
+
+test "a press updates all of its sessions or none, even through a crash" {
+  set_time_limit(2m)
+  play(() => {
+    ids = [posted_on(:monday), posted_on(:wednesday)]
+    ann = ann_in(ids)
+    log_pace(ann, 96)
+    reply = simulate(() => ann.post_call(Server.new_pace.use_for_all(ids)))
+    paces = ids.map(id => pace_in(ann, id) else 0)
+    expect paces == [96, 96] or (paces == [90, 90] and reply.end != :status(200))
+  })
+}

@@ -8,6 +8,7 @@ import ./account { signed_in }
 import ./board { Entry }
 import ./lanes { Drawn, DrawnLimits, Fallback, Swimmer, all_groupings }
 import ./main { play }
+import ./new_pace
 import ./people { invited }
 import ./planning { Details, day, posted }
 import ./sign_ups { Lag, Slot, three_workouts }
@@ -22,6 +23,7 @@ type Step =
   | withdraw(Who)
   | take_off(Who)
   | log(Who, Int)
+  | use_new_pace(Who)
   | set_limits(Limits, List<Who>)
   | add_lane
 
@@ -59,7 +61,7 @@ fn Model.serve(edit self) {
   }
 }
 
-// Returns false if the step should be refused.
+// Returns false if the step should be refused, or if a new pace should update nothing.
 fn Model.apply(edit self, step: Step) -> Bool {
   var next = copy self
   match step {
@@ -79,6 +81,11 @@ fn Model.apply(edit self, step: Step) -> Bool {
       next.waiting.retain(it => it.id != who.name)
     }
     :log(who, pace) => next.paces[Int(who)] = pace
+    :use_new_pace(who) => {
+      mine = (@confirmed + @waiting).first_where(it => it.id == who.name) else return false
+      if mine.pace == @paces[Int(who)] { return false }
+      return @apply(:enter(who, mine.first, mine.second))
+    }
     :set_limits(limits, named) => {
       is_no_tighter = limits.lanes >= @limits.lanes
         and limits.per_lane >= @limits.per_lane
@@ -151,6 +158,9 @@ fn Club.apply(self, slot: Slot, step: Step) -> Bool {
     :withdraw(who) => @members[Int(who)].0.send(Server.sign_ups.withdraw(id))
     :take_off(who) => @coach.send(Server.planning.take_off(id, @members[Int(who)].1))
     :log(who, pace) => log_pace(@members[Int(who)].0, pace)
+    :use_new_pace(who) => {
+      return @members[Int(who)].0.send(Server.new_pace.use_for_all([id])).updated.has(id)
+    }
     :set_limits(limits, named) => {
       was = @coach.send(Server.planning.details_of(id))
       change = Edit.of(was, Details { ..was, limits })
@@ -198,6 +208,7 @@ fn Club.check_choices(self, id: Str, who: Who, model: Model) {
 
 type Action =
   | enter(Who, Drawn, Fallback)
+  | change_pace(Who, Drawn)
   | withdraw(Who)
   | take_off(Who)
   | set_limits(DrawnLimits)
@@ -213,6 +224,7 @@ fn steps_of(action: Action) -> List<Step> {
       :log(who, drawn.pace),
       :enter(who, drawn.swimmer("").workout, drawn.second(fallback)),
     ]
+    :change_pace(who, drawn) => [:log(who, drawn.pace), :use_new_pace(who)]
     :withdraw(who) => [:withdraw(who)]
     :take_off(who) => [:take_off(who)]
     :set_limits(drawn) => [:set_limits(drawn.limits(), [])]
@@ -310,6 +322,14 @@ fn races() -> List<Race> {
         :set_limits(Limits { lanes: 2, per_lane: 2, gap: 15 }, []),
       ],
     },
+    // Ann's new pace and Di can't both join Cy, and Ann withdraws and signs up on other devices.
+    Race {
+      limits: Limits { ..one_by_two, per_lane: 3 },
+      before: [:log(:ann, 100), joining(:ann), joining(:cy), :log(:ann, 90)],
+      rivals: [
+        :use_new_pace(:ann), joining(:di), :withdraw(:ann), :enter(:ann, :speed, :endurance),
+      ],
+    },
   ]
 }
 
@@ -349,7 +369,7 @@ fn Club.run(self, slot: Slot, rivals: [Step], lags: [Int]) -> Ending {
 }
 
 test "each race is run in every order, and ends as the model does in that order" {
-  race = races()[each(0..6)]
+  race = races()[each(0..7)]
   play(() => {
     club = Club()
     for order in orders(race.rivals.size) {
