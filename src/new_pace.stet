@@ -2,19 +2,33 @@
 import calls
 import time
 import server/backend { Now, Tx, User }
-import ../share/swimming { Pace, Workout }
+import ../share/swimming { Pace, Trial, Workout }
 import ./access { Member }
 import ./board { Standing, standing_of }
 import ./lanes { Swimmer }
 import ./notices
 import ./session { Session }
-import ./state { State }
+import ./sheet { Sheet }
+import ./state { State, keeps_sheets_in_order }
 
 // `id` is the session's, and `pace` is the one that they signed up with.
 pub data SignUp { key id: Text, title: Text, date: time.Date, pace: Pace }
 
 // The user's sign-ups that aren't at their latest pace, the soonest first.
 export query at_another_pace(user: User, now: Now, db: State) -> List<SignUp> {
+  claim if succeeds {
+    every shown in result {
+      db.sessions.row(shown.id) is some(saved)
+        and saved.stage(now) is :open
+        and (any entry in saved.sheet.entries() {
+          entry.id == user.id and entry.pace == shown.pace
+        })
+        and any trial: Trial {
+          access.is_latest_trial(db, user.id, trial) and trial.clocked.pace() != shown.pace
+        }
+    }
+  }
+
   member = access.member(user)
   latest = access.own_latest_trial(db, member) else return []
   db.upcoming_ids(now).filter_map(id => {
@@ -30,17 +44,35 @@ pub data Report { pace: Pace, updated: List<Text> = [], without_room: List<Text>
 // `listed` has the sessions that the user saw, so that a late press can't reach one that they've
 // signed up for since. A sign-up that can't be updated is left as it is, and doesn't stop the rest.
 export mutation use_for_all(user: User, edit db: State, edit tx: Tx, listed: List<Text>) -> Report {
+  // It uses the user's latest trial, and changes just the sessions that it reports.
+  claim if succeeds {
+    any trial: Trial {
+      access.is_latest_trial(old db, user.id, trial)
+        and trial.clocked.pace() == result.pace
+        and updates_only(old db, db, result.updated, user.id, trial)
+    }
+  }
+
+  claim if succeeds {
+    every id in result.updated { listed.has(id) }
+  }
+
   member = access.member(user)
   trial = access.own_latest_trial(db, member)
     else fail calls.invalid("You have no trial left, so there's no new pace to use.")
   pace = trial.clocked.pace()
   var report = Report { pace }
   for id in db.upcoming_ids(tx.now) {
+    invariant report.pace == pace and updates_only(old db, db, report.updated, member.id, trial)
+    invariant every done in report.updated { listed.has(done) }
+    invariant keeps_sheets_in_order(old db, db, member.id)
+
     if not listed.has(id) { continue }
     (saved, entry) = open_sign_up(db, member, id, tx.now) else continue
     if entry.pace == pace or not trial.is_recent_on(saved.plan.date) { continue }
+    prove not report.updated.has(id)
     var session = saved
-    session.sheet.enter(Swimmer { ..entry.in_first(), pace }) catch _ {
+    change_pace(edit session.sheet, entry, pace) catch _ {
       report.without_room.push(id)
       continue
     }
@@ -50,6 +82,60 @@ export mutation use_for_all(user: User, edit db: State, edit tx: Tx, listed: Lis
   }
 
   report
+}
+
+fn change_pace(edit sheet: Sheet, entry: Swimmer, pace: Pace) {
+  proved require sheet.entries().has(entry)
+  spec was = old sheet
+  claim if succeeds {
+    has_new_pace(was, sheet, entry.id, pace)
+      and (every other in was.confirmed { other.id == entry.id or sheet.has_kept(other) })
+      and if was.is_in_order() { sheet.is_in_order() and sheet.keeps_places_of(was) }
+  }
+
+  sheet.enter(Swimmer { ..entry.in_first(), pace })
+}
+
+// Each of these sessions has had the swimmer's sign-up put at this trial's pace, and no other has
+// changed.
+spec fn updates_only(
+  before: State,
+  after: State,
+  ids: [Text],
+  swimmer_id: Str,
+  trial: Trial,
+) -> Bool {
+  every id: Text {
+    if ids.has(id) {
+      before.sessions.row(id) is some(was)
+        and after.sessions.row(id) is some(now)
+        and now == Session { ..was, sheet: now.sheet }
+        and time.days_between(trial.swum_on, was.plan.date) <= 90
+        and has_new_pace(was.sheet, now.sheet, swimmer_id, trial.clocked.pace())
+    } else {
+      identical(after.sessions.row(id), before.sessions.row(id))
+    }
+  }
+}
+
+// The swimmer was on the sheet, and it has changed as it would for their own choices at this pace.
+// They're still on it, with that pace and those choices, and still have any place that they had.
+spec fn has_new_pace(was: Sheet, now: Sheet, swimmer_id: Str, pace: Pace) -> Bool {
+  opaque
+
+  claim if result {
+    every entry in now.entries() { entry.id != swimmer_id or entry.pace == pace }
+  }
+
+  any mine in was.entries() {
+    mine.id == swimmer_id
+      and now.follows_entry(was, Swimmer { ..mine.in_first(), pace })
+      and now.lists(swimmer_id)
+      and (every entry in now.entries() {
+        entry.id != swimmer_id or (entry.pace == pace and entry.choices() == mine.choices())
+      })
+      and (now.is_confirmed(swimmer_id) or not was.is_confirmed(swimmer_id))
+  }
 }
 
 // If they're waiting, `workout` is their first choice.
@@ -65,6 +151,19 @@ pub data Placing {
 // What the user has in each of these sessions that has them at their latest pace. This isn't part
 // of the report, which could stay on a screen after another trial or a withdrawal made it false.
 export query placings(user: User, now: Now, db: State, ids: List<Text>) -> List<Placing> {
+  // Each session that they're told of has them at their latest pace, in the workout that's shown.
+  claim if succeeds {
+    every shown in result {
+      ids.has(shown.id)
+        and db.sessions.row(shown.id) is some(saved)
+        and any entry in saved.sheet.entries() {
+          entry.id == user.id and entry.workout == shown.workout and any trial: Trial {
+            access.is_latest_trial(db, user.id, trial) and trial.clocked.pace() == entry.pace
+          }
+        }
+    }
+  }
+
   member = access.member(user)
   latest = access.own_latest_trial(db, member) else return []
   db.upcoming_ids(now).filter_map(id => {

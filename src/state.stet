@@ -143,7 +143,7 @@ pub State is saved_state.Stored {
 
 // A new sheet is in order, one that was stays so, and nobody goes back to waiting or is moved down.
 // The guards would refuse any other change, and this says that they never have to.
-spec fn keeps_sheets_in_order(before: State, after: State, user_id: Str) -> Bool {
+pub spec fn keeps_sheets_in_order(before: State, after: State, user_id: Str) -> Bool {
   every id: Text {
     if after.sessions.row(id) is some(now) {
       match before.sessions.row(id) {

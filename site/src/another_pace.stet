@@ -11,7 +11,9 @@ pub view AnotherPace(latest: Trial, listed: List<SignUp>) {
   // What a press did at one pace says nothing about the next.
   live current = if @report?.pace == @pace { @report } else { none }
 
-  fn use_for_all() { @report = await Server.new_pace.use_for_all(listed.map(it => it.id)) }
+  fn use_for_all() {
+    @report = await Server.new_pace.use_for_all(listed.map(it => it.id))
+  }
 
   <div role="status">
     if @current is some(current) { <Updated ids={current.updated}/> }
@@ -72,8 +74,7 @@ view Updated(ids: List<Text>) {
 fn describe(placing: Placing) -> Text {
   workout = placing.workout.name
   match placing.standing {
-    :in_lane(lane) if placing.is_second_choice =>
-      "Lane {lane}, doing {workout}, your second choice"
+    :in_lane(lane) if placing.is_second_choice => "Lane {lane}, doing {workout}, your second choice"
     :in_lane(lane) => "Lane {lane}, doing {workout}"
     :waiting(turn) => "Number {turn} on the waiting list"
     :absent => panic("a placing is of someone who is on the sheet")
