@@ -44,12 +44,16 @@ pub data Report { pace: Pace, updated: List<Text> = [], without_room: List<Text>
 // `listed` has the sessions that the user saw, so that a late press can't reach one that they've
 // signed up for since. A sign-up that can't be updated is left as it is, and doesn't stop the rest.
 export mutation use_for_all(user: User, edit db: State, edit tx: Tx, listed: List<Text>) -> Report {
-  // It uses the user's latest trial, and changes just the sessions that it reports.
+  // It uses the user's latest trial, changes just the sessions that it reports, and passes over
+  // none that could be updated.
   claim if succeeds {
     any trial: Trial {
       access.is_latest_trial(old db, user.id, trial)
         and trial.clocked.pace() == result.pace
         and updates_only(old db, db, result.updated, user.id, trial)
+        and every id in listed {
+          result.updated.has(id) or not could_update(old db, id, user.id, trial, tx.now)
+        }
     }
   }
 
@@ -62,12 +66,17 @@ export mutation use_for_all(user: User, edit db: State, edit tx: Tx, listed: Lis
     else fail calls.invalid("You have no trial left, so there's no new pace to use.")
   pace = trial.clocked.pace()
   var report = Report { pace }
-  for id in db.upcoming_ids(tx.now) {
+  ids = Set.of(listed)  // so that one which is repeated is only tried once
+  for id in ids {
     invariant report.pace == pace and updates_only(old db, db, report.updated, member.id, trial)
     invariant every done in report.updated { listed.has(done) }
     invariant keeps_sheets_in_order(old db, db, member.id)
+    invariant every done in listed {
+      _rest.has(done)
+        or report.updated.has(done)
+        or not could_update(old db, done, member.id, trial, tx.now)
+    }
 
-    if not listed.has(id) { continue }
     (saved, entry) = open_sign_up(db, member, id, tx.now) else continue
     if entry.pace == pace or not trial.is_recent_on(saved.plan.date) { continue }
     prove not report.updated.has(id)
@@ -87,6 +96,7 @@ export mutation use_for_all(user: User, edit db: State, edit tx: Tx, listed: Lis
 fn change_pace(edit sheet: Sheet, entry: Swimmer, pace: Pace) {
   proved require sheet.entries().has(entry)
   spec was = old sheet
+  claim succeeds == was.can_take(Swimmer { ..entry.in_first(), pace })
   claim if succeeds {
     has_new_pace(was, sheet, entry.id, pace)
       and (every other in was.confirmed { other.id == entry.id or sheet.has_kept(other) })
@@ -116,6 +126,16 @@ spec fn updates_only(
       identical(after.sessions.row(id), before.sessions.row(id))
     }
   }
+}
+
+spec fn could_update(db: State, id: Str, swimmer_id: Str, trial: Trial, now: Moment) -> Bool {
+  pace = trial.clocked.pace()
+  db.sessions.row(id) is some(saved)
+    and saved.stage(now) is :open
+    and time.days_between(trial.swum_on, saved.plan.date) <= 90
+    and saved.sheet.find(swimmer_id) is some(mine)
+    and mine.pace != pace
+    and saved.sheet.can_take(Swimmer { ..mine.in_first(), pace })
 }
 
 // The swimmer was on the sheet, and it has changed as it would for their own choices at this pace.
