@@ -4,6 +4,8 @@ A sign-up sheet for a triathlon club's pool sessions. The coach posts a session 
 
 A swimmer may name a second choice of workout, and does that until there's room in their first. People move up one at a time, so groups that could only move together stay put. Two swimmers in full lanes who each want the other's workout aren't swapped, and a lane doesn't change workout just because everyone in it would like to.
 
+A new trial changes no sign-up by itself. My pace lists those that are at another pace, and one button updates them, apart from any where the swimmer would lose their place or the trial is too old.
+
     ADMIN_EMAIL=you@example.com ADMIN_PASSWORD=… stet run --watch
 
 Then open http://127.0.0.1:8081 and sign in as that admin, who is also a coach. Others create an account, and a coach lets them in under People. `stet run` prints the mail that it would send, and needs Node 22.15 or later. Any admin can demote or disable another.
@@ -22,6 +24,8 @@ These are proved of the functions that group swimmers and edit a sheet.
 
 These are proved of the server's calls, when they succeed. That a valid call does succeed is only tested.
 - Signing up saves just that change to the sheet, for the user, with a workout that's offered, and any second choice is another that's offered. They're down for one of the two. The pace is from a trial of their own, swum at most 90 days before the session, and none of theirs is from a later day. Which of two on one day counts is checked on every change.
+- "Use my new pace for all" changes just the sessions that it reports, and only ones that the page sent and that the user is signed up for. Each changes as it would if they'd saved the same choices at the pace of their latest trial, which was swum at most 90 days before it. They keep their choices, and any place that they had. Of those sent, it passes over none that's open, at another pace, within those 90 days and has room.
+- Each session that's shown as updated has the user at their latest pace, in the workout that's shown. Each that's listed at another pace is open, and has their sign-up at the pace that's shown, which isn't their latest. That these two lists leave nothing out, and are in order, is only tested.
 - Withdrawing, or a coach's taking someone off, saves just that change to the sheet.
 - Editing a session does nothing to its sheet but take off the confirmed swimmers who were named, and then apply the limits that are saved. Nobody else loses their place, their turn or their first choice, all who have a place fit those limits, and everyone's choices are still offered. That the limits and names are the ones that were typed and ticked is only tested.
 - The coach's form is told that the rest would fit just when they would.
@@ -50,17 +54,17 @@ The store can't tell whom a coach meant to take off. So a coach's mutation that'
 ## What's only tested
 - That no other grouping of neighbors has less friction. Friction counts, for each pair in a lane, the gap between their paces plus one. It's compared with every such grouping of up to seven swimmers. Mixing paces can have less: two lanes of three are 90 95 | 95 95 100, at 19, though 90 100 | 95 95 95 would be 14.
 - That valid calls are accepted, and that the outcome shown for each workout, with or without a second choice, is what choosing it gives. src/routes.tests compares the server with a plain model.
-- Races. Six races of three or four people are run in every order, and about 200 times each with the calls close together. Lost replies and crashes are tested too.
+- Races. Seven races of three or four people are run in every order, and about 200 times each with the calls close together. Lost replies and crashes are tested too.
 - Who may see what. src/access.tests plays scenes with and without a secret: an email address, a swimmer's trials, a sign-up whose trial has gone, the trials before their latest, and a session that a newcomer mustn't see.
 - The mail to swimmers. After every pair of nineteen steps with the relay down, each mail is true when it's sent, and everyone knows whether and where to swim. After every pair of nine steps with second choices, everyone also knows which workout they have. Mails that are already on their way can still arrive out of order.
 - The moment at which a session starts, which comes from its date, time and zone.
 - That long text stays within the screen. src/session.tests fills the club's screens with the longest titles, pools, names and sets, and measures them in Chromium at three widths.
-- The list of sessions, the reasons for waiting, and all that the page shows, including the number of your own lane.
+- The list of sessions, the reasons for waiting, and all that the page shows, including the number of your own lane or turn.
 
 ## Reading the code
 Start with src/lanes.stet, src/grouping.stet and src/sheet.stet, which are pure. src/turns.stet says who should get a place or move up, for the proofs. src/state.stet has the saved data and its rules, and src/access.stet says who may see it. The page starts in site/src/app.stet. To check it all, run `stet prove --thorough` and `stet test --thorough --scripts`.
 
-The page uses Stet's look, data table, dialogs, menus, toasts, avatars and icons. The pool and the waiting list are plain lists, since only the rules may put them in order. The second choice is a plain select, and not the combobox, since it has at most three workouts to search. The coach ticks who comes off in a data table, and not in the combobox's MultiSelect, which hides the lanes that they need to compare.
+The page uses Stet's look, data table, dialogs, menus, toasts, avatars and icons. The pool and the waiting list are plain lists, since only the rules may put them in order. So are the sessions on My pace, which are always soonest first and have nothing to sort, filter or tick. What a press updated is shown in the page, and not in a toast, since it may be a long list. The second choice is a plain select, and not the combobox, since it has at most three workouts to search. The coach ticks who comes off in a data table, and not in the combobox's MultiSelect, which hides the lanes that they need to compare.
 
 ## Putting it online
 Stet's pages are experimental, and `stet doc KNOWN.pages` lists their known bugs.
