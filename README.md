@@ -25,7 +25,7 @@ These are proved of the functions that group swimmers and edit a sheet.
 These are proved of the server's calls, when they succeed. That a valid call does succeed is only tested.
 - Signing up saves just that change to the sheet, for the user, with a workout that's offered, and any second choice is another that's offered. They're down for one of the two. The pace is from a trial of their own, swum at most 90 days before the session, and none of theirs is from a later day. Which of two on one day counts is checked on every change.
 - "Use my new pace for all" changes just the sessions that it reports, and only ones that the page sent and that the user is signed up for. Each changes as it would if they'd saved the same choices at the pace of their latest trial, which was swum at most 90 days before it. They keep their choices, and any place that they had. Of those sent, it passes over none that's open, at another pace, within those 90 days and has room.
-- Each session that's shown as updated has the user at their latest pace, in the workout that's shown. Each that's listed at another pace is open, and has their sign-up at the pace that's shown, which isn't their latest. That these two lists leave nothing out, and are in order, is only tested.
+- Each session that My pace is sent to show as updated has the user at their latest pace, in the workout that's sent. Each that it's sent as being at another pace is open, and has their sign-up at the pace that's sent, which isn't their latest. That these two lists leave nothing out, and are in order, is only tested.
 - Withdrawing, or a coach's taking someone off, saves just that change to the sheet.
 - Editing a session does nothing to its sheet but take off the confirmed swimmers who were named, and then apply the limits that are saved. Nobody else loses their place, their turn or their first choice, all who have a place fit those limits, and everyone's choices are still offered. That the limits and names are the ones that were typed and ticked is only tested.
 - The coach's form is told that the rest would fit just when they would.
