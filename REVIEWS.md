@@ -1,0 +1,28 @@
+# Reviews
+
+## 2027-01-09, at e9c6e4c
+I read the server, the page and the claims, and tried scenes and the built server in Chromium.
+- **Timing.** Late, lost, offline and double presses, two devices, two coaches editing at once, a sign-up racing a disabling, and a kill and restart.
+- **Forms.** Reload and Back in each session form, ticking who comes off while the sheet changes, and 2,000 random steps.
+- **Odd input.** Names with markup, emoji and control characters, trials from the year 0 to 9999, and fourteen names of time zones.
+- **Size.** 200 members on each of 168 sheets, where disabling someone took 1 s, and one press for 377 sessions.
+
+### Bug: a session's own "Use my new pace" can sign you up again, or undo your choices
+**Input.** This is the ticket's case 6, with the session's button in place of the one on My pace. A session has 1 lane of 2 and a gap of 10 s. Ann signs up for endurance at 1:30, logs 6:24, opens the session and presses "Use my new pace". The press is slow to arrive, and meanwhile she withdraws on another device. After it has arrived, Bo (2:10) signs up.
+
+**The right answer.** Ann isn't on the sheet, and Bo has the lane. The last thing that she did was to withdraw, and her press only asked to change the pace of a sign-up that she had. The ticket asks just that of the other button, and NOTES.md says that the two do the same to a sign-up.
+
+**What it did.** The sheet was empty after the withdrawal, and then Ann had a place again, at 1:36. Bo had to wait. She wasn't mailed, so unless she looks again, she holds a lane that she thinks she's given up.
+
+Two other things that happen before the press arrives are undone in the same way:
+- A coach takes Ann off. She's mailed "A coach has taken you off the sheet", and then has a place again.
+- Ann changes to speed, else technique, on another device. She's put back in endurance, with no second choice.
+
+I saw the withdrawal in a scene, with `tab.set_network(:late_request(2s))` before the click. I saw all three on the built server, with Chromium offline for four seconds from the click. Withdrawing in the same tab ends correctly, and so does "Use my new pace for all".
+
+### For the owner to decide
+I saw each of these, and none is counted as a bug. README.md or NOTES.md names the first three.
+1. **"Use my new pace for all" can cost you your first choice, and you can't undo it.** In 2 lanes of 2 with a gap of 10 s, Bo (1:22) and Ann (1:30, else endurance) do speed, Cy (1:40) does endurance, and Di (1:24, speed) waits. Ann logs 6:24 and presses, which puts her in endurance and gives Di her place in speed. If 6:24 was a typing slip, deleting it and pressing again leaves her in endurance. This bears on the open question in NOTES.md.
+2. **Someone can wait while everyone in the lane would rather do their workout.** In 1 lane of 4, Ann (1:30) and Bo (1:32) both chose speed, else endurance, and got endurance behind a swimmer who has since withdrawn. Cy (1:31, speed) waits. All three want speed and would fit, but Ann and Bo stay in endurance and Cy doesn't swim.
+3. **A coach gets no mark for a trial that's too old.** A session on March 2 was put off to December 1. Ann kept her place on a trial from February 20, with nothing beside her name.
+4. **Mail is given up after about three days.** With the relay down for 80 hours, Ann was never told of a cancellation, though the session was still over two weeks off when the relay came back. NOTES.md only says that a mail is dropped if it's no longer true. With it down for 48 hours, Bo was sent "You have a place" for a session that had ended the day before.
