@@ -11,25 +11,26 @@ A new trial changes no sign-up by itself. My pace lists those that are at anothe
 Then open http://127.0.0.1:8081 and sign in as that admin, who is also a coach. Others create an account, and a coach lets them in under People. `stet run` prints the mail that it would send, and needs Node 22.15 or later. Any admin can demote or disable another.
 
 ## What's proved
-The proofs are about calls that return, and take the store's word for what it saves. "Fit" means that some grouping keeps the limits, whether or not the app would choose it, with each confirmed swimmer in the workout that they have now.
+The proofs are about calls that return, and take the store's word for what it saves. "Fit" means that some grouping keeps the limits, whether or not the app would choose it, with each confirmed swimmer in the workout that they have now. To "move up" is to go from your second choice to your first, and to be "moved down" is the reverse. A session is "open" until it starts or is canceled.
 
 These are proved of the functions that group swimmers and edit a sheet.
 - If the confirmed swimmers fit, each is in exactly one lane. Each lane has one workout and keeps the limits on numbers and pace, and there are no more lanes than the session has.
 - Lanes are in the order of their leaders' paces, and each has its fastest swimmer first. They're of neighbors in pace, so nobody is faster than someone in an earlier lane that does their workout.
 - Swimmers are said to fit just when they do.
 - After a sign-up, a change to one, a withdrawal or new limits, the sheet is just what these steps give. Go down the waiting list from the longest-waiting, and admit each in their first choice if it fits by then, or else in their second. Then, of those who could move up, move the one who got their place earliest. Repeat both until nothing changes. So nobody moves up while someone waiting would fit. The rest wait in the same order.
-- Before those steps, confirmed swimmers who are named with new limits come off, and a new sign-up joins the end of the list. Someone who changes their entry keeps their place or turn. If it's a place, they're put in their first choice if everyone fits, or else in their second.
+- Before those steps, any confirmed swimmers whom the coach named with new limits come off, and a new sign-up joins the end of the list. Someone who changes their entry keeps their place or turn. If it's a place, they're put in their first choice if everyone fits, or else in their second.
 - The sign-up or withdrawal is recorded, and nobody else's pace or choices change. No other confirmed swimmer is moved down, or loses their place, unless they were named with new limits. If the confirmed swimmers fitted before, they still do, nobody is left waiting who would fit in either choice, and nobody is left in their second who could move to their first.
-- A new sign-up is never refused for lack of room. A changed entry or new limits are refused just when the confirmed swimmers who stay wouldn't fit, with a changed entry in either of its choices, and the sheet then stays as it was.
+- A new sign-up is never refused for lack of room. New limits are refused just when the confirmed swimmers who stay wouldn't fit. A changed entry is refused just when they'd fit with it in neither of its choices. A refusal leaves the sheet as it was.
 
-These are proved of the server's calls, when they succeed. That a valid call does succeed is only tested.
-- Signing up saves just that change to the sheet, for the user, with a workout that's offered, and any second choice is another that's offered. They're down for one of the two. The pace is from a trial of their own, swum at most 90 days before the session, and none of theirs is from a later day. Which of two on one day counts is checked on every change.
-- "Use my new pace for all" changes just the sessions that it reports, and only ones that the page sent and that the user is signed up for. Each changes as it would if they'd saved the same choices at the pace of their latest trial, which was swum at most 90 days before it. They keep their choices, and any place that they had. Of those sent, it passes over none that's open, at another pace, within those 90 days and has room.
-- Each session that My pace is sent to show as updated has the user at their latest pace, in the workout that's sent. Each that it's sent as being at another pace is open, and has their sign-up at the pace that's sent, which isn't their latest. That these two lists leave nothing out, and are in order, is only tested.
+These are proved of the server's calls, when they succeed. That a valid call does succeed is only tested. A swimmer's "latest" trial is one of their own with none from a later day. Of two on one day, the one that was logged last counts, but that isn't proved. It's checked whenever a sign-up is saved, and only tested for what's shown.
+- Signing up saves just that change to the sheet, for the user, with a workout that's offered, and any second choice is another that's offered. They're down for one of the two. The pace is from their latest trial, which was swum at most 90 days before the session.
+- A session's own "Use my new pace" counts as signing up, with the choices that were on the screen. So it isn't proved to change only the pace, and a late press can undo a withdrawal or newer choices (see REVIEWS.md).
+- "Use my new pace for all" changes just the sessions that it reports, and only ones that the page sent and that the user is signed up for. Each changes as it would if they'd saved the same choices at the pace of their latest trial, which was swum at most 90 days before it. They keep their choices and any place that they had, though it may now be in their other choice. It updates every session that the page sent, if it's open, at another pace, within those 90 days and has room.
+- On My pace, a session that's listed as updated has the user at their latest pace, in the workout that's given. One that's listed at another pace is open, and has their sign-up at the pace that's given, which isn't their latest. This is proved of the lists that the server sends. That they leave nothing out, and are in order, is only tested.
 - Withdrawing, or a coach's taking someone off, saves just that change to the sheet.
 - Editing a session does nothing to its sheet but take off the confirmed swimmers who were named, and then apply the limits that are saved. Nobody else loses their place, their turn or their first choice, all who have a place fit those limits, and everyone's choices are still offered. That the limits and names are the ones that were typed and ticked is only tested.
 - The coach's form is told that the rest would fit just when they would.
-- On an open sheet, a coach is sent a mark for each swimmer who has no trial, or whose latest gives another pace, and for nobody else. The mark has that pace. Which of two trials on one day counts is only tested.
+- On an open sheet, a coach is sent a mark for each swimmer who has no trial, or whose latest gives another pace, and for nobody else. The mark has that pace.
 - Disabling someone leaves each session as it was, or with just their withdrawal. That it reaches every open sheet is only tested.
 - Adding a lane adds exactly one, and admits and moves up just the people whom the preview named, in the workouts that it gave, or else it's refused. Straight after a preview it isn't refused as out of date, and gives the very lanes that were shown. Every open session of under 10 lanes has a preview.
 - A session's screen is sent the lanes that the grouping makes of the saved sheet, and the saved waiting list, with each swimmer's own pace, workout and other choice.
