@@ -3,7 +3,7 @@
 ## 2027-01-09, at e9c6e4c
 I read the server, the page and the claims, and tried scenes and the built server in Chromium.
 - **Timing.** Late, lost, offline and double presses, two devices, two coaches editing at once, a sign-up racing a disabling, and a kill and restart.
-- **Forms.** Reload and Back in each session form, ticking who comes off while the sheet changes, and 2,000 random steps.
+- **Forms.** Reloading the forms to post, edit and sign up, ticking who comes off while the sheet changes, and 2,000 random steps.
 - **Odd input.** Names with markup, emoji and control characters, trials from the year 0 to 9999, and fourteen names of time zones.
 - **Size.** 200 members on each of 168 sheets, where disabling someone took 1 s, and one press for 377 sessions.
 
