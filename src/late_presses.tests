@@ -1,13 +1,16 @@
 // In these scenes a press is held up, and arrives after steps that are taken on other devices.
 import test_tabs { BrowserTab, css, in_row, role }
 import server/scenarios { TestClient, checkpoint, wait }
+import ../share/swimming { Workout }
 import ./account { signed_in }
-import ./board
+import ./board { Board }
 import ./main { play }
+import ./new_pace
 import ./notices { openings }
+import ./people { id_of }
 import ./planning { posted, tuesday }
-import ./sign_ups { entering, sheet_text, signed_up, withdraws, workouts_text }
-import ./trials { swimmer_at }
+import ./sign_ups { entering, sheet_text, signed_up, three_workouts, withdraws, workouts_text }
+import ./trials { log_pace, swimmer_at }
 
 with scenarios, test_tabs
 
@@ -100,21 +103,156 @@ test "a late Take off still reaches a swimmer who has only switched workout" {
   })
 }
 
+// The coach saves one lane and names Ann, on a device that has just lost its signal.
+fn name_ann_late(id: Str) -> BrowserTab {
+  tab = signed_in("admin").open_tab("/sessions/{id}/edit", browser: "phone")
+  tab.type("Lanes", "1")
+  tab.click(in_row("ann@example.com", role(:checkbox)))
+  tab.set_network(:offline)
+  tab.click("Save")
+  tab
+}
+
 test "a late edit passes over someone who has signed up afresh since she was named" {
   play(() => {
-    coach = signed_in("admin")
-    id = posted(coach, tuesday())
+    id = posted(signed_in("admin"), tuesday())
     (ann, _) = (signed_up(id, "ann", 90), signed_up(id, "bo", 130))
-    (phone, since) = (coach.open_tab("/sessions/{id}/edit", browser: "phone"), checkpoint())
-    phone.type("Lanes", "1")
-    phone.click(in_row("ann@example.com", role(:checkbox)))
-    phone.set_network(:offline)
-    phone.click("Save")
+    (phone, since) = (name_ann_late(id), checkpoint())
     withdraws("ann", id)
     ann.send(entering(ann, id))
     reconnect(phone)
     expect sheet_text(ann, id) == "ann | bo; " and openings(since).is_empty()
     expect ann.send(Server.board.show(id)).limits.lanes == 2
     expect phone.screen().contains("wouldn't all fit")
+  })
+}
+
+// ## Whatever happens in between
+
+// What Ann has when the press is made.
+type Start = first_choice | second_choice | waiting
+
+type Step =
+  | withdraw
+  | take_off
+  | sign_up  // with the choices that she began with, if she's off the sheet
+  | switch   // from speed to technique, or back
+  | log_trial
+  | use_new_pace_for_all
+  | bo_withdraws
+  | bo_signs_up
+
+type Steps = List<Step> where it.size <= 5
+
+// The story of Ann's sign-up since the press, which is told by the steps and not by the server.
+data Story {
+  id: Text,
+  ann: TestClient,
+  bo: TestClient,
+  second: Workout?,
+  latest_pace: Int = 96,
+  is_on_sheet: Bool = true,
+  has_ended: Bool = false,
+  has_changed: Bool = false,
+}
+
+// There are two lanes. Ann wants speed, Bo can share with nobody, and Cy could share endurance with
+// her. She has logged a new trial since she signed up.
+fn Story.new(start: Start) -> Story {
+  id = posted(signed_in("admin"), three_workouts())
+  (ann, bo, cy) = (swimmer_at("ann", 90), signed_up(id, "bo", 130), swimmer_at("cy", 95))
+  second: Workout? = if start is :second_choice { :endurance } else { none }
+  if start is not :first_choice { cy.send(entering(cy, id)) }
+  ann.send(entering(ann, id, workout: :speed, second: second))
+  if start is :first_choice { cy.send(entering(cy, id)) }
+  log_pace(ann, 96)
+  Story { id, ann, bo, second }
+}
+
+fn Story.board(self) -> Board { @ann.send(Server.board.show(@id)) }
+
+fn Story.apply(edit self, step: Step) {
+  match step {
+    :withdraw | :take_off => {
+      if step is :withdraw { withdraws("ann", @id) } else { takes_off("ann", @id) }
+      (@is_on_sheet, @has_ended) = (false, true)
+    }
+    :sign_up => if not @is_on_sheet {
+      @ann.send(entering(@ann, @id, workout: :speed, second: @second))
+      @is_on_sheet = true
+    }
+    :switch => if @board().my_entry is some(entry) {
+      wants_speed = entry.workout is :speed or entry.other is some(:first(:speed))
+      workout: Workout = if wants_speed { :technique } else { :speed }
+      @ann.send(entering(@ann, @id, workout: workout, second: @second))
+      @has_changed = true
+    }
+    :log_trial => {
+      @latest_pace += 1
+      log_pace(@ann, @latest_pace)
+    }
+    :use_new_pace_for_all => {
+      listed = @ann.send(Server.new_pace.at_another_pace())
+      _ = @ann.send(Server.new_pace.use_for_all(listed.map(it => it.id)))
+      if not listed.is_empty() { @has_changed = true }
+    }
+    :bo_withdraws => withdraws("bo", @id)
+    :bo_signs_up => @bo.send(entering(@bo, @id))
+  }
+}
+
+fn takes_off(name: Str, id: Str) {
+  coach = signed_in("admin")
+  coach.send(Server.planning.take_off(id, id_of(coach, name)))
+}
+
+// Takes the steps and then lets the press arrive. Returns whether it changed the sheet or sent
+// mail.
+fn Story.is_reached(edit self, phone: BrowserTab, steps: [Step]) -> Bool {
+  for step in steps { @apply(step) }
+  wait(2s)
+  (before, since) = (@board(), checkpoint())
+  reconnect(phone)
+  @board() != before or not openings(since).is_empty()
+}
+
+test "a Withdraw takes off just the sign-up that was shown, as it was shown" (
+  start: Start,
+  steps: Steps,
+) {
+  play(() => {
+    var story = Story(start)
+    phone = without_signal(story.ann, "/sessions/{story.id}")
+    press_withdraw(phone)
+    is_reached = story.is_reached(phone, steps)
+    is_as_shown = not story.has_ended and not story.has_changed
+    is_spared = story.is_on_sheet and not is_as_shown
+    expect is_reached == is_as_shown
+    expect (story.board().my_entry is not none) == is_spared
+    expect says_to_look_again(phone) == is_spared
+  })
+}
+
+test "a Take off takes off just the sign-up that was shown, even if it has changed" (
+  start: Start,
+  steps: Steps,
+) {
+  play(() => {
+    var story = Story(start)
+    phone = take_ann_off_late(story.id)
+    is_reached = story.is_reached(phone, steps)
+    is_spared = story.is_on_sheet and story.has_ended
+    expect is_reached == not story.has_ended
+    expect (story.board().my_entry is not none) == is_spared
+    expect says_to_look_again(phone) == is_spared
+  })
+}
+
+test "an edit takes off just the sign-up that was named, even if it has changed" (steps: Steps) {
+  play(() => {
+    var story = Story(:first_choice)
+    phone = name_ann_late(story.id)
+    _ = story.is_reached(phone, steps)
+    expect (story.board().my_entry is not none) == (story.is_on_sheet and story.has_ended)
   })
 }
