@@ -1,5 +1,6 @@
 // One session as a member sees it, with its lanes, its waiting list and their own choices.
 import server/backend { Now, User }
+import ../share/stamps { Stamp }
 import ../share/swimming { Limits, OtherChoice, Pace, Trial, Workout }
 import ./access { Member }
 import ./account
@@ -16,6 +17,7 @@ pub data Entry {
   pace: Pace,
   workout: Workout,
   other: OtherChoice?,
+  stamp: Stamp,
   is_mine: Bool,
 }
 
@@ -48,7 +50,7 @@ pub data Board {
 }
 
 export query show(user: User, now: Now, db: State, id: Text) -> Board {
-  // What's sent is the saved sheet, with each swimmer's own pace, workout and other choice.
+  // What's sent is the saved sheet, with each swimmer's own pace, workout, other choice and stamp.
   claim if succeeds {
     db.sessions.row(id) is some(saved)
       and result.limits == saved.sheet.limits
@@ -84,7 +86,7 @@ export query show(user: User, now: Now, db: State, id: Text) -> Board {
 }
 
 spec fn Entry.swimmer(self) -> Swimmer {
-  Swimmer { id: @id, pace: @pace, workout: @workout, other: @other }
+  Swimmer { id: @id, pace: @pace, workout: @workout, other: @other, stamp: @stamp }
 }
 
 spec fn as_swimmers(shown: [List<Entry>]) -> [[Swimmer]] {
@@ -99,8 +101,8 @@ pub fn lanes_of(db: State, viewer: Member, sheet: Sheet) -> List<List<Entry>> {
 }
 
 pub fn Entry.new(db: State, viewer: Member, swimmer: Swimmer) -> Entry {
-  Swimmer { id, pace, workout, other } = swimmer
-  Entry { id, name: account.name_of(db, id), pace, workout, other, is_mine: id == viewer.id }
+  Swimmer { id, pace, workout, other, stamp } = swimmer
+  Entry { id, name: account.name_of(db, id), pace, workout, other, stamp, is_mine: id == viewer.id }
 }
 
 pub fn standing_of(id: Str, sheet: Sheet) -> Standing {

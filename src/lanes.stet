@@ -1,10 +1,17 @@
 // What makes a lane fit to train in, and how few of them a group of swimmers needs.
+import ../share/stamps { Stamp }
 import ../share/swimming { Limits, OtherChoice, Pace, Workout }
 import ./fewest_lanes
 
 // `workout` is the one that they have now, which is all that a lane goes by. Someone who is waiting
 // is down for their first choice.
-pub data Swimmer { id: Text, pace: Pace, workout: Workout, other: OtherChoice? = none }
+pub data Swimmer {
+  id: Text,
+  pace: Pace,
+  workout: Workout,
+  other: OtherChoice? = none,
+  stamp: Stamp = Stamp {},
+}
 
 pub fn Swimmer.new(id: Str, pace: Pace, first: Workout, second: Workout?) -> Swimmer {
   Swimmer { id, pace, workout: first, other: second.map(workout => OtherChoice.second(workout)) }
@@ -24,6 +31,14 @@ pub fn Swimmer.in_second(self) -> Swimmer {
   Swimmer { ..self, workout: second, other: :first(@workout) }
 }
 
+// Their sign-up once they've changed its pace, and nothing else.
+pub fn Swimmer.at_pace(self, pace: Pace) -> Swimmer {
+  claim result.id == @id and result.pace == pace and result.choices() == @choices()
+  claim result.stamp.number == @stamp.number and result.stamp.revision > @stamp.revision
+
+  Swimmer { ..@in_first(), pace, stamp: @stamp.revised() }
+}
+
 // The workouts that they chose, in order.
 pub fn Swimmer.choices(self) -> List<Workout> {
   match @other {
@@ -34,12 +49,19 @@ pub fn Swimmer.choices(self) -> List<Workout> {
 }
 
 // The claims about a sheet share those helpers with its code, so this ties them to a sign-up.
-pub proof fn moves_only_between_choices(id: Text, pace: Pace, first: Workout, second: Workout?) {
-  spec made = Swimmer(id, pace, first, second)
+pub proof fn moves_only_between_choices(
+  id: Text,
+  pace: Pace,
+  first: Workout,
+  second: Workout?,
+  stamp: Stamp,
+) {
+  spec made = Swimmer { ..Swimmer(id, pace, first, second), stamp }
   spec down = made.in_second()
   claim made.workout == first and not made.is_in_second() and made.in_first() == made
   claim down.workout == (second else first) and down.is_in_second() == (second is not none)
   claim down.id == id and down.pace == pace and down.in_first() == made and down.in_second() == down
+  claim down.stamp == stamp
 }
 
 pub type Lane = List<Swimmer>

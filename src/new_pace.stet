@@ -96,14 +96,14 @@ export mutation use_for_all(user: User, edit db: State, edit tx: Tx, listed: Lis
 fn change_pace(edit sheet: Sheet, entry: Swimmer, pace: Pace) {
   proved require sheet.entries().has(entry)
   spec was = old sheet
-  claim succeeds == was.can_take(Swimmer { ..entry.in_first(), pace })
+  claim succeeds == was.can_take(entry.at_pace(pace))
   claim if succeeds {
     has_new_pace(was, sheet, entry.id, pace)
       and (every other in was.confirmed { other.id == entry.id or sheet.has_kept(other) })
       and if was.is_in_order() { sheet.is_in_order() and sheet.keeps_places_of(was) }
   }
 
-  sheet.enter(Swimmer { ..entry.in_first(), pace })
+  sheet.enter(entry.at_pace(pace))
 }
 
 // Each of these sessions has had the swimmer's sign-up put at this trial's pace, and no other has
@@ -135,7 +135,7 @@ spec fn could_update(db: State, id: Str, swimmer_id: Str, trial: Trial, now: Mom
     and time.days_between(trial.swum_on, saved.plan.date) <= 90
     and saved.sheet.find(swimmer_id) is some(mine)
     and mine.pace != pace
-    and saved.sheet.can_take(Swimmer { ..mine.in_first(), pace })
+    and saved.sheet.can_take(mine.at_pace(pace))
 }
 
 // The swimmer was on the sheet, and it has changed as it would for their own choices at this pace.
@@ -149,7 +149,7 @@ spec fn has_new_pace(was: Sheet, now: Sheet, swimmer_id: Str, pace: Pace) -> Boo
 
   any mine in was.entries() {
     mine.id == swimmer_id
-      and now.follows_entry(was, Swimmer { ..mine.in_first(), pace })
+      and now.follows_entry(was, mine.at_pace(pace))
       and now.lists(swimmer_id)
       and (every entry in now.entries() {
         entry.id != swimmer_id or (entry.pace == pace and entry.choices() == mine.choices())

@@ -35,7 +35,14 @@ pub fn Plan.has_workout(self, workout: Workout) -> Bool {
 }
 
 // `starts` is the plan's date and start in `zone`, which is the pool's time zone.
-pub data Session { plan: Plan, zone: Text, starts: Moment, sheet: Sheet, is_canceled: Bool = false }
+pub data Session {
+  plan: Plan,
+  zone: Text,
+  starts: Moment,
+  sheet: Sheet,
+  is_canceled: Bool = false,
+  last_number: Int = 0,  // the number in the newest sign-up's stamp, even if that has ended
+}
 
 pub type Stage = open | started | canceled
 

@@ -2,6 +2,7 @@
 import calls { Seen }
 import time
 import server/backend { Tx, User }
+import ../share/stamps { Stamp }
 import ../share/swimming { Pace, Trial, Workout, trial_lasts_days }
 import ./access { Member }
 import ./lanes { Swimmer }
@@ -30,7 +31,7 @@ export mutation enter(
   claim if succeeds {
     (old db).sessions.row(seen.value.id) is some(was)
       and db.sessions.row(seen.value.id) is some(now)
-      and now == Session { ..was, sheet: now.sheet }
+      and now == Session { ..was, sheet: now.sheet, last_number: now.last_number }
       and was.plan.has_workout(workout)
       and (if second is some(other) { was.plan.has_workout(other) and other != workout })
       and any trial: Trial {
@@ -41,8 +42,16 @@ export mutation enter(
             pace: trial.clocked.pace(),
             workout,
             other: if second is some(other) { some(:second(other)) } else { none },
+            stamp: was.sheet.find(user.id)?.stamp.revised() else Stamp { number: now.last_number },
           })
       }
+  }
+
+  // A new sign-up takes a number that none has had.
+  claim if succeeds {
+    (old db).sessions.row(seen.value.id) is some(was)
+      and db.sessions.row(seen.value.id) is some(now)
+      and (was.sheet.lists(user.id) or now.last_number > was.last_number)
   }
 
   // They're only ever down for a workout that they chose.
@@ -69,11 +78,18 @@ export mutation enter(
   }
 
   swimmer = Swimmer(member.id, recent_pace(db, member, session.plan), workout, second)
-  session.sheet.enter(swimmer) catch _ {
+  stamp = next_stamp(edit session, member.id)
+  session.sheet.enter(Swimmer { ..swimmer, stamp }) catch _ {
     fail calls.invalid("No lane has room for that change, so you've kept the place that you had.")
   }
 
   notices.save_and_tell(edit db, edit tx, id, session)
+}
+
+fn next_stamp(edit session: Session, swimmer_id: Str) -> Stamp {
+  if session.sheet.find(swimmer_id) is some(entry) { return entry.stamp.revised() }
+  session.last_number += 1
+  Stamp { number: session.last_number }
 }
 
 fn recent_pace(db: State, member: Member, plan: Plan) -> Pace {

@@ -190,6 +190,14 @@ fn guard_sheets(before: State, after: State, edit tx: saved_state.Tx) {
 
   tx.guard_rule("a sign-up is at the pace of your own latest, recent trial", has_own_pace)
 
+  is_stamped = after.sessions.all_changes(before.sessions, (_, was, now) => {
+    saved = now else return true
+    earlier = was else Session { ..saved, sheet: Sheet { limits: saved.sheet.limits } }
+    has_new_stamps(earlier, saved)
+  })
+
+  tx.guard_rule("a sign-up that's made or changed gets a stamp that it has never had", is_stamped)
+
   keeps_turns = all_sheets(before, after, sheet_rules.keeps_turns)
   tx.guard_rule(
     "a vacancy goes to the longest-waiting swimmer who fits, and then people move up in turn",
@@ -211,6 +219,17 @@ fn has_recent_trial(db: State, swimmer: Swimmer, day: time.Date) -> Bool {
   trial = latest else return false
   TrialTime { seconds: trial.seconds }.pace() == swimmer.pace
     and time.days_between(trial.swum_on, day) <= trial_lasts_days
+}
+
+// A late press is told from a timely one by its stamp, so no stamp may come round again.
+fn has_new_stamps(was: Session, now: Session) -> Bool {
+  was.last_number <= now.last_number
+    and sheet_rules.new_entries(was.sheet, now.sheet).all(entry => {
+      match was.sheet.find(entry.id)?.stamp {
+        some(stamp) => entry.stamp.number == stamp.number and entry.stamp.revision > stamp.revision
+        none => was.last_number < entry.stamp.number <= now.last_number
+      }
+    })
 }
 
 // Tests each sheet that has changed, as it was and as it is. A new session's was empty.

@@ -1,5 +1,6 @@
 // These tests break each rule in `State.rules` on purpose. The mutations never do, so nothing else
 // would notice if a rule were weakened or removed.
+import ../share/stamps { Stamp }
 import ../share/swimming { Limits, Pace, Workout }
 import ./lanes { at }
 import ./planning { day, tuesday }
@@ -142,16 +143,48 @@ test "several leave at once only as a coach tightens a limit, and only those who
   }
 }
 
+// Puts a new sign-up at the end of the waiting list.
+fn wait_as(edit session: Session, swimmer: Swimmer) {
+  session.last_number += 1
+  session.sheet.waiting.push(Swimmer { ..swimmer, stamp: Stamp { number: session.last_number } })
+}
+
+test "a sign-up that's made or changed gets a stamp that it has never had" {
+  used = Session { ..sample(), last_number: 7 }
+  for (number, last_number, is_allowed) in [
+    (8, 8, true), (7, 7, false), (7, 8, false), (8, 7, false),
+  ] {
+    rule = broken_by("95", saved: used, session => {
+      session.sheet.waiting.push(Swimmer { ..at(95), stamp: Stamp { number } })
+      session.last_number = last_number
+    })
+
+    expect if is_allowed { rule == "" } else { rule.contains("stamp") }
+  }
+
+  for (number, revision, is_allowed) in [(0, 1, true), (0, 0, false), (1, 1, false)] {
+    rule = broken_by("91", saved: used, session => {
+      session.sheet.waiting[2] = Swimmer { ..at(91, :speed), stamp: Stamp { number, revision } }
+    })
+
+    expect if is_allowed { rule == "" } else { rule.contains("stamp") }
+  }
+
+  expect broken_by("91", saved: used, session => session.last_number = 6).contains("stamp")
+  expect broken_by("91", session => session.sheet.confirmed[0].stamp.revision = 1)
+    .contains("your sign-up")
+}
+
 test "only you can make or change your sign-up" {
-  expect broken_by("95", session => session.sheet.waiting.push(at(95))) == ""
-  expect broken_by("cy", role: coach, session => session.sheet.waiting.push(at(95)))
+  expect broken_by("95", session => wait_as(edit session, at(95))) == ""
+  expect broken_by("cy", role: coach, session => wait_as(edit session, at(95)))
     .contains("your sign-up")
   expect broken_by("92", session => session.sheet.confirmed[0].pace = 89).contains("your sign-up")
 }
 
 // The session is on 2027-03-02, and 380 seconds is a pace of 95.
 fn sign_up_after(trials: [Logged]) -> Text {
-  broken_by("95", trials: trials, session => session.sheet.waiting.push(at(95)))
+  broken_by("95", trials: trials, session => wait_as(edit session, at(95)))
 }
 
 test "a sign-up is at the pace of your own latest trial, from the last 90 days" {
@@ -189,12 +222,11 @@ test "the confirmed swimmers fit, and nobody who is waiting would" {
 
 test "nobody is on a sheet twice, or down for a workout that isn't offered" {
   expect broken_by("91", session => session.sheet.waiting.push(at(91))).contains("twice")
-  expect broken_by("95", session => session.sheet.waiting.push(at(95, :technique)))
-    .contains("offered")
+  expect broken_by("95", session => wait_as(edit session, at(95, :technique))).contains("offered")
 }
 
 fn choosing(second: Workout) -> Text {
-  broken_by("95", session => session.sheet.waiting.push(Swimmer("95", 95, :endurance, second)))
+  broken_by("95", session => wait_as(edit session, Swimmer("95", 95, :endurance, second)))
 }
 
 test "a second choice is another workout that's offered" {
