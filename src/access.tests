@@ -9,7 +9,7 @@ import ./main { play }
 import ./people { id_of, invited }
 import ./planning { day, posted, tuesday }
 import ./session { Offer }
-import ./sign_ups { Slot, entering }
+import ./sign_ups { Slot, entering, sign_up_of }
 import ./trials { log_pace, swimmer_at }
 import ./new_pace
 
@@ -169,8 +169,8 @@ fn set_up_users(name: Str) -> Customer {
   var tighter = copy details
   tighter.limits.lanes = 1
   _ = admin.send(Server.planning.update(id, Edit.of(details, tighter), leaving: [
-    leaver_id,
-    id_of(admin, "old-{name}"),
+    sign_up_of(admin, id, "left-{name}"),
+    sign_up_of(admin, id, "old-{name}"),
   ]))
   Customer {
     people: [user],

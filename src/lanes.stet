@@ -1,5 +1,5 @@
 // What makes a lane fit to train in, and how few of them a group of swimmers needs.
-import ../share/stamps { Stamp }
+import ../share/stamps { SignUpId, Stamp }
 import ../share/swimming { Limits, OtherChoice, Pace, Workout }
 import ./fewest_lanes
 
@@ -16,6 +16,8 @@ pub data Swimmer {
 pub fn Swimmer.new(id: Str, pace: Pace, first: Workout, second: Workout?) -> Swimmer {
   Swimmer { id, pace, workout: first, other: second.map(workout => OtherChoice.second(workout)) }
 }
+
+pub fn Swimmer.sign_up_id(self) -> SignUpId { SignUpId { swimmer_id: @id, number: @stamp.number } }
 
 pub fn Swimmer.is_in_second(self) -> Bool { @other is some(:first(_)) }
 

@@ -1,4 +1,5 @@
 // In these scenes a press is held up, and arrives after steps that are taken on other devices.
+import test_server { NetworkMode }
 import test_tabs { BrowserTab, css, in_row, role }
 import server/scenarios { TestClient, checkpoint, wait }
 import ../share/swimming { Workout }
@@ -7,9 +8,10 @@ import ./board { Board }
 import ./main { play }
 import ./new_pace
 import ./notices { openings }
-import ./people { id_of }
 import ./planning { posted, tuesday }
-import ./sign_ups { entering, sheet_text, signed_up, three_workouts, withdraws, workouts_text }
+import ./sign_ups {
+  entering, sheet_text, sign_up_of, signed_up, three_workouts, withdraws, workouts_text,
+}
 import ./trials { log_pace, swimmer_at }
 
 with scenarios, test_tabs
@@ -203,7 +205,7 @@ fn Story.apply(edit self, step: Step) {
 
 fn takes_off(name: Str, id: Str) {
   coach = signed_in("admin")
-  coach.send(Server.planning.take_off(id, id_of(coach, name)))
+  coach.send(Server.planning.take_off(id, sign_up_of(coach, id, name)))
 }
 
 // Takes the steps and then lets the press arrive. Returns whether it changed the sheet or sent
@@ -254,5 +256,81 @@ test "an edit takes off just the sign-up that was named, even if it has changed"
     phone = name_ann_late(story.id)
     _ = story.is_reached(phone, steps)
     expect (story.board().my_entry is not none) == (story.is_on_sheet and story.has_ended)
+  })
+}
+
+// ## One tab
+
+test "a swimmer who takes up a new pace and then withdraws ends off the sheet, however slowly" {
+  network = each(NetworkMode.offline, :late_request(5s), :late_reply(5s), :lost_reply(2))
+  is_confirmed_at_once = each(true, false)
+  play(() => {
+    (id, ann, _) = ann_has_the_lane()
+    log_pace(ann, 96)
+    tab = ann.open_tab("/sessions/{id}")
+    tab.set_network(network)
+    tab.click("Use my new pace")
+    tab.click("Withdraw")
+    expect tab.texts(css(".swimmer")) == ["ann 1:30 · you"]
+    if not is_confirmed_at_once { reconnect(tab) }
+    tab.click("Yes, withdraw")
+    reconnect(tab)
+    expect sheet_text(ann, id) == "; " and not says_to_look_again(tab)
+  })
+}
+
+test "a Withdraw that's waiting behind a change is still sent if the swimmer moves on" {
+  play(() => {
+    (id, ann, _) = ann_has_the_lane()
+    log_pace(ann, 96)
+    tab = ann.open_tab("/")
+    tab.click("Tuesday squad")
+    tab.set_network(:offline)
+    tab.click("Use my new pace")
+    press_withdraw(tab)
+    match each(0..3) {
+      0 => tab.back()
+      1 => tab.click("My pace")
+      else => {
+        tab.click("Your menu")
+        tab.click("Your account")
+      }
+    }
+
+    reconnect(tab)
+    expect sheet_text(ann, id) == "; " and not says_to_look_again(tab)
+  })
+}
+
+test "a Withdraw that's confirmed after the sign-up has changed behind its dialog is refused" {
+  play(() => {
+    (id, ann, _) = ann_has_the_lane()
+    tab = ann.open_tab("/sessions/{id}")
+    tab.click("Withdraw")
+    ann.send(entering(ann, id, workout: :speed))
+    wait(5s)
+    tab.click("Yes, withdraw")
+    expect workouts_text(ann, id) == "ann (speed); " and says_to_look_again(tab)
+    press_withdraw(tab)
+    expect sheet_text(ann, id) == "; "
+  })
+}
+
+test "a coach has to choose someone again who signs up afresh before the press" {
+  play(() => {
+    coach = signed_in("admin")
+    id = posted(coach, tuesday())
+    (ann, _) = (signed_up(id, "ann", 90), signed_up(id, "bo", 130))
+    (tab, editor) = (coach.open_tab("/sessions/{id}"), coach.open_tab("/sessions/{id}/edit"))
+    tab.click("Manage")
+    tab.click("Take someone off")
+    tab.type("Swimmer", "ann (lane 1, ann@example.com)")
+    editor.type("Lanes", "1")
+    editor.click(in_row("ann@example.com", role(:checkbox)))
+    tab.set_network(:offline)  // so that neither tab sees her leave
+    withdraws("ann", id)
+    ann.send(entering(ann, id))
+    reconnect(tab)
+    expect tab.value("Swimmer") == "" and editor.screen().contains("0 chosen.")
   })
 }

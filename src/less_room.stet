@@ -1,6 +1,7 @@
 // Helps a coach choose who comes off a sheet when its limits tighten. `planning.update` saves that.
 import fields
 import server/backend { Staff }
+import ../share/stamps { SignUpId }
 import ../share/swimming { Limits }
 import ./access
 import ./board
@@ -9,7 +10,7 @@ import ./sheet { unnamed }
 import ./state { database, State }
 
 // Two members may share a name, but never an address.
-pub data Candidate { key id: Text, name: Text, lane: Int, pace: Int, email: Text }
+pub data Candidate { key id: SignUpId, name: Text, lane: Int, pace: Int, email: Text }
 
 pub Candidate is fields.Fields
 
@@ -21,7 +22,7 @@ export query candidates(coach: Staff, id: Text) -> List<Candidate> {
     for entry in lane {
       email = database.members().get(entry.id)?.name else panic("a swimmer keeps their account")
       found.push(Candidate {
-        id: entry.id,
+        id: SignUpId { swimmer_id: entry.id, number: entry.stamp.number },
         name: entry.name,
         lane: index + 1,
         pace: entry.pace,
@@ -38,7 +39,7 @@ export query rest_fit(
   db: State,
   id: Text,
   limits: Limits,
-  leaving: List<Text>,
+  leaving: List<SignUpId>,
 ) -> Bool {
   claim if db.sessions.row(id) is some(saved) {
     succeeds and result == fits(unnamed(saved.sheet.confirmed, leaving), limits)

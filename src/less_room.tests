@@ -5,7 +5,7 @@ import ./less_room
 import ./main { play }
 import ./people { invited }
 import ./planning { full_session, mail_to_squad, posted, tuesday }
-import ./sign_ups { entering, sheet_text, signed_up }
+import ./sign_ups { entering, sheet_text, signed_up, withdraws }
 import ./trials { log_pace }
 
 with scenarios, test_tabs
@@ -53,7 +53,7 @@ test "the list follows the sheet, and someone who has just got in isn't chosen" 
     tab.type("Lanes", "1")
     tick(tab, "cy")
     tick(tab, "di")
-    signed_in("di").send(Server.sign_ups.withdraw(id))
+    withdraws("di", id)
     expect becomes_true(15s, () => verdict(tab) == "1 chosen. The rest wouldn't fit.")
     wait(1s)
     tab.click("Save")

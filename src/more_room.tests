@@ -5,7 +5,7 @@ import ./main { play }
 import ./more_room
 import ./notices { openings }
 import ./planning { posted, tuesday }
-import ./sign_ups { di_in_second, entering, sheet_text, signed_up, workouts_text }
+import ./sign_ups { di_in_second, entering, sheet_text, signed_up, withdrawing, workouts_text }
 
 with scenarios
 
@@ -37,7 +37,7 @@ test "a lane isn't added by a swimmer, or from a preview that's out of date" {
     adding = Server.more_room.add_lane(Seen.of(shown.proposal))
     expect ann.send(Server.more_room.preview(id)) fails e and e.kind is :forbidden
     expect ann.send(adding) fails e and e.kind is :forbidden
-    bo.send(Server.sign_ups.withdraw(id))
+    bo.send(withdrawing(bo, id))
     expect coach.send(adding) fails e and e.message.contains("has changed")
     expect coach.send(Server.more_room.preview(posted(coach, tuesday(lanes: 10)))) is none
   })

@@ -8,7 +8,7 @@ import ./new_pace
 import ./notices { openings }
 import ./outdated
 import ./planning { day, posted, tuesday }
-import ./sign_ups { entering, sheet_text, signed_up, workouts_text }
+import ./sign_ups { entering, sheet_text, signed_up, withdrawing, withdraws, workouts_text }
 import ./trials { log_pace, swimmer_at }
 
 with scenarios, test_tabs
@@ -258,7 +258,7 @@ test "what a swimmer was told follows the lanes, and leaves out a session that s
     ann = ann_in([monday, wednesday])
     tab = press_at_96(ann)
     _ = signed_up(wednesday, "bo", 80)
-    ann.send(Server.sign_ups.withdraw(monday))
+    ann.send(withdrawing(ann, monday))
     expect becomes_true(15s, () => told(tab) == ["Wednesday swim: Lane 2, doing endurance"])
   })
 }
@@ -345,7 +345,7 @@ test "a press that arrives just after a withdrawal doesn't sign the swimmer up a
     tab = ann.open_tab("/pace")
     tab.set_network(:late_request(2s))
     tab.click("Use my new pace for all")
-    signed_in("ann").send(Server.sign_ups.withdraw(monday))
+    withdraws("ann", monday)
     expect pace_in(ann, wednesday) == 90
     expect becomes_true(15s, () => told(tab) == ["Wednesday swim: Lane 1, doing endurance"])
 

@@ -1,5 +1,6 @@
 import calls { Edit, Seen }
 import server/scenarios { Checkpoint, TestClient, checkpoint, last_as_reply, set_peer, wait }
+import ../share/stamps { SignUpId }
 import ../share/swimming { Workout }
 import ./account { signed_in }
 import ./board { Board }
@@ -8,7 +9,8 @@ import ./more_room
 import ./people { id_of }
 import ./planning { clock, posted, tuesday }
 import ./sign_ups {
-  Slot, di_in_second, entering, sheet_text, signed_up, three_workouts, withdraws, workouts_text,
+  Slot, di_in_second, entering, sheet_text, sign_up_of, signed_up, three_workouts, withdrawing,
+  withdraws, workouts_text,
 }
 import ./trials { log_pace, swimmer_at }
 
@@ -28,7 +30,7 @@ test "swimmers are mailed about just the changes that affect them" with scenario
     id = posted(coach, tuesday(lanes: 1))
     (ann, _, _) = (signed_up(id, "ann", 100), signed_up(id, "bo", 130), signed_up(id, "cy", 80))
     since = checkpoint()
-    ann.send(Server.sign_ups.withdraw(id))
+    ann.send(withdrawing(ann, id))
     expect mail_to("bo", since).contains("You have a place")
     expect mail_to("ann", since) == "" and mail_to("cy", since) == ""
 
@@ -38,7 +40,7 @@ test "swimmers are mailed about just the changes that affect them" with scenario
     expect mail_to("cy", since).contains("2027-03-02 at 6:05")
 
     shown = coach.send(Server.board.show(id))
-    coach.send(Server.planning.take_off(id, shown.waiting[0].entry.id))
+    coach.send(Server.planning.take_off(id, sign_up_of(coach, id, "cy")))
     coach.send(Server.planning.cancel(Seen.of(shown.slot)))
     expect mail_to("cy", since).contains("taken you off")
       and mail_to("bo", since).contains("canceled")
@@ -69,7 +71,7 @@ test "a mail that was held up doesn't offer a place in a session that's been can
     (ann, _) = (signed_up(id, "ann", 100), signed_up(id, "bo", 130))
     since = checkpoint()
     set_peer("smtp", :down)
-    ann.send(Server.sign_ups.withdraw(id))
+    ann.send(withdrawing(ann, id))
     wait(1m)
     coach.send(Server.planning.cancel(Seen.of(coach.send(Server.board.show(id)).slot)))
     set_peer("smtp", :ok)
@@ -178,7 +180,7 @@ test "someone who gets in and moves up in one step is only told that they have a
     coach = signed_in("admin")
     id = di_in_second(coach)
     _ = signed_up(id, "ed", 98, workout: :technique, second: :endurance)
-    (since, leaving) = (checkpoint(), [id_of(coach, "ann"), id_of(coach, "cy")])
+    (since, leaving) = (checkpoint(), ["ann", "cy"].map(name => sign_up_of(coach, id, name)))
     var tighter = three_workouts()
     tighter.limits.gap = 9
     _ = coach.send(Server.planning.update(id, Edit.of(three_workouts(), tighter), leaving: leaving))
@@ -217,7 +219,7 @@ test "a coach is told if their change to a session moves them up" with scenarios
     log_pace(coach, 100)
     coach.send(entering(coach, id, workout: :speed, second: :endurance))
     since = checkpoint()
-    coach.send(Server.planning.take_off(id, id_of(coach, "ann")))
+    coach.send(Server.planning.take_off(id, sign_up_of(coach, id, "ann")))
     expect openings(since) == [
       "admin: You have your first choice. Your workout is speed.",
       "ann: A coach has taken you off the sheet.",
@@ -317,8 +319,8 @@ fn Club.apply(self, step: Step) {
   coach = @client(:admin)
   match step {
     :enter(who) => @client(who).send(entering(coach, @id))
-    :withdraw(who) => @client(who).send(Server.sign_ups.withdraw(@id))
-    :take_off(who) => coach.send(Server.planning.take_off(@id, id_of(coach, who.name)))
+    :withdraw(who) => @client(who).send(withdrawing(@client(who), @id))
+    :take_off(who) => coach.send(Server.planning.take_off(@id, sign_up_of(coach, @id, who.name)))
     :disable(who) => coach.send(Server.people.set_disabled(id_of(coach, who.name), true))
     :replan(lanes, is_early, is_at_lido) => {
       var details = tuesday(lanes: lanes, per_lane: 1)
@@ -331,7 +333,7 @@ fn Club.apply(self, step: Step) {
       was = coach.send(Server.planning.details_of(@id))
       var details = copy was
       details.limits.gap -= 1
-      leaving: List<Text> = [id_of(coach, who.name)]
+      leaving: List<SignUpId> = [sign_up_of(coach, @id, who.name)]
       _ = coach.send(Server.planning.update(@id, Edit.of(was, details), leaving: leaving))
     }
     :cancel => coach.send(Server.planning.cancel(Seen.of(@board().slot)))

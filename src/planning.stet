@@ -4,6 +4,7 @@ import time
 import tzdata
 import zone { LocalTime }
 import server/backend { Now, Staff, Tx }
+import ../share/stamps { SignUpId }
 import ../share/swimming { Limits }
 import ./access
 import ./notices
@@ -75,14 +76,15 @@ export query details_of(coach: Staff, db: State, id: Text) -> Details {
   Details(access.any_session(db, access.as_member(coach), id))
 }
 
-// `leaving` has the ids of the confirmed swimmers who come off to make the new limits fit.
+// `leaving` has the sign-ups that come off to make the new limits fit. One that has ended or has no
+// place is passed over.
 export mutation update(
   coach: Staff,
   edit db: State,
   edit tx: Tx,
   id: Text,
   change: Edit<Details>,
-  leaving: List<Text> = [],
+  leaving: List<SignUpId> = [],
 ) -> Details {
   // An edit does nothing to the sheet but take off those named, and apply the limits that it
   // returns.
@@ -99,7 +101,8 @@ export mutation update(
     (old db).sessions.row(id) is some(was)
       and db.sessions.row(id) is some(now)
       and (every swimmer in was.sheet.confirmed {
-        leaving.has(swimmer.id) or now.sheet.has_kept(swimmer)
+        leaving.has(SignUpId { swimmer_id: swimmer.id, number: swimmer.stamp.number })
+          or now.sheet.has_kept(swimmer)
       })
       and (every waiter in was.sheet.waiting { now.sheet.sign_ups().has(waiter.in_first()) })
       and now.sheet.is_settled()
@@ -145,11 +148,23 @@ export mutation cancel(coach: Staff, edit db: State, edit tx: Tx, seen: Seen<Slo
   notices.save_and_tell(edit db, edit tx, id, saved)
 }
 
-export mutation take_off(coach: Staff, edit db: State, edit tx: Tx, id: Text, swimmer_id: Text) {
-  claim if succeeds { db.has_taken_off(old db, id, swimmer_id) }
+// If the swimmer is off the sheet, this does nothing.
+export mutation take_off(coach: Staff, edit db: State, edit tx: Tx, id: Text, named: SignUpId) {
+  claim if succeeds { db.has_taken_off(old db, id, named.swimmer_id) }
+
+  // However late it is, it never reaches a sign-up that they've made since.
+  claim if succeeds and (old db).sessions.row(id)?.sheet.find(named.swimmer_id) is some(entry) {
+    entry.stamp.number == named.number
+  }
 
   var saved = access.open_session(db, access.as_member(coach), id, tx.now)
-  saved.sheet.leave(swimmer_id)
+  if saved.sheet.find(named.swimmer_id) is some(entry) and entry.sign_up_id() != named {
+    fail calls.invalid(
+      "They've signed up afresh in the meantime, so they weren't taken off. Please look again."
+    )
+  }
+
+  saved.sheet.leave(named.swimmer_id)
   notices.save_and_tell(edit db, edit tx, id, saved)
 }
 

@@ -6,10 +6,12 @@ import ./board
 import ./less_room
 import ./main { play }
 import ./notices { subjects_to }
-import ./people { id_of }
 import ./planning
 import ./schedule
-import ./sign_ups { di_in_second, entering, sheet_text, signed_up, three_workouts, workouts_text }
+import ./sign_ups {
+  di_in_second, entering, sheet_text, sign_up_of, signed_up, three_workouts, withdrawing, withdraws,
+  workouts_text,
+}
 
 pub fn day(text: Str) -> time.Date { time.Date.parse(text) else panic("not a date") }
 pub fn clock(text: Str) -> time.TimeOfDay { time.TimeOfDay.parse(text) else panic("not a time") }
@@ -194,7 +196,7 @@ test "a workout that's anyone's first or second choice can't be removed" with sc
     swimmer = signed_up(id, name, pace, workout: first, second: second)
     removing = Server.planning.update(id, Edit.of(three_workouts(), tuesday()))
     expect coach.send(removing) fails e and e.message.contains("technique, so it has to stay")
-    swimmer.send(Server.sign_ups.withdraw(id))
+    swimmer.send(withdrawing(swimmer, id))
     expect coach.send(removing) == tuesday()
   })
 }
@@ -275,7 +277,7 @@ pub fn mail_to_squad(since: Checkpoint) -> List<Text> {
 }
 
 fn replan(coach: TestClient, id: Str, details: Details, named: [Str]) {
-  leaving = named.map(name => id_of(coach, name))
+  leaving = named.map(name => sign_up_of(coach, id, name))
   was = coach.send(Server.planning.details_of(id))
   _ = coach.send(Server.planning.update(id, Edit.of(was, details), leaving: leaving))
 }
@@ -317,7 +319,7 @@ test "someone who has got in since the coach chose isn't taken off unless they'r
   play(() => {
     coach = signed_in("admin")
     id = full_session(coach)
-    signed_in("di").send(Server.sign_ups.withdraw(id))
+    withdraws("di", id)
     expect replan(coach, id, tuesday(lanes: 1), ["cy", "di"]) fails e
       and e.message.contains("wouldn't all fit")
     expect sheet_text(coach, id) == "ann bo | cy ed; flo"
@@ -331,7 +333,7 @@ test "someone who is named but has no place is passed over, even if they're wait
   play(() => {
     coach = signed_in("admin")
     (id, di) = (full_session(coach), signed_in("di"))
-    di.send(Server.sign_ups.withdraw(id))
+    di.send(withdrawing(di, id))
     di.send(entering(di, id))
     wait(30s)
     since = checkpoint()
@@ -357,7 +359,7 @@ test "those who are named come off even if everyone would fit by then" with scen
     coach = signed_in("admin")
     id = posted(coach, tuesday())
     (_, _, cy) = (signed_up(id, "ann", 90), signed_up(id, "bo", 92), signed_up(id, "cy", 110))
-    cy.send(Server.sign_ups.withdraw(id))
+    cy.send(withdrawing(cy, id))
     replan(coach, id, tuesday(lanes: 1), ["bo"])
     expect sheet_text(coach, id) == "ann; "
   })
@@ -370,8 +372,9 @@ test "an edit may move someone up, and never moves them down again" with scenari
     _ = signed_up(id, "ed", 98, second: :speed)
     replan(coach, id, three_workouts(per_lane: 3), [])
     expect workouts_text(coach, id) == "ann bo di (speed) | cy ed (endurance); "
-    expect coach.send(Server.less_room.rest_fit(id, three_workouts().limits, [id_of(coach, "ed")]))
-      == false
+    expect coach.send(Server.less_room.rest_fit(id, three_workouts().limits, [
+      sign_up_of(coach, id, "ed"),
+    ])) == false
     expect replan(coach, id, three_workouts(), ["ed"]) fails e
       and e.message.contains("wouldn't all fit")
     expect workouts_text(coach, id) == "ann bo di (speed) | cy ed (endurance); "

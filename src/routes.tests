@@ -3,15 +3,16 @@
 import calls { Edit, Seen }
 import tasks
 import server/scenarios { TestClient, kill, start, wait }
+import ../share/stamps { Stamp }
 import ../share/swimming { Limits, Trial, TrialTime, Workout }
 import ./account { signed_in }
-import ./board { Entry }
+import ./board { Board, Entry }
 import ./lanes { Drawn, DrawnLimits, Fallback, Swimmer, all_groupings }
 import ./main { play }
 import ./new_pace
 import ./people { invited }
 import ./planning { Details, day, posted }
-import ./sign_ups { Lag, Slot, three_workouts }
+import ./sign_ups { Lag, sign_up_on, stamp_on, three_workouts }
 import ./trials { log_pace }
 
 with scenarios
@@ -41,6 +42,18 @@ data Model {
   paces: List<Int> = [90, 95, 100, 105, 110],
   confirmed: List<SignUp> = [],
   waiting: List<SignUp> = [],
+  times_joined: List<Int> = [0, 0, 0, 0, 0],
+  times_saved: List<Int> = [0, 0, 0, 0, 0],  // by joining or changing
+}
+
+fn Model.lists(self, who: Who) -> Bool { (@confirmed + @waiting).any(it => it.id == who.name) }
+
+fn Model.has_joined_since(self, shown: Model, who: Who) -> Bool {
+  @lists(who) and @times_joined[Int(who)] != shown.times_joined[Int(who)]
+}
+
+fn Model.has_saved_since(self, shown: Model, who: Who) -> Bool {
+  @lists(who) and @times_saved[Int(who)] != shown.times_saved[Int(who)]
 }
 
 fn Model.would_fit(self, confirmed: [SignUp]) -> Bool {
@@ -61,8 +74,11 @@ fn Model.serve(edit self) {
   }
 }
 
-// Returns false if the step should be refused, or if a new pace should update nothing.
-fn Model.apply(edit self, step: Step) -> Bool {
+fn Model.apply(edit self, step: Step) -> Bool { @apply_late(step, copy self) }
+
+// `shown` is the session when the button was pressed. Returns false if the step should be refused,
+// or if a new pace should update nothing.
+fn Model.apply_late(edit self, step: Step, shown: Model) -> Bool {
   var next = copy self
   match step {
     :enter(who, first, second) => {
@@ -74,8 +90,13 @@ fn Model.apply(edit self, step: Step) -> Bool {
         next.waiting[turn] = entry
       } else {
         next.waiting.push(entry)
+        next.times_joined[Int(who)] += 1
       }
+
+      next.times_saved[Int(who)] += 1
     }
+    :withdraw(who) if @has_saved_since(shown, who) => return false
+    :take_off(who) if @has_joined_since(shown, who) => return false
     :withdraw(who) | :take_off(who) => {
       next.confirmed.retain(it => it.id != who.name)
       next.waiting.retain(it => it.id != who.name)
@@ -91,7 +112,10 @@ fn Model.apply(edit self, step: Step) -> Bool {
         and limits.per_lane >= @limits.per_lane
         and limits.gap >= @limits.gap
       if is_no_tighter and named.size > 0 { return false }
-      for who in named { next.confirmed.retain(it => it.id != who.name) }
+      for who in named.filter(it => not @has_joined_since(shown, it)) {
+        next.confirmed.retain(it => it.id != who.name)
+      }
+
       next.limits = limits
     }
     :add_lane => {
@@ -126,8 +150,10 @@ fn Club.new() -> Club {
   Club { coach: signed_in("admin"), members }
 }
 
+fn Club.board(self, id: Str) -> Board { @coach.send(Server.board.show(id)) }
+
 fn Club.outcome(self, id: Str) -> Outcome {
-  shown = @coach.send(Server.board.show(id))
+  shown = @board(id)
   Outcome {
     limits: shown.limits,
     confirmed: shown.lanes.flatten().map(entry => named(entry)).sorted_by(it => it.id),
@@ -145,18 +171,22 @@ fn named(entry: Entry) -> SignUp {
   SignUp { id: entry.name, pace: entry.pace, first, second, workout: entry.workout }
 }
 
-fn Club.post(self, limits: Limits) -> Slot {
-  @coach.send(Server.board.show(posted(@coach, Details { ..three_workouts(), limits }))).slot
+fn Club.post(self, limits: Limits) -> Text {
+  posted(@coach, Details { ..three_workouts(), limits })
 }
 
-fn Club.apply(self, slot: Slot, step: Step) -> Bool {
-  id = slot.id
+fn Club.apply(self, shown: Board, step: Step) -> Bool {
+  id = shown.slot.id
   match step {
     :enter(who, first, second) => {
-      @members[Int(who)].0.send(Server.sign_ups.enter(Seen.of(slot), first, second: second))
+      @members[Int(who)].0.send(Server.sign_ups.enter(Seen.of(shown.slot), first, second: second))
     }
-    :withdraw(who) => @members[Int(who)].0.send(Server.sign_ups.withdraw(id))
-    :take_off(who) => @coach.send(Server.planning.take_off(id, @members[Int(who)].1))
+    :withdraw(who) => {
+      (member, member_id) = @members[Int(who)]
+      member.send(Server.sign_ups.withdraw(id, stamp_on(shown, member_id) else Stamp {}))
+    }
+    :take_off(who) =>
+      @coach.send(Server.planning.take_off(id, sign_up_on(shown, @members[Int(who)].1)))
     :log(who, pace) => log_pace(@members[Int(who)].0, pace)
     :use_new_pace(who) => {
       return @members[Int(who)].0.send(Server.new_pace.use_for_all([id])).updated.has(id)
@@ -164,9 +194,8 @@ fn Club.apply(self, slot: Slot, step: Step) -> Bool {
     :set_limits(limits, named) => {
       was = @coach.send(Server.planning.details_of(id))
       change = Edit.of(was, Details { ..was, limits })
-      _ = @coach.send(
-        Server.planning.update(id, change, leaving: named.map(who => @members[Int(who)].1))
-      )
+      leaving = named.map(who => sign_up_on(shown, @members[Int(who)].1))
+      _ = @coach.send(Server.planning.update(id, change, leaving: leaving))
     }
     :add_lane => {
       preview = @coach.send(Server.more_room.preview(id)) else return false
@@ -179,8 +208,8 @@ fn Club.apply(self, slot: Slot, step: Step) -> Bool {
 }
 
 // Any failure but a plain refusal fails the test.
-fn Club.is_accepted(self, slot: Slot, step: Step) -> Bool {
-  @apply(slot, step) catch e {
+fn Club.is_accepted(self, shown: Board, step: Step) -> Bool {
+  @apply(shown, step) catch e {
     expect e.kind is :invalid
     false
   }
@@ -215,6 +244,8 @@ type Action =
   | make_room(DrawnLimits, List<Who>)
   | add_lane
   | crash
+  | lose_signal  // Until it's regained, every press is made on the screen as it was then.
+  | regain_signal
 
 type Actions = List<Action> where it.size <= 24
 
@@ -230,7 +261,7 @@ fn steps_of(action: Action) -> List<Step> {
     :set_limits(drawn) => [:set_limits(drawn.limits(), [])]
     :make_room(drawn, named) => [:set_limits(drawn.limits(), named)]
     :add_lane => [:add_lane]
-    :crash => []
+    :crash | :lose_signal | :regain_signal => []
   }
 }
 
@@ -242,7 +273,8 @@ test "the server agrees with a plain model of a session" (
   play(() => {
     club = Club()
     var model = Model { limits: pool.limits() }
-    slot = club.post(pool.limits())
+    id = club.post(pool.limits())
+    var stale: (Board, Model)? = none
 
     // Everyone signs up first, so that most runs have a waiting list.
     opening = Who.all.map(who => {
@@ -256,12 +288,15 @@ test "the server agrees with a plain model of a session" (
         start([])
       }
 
+      if action is :lose_signal { stale = (club.board(id), model) }
+      if action is :regain_signal { stale = none }
       for step in steps_of(action) {
-        if step is :enter(who, _, _) { club.check_choices(slot.id, who, model) }
-        expect club.is_accepted(slot, step) == model.apply(step)
+        if step is :enter(who, _, _) { club.check_choices(id, who, model) }
+        (screen, shown) = stale else (club.board(id), model)
+        expect club.is_accepted(screen, step) == model.apply_late(step, shown)
       }
 
-      expect club.outcome(slot.id) == model.outcome()
+      expect club.outcome(id) == model.outcome()
     }
   })
 }
@@ -346,26 +381,28 @@ data Ending { accepted: List<Bool>, outcome: Outcome }
 fn Race.ending_in(self, order: [Int]) -> Ending {
   var model = Model { limits: @limits }, accepted = List.filled(order.size, false)
   for step in @before { _ = model.apply(step) }
-  for i in order { accepted[i] = model.apply(@rivals[i]) }
+  shown = copy model
+  for i in order { accepted[i] = model.apply_late(@rivals[i], shown) }
   Ending { accepted, outcome: model.outcome() }
 }
 
-fn Club.set_up(self, race: Race) -> Slot {
-  slot = @post(race.limits)
-  for step in race.before { expect @is_accepted(slot, step) }
-  slot
+// Returns the screen on which all the rivals are pressed.
+fn Club.set_up(self, race: Race) -> Board {
+  id = @post(race.limits)
+  for step in race.before { expect @is_accepted(@board(id), step) }
+  @board(id)
 }
 
 fn Race.endings(self) -> List<Ending> { orders(@rivals.size).map(order => @ending_in(order)) }
 
 // Starts the rivals together, each after its own lag.
-fn Club.run(self, slot: Slot, rivals: [Step], lags: [Int]) -> Ending {
+fn Club.run(self, shown: Board, rivals: [Step], lags: [Int]) -> Ending {
   accepted = tasks.map_index(rivals.size, i => {
     wait(1ms * lags[i])
-    @is_accepted(slot, rivals[i])
+    @is_accepted(shown, rivals[i])
   })
 
-  Ending { accepted, outcome: @outcome(slot.id) }
+  Ending { accepted, outcome: @outcome(shown.slot.id) }
 }
 
 test "each race is run in every order, and ends as the model does in that order" {
@@ -383,8 +420,8 @@ test "a close race ends as if its steps were taken one at a time" (lags: [Lag; 4
   play(() => {
     club = Club()
     for race in races() {
-      slot = club.set_up(race)
-      ending = simulate(only: [], () => club.run(slot, race.rivals, lags.map(lag => Int(lag))))
+      shown = club.set_up(race)
+      ending = simulate(only: [], () => club.run(shown, race.rivals, lags.map(lag => Int(lag))))
       expect race.endings().has(ending)
     }
   })

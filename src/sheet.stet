@@ -1,5 +1,6 @@
 // A session's sign-up sheet, which says who has a place and who is waiting. A place isn't in any
 // one lane, so regrouping can't take it away.
+import ../share/stamps { SignUpId }
 import ../share/swimming { Limits, Workout }
 import ./fewer_swimmers { some_still_fit }
 import ./lanes { Lane, Swimmer, can_fit, fits, fits_as, is_valid_grouping }
@@ -267,7 +268,7 @@ fn with_amended(swimmers: [Swimmer], amended: Swimmer) -> List<Swimmer> {
 
 // Those in `leaving` who have a place come off first, so that no place that they free is given away
 // under the old limits.
-pub fn Sheet.set_limits(edit self, limits: Limits, leaving: [Text] = []) {
+pub fn Sheet.set_limits(edit self, limits: Limits, leaving: [SignUpId] = []) {
   spec was = old self
   claim succeeds == fits(unnamed(was.confirmed, leaving), limits)
   claim if fails {
@@ -278,7 +279,7 @@ pub fn Sheet.set_limits(edit self, limits: Limits, leaving: [Text] = []) {
 
   // Nobody else's sign-up is changed, dropped, moved down or sent back to wait.
   claim fails or is_permutation(@sign_ups(), as_made(unnamed(was.confirmed, leaving) + was.waiting))
-  claim every other in was.confirmed { leaving.has(other.id) or @has_kept(other) }
+  claim every other in was.confirmed { leaving.has(other.sign_up_id()) or @has_kept(other) }
   claim if was.is_in_order() { @is_in_order() and @keeps_places_of(was) }
 
   staying = @confirmed_apart_from(leaving)
@@ -288,10 +289,10 @@ pub fn Sheet.set_limits(edit self, limits: Limits, leaving: [Text] = []) {
   @settle()
 }
 
-pub fn Sheet.confirmed_apart_from(self, leaving: [Text]) -> List<Swimmer> {
+pub fn Sheet.confirmed_apart_from(self, leaving: [SignUpId]) -> List<Swimmer> {
   claim identical(result, unnamed(@confirmed, leaving))
 
-  @confirmed.filter(swimmer => not leaving.has(swimmer.id))
+  @confirmed.filter(swimmer => not leaving.has(swimmer.sign_up_id()))
 }
 
 // Those who have a place on this sheet, and had none on an earlier one.
@@ -372,7 +373,7 @@ pub spec fn Sheet.follows_leaving(self, was: Sheet, id: Str) -> Bool {
     and @is_served_from(apart_from(was.confirmed, id), apart_from(was.waiting, id))
 }
 
-pub spec fn Sheet.follows_limits(self, was: Sheet, limits: Limits, leaving: [Text]) -> Bool {
+pub spec fn Sheet.follows_limits(self, was: Sheet, limits: Limits, leaving: [SignUpId]) -> Bool {
   @limits == limits and @is_served_from(unnamed(was.confirmed, leaving), was.waiting)
 }
 
@@ -407,8 +408,8 @@ pub spec fn Sheet.lists(self, id: Str) -> Bool {
 
 spec fn apart_from(swimmers: [Swimmer], id: Str) -> [Swimmer] { swimmers.filter(it => it.id != id) }
 
-pub spec fn unnamed(swimmers: [Swimmer], ids: [Text]) -> [Swimmer] {
-  swimmers.filter(it => not ids.has(it.id))
+pub spec fn unnamed(swimmers: [Swimmer], ids: [SignUpId]) -> [Swimmer] {
+  swimmers.filter(it => not ids.has(it.sign_up_id()))
 }
 
 spec fn replacing(swimmers: [Swimmer], entry: Swimmer) -> [Swimmer] {

@@ -1,9 +1,12 @@
+import ../share/stamps { SignUpId }
 import ./lanes { Drawn, DrawnLimits, Fallback, all_groupings }
 
 type Person = Int where 0 <= it <= 6
 type Step = enter(Person, Drawn, Fallback) | leave(Person) | set_limits(DrawnLimits, List<Person>)
 
-fn ids_of(people: [Person]) -> List<Text> { people.map(person => "{person}") }
+fn ids_of(people: [Person]) -> List<SignUpId> {
+  people.map(person => SignUpId { swimmer_id: "{person}", number: 0 })
+}
 
 fn sign_up(person: Int, drawn: Drawn, fallback: Fallback) -> Swimmer {
   Swimmer("{person}", drawn.pace, drawn.swimmer("").workout, drawn.second(fallback))
@@ -25,7 +28,7 @@ test "whatever people do, a sheet keeps its rules" (pool: DrawnLimits, steps: Li
       :set_limits(drawn, named) => {
         leaving = ids_of(named)
         sheet.set_limits(drawn.limits(), leaving: leaving) catch _ { continue }
-        expected.retain((id, _) => not (leaving.has(id) and was.is_confirmed(id)))
+        expected.retain((id, it) => not (leaving.has(it.sign_up_id()) and was.is_confirmed(id)))
       }
     }
 

@@ -102,11 +102,22 @@ fn recent_pace(db: State, member: Member, plan: Plan) -> Pace {
   trial.clocked.pace()
 }
 
-export mutation withdraw(user: User, edit db: State, edit tx: Tx, id: Text) {
+// `shown` is the stamp of the sign-up that they saw. If they're off the sheet, this does nothing.
+export mutation withdraw(user: User, edit db: State, edit tx: Tx, id: Text, shown: Stamp) {
   claim if succeeds { db.has_taken_off(old db, id, user.id) }
+
+  // However late it is, it never reaches a sign-up that they've made or changed since.
+  claim if succeeds and (old db).sessions.row(id)?.sheet.find(user.id) is some(mine) {
+    mine.stamp == shown
+  }
 
   member = access.member(user)
   var session = access.open_session(db, member, id, tx.now)
+  if session.sheet.find(member.id) is some(entry) and entry.stamp != shown { fail out_of_date() }
   session.sheet.leave(member.id)
   notices.save_and_tell(edit db, edit tx, id, session)
+}
+
+fn out_of_date() -> calls.CallError {
+  calls.invalid("Your sign-up has changed in the meantime, so nothing was done. Please look again.")
 }

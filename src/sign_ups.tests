@@ -1,10 +1,11 @@
 import calls { Edit, ExportCall }
 import tasks
 import server/scenarios { TestClient, anonymous, kill, start, wait }
+import ../share/stamps { SignUpId }
 import ./account { joined, signed_in }
-import ./board { Entry }
+import ./board { Board, Entry }
 import ./main { play }
-import ./people { invited }
+import ./people { id_of, invited }
 import ./planning { Details, day, posted, tuesday }
 import ./session { Offer }
 import ./sign_ups
@@ -17,6 +18,24 @@ pub fn entering(
   second: Workout? = none,
 ) -> ExportCall<()> {
   Server.sign_ups.enter(Seen.of(viewer.send(Server.board.show(id)).slot), workout, second: second)
+}
+
+// Someone who isn't on the sheet names a sign-up that they never had.
+pub fn withdrawing(swimmer: TestClient, id: Str) -> ExportCall<()> {
+  Server.sign_ups.withdraw(id, swimmer.send(Server.board.show(id)).my_entry?.stamp else Stamp {})
+}
+
+pub fn stamp_on(shown: Board, swimmer_id: Str) -> Stamp? {
+  everyone = shown.lanes.flatten() + shown.waiting.map(waiter => waiter.entry)
+  everyone.first_where(entry => entry.id == swimmer_id)?.stamp
+}
+
+pub fn sign_up_on(shown: Board, swimmer_id: Str) -> SignUpId {
+  SignUpId { swimmer_id, number: stamp_on(shown, swimmer_id)?.number else 0 }
+}
+
+pub fn sign_up_of(coach: TestClient, id: Str, name: Str) -> SignUpId {
+  sign_up_on(coach.send(Server.board.show(id)), id_of(coach, name))
 }
 
 // Adds a swimmer to the club, and signs them up.
@@ -72,10 +91,10 @@ test "someone who signs up just as a place is freed doesn't get it before one wh
   play(() => {
     id = posted(signed_in("admin"), tuesday(lanes: 1, per_lane: 1))
     (ann, _, cy) = (signed_up(id, "ann", 100), signed_up(id, "bo", 130), swimmer_at("cy", 100))
-    call = entering(cy, id)
+    (leaving, call) = (withdrawing(ann, id), entering(cy, id))
     _ = simulate(only: [], () => tasks.map_index(2, i => {
       wait(1ms * lags[i])
-      if i == 0 { ann.post_call(Server.sign_ups.withdraw(id)) } else { cy.post_call(call) }
+      if i == 0 { ann.post_call(leaving) } else { cy.post_call(call) }
     }))
 
     expect sheet_text(ann, id) == "bo; cy"
@@ -88,9 +107,10 @@ test "a withdrawal and the place that it frees are saved together, even through 
   play(() => {
     id = posted(signed_in("admin"), tuesday(lanes: 1, per_lane: 1))
     (ann, bo) = (signed_up(id, "ann", 100), signed_up(id, "bo", 130))
-    _ = simulate(() => ann.post_call(Server.sign_ups.withdraw(id)))
+    leaving = withdrawing(ann, id)
+    _ = simulate(() => ann.post_call(leaving))
     expect sheet_text(bo, id) is "ann; bo" | "bo; "
-    ann.send(Server.sign_ups.withdraw(id))
+    ann.send(withdrawing(ann, id))
     expect sheet_text(bo, id) == "bo; "
   })
 }
@@ -103,7 +123,7 @@ test "a turn lasts through a restart and a second sign-up, but not a withdrawal"
     start([])
     bo.send(entering(bo, id))
     expect sheet_text(bo, id) == "ann; bo cy"
-    bo.send(Server.sign_ups.withdraw(id))
+    bo.send(withdrawing(bo, id))
     bo.send(entering(bo, id))
     expect sheet_text(bo, id) == "ann; cy bo"
   })
@@ -149,7 +169,7 @@ test "a sign-up stands when its trial is deleted, or its session is put off past
     _ = coach.send(Server.planning.update(id, Edit.of(tuesday(lanes: 1), put_off)))
     expect ann.send(Server.board.show(id)).trial is none
     expect ann.send(entering(ann, id, workout: :speed)) fails e and e.message.contains("90 days")
-    ann.send(Server.sign_ups.withdraw(id))
+    ann.send(withdrawing(ann, id))
     expect bo.send(Server.board.show(id)).lanes.flatten().map(it => Int(it.pace)) == [130]
   })
 }
@@ -160,7 +180,7 @@ test "a sheet closes when its session starts" with scenarios {
     (ann, bo) = (signed_up(id, "ann", 100), swimmer_at("bo", 100))
     wait(34h)
     expect bo.send(entering(bo, id)) fails e and e.message.contains("has started")
-    expect ann.send(Server.sign_ups.withdraw(id)) fails e and e.message.contains("has started")
+    expect ann.send(withdrawing(ann, id)) fails e and e.message.contains("has started")
   })
 }
 
@@ -201,7 +221,10 @@ fn starred(entry: Entry) -> Text {
   if entry.other is some(:first(_)) { "{entry.name}*" } else { entry.name }
 }
 
-pub fn withdraws(name: Str, id: Str) { signed_in(name).send(Server.sign_ups.withdraw(id)) }
+pub fn withdraws(name: Str, id: Str) {
+  swimmer = signed_in(name)
+  swimmer.send(withdrawing(swimmer, id))
+}
 
 test "someone who is waiting has one turn for both their choices" with scenarios {
   play(() => {

@@ -1,6 +1,6 @@
 // These tests break each rule in `State.rules` on purpose. The mutations never do, so nothing else
 // would notice if a rule were weakened or removed.
-import ../share/stamps { Stamp }
+import ../share/stamps { SignUpId, Stamp }
 import ../share/swimming { Limits, Pace, Workout }
 import ./lanes { at }
 import ./planning { day, tuesday }
@@ -116,25 +116,27 @@ test "only you or a coach can take you off a sheet, one at a time" {
   expect rule.contains("take you off")
 }
 
+fn named(paces: [Pace]) -> List<SignUpId> { paces.map(pace => at(pace).sign_up_id()) }
+
 test "several leave at once only as a coach tightens a limit, and only those who had a place" {
   limits = sample().sheet.limits
   narrower = Limits { ..limits, lanes: 1 }
   expect broken_by("cy", role: coach, session => {
-    session.sheet.set_limits(narrower, leaving: ["120", "122"])
+    session.sheet.set_limits(narrower, leaving: named([120, 122]))
   }) == ""
 
   expect broken_by("cy", role: coach, session => {
-    session.sheet.set_limits(narrower, leaving: ["120", "122"])
+    session.sheet.set_limits(narrower, leaving: named([120, 122]))
     session.sheet.leave("150")
   }).contains("take you off")
 
   expect broken_by("120", session => {
-    session.sheet.set_limits(narrower, leaving: ["120", "122"])
+    session.sheet.set_limits(narrower, leaving: named([120, 122]))
   }).contains("only a coach")
 
-  others: [(Limits, List<Text>)] = [
-    (limits, ["120", "122"]),
-    (Limits { ..limits, lanes: 3 }, ["120"]),
+  others: [(Limits, List<SignUpId>)] = [
+    (limits, named([120, 122])),
+    (Limits { ..limits, lanes: 3 }, named([120])),
   ]
   for (no_tighter, leaving) in others {
     expect broken_by("cy", role: coach, session => {

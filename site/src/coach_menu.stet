@@ -3,6 +3,7 @@ import calls
 import icons { Icon }
 import widgets/dialog
 import widgets/menus
+import ../../share/stamps { SignUpId }
 import ../../src/board { Board, Entry }
 import ../../src/people { Person }
 import ../../src/planning
@@ -56,11 +57,13 @@ view TakeOffDialog(shown: Board, on.close) {
       </hgroup>
       <label>
         "Swimmer"
-        <select name="swimmer_id" required>
+        <select name="named" required>
           <option value="">"Choose someone"</option>
           if @club is some(club) {
-            for entry in @everyone.sorted_by(it => it.name) {
-              <option value={entry.id}>{describe(entry, shown, club)}</option>
+            // By this key, someone who signs up afresh while the dialog is open has to be chosen
+            // again.
+            for entry in @everyone.sorted_by(it => it.name) key option_for(entry) {
+              <option value={option_for(entry)}>{describe(entry, shown, club)}</option>
             }
           }
         </select>
@@ -71,6 +74,11 @@ view TakeOffDialog(shown: Board, on.close) {
       </footer>
     </form>
   </dialog.Dialog>
+}
+
+fn option_for(entry: Entry) -> Text {
+  named = SignUpId { swimmer_id: entry.id, number: entry.stamp.number }
+  "{named}"
 }
 
 // Two members may share a name, but never an address.

@@ -15,7 +15,7 @@ pub view ComingOff(id: Text, limits: Limits) {
   ]
   live table = data_table.table(
     @confirmed,
-    it => it.id,
+    it => "{it.id}",
     @columns,
     query: @query,
     selectable: true,
@@ -42,7 +42,7 @@ pub view ComingOff(id: Text, limits: Limits) {
           }
         }
       </data_table.Table>
-      for swimmer_id in @leaving { <input type="hidden" name="leaving" value={swimmer_id}/> }
+      for named in @leaving key "{named}" { <input type="hidden" name="leaving" value="{named}"/> }
       <p
         role="status"
         class="alert"

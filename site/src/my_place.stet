@@ -2,6 +2,7 @@
 import calls
 import locale
 import widgets/dialog
+import ../../share/stamps { Stamp }
 import ../../share/swimming { Workout, stopwatch, trial_lasts_days }
 import ../../src/board { Board, Choice, Entry }
 import ../../src/sign_ups
@@ -9,6 +10,24 @@ import ./today
 import ./trials_screen { TrialForm }
 
 pub view MyPlace(shown: Board) {
+  var changed_to: Stamp? = none  // what this tab's last change made of the sign-up
+
+  // A quick second press follows on from the first, though the screen didn't show that yet.
+  fn after_own_change(pressed_on: Stamp) -> Stamp {
+    own = @changed_to else return pressed_on
+    if own.number == pressed_on.number and own.revision > pressed_on.revision {
+      own
+    } else {
+      pressed_on
+    }
+  }
+
+  fn withdraw(pressed_on: Stamp) {
+    if not await confirm_withdrawal() { return }
+    await until Server.sign_ups.enter.pending.is_empty()
+    await Server.sign_ups.withdraw(shown.slot.id, after_own_change(pressed_on))
+  }
+
   <div class="card stack my-place">
     <hgroup role="status">
       match shown.standing {
@@ -25,7 +44,7 @@ pub view MyPlace(shown: Board) {
       }
     </hgroup>
     if shown.trial is some(trial) {
-      <SignUpForm shown={shown} pace={trial.clocked.pace()}/>
+      <SignUpForm shown={shown} pace={trial.clocked.pace()} changed_to={edit @changed_to}/>
     } else if shown.plan.date.plus_days(-trial_lasts_days) is some(opens) and today.date < opens {
       <p>
         "You can choose a workout from {locale.date(opens)}, since your trial has to be from the {trial_lasts_days} days before this session."
@@ -36,7 +55,9 @@ pub view MyPlace(shown: Board) {
       </p>
       <TrialForm/>
     }
-    if shown.standing is not :absent { <WithdrawButton id={shown.slot.id}/> }
+    if shown.my_entry is some(entry) {
+      <button on.click={await withdraw(entry.stamp)}>"Withdraw"</button>
+    }
   </div>
 }
 
@@ -60,7 +81,7 @@ fn Wishes.new(entry: Entry) -> Wishes {
   }
 }
 
-view SignUpForm(shown: Board, pace: Int) {
+view SignUpForm(shown: Board, pace: Int, edit changed_to: Stamp?) {
   live decision = calls.deciding_on(shown.slot)
   live saved = shown.my_entry.map(entry => Wishes(entry))
   var picked: Wishes? = none
@@ -70,7 +91,9 @@ view SignUpForm(shown: Board, pace: Int) {
   live chosen = choice_for(shown, @wanted)
 
   fn save() {
+    pressed_on = shown.my_entry?.stamp
     await Server.sign_ups.enter(@decision.seen, @chosen.first, second: @chosen.second)
+    @changed_to = pressed_on?.revised()
     @picked = none  // so that the form follows what's saved, even from another device
   }
 
@@ -164,20 +187,11 @@ fn button_label(shown: Board, chosen: Choice, pace: Int) -> Text? {
   if entry.pace != pace { "Use my new pace" } else { none }
 }
 
-view WithdrawButton(id: Text) {
-  <button
-    on.click={
-      detail = "If you sign up again, you'll be behind anyone who is waiting."
-      if await dialog.confirm(
-        "Withdraw from this session?",
-        detail: detail,
-        accept: "Yes, withdraw",
-        decline: "Stay",
-      ) {
-        await Server.sign_ups.withdraw(id)
-      }
-    }
-  >
-    "Withdraw"
-  </button>
+fn confirm_withdrawal() -> Bool {
+  await dialog.confirm(
+    "Withdraw from this session?",
+    detail: "If you sign up again, you'll be behind anyone who is waiting.",
+    accept: "Yes, withdraw",
+    decline: "Stay",
+  )
 }
