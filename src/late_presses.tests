@@ -129,6 +129,78 @@ test "a late edit passes over someone who has signed up afresh since she was nam
   })
 }
 
+// Ann has logged 6:24, and presses the session's own button.
+fn use_new_pace_late(ann: TestClient, id: Str) -> BrowserTab {
+  log_pace(ann, 96)
+  phone = without_signal(ann, "/sessions/{id}")
+  phone.click("Use my new pace")
+  phone
+}
+
+test "a late Use my new pace doesn't sign up a swimmer who has left the sheet" {
+  is_taken_off = each(true, false)
+  play(() => {
+    (id, ann, bo) = ann_has_the_lane()
+    phone = use_new_pace_late(ann, id)
+    if is_taken_off { takes_off("ann", id) } else { withdraws("ann", id) }
+    reconnect(phone)
+    bo.send(entering(bo, id))
+    expect sheet_text(ann, id) == "bo; " and says_to_look_again(phone)
+  })
+}
+
+test "a late Use my new pace leaves the choices that have been saved since" {
+  play(() => {
+    (id, ann, _) = ann_has_the_lane()
+    phone = use_new_pace_late(ann, id)
+    ann.send(entering(ann, id, workout: :speed, second: :endurance))
+    reconnect(phone)
+    entry = ann.send(Server.board.show(id)).my_entry else never
+    expect entry.workout is :speed and entry.other == some(:second(:endurance)) and entry.pace == 96
+    expect says_to_look_again(phone) and phone.texts(css(".my-place button")) == ["Withdraw"]
+  })
+}
+
+test "a late Switch doesn't sign up a swimmer who has withdrawn" {
+  play(() => {
+    (id, ann, _) = ann_has_the_lane()
+    phone = without_signal(ann, "/sessions/{id}")
+    phone.click("Speed Lane 1")
+    phone.click("Switch to speed")
+    withdraws("ann", id)
+    reconnect(phone)
+    expect sheet_text(ann, id) == "; " and says_to_look_again(phone)
+  })
+}
+
+test "a late Sign up leaves a swimmer in the workout that she has signed up for since" {
+  play(() => {
+    (id, ann) = (posted(signed_in("admin"), tuesday(lanes: 1)), swimmer_at("ann", 90))
+    phone = without_signal(ann, "/sessions/{id}")
+    phone.click("Sign up")
+    ann.send(entering(ann, id, workout: :speed))
+    reconnect(phone)
+    expect workouts_text(ann, id) == "ann (speed); " and says_to_look_again(phone)
+  })
+}
+
+test "getting a place doesn't make a press out of date" {
+  is_withdrawal = each(true, false)
+  play(() => {
+    id = posted(signed_in("admin"), tuesday(lanes: 1))
+    (_, ann) = (signed_up(id, "bo", 130), signed_up(id, "ann", 90))
+    log_pace(ann, 96)
+    phone = without_signal(ann, "/sessions/{id}")
+    if is_withdrawal { press_withdraw(phone) } else { phone.click("Use my new pace") }
+    withdraws("bo", id)
+    expect sheet_text(ann, id) == "ann; "
+    reconnect(phone)
+    expect phone.texts(css(".swimmer")).join("")
+      == if is_withdrawal { "" } else { "ann 1:36 · you" }
+    expect phone.is_visible("You're in lane 1") != is_withdrawal and not says_to_look_again(phone)
+  })
+}
+
 // ## Whatever happens in between
 
 // What Ann has when the press is made.
