@@ -331,6 +331,53 @@ test "an edit takes off just the sign-up that was named, even if it has changed"
   })
 }
 
+test "a change reaches just the sign-up that was shown, as it was shown" (
+  start: Start,
+  is_switch: Bool,
+  steps: Steps,
+) {
+  play(() => {
+    var story = Story(start)
+    phone = without_signal(story.ann, "/sessions/{story.id}")
+    if is_switch { phone.click(css("input[value=technique]")) }
+    phone.click(css(".my-place button.primary"))
+    is_reached = story.is_reached(phone, steps)
+    is_as_shown = not story.has_ended and not story.has_changed
+    expect is_reached == is_as_shown and says_to_look_again(phone) != is_as_shown
+    expect not is_as_shown or story.board().my_entry?.pace == story.latest_pace
+  })
+}
+
+test "a Sign up signs up a swimmer just if it finds her off the sheet" (
+  start: Start,
+  steps: Steps,
+) {
+  play(() => {
+    var story = Story(start)
+    story.apply(:withdraw)
+    phone = without_signal(story.ann, "/sessions/{story.id}")
+    phone.click(css(".my-place button.primary"))
+    is_reached = story.is_reached(phone, steps)
+    expect is_reached != story.is_on_sheet and says_to_look_again(phone) == story.is_on_sheet
+    expect story.board().my_entry is not none
+  })
+}
+
+test "a new pace for all reaches just the sign-up that was listed, even if it has changed" (
+  start: Start,
+  steps: Steps,
+) {
+  play(() => {
+    var story = Story(start)
+    phone = without_signal(story.ann, "/pace")
+    phone.click("Use my new pace for all")
+
+    // After one more trial, any sign-up that she has is at another pace.
+    is_reached = story.is_reached(phone, steps + [:log_trial])
+    expect is_reached != story.has_ended
+  })
+}
+
 // ## One tab
 
 test "a swimmer who takes up a new pace and then withdraws ends off the sheet, however slowly" {
@@ -404,5 +451,18 @@ test "a coach has to choose someone again who signs up afresh before the press" 
     ann.send(entering(ann, id))
     reconnect(tab)
     expect tab.value("Swimmer") == "" and editor.screen().contains("0 chosen.")
+  })
+}
+
+test "a swimmer can't ask to change a sign-up that she's withdrawing" {
+  play(() => {
+    (id, ann, _) = ann_has_the_lane()
+    log_pace(ann, 96)
+    tab = without_signal(ann, "/sessions/{id}")
+    press_withdraw(tab)
+    expect tab.is_disabled("Use my new pace")
+    reconnect(tab)
+    tab.click("Sign up")
+    expect tab.texts(css(".swimmer")) == ["ann 1:36 · you"]
   })
 }
