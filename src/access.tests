@@ -108,7 +108,7 @@ test "someone who hasn't been let in can't tell that there's a session" with sce
     try_writes([mal, anonymous()], id)
     slot = Slot { id, starts: time.parse("2027-03-02T19:00:00Z") else never, pool: "Harbor Baths" }
     for outsider in [mal, anonymous()] {
-      _ = outsider.post_call(Server.sign_ups.enter(Seen.of(slot), :endurance))
+      _ = outsider.post_call(Server.sign_ups.enter(Seen.of(slot), none, :endurance))
     }
 
     _ = invited("cy")  // so that an outsider has set a password

@@ -318,7 +318,7 @@ fn Club.board(self) -> Board { @client(:admin).send(Server.board.show(@id)) }
 fn Club.apply(self, step: Step) {
   coach = @client(:admin)
   match step {
-    :enter(who) => @client(who).send(entering(coach, @id))
+    :enter(who) => @client(who).send(entering(@client(who), @id))
     :withdraw(who) => @client(who).send(withdrawing(@client(who), @id))
     :take_off(who) => coach.send(Server.planning.take_off(@id, sign_up_of(coach, @id, who.name)))
     :disable(who) => coach.send(Server.people.set_disabled(id_of(coach, who.name), true))

@@ -20,7 +20,8 @@ with scenarios
 type Who = ann | bo | cy | di | ed
 
 type Step =
-  | enter(Who, Workout, Workout?)
+  | enter(Who, Workout, Workout?)    // which is a change if the screen showed a sign-up
+  | sign_up(Who, Workout, Workout?)  // on a screen that showed none
   | withdraw(Who)
   | take_off(Who)
   | log(Who, Int)
@@ -81,7 +82,10 @@ fn Model.apply(edit self, step: Step) -> Bool { @apply_late(step, copy self) }
 fn Model.apply_late(edit self, step: Step, shown: Model) -> Bool {
   var next = copy self
   match step {
-    :enter(who, first, second) => {
+    :enter(who, _, _) if @lists(who) != shown.lists(who) or @has_saved_since(shown, who) =>
+      return false
+    :sign_up(who, _, _) if @lists(who) => return false
+    :enter(who, first, second) | :sign_up(who, first, second) => {
       entry = SignUp { id: who.name, pace: @paces[Int(who)], first, second, workout: first }
       if @confirmed.any(it => it.id == who.name) {
         given = entry.options().first_where(it => @would_fit(@with_change(it))) else return false
@@ -178,8 +182,10 @@ fn Club.post(self, limits: Limits) -> Text {
 fn Club.apply(self, shown: Board, step: Step) -> Bool {
   id = shown.slot.id
   match step {
-    :enter(who, first, second) => {
-      @members[Int(who)].0.send(Server.sign_ups.enter(Seen.of(shown.slot), first, second: second))
+    :enter(who, first, second) | :sign_up(who, first, second) => {
+      (member, member_id) = @members[Int(who)]
+      stamp = if step is :enter(_, _, _) { stamp_on(shown, member_id) } else { none }
+      member.send(Server.sign_ups.enter(Seen.of(shown.slot), stamp, first, second: second))
     }
     :withdraw(who) => {
       (member, member_id) = @members[Int(who)]
@@ -308,7 +314,7 @@ data Race { limits: Limits, before: List<Step>, rivals: List<Step> }
 
 const one_by_two = Limits { lanes: 1, per_lane: 2, gap: 10 }
 
-fn joining(who: Who) -> Step { :enter(who, :endurance, none) }
+fn joining(who: Who) -> Step { :sign_up(who, :endurance, none) }
 
 fn races() -> List<Race> {
   [
@@ -362,7 +368,7 @@ fn races() -> List<Race> {
       limits: Limits { ..one_by_two, per_lane: 3 },
       before: [:log(:ann, 100), joining(:ann), joining(:cy), :log(:ann, 90)],
       rivals: [
-        :use_new_pace(:ann), joining(:di), :withdraw(:ann), :enter(:ann, :speed, :endurance),
+        :use_new_pace(:ann), joining(:di), :withdraw(:ann), :sign_up(:ann, :speed, :endurance),
       ],
     },
   ]

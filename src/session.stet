@@ -1,5 +1,6 @@
 // A training session, as the coach plans it and as it's saved.
 import time
+import ../share/stamps { Stamp }
 import ../share/swimming { Workout }
 import ./sheet { Sheet }
 
@@ -42,6 +43,11 @@ pub data Session {
   sheet: Sheet,
   is_canceled: Bool = false,
   last_number: Int = 0,  // the number in the newest sign-up's stamp, even if that has ended
+}
+
+pub fn Session.new_stamp(edit self) -> Stamp {
+  @last_number += 1
+  Stamp { number: @last_number }
 }
 
 pub type Stage = open | started | canceled

@@ -17,13 +17,14 @@ pub fn Slot.new(id: Str, session: Session) -> Slot {
   Slot { id, starts: session.starts, pool: session.plan.pool }
 }
 
-// Signs the user up at their latest pace. If they're on the sheet already, this changes their
-// entry, and they keep their place or their turn.
+// Signs the user up at their latest pace. If they were shown a sign-up, `shown` is its stamp, and
+// this changes it. They then keep their place or their turn.
 export mutation enter(
   user: User,
   edit db: State,
   edit tx: Tx,
   seen: Seen<Slot>,
+  shown: Stamp?,
   workout: Workout,
   second: Workout? = none,
 ) {
@@ -42,16 +43,22 @@ export mutation enter(
             pace: trial.clocked.pace(),
             workout,
             other: if second is some(other) { some(:second(other)) } else { none },
-            stamp: was.sheet.find(user.id)?.stamp.revised() else Stamp { number: now.last_number },
+            stamp: shown?.revised() else Stamp { number: now.last_number },
           })
       }
   }
 
-  // A new sign-up takes a number that none has had.
+  // However late it is, a change signs nobody up, and reaches only the sign-up that was shown, as
+  // it was shown. A new sign-up replaces none, and takes a number that none has had.
   claim if succeeds {
     (old db).sessions.row(seen.value.id) is some(was)
       and db.sessions.row(seen.value.id) is some(now)
-      and (was.sheet.lists(user.id) or now.last_number > was.last_number)
+      and match shown {
+        some(stamp) => any mine in was.sheet.entries() {
+          mine.id == user.id and mine.stamp == stamp
+        }
+        none => not was.sheet.lists(user.id) and now.last_number > was.last_number
+      }
   }
 
   // They're only ever down for a workout that they chose.
@@ -65,6 +72,7 @@ export mutation enter(
 
   (member, id) = (access.member(user), seen.value.id)
   var session = access.open_session(db, member, id, tx.now)
+  if session.sheet.find(member.id)?.stamp != shown { fail out_of_date() }
   seen.check_unchanged(
     Slot(id, session),
     message: "The coach has moved this session. Check its time and pool, and try again.",
@@ -78,18 +86,12 @@ export mutation enter(
   }
 
   swimmer = Swimmer(member.id, recent_pace(db, member, session.plan), workout, second)
-  stamp = next_stamp(edit session, member.id)
+  stamp = shown?.revised() else session.new_stamp()
   session.sheet.enter(Swimmer { ..swimmer, stamp }) catch _ {
     fail calls.invalid("No lane has room for that change, so you've kept the place that you had.")
   }
 
   notices.save_and_tell(edit db, edit tx, id, session)
-}
-
-fn next_stamp(edit session: Session, swimmer_id: Str) -> Stamp {
-  if session.sheet.find(swimmer_id) is some(entry) { return entry.stamp.revised() }
-  session.last_number += 1
-  Stamp { number: session.last_number }
 }
 
 fn recent_pace(db: State, member: Member, plan: Plan) -> Pace {

@@ -17,7 +17,8 @@ pub fn entering(
   workout: Workout = :endurance,
   second: Workout? = none,
 ) -> ExportCall<()> {
-  Server.sign_ups.enter(Seen.of(viewer.send(Server.board.show(id)).slot), workout, second: second)
+  shown = viewer.send(Server.board.show(id))
+  Server.sign_ups.enter(Seen.of(shown.slot), shown.my_entry?.stamp, workout, second: second)
 }
 
 // Someone who isn't on the sheet names a sign-up that they never had.
@@ -71,7 +72,7 @@ test "of four who sign up together for the last place, one gets it and nobody lo
     rivals = [("bo", 90), ("cy", 91), ("di", 110), ("ed", 100)].map(
       ((name, pace)) => swimmer_at(name, pace)
     )
-    call = entering(ann, id)
+    call = entering(rivals[0], id)
     replies = simulate(only: [], () => tasks.map_index(rivals.size, i => {
       wait(1ms * lags[i])
       rivals[i].post_call(call)

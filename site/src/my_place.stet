@@ -12,20 +12,10 @@ import ./trials_screen { TrialForm }
 pub view MyPlace(shown: Board) {
   var changed_to: Stamp? = none  // what this tab's last change made of the sign-up
 
-  // A quick second press follows on from the first, though the screen didn't show that yet.
-  fn after_own_change(pressed_on: Stamp) -> Stamp {
-    own = @changed_to else return pressed_on
-    if own.number == pressed_on.number and own.revision > pressed_on.revision {
-      own
-    } else {
-      pressed_on
-    }
-  }
-
   fn withdraw(pressed_on: Stamp) {
     if not await confirm_withdrawal() { return }
     await until Server.sign_ups.enter.pending.is_empty()
-    await Server.sign_ups.withdraw(shown.slot.id, after_own_change(pressed_on))
+    await Server.sign_ups.withdraw(shown.slot.id, following(pressed_on, @changed_to))
   }
 
   <div class="card stack my-place">
@@ -61,6 +51,12 @@ pub view MyPlace(shown: Board) {
   </div>
 }
 
+// A quick second press follows on from the tab's own change, though the screen didn't show it yet.
+fn following(pressed_on: Stamp, changed_to: Stamp?) -> Stamp {
+  own = changed_to else return pressed_on
+  if own.number == pressed_on.number and own.revision > pressed_on.revision { own } else { pressed_on }
+}
+
 fn describe_workout(entry: Entry) -> Text {
   workout = entry.workout.name
   match entry.other {
@@ -89,11 +85,12 @@ view SignUpForm(shown: Board, pace: Int, edit changed_to: Stamp?) {
     else @saved
     else Wishes { first: shown.choices[0].first, second: none }
   live chosen = choice_for(shown, @wanted)
+  live is_withdrawing = not Server.sign_ups.withdraw.pending.is_empty()
 
   fn save() {
-    pressed_on = shown.my_entry?.stamp
-    await Server.sign_ups.enter(@decision.seen, @chosen.first, second: @chosen.second)
-    @changed_to = pressed_on?.revised()
+    stamp = shown.my_entry.map(entry => following(entry.stamp, @changed_to))
+    await Server.sign_ups.enter(@decision.seen, stamp, @chosen.first, second: @chosen.second)
+    @changed_to = stamp?.revised()
     @picked = none  // so that the form follows what's saved, even from another device
   }
 
@@ -136,7 +133,7 @@ view SignUpForm(shown: Board, pace: Int, edit changed_to: Stamp?) {
     }
     if button_label(shown, @chosen, pace) is some(label) {
       <p class="outlook" role="status">{outlook(@chosen)}</p>
-      <button class="primary" disabled={@chosen.outcome is none}>{label}</button>
+      <button class="primary" disabled={@chosen.outcome is none or @is_withdrawing}>{label}</button>
     }
   </form>
 }
