@@ -3,6 +3,7 @@ import time
 import server/access_test { Customer }
 import server/scenarios { TestClient, anonymous }
 import server/two_worlds
+import ../share/stamps { SignUpId, Stamp }
 import ../share/swimming { Trial, TrialTime, Workout }
 import ./account { joined, signed_in }
 import ./main { play }
@@ -12,6 +13,8 @@ import ./session { Offer }
 import ./sign_ups { Slot, entering, sign_up_of }
 import ./trials { log_pace, swimmer_at }
 import ./new_pace
+import ./less_room
+import ./board
 
 // This fails if a user can see or change what's another's, or use what's only for coaches. It finds
 // each export by itself, and the list has what the club is meant to share.
@@ -88,7 +91,7 @@ test "a coach can't tell what trials came before a swimmer's latest" with scenar
       () => ann.post_call(Server.trials.log(slow_trial("2027-01-15"))),
     )
 
-    try_writes([coach], id)
+    try_writes([coach], id, named_id: id_of(coach, "ann"))
     coach.send(Server.people.invite("cy", "cy@example.com", :swimmer))
     coach.send(Server.people.withdraw(id_of(coach, "cy")))
   })
@@ -121,7 +124,7 @@ fn slow_trial(swum_on: Str) -> Trial {
 
 // `two_worlds` can't make up these arguments. They repeat the secret's own, since a refusal of a
 // duplicate would give it away.
-fn try_writes(outsiders: [TestClient], session_id: Str) {
+fn try_writes(outsiders: [TestClient], session_id: Str, named_id: Str = "nobody") {
   for outsider in outsiders {
     _ = outsider.post_call(Server.planning.post("Europe/London", tuesday(), 1))
     _ = outsider.post_call(
@@ -131,9 +134,22 @@ fn try_writes(outsiders: [TestClient], session_id: Str) {
       _ = outsider.post_call(Server.trials.log(slow_trial(swum_on)))
     }
 
-    _ = outsider.post_call(Server.new_pace.use_for_all([session_id]))
+    stamp = own_stamp(outsider, session_id) else Stamp {}
+    listed = Map.of([session_id], id => (Text(id), stamp.number))
+    _ = outsider.post_call(Server.new_pace.use_for_all(listed))
     _ = outsider.post_call(Server.new_pace.placings([session_id]))
+    named = SignUpId { swimmer_id: named_id, number: 1 }
+    _ = outsider.post_call(Server.less_room.rest_fit(session_id, tuesday().limits, [named]))
+    _ = outsider.post_call(Server.planning.take_off(session_id, named))
+    _ = outsider.post_call(
+      Server.sign_ups.withdraw(session_id, own_stamp(outsider, session_id) else stamp)
+    )
   }
+}
+
+fn own_stamp(outsider: TestClient, session_id: Str) -> Stamp? {
+  shown = outsider.send(Server.board.show(session_id)) catch _ { return none }
+  shown.my_entry?.stamp
 }
 
 // List what a lower role may use after `except`, so that a route that's added later is refused too.

@@ -11,8 +11,8 @@ import ./session { Session }
 import ./sheet { Sheet }
 import ./state { State, keeps_sheets_in_order }
 
-// `id` is the session's, and `pace` is the one that they signed up with.
-pub data SignUp { key id: Text, title: Text, date: time.Date, pace: Pace }
+// `id` is the session's, `number` is their stamp's, and `pace` is the one that they signed up with.
+pub data SignUp { key id: Text, number: Int, title: Text, date: time.Date, pace: Pace }
 
 // The user's sign-ups that aren't at their latest pace, the soonest first.
 export query at_another_pace(user: User, now: Now, db: State) -> List<SignUp> {
@@ -21,7 +21,7 @@ export query at_another_pace(user: User, now: Now, db: State) -> List<SignUp> {
       db.sessions.row(shown.id) is some(saved)
         and saved.stage(now) is :open
         and (any entry in saved.sheet.entries() {
-          entry.id == user.id and entry.pace == shown.pace
+          entry.id == user.id and entry.stamp.number == shown.number and entry.pace == shown.pace
         })
         and any trial: Trial {
           access.is_latest_trial(db, user.id, trial) and trial.clocked.pace() != shown.pace
@@ -34,16 +34,28 @@ export query at_another_pace(user: User, now: Now, db: State) -> List<SignUp> {
   db.upcoming_ids(now).filter_map(id => {
     (session, entry) = try open_sign_up(db, member, id, now)
     if entry.pace == latest.clocked.pace() { return none }
-    SignUp { id, title: session.plan.title, date: session.plan.date, pace: entry.pace }
+    SignUp {
+      id,
+      number: entry.stamp.number,
+      title: session.plan.title,
+      date: session.plan.date,
+      pace: entry.pace,
+    }
   })
 }
 
 // The sessions in which a press put the user at `pace`, and those where no lane had room for that.
 pub data Report { pace: Pace, updated: List<Text> = [], without_room: List<Text> = [] }
 
-// `listed` has the sessions that the user saw, so that a late press can't reach one that they've
-// signed up for since. A sign-up that can't be updated is left as it is, and doesn't stop the rest.
-export mutation use_for_all(user: User, edit db: State, edit tx: Tx, listed: List<Text>) -> Report {
+// `listed` has the number of each sign-up that the user saw, by session, so that a late press can't
+// reach one that they've made since. One that can't be updated is left as it is, and doesn't stop
+// the rest.
+export mutation use_for_all(
+  user: User,
+  edit db: State,
+  edit tx: Tx,
+  listed: Map<Text, Int>,
+) -> Report {
   // It uses the user's latest trial, changes just the sessions that it reports, and passes over
   // none that could be updated.
   claim if succeeds {
@@ -51,14 +63,15 @@ export mutation use_for_all(user: User, edit db: State, edit tx: Tx, listed: Lis
       access.is_latest_trial(old db, user.id, trial)
         and trial.clocked.pace() == result.pace
         and updates_only(old db, db, result.updated, user.id, trial)
-        and every id in listed {
-          result.updated.has(id) or not could_update(old db, id, user.id, trial, tx.now)
+        and every id, number in listed {
+          result.updated.has(id) or not could_update(old db, id, number, user.id, trial, tx.now)
         }
     }
   }
 
+  // However late it is, it reaches only the sign-ups that were listed.
   claim if succeeds {
-    every id in result.updated { listed.has(id) }
+    every id in result.updated { is_listed(old db, id, user.id, listed) }
   }
 
   member = access.member(user)
@@ -66,18 +79,21 @@ export mutation use_for_all(user: User, edit db: State, edit tx: Tx, listed: Lis
     else fail calls.invalid("You have no trial left, so there's no new pace to use.")
   pace = trial.clocked.pace()
   var report = Report { pace }
-  ids = Set.of(listed)  // so that one which is repeated is only tried once
-  for id in ids {
+  for id, number in listed {
     invariant report.pace == pace and updates_only(old db, db, report.updated, member.id, trial)
-    invariant every done in report.updated { listed.has(done) }
+    invariant every done in report.updated {
+      not _rest.has(done) and is_listed(old db, done, member.id, listed)
+    }
+
     invariant keeps_sheets_in_order(old db, db, member.id)
-    invariant every done in listed {
+    invariant every done, its_number in listed {
       _rest.has(done)
         or report.updated.has(done)
-        or not could_update(old db, done, member.id, trial, tx.now)
+        or not could_update(old db, done, its_number, member.id, trial, tx.now)
     }
 
     (saved, entry) = open_sign_up(db, member, id, tx.now) else continue
+    if entry.stamp.number != number { continue }
     if entry.pace == pace or not trial.is_recent_on(saved.plan.date) { continue }
     prove not report.updated.has(id)
     var session = saved
@@ -128,12 +144,26 @@ spec fn updates_only(
   }
 }
 
-spec fn could_update(db: State, id: Str, swimmer_id: Str, trial: Trial, now: Moment) -> Bool {
+spec fn is_listed(db: State, id: Str, swimmer_id: Str, listed: Map<Text, Int>) -> Bool {
+  db.sessions.row(id) is some(saved)
+    and saved.sheet.find(swimmer_id) is some(mine)
+    and listed.get(id) == some(mine.stamp.number)
+}
+
+spec fn could_update(
+  db: State,
+  id: Str,
+  number: Int,
+  swimmer_id: Str,
+  trial: Trial,
+  now: Moment,
+) -> Bool {
   pace = trial.clocked.pace()
   db.sessions.row(id) is some(saved)
     and saved.stage(now) is :open
     and time.days_between(trial.swum_on, saved.plan.date) <= 90
     and saved.sheet.find(swimmer_id) is some(mine)
+    and mine.stamp.number == number
     and mine.pace != pace
     and saved.sheet.can_take(mine.at_pace(pace))
 }

@@ -63,6 +63,9 @@ fn pace_in(swimmer: TestClient, id: Str) -> Int? {
   swimmer.send(Server.board.show(id)).my_entry.map(entry => Int(entry.pace))
 }
 
+// Ann is the first to sign up for each of these, so her sign-up is number 1.
+fn first_sign_ups(ids: [Text]) -> Map<Text, Int> { Map.of(ids, id => (id, 1)) }
+
 // ## The list
 
 test "a new trial lists the swimmer's own sign-ups, soonest first, and changes none of them" {
@@ -320,7 +323,8 @@ test "a press passes over a session that has closed since it was listed" {
   play(() => {
     (ann, tonight, monday) = ann_tonight_and_monday()
     close_tonight(tonight, is_canceled)
-    report = ann.send(Server.new_pace.use_for_all([tonight, monday, monday, "no such session"]))
+    report =
+      ann.send(Server.new_pace.use_for_all(first_sign_ups([tonight, monday, "no such session"])))
     expect report == Report { pace: 96, updated: [monday] } and pace_in(ann, tonight) == 90
   })
 }
@@ -330,7 +334,8 @@ test "a press is refused if the last trial has gone" {
     id = posted_on(:monday)
     ann = ann_in([id])
     ann.send(Server.trials.delete(ann.send(Server.trials.mine())[0].id))
-    expect ann.send(Server.new_pace.use_for_all([id])) fails e and e.message.contains("no trial")
+    expect ann.send(Server.new_pace.use_for_all(first_sign_ups([id]))) fails e
+      and e.message.contains("no trial")
     expect pace_in(ann, id) == 90
   })
 }
@@ -349,7 +354,8 @@ test "a press that arrives just after a withdrawal doesn't sign the swimmer up a
     expect pace_in(ann, wednesday) == 90
     expect becomes_true(15s, () => told(tab) == ["Wednesday swim: Lane 1, doing endurance"])
 
-    expect ann.send(Server.new_pace.use_for_all([monday, wednesday])) == Report { pace: 96 }
+    expect ann.send(Server.new_pace.use_for_all(first_sign_ups([monday, wednesday])))
+      == Report { pace: 96 }
     expect pace_in(ann, monday) is none and pace_in(ann, wednesday) == 96
   })
 }
@@ -366,6 +372,22 @@ test "a late press uses the pace and choices that it finds, and leaves a later s
     log_pace(ann, 99)
     expect becomes_true(15s, () => told(tab) == ["Monday swim: Lane 1, doing speed"])
     expect pace_in(ann, monday) == 99 and listed(tab) == ["Friday swim at 1:36"]
+  })
+}
+
+test "a late press leaves alone a sign-up that's been made afresh, which stays listed" {
+  play(() => {
+    id = posted_on(:monday)
+    ann = ann_in([id])
+    log_pace(ann, 96)
+    tab = ann.open_tab("/pace")
+    tab.set_network(:late_request(2s))
+    tab.click("Use my new pace for all")
+    withdraws("ann", id)
+    ann.send(entering(ann, id))
+    log_pace(ann, 99)
+    expect becomes_true(15s, () => tab.is_visible("No session was updated."))
+    expect listed(tab) == ["Monday swim at 1:36"]
   })
 }
 
@@ -387,7 +409,7 @@ test "a press updates all of its sessions or none, even through a crash" {
     ids = [posted_on(:monday), posted_on(:wednesday)]
     ann = ann_in(ids)
     log_pace(ann, 96)
-    reply = simulate(() => ann.post_call(Server.new_pace.use_for_all(ids)))
+    reply = simulate(() => ann.post_call(Server.new_pace.use_for_all(first_sign_ups(ids))))
     paces = ids.map(id => pace_in(ann, id) else 0)
     expect paces == [96, 96] or (paces == [90, 90] and reply.end != :status(200))
   })

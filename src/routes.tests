@@ -108,7 +108,7 @@ fn Model.apply_late(edit self, step: Step, shown: Model) -> Bool {
     :log(who, pace) => next.paces[Int(who)] = pace
     :use_new_pace(who) => {
       mine = (@confirmed + @waiting).first_where(it => it.id == who.name) else return false
-      if mine.pace == @paces[Int(who)] { return false }
+      if mine.pace == @paces[Int(who)] or @has_joined_since(shown, who) { return false }
       return @apply(:enter(who, mine.first, mine.second))
     }
     :set_limits(limits, named) => {
@@ -195,7 +195,9 @@ fn Club.apply(self, shown: Board, step: Step) -> Bool {
       @coach.send(Server.planning.take_off(id, sign_up_on(shown, @members[Int(who)].1)))
     :log(who, pace) => log_pace(@members[Int(who)].0, pace)
     :use_new_pace(who) => {
-      return @members[Int(who)].0.send(Server.new_pace.use_for_all([id])).updated.has(id)
+      (member, member_id) = @members[Int(who)]
+      listed = Map.of([id], it => (it, sign_up_on(shown, member_id).number))
+      return member.send(Server.new_pace.use_for_all(listed)).updated.has(id)
     }
     :set_limits(limits, named) => {
       was = @coach.send(Server.planning.details_of(id))

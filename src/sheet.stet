@@ -223,6 +223,7 @@ pub fn Sheet.leave(edit self, id: Str) {
   @confirmed.retain(swimmer => swimmer.id != id)
   @waiting.retain(swimmer => swimmer.id != id)
   prove identical(@entries(), apart_from(was.entries(), id))
+  prove identical(@sign_ups(), apart_from(was.sign_ups(), id))
   proof leaving_keeps_distinct(was.entries(), id)
   prove if fits(was.confirmed, @limits) { fits(@confirmed, @limits) } by {
     some_still_fit(@confirmed, was.confirmed.filter(it => it.id == id), was.confirmed, @limits)

@@ -12,7 +12,7 @@ pub view AnotherPace(latest: Trial, listed: List<SignUp>) {
   live current = if @report?.pace == @pace { @report } else { none }
 
   fn use_for_all() {
-    @report = await Server.new_pace.use_for_all(listed.map(it => it.id))
+    @report = await Server.new_pace.use_for_all(Map.of(listed, it => (it.id, it.number)))
   }
 
   <div role="status">

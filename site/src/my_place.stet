@@ -54,7 +54,11 @@ pub view MyPlace(shown: Board) {
 // A quick second press follows on from the tab's own change, though the screen didn't show it yet.
 fn following(pressed_on: Stamp, changed_to: Stamp?) -> Stamp {
   own = changed_to else return pressed_on
-  if own.number == pressed_on.number and own.revision > pressed_on.revision { own } else { pressed_on }
+  if own.number == pressed_on.number and own.revision > pressed_on.revision {
+    own
+  } else {
+    pressed_on
+  }
 }
 
 fn describe_workout(entry: Entry) -> Text {
