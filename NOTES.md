@@ -1,7 +1,7 @@
 # Notes
 
 ## Open questions
-- Should "Use my new pace for all" pass over a session in which the new pace would put you in your second choice? Today it doesn't: it's your own change, so it does what that session's button would. Unlike that button, it doesn't show the outcome first. The section says beforehand that this can happen, and afterwards where it has.
+- Should a late "Sign up" go through if the coach has moved the session meanwhile? Today it's refused, like any other sign-up for the old time or pool. "Whatever happened in between" is taken to be about the swimmer's own sign-ups.
 
 ## Rules that must always hold
 
@@ -33,8 +33,11 @@
 17. "Use my new pace for all" only changes sign-ups that you have when you press it, and never your choices of workout.
 18. Each session that you're told was updated has you at your latest pace.
 
+### Late presses
+19. A late withdrawal, take-off or change never reaches a later sign-up than the one shown, or signs anyone up. Signing up afresh makes a different sign-up, even with the same choices.
+
 ### Who may see and do what
-19. Anyone who isn't a coach learns nothing of your trials beyond the pace that you signed up with. Only you see your list of sign-ups at another pace.
+20. Anyone who isn't a coach learns nothing of your trials beyond the pace that you signed up with. Only you see your list of sign-ups at another pace.
 
 | Who | May |
 |-|-|
@@ -51,16 +54,20 @@
 - A sign-up keeps the pace that it was made with, until the swimmer takes up their latest one or changes a choice, which takes it up too. Moving up isn't a change: it keeps that pace, and needs no trial.
 - A sign-up outlives its trial, if that's deleted or the session is put off past its 90 days. On an open sheet, coaches see a swimmer's latest pace beside them if it isn't their sign-up's, or that they have no trial left. Nobody else sees either mark, not even that swimmer.
 - My pace lists your sign-ups that aren't at your latest pace, with a place or waiting, soonest first. It leaves out sessions that have started or been canceled. The list is hidden when it's empty, or you have no trial.
-- "Use my new pace for all" does to each listed sign-up what its session's own button would, at the pace that's your latest when the press arrives. It passes over one where you'd lose your place, or for which your latest trial is too old, and updates the rest. Those passed over stay listed, with the reason.
+- "Use my new pace for all" does to each listed sign-up what its session's own button would, at the pace that's your latest when the press arrives. It passes over one where you'd lose your place, or for which your latest trial is too old, and updates the rest. Those passed over stay listed, with the reason. It also passes over a sign-up that you've made afresh since the list was shown, but not one that you've only changed.
+- "Use my new pace for all" may put you in your second choice, where your first has no room at the new pace. It doesn't show the outcome first. The section says beforehand that this can happen, and afterwards where it has.
 - Afterwards, My pace names each session that was updated, with your lane and workout or your number on the waiting list. That follows later changes until you leave the screen or press again, so a session is only named while it's open and has you at your latest pace.
 - A sign-up has no second choice unless the swimmer picks one. Before saving, they see the lane and workout that they'd get, or that they'd wait.
 - Swimmers move up one at a time: of those who could, the one who got their place earliest. The waiting list is served before the first move and after each one, until nothing changes, all as one step.
 - A confirmed swimmer who changes their choices or pace gets their first choice if every confirmed swimmer still fits, or else their second. If neither fits, it's refused and nothing changes. They keep their place, so there's no vacancy to offer, and those who wait are served after the change.
 - Changing your choices or pace keeps your turn on the waiting list, or for moving up. Withdrawing doesn't.
+- A swimmer's press on a session's screen applies only to her sign-up as it was shown. If that has since ended, or she has made or changed one, nothing changes, nobody is mailed, and she's told to look again. A change counts even if it was changed back, or made by "Use my new pace for all". Getting a place, moving up, changing lane and other people's sign-ups don't count.
+- But a "Withdraw" that finds her off the sheet quietly succeeds, and a "Sign up" that finds her off it signs her up.
+- Quick presses in one tab end as she last asked, so a "Withdraw" follows on from that tab's own change. While a withdrawal is on its way, the form's button is disabled.
 - The waiting list shows both choices, with a reason for each. If it's the same reason, it's given once and names both workouts. In the lanes, a swimmer in their second choice is marked with their first. Your own panel says which workout you have, and whether you may still move up. The lanes are headed by how many are swimming, and not by places taken.
 - A coach is shown what one more lane would do whenever someone is waiting or in their second choice. Someone who would get in and then move up is listed as getting in, with the workout that they'd end in.
-- A coach may take anyone off a sheet, one at a time, and that swimmer is told.
-- When the confirmed swimmers wouldn't fit a coach's new limits, the form lists them with their lane, pace and address, with nobody chosen, and says whether the rest would fit. If they don't when it's saved, nothing changes and nobody is mailed. Those named leave the sheet and are told, even if everyone would fit by then, but one who no longer has a place is passed over, even if they're now waiting. An edit that names anyone and tightens no limit is refused.
+- A coach may take anyone off a sheet, one at a time, and that swimmer is told. That's refused only if she has signed up afresh since she was shown. If she signs up afresh while the coach is still choosing, here or in an edit, she has to be chosen again.
+- When the confirmed swimmers wouldn't fit a coach's new limits, the form lists them with their lane, pace and address, with nobody chosen, and says whether the rest would fit. If they don't when it's saved, nothing changes and nobody is mailed. Those named leave the sheet and are told, even if everyone would fit by then, but one who no longer has a place is passed over, even if they're now waiting, and so is one who has signed up afresh. An edit that names anyone and tightens no limit is refused.
 - Spare lanes are used to spread people out, and are taken back when a newcomer needs one. So a place is safe, but a lane number may change.
 - A session has 1 to 10 lanes of 1 to 12 swimmers, and a gap of 0 to 60 seconds per 100 m. It offers some of four workouts, and one that's anyone's first or second choice can't be removed.
 - A session is posted up to a year ahead, for up to 12 weeks at once. Its time is in the zone of the device that posted it, and it's listed until it ends. Until 90 days before it, no trial would count, so its screen gives the day from which one will.

@@ -6,6 +6,8 @@ A swimmer may name a second choice of workout, and does that until there's room 
 
 A new trial changes no sign-up by itself. My pace lists those that are at another pace, and one button updates them, apart from any where the swimmer would lose their place or the trial is too old.
 
+A press that arrives late, as from a phone with poor signal, never reaches a later sign-up than the one that was on the screen. There's one limit: a late "Sign up" that finds the swimmer off the sheet signs them up, even if they've signed up and withdrawn, or been taken off, in between.
+
     ADMIN_EMAIL=you@example.com ADMIN_PASSWORD=… stet run --watch
 
 Then open http://127.0.0.1:8081 and sign in as that admin, who is also a coach. Others create an account, and a coach lets them in under People. `stet run` prints the mail that it would send, and needs Node 22.15 or later. Any admin can demote or disable another.
@@ -24,8 +26,10 @@ These are proved of the functions that group swimmers and edit a sheet.
 
 These are proved of the server's calls, when they succeed. That a valid call does succeed is only tested. A swimmer's "latest" trial is one of their own with none from a later day. Of two on one day, the one that was logged last counts, but that isn't proved. It's checked whenever a sign-up is saved, and only tested for what's shown.
 - Signing up saves just that change to the sheet, for the user, with a workout that's offered, and any second choice is another that's offered. They're down for one of the two. The pace is from their latest trial, which was swum at most 90 days before the session.
-- A session's own "Use my new pace" counts as signing up, with the choices that were on the screen. So it isn't proved to change only the pace, and a late press can undo a withdrawal or newer choices (see REVIEWS.md).
-- "Use my new pace for all" changes just the sessions that it reports, and only ones that the page sent and that the user is signed up for. Each changes as it would if they'd saved the same choices at the pace of their latest trial, which was swum at most 90 days before it. They keep their choices and any place that they had, though it may now be in their other choice. It updates every session that the page sent, if it's open, at another pace, within those 90 days and has room.
+- Each sign-up has a stamp, which is a number and a count of the swimmer's own changes. A new sign-up replaces none, and takes a higher number than the session's last. A change keeps the number and raises the count.
+- A change or a withdrawal only reaches a sign-up whose stamp is the one that the page sent, and a change signs nobody up. A coach's "Take off" or edit, and "Use my new pace for all", only reach one whose number is the one that was sent. That the page sends what it showed is only tested.
+- A session's own "Use my new pace" is a change, with the choices that were on the screen. That those are the saved ones is only tested.
+- "Use my new pace for all" changes just the sessions that it reports, and only ones in which the user has the sign-up that the page sent. Each changes as it would if they'd saved the same choices at the pace of their latest trial, which was swum at most 90 days before it. They keep their choices and any place that they had, though it may now be in their other choice. It updates every sign-up that the page sent, if it's still there, open, at another pace, within those 90 days and has room.
 - On My pace, a session that's listed as updated has the user at their latest pace, in the workout that's given. One that's listed at another pace is open, and has their sign-up at the pace that's given, which isn't their latest. This is proved of the lists that the server sends. That they leave nothing out, and are in order, is only tested.
 - Withdrawing, or a coach's taking someone off, saves just that change to the sheet.
 - Editing a session does nothing to its sheet but take off the confirmed swimmers who were named, and then apply the limits that are saved. Nobody else loses their place, their turn or their first choice, all who have a place fit those limits, and everyone's choices are still offered. That the limits and names are the ones that were typed and ticked is only tested.
@@ -33,7 +37,7 @@ These are proved of the server's calls, when they succeed. That a valid call doe
 - On an open sheet, a coach is sent a mark for each swimmer who has no trial, or whose latest gives another pace, and for nobody else. The mark has that pace.
 - Disabling someone leaves each session as it was, or with just their withdrawal. That it reaches every open sheet is only tested.
 - Adding a lane adds exactly one, and admits and moves up just the people whom the preview named, in the workouts that it gave, or else it's refused. Straight after a preview it isn't refused as out of date, and gives the very lanes that were shown. Every open session of under 10 lanes has a preview.
-- A session's screen is sent the lanes that the grouping makes of the saved sheet, and the saved waiting list, with each swimmer's own pace, workout and other choice.
+- A session's screen is sent the lanes that the grouping makes of the saved sheet, and the saved waiting list, with each swimmer's own pace, workout, other choice and stamp.
 
 These are proved of every mutation, including any that's added later.
 - Only a coach can post a session, or change its plan or limits.
@@ -48,6 +52,7 @@ The store checks those last four again as it runs. It also refuses any change in
 - someone is signed up by another person, or taken off by anyone but themselves or a coach
 - several people leave one sheet, or someone leaves as its limits change, unless a coach is tightening a limit and all who leave had a place
 - a new or changed entry isn't at the pace of that swimmer's latest, recent trial
+- a new or changed entry has a stamp that the swimmer could have had before in that session
 - someone's first or second choice isn't offered, or the two are the same
 
 The store can't tell whom a coach meant to take off. So a coach's mutation that's added later needs a claim of its own that nobody else is dropped.
@@ -56,6 +61,7 @@ The store can't tell whom a coach meant to take off. So a coach's mutation that'
 - That no other grouping of neighbors has less friction. Friction counts, for each pair in a lane, the gap between their paces plus one. It's compared with every such grouping of up to seven swimmers. Mixing paces can have less: two lanes of three are 90 95 | 95 95 100, at 19, though 90 100 | 95 95 95 would be 14.
 - That valid calls are accepted, and that the outcome shown for each workout, with or without a second choice, is what choosing it gives. src/routes.tests compares the server with a plain model.
 - Races. Seven races of three or four people are run in every order, and about 200 times each with the calls close together. Lost replies and crashes are tested too.
+- Late presses on the page. src/late_presses.tests holds up each kind of press while up to five drawn steps are taken elsewhere, and tries quick presses in one tab.
 - Who may see what. src/access.tests plays scenes with and without a secret: an email address, a swimmer's trials, a sign-up whose trial has gone, the trials before their latest, and a session that a newcomer mustn't see.
 - The mail to swimmers. After every pair of nineteen steps with the relay down, each mail is true when it's sent, and everyone knows whether and where to swim. After every pair of nine steps with second choices, everyone also knows which workout they have. Mails that are already on their way can still arrive out of order.
 - The moment at which a session starts, which comes from its date, time and zone.
