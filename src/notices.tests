@@ -1,5 +1,8 @@
 import calls { Edit, Seen }
-import server/scenarios { Checkpoint, TestClient, checkpoint, last_as_reply, set_peer, wait }
+import server/scenarios {
+  Behavior, Checkpoint, PeerResponse, TestClient, checkpoint, last_as_reply, set_peer,
+  set_peer_behavior, wait,
+}
 import ../share/stamps { SignUpId }
 import ../share/swimming { Workout }
 import ./account { signed_in }
@@ -7,7 +10,7 @@ import ./board { Board }
 import ./main { play }
 import ./more_room
 import ./people { id_of }
-import ./planning { clock, posted, tuesday }
+import ./planning { clock, day, posted, tuesday }
 import ./sign_ups {
   Slot, di_in_second, entering, sheet_text, sign_up_of, signed_up, three_workouts, withdrawing,
   withdraws, workouts_text,
@@ -73,7 +76,7 @@ test "a mail that was held up doesn't offer a place in a session that's been can
     set_peer("smtp", :down)
     ann.send(withdrawing(ann, id))
     wait(1m)
-    coach.send(Server.planning.cancel(Seen.of(coach.send(Server.board.show(id)).slot)))
+    cancels(coach, id)
     set_peer("smtp", :ok)
     wait(5m)
     expect subjects_to("bo", since) == ["Your session is canceled"]
@@ -263,7 +266,7 @@ test "a held-up mail about a first choice is dropped if it's no longer true" wit
         di.send(entering(di, id, workout: :technique))
       }
       :move_down => di.send(entering(di, id, workout: :technique, second: :speed))
-      :cancel => coach.send(Server.planning.cancel(Seen.of(coach.send(Server.board.show(id)).slot)))
+      :cancel => cancels(coach, id)
     }
 
     set_peer("smtp", :ok)
@@ -475,5 +478,75 @@ test "after any two steps, everyone who has a place knows which workout they hav
         expect truth is some(workout) and mail.ends_with("Your workout is {workout.name}.")
       }
     }
+  })
+}
+
+// ## How long a mail is tried
+
+fn cancels(coach: TestClient, id: Str) {
+  coach.send(Server.planning.cancel(Seen.of(coach.send(Server.board.show(id)).slot)))
+}
+
+// Ann and Bo are on the sheet of a session that's three weeks off.
+fn in_three_weeks(coach: TestClient) -> Text {
+  var details = tuesday(lanes: 1)
+  details.plan.date = day("2027-03-22")
+  id = posted(coach, details)
+  _ = (signed_up(id, "ann", 90), signed_up(id, "bo", 130))
+  id
+}
+
+fn refusing_ann(status: Int) -> Behavior {
+  Behavior { response: :status(status), path: "ann@example.com" }
+}
+
+test "a cancellation reaches a mailbox that was full for a moment, and nobody else waits for it"
+    with scenarios {
+  play(() => {
+    coach = signed_in("admin")
+    (id, since) = (in_three_weeks(coach), checkpoint())
+    set_peer_behavior("smtp", refusing_ann(552))
+    cancels(coach, id)
+    wait(2s)
+    expect subjects_to("bo", since) == ["Your session is canceled"]
+    wait(18s)
+    expect subjects_to("ann", since).is_empty()
+    set_peer("smtp", :ok, optional: true)
+    wait(1h)
+    for name in ["ann", "bo"] {
+      expect subjects_to(name, since) == ["Your session is canceled"]
+    }
+  })
+}
+
+test "a cancellation is sent once the relay stops refusing everyone, or is back after days"
+    with scenarios {
+  (response, outage): (PeerResponse, Duration) = each((:status(550), 20s), (:down, 80h))
+  play(() => {
+    coach = signed_in("admin")
+    (id, since) = (in_three_weeks(coach), checkpoint())
+    set_peer("smtp", response)
+    cancels(coach, id)
+    wait(outage)
+    set_peer("smtp", :ok, optional: true)
+    wait(1h)
+    for name in ["ann", "bo"] {
+      expect subjects_to(name, since) == ["Your session is canceled"]
+    }
+  })
+}
+
+test "nobody is told of a place in a session that's over" with scenarios {
+  (outage, is_told) = each((48h, false), (24h, true))
+  play(() => {
+    id = posted(signed_in("admin"), tuesday(lanes: 1))
+    _ = (signed_up(id, "ann", 90), signed_up(id, "bo", 130))
+    since = checkpoint()
+    set_peer("smtp", :down)
+    withdraws("ann", id)
+    wait(outage)
+    set_peer("smtp", :ok, optional: true)
+    wait(1h)
+    expect subjects_to("bo", since).join("") == if is_told { "You have a place" } else { "" }
   })
 }
