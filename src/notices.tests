@@ -1,6 +1,6 @@
 import calls { Edit, Seen }
 import server/scenarios {
-  Behavior, Checkpoint, PeerResponse, TestClient, checkpoint, last_as_reply, set_peer,
+  Behavior, Checkpoint, PeerResponse, TestClient, checkpoint, kill, last_as_reply, start, set_peer,
   set_peer_behavior, wait,
 }
 import ../share/stamps { SignUpId }
@@ -548,5 +548,115 @@ test "nobody is told of a place in a session that's over" with scenarios {
     set_peer("smtp", :ok, optional: true)
     wait(1h)
     expect subjects_to("bo", since).join("") == if is_told { "You have a place" } else { "" }
+  })
+}
+
+// Each session ends at 20:00, and a scene starts at 9:00 on March 1.
+table Distance | date: Str    | ends_in: Duration {
+  tomorrow     | "2027-03-02" | 35h
+  this_week    | "2027-03-05" | 107h
+  three_weeks  | "2027-03-22" | 515h
+}
+
+table Outage        | length: Duration {
+  moment            | 20s
+  until_start       | 34h + 10m
+  two_days          | 48h
+  nearly_three      | 71h
+  over_three        | 80h
+  nearly_five       | 106h
+  nearly_twenty_two | 514h
+  month             | 720h
+}
+
+// A refusal is of everyone, or of just the swimmer whom the mail is for.
+type Fault = down | stall | drop | refuse(ReplyCode, is_for_all: Bool)
+
+table ReplyCode | number: Int {
+  closing       | 421
+  busy          | 450
+  no_login      | 530
+  no_mailbox    | 550
+  full          | 552
+  failed        | 554
+}
+
+fn Fault.behavior(self, name: Str) -> Behavior {
+  match self {
+    :down => Behavior { response: :down }
+    :stall => Behavior { response: :stall }
+    :drop => Behavior { response: :drop }
+    :refuse(code, true) => Behavior { response: :status(code.number) }
+    :refuse(code, false) => Behavior { response: :status(code.number), path: "{name}@example.com" }
+  }
+}
+
+fn replan(coach: TestClient, id: Str, date: Str, pool: Str) {
+  was = coach.send(Server.planning.details_of(id))
+  var details = copy was
+  (details.plan.date, details.plan.pool) = (day(date), pool)
+  _ = coach.send(Server.planning.update(id, Edit.of(was, details)))
+}
+
+// Gives Di this news of "ann bo (speed) | cy di* (endurance)", or Ed if it's of a place.
+fn cause(news: News, coach: TestClient, id: Str, date: Str) {
+  match news {
+    :admitted | :moved_up => withdraws("ann", id)
+    :taken_off => coach.send(Server.planning.take_off(id, sign_up_of(coach, id, "di")))
+    :moved => replan(coach, id, date, "The lido")
+    :canceled => cancels(coach, id)
+  }
+}
+
+test "whatever the relay does, a mail that's true is tried for three days or until the session's end" (
+  news: News,
+  distance: Distance,
+  fault: Fault,
+  outage: Outage,
+  is_restarted: Bool,
+) with scenarios {
+  play(() => {
+    coach = signed_in("admin")
+    id = di_in_second(coach)
+    _ = signed_up(id, "ed", 98)
+    replan(coach, id, distance.date, "Harbor Baths")
+    wait(10s)
+    name = if news is :admitted { "ed" } else { "di" }
+    set_peer_behavior("smtp", fault.behavior(name))
+    cause(news, coach, id, distance.date)
+    wait(outage.length / 2)
+    if is_restarted {
+      kill()
+      start([])
+    }
+
+    wait(outage.length / 2)
+    set_peer("smtp", :ok, optional: true)
+    back = checkpoint()
+    wait(1h)
+    is_due = outage.length < distance.ends_in
+      or (outage.length < 72h and news is not :admitted | :moved_up)
+    expect subjects_to(name, back).count(it => it == news.subject) == if is_due { 1 } else { 0 }
+  })
+}
+
+test "however an address is refused, and however much mail it has, nobody else is held up"
+    with scenarios {
+  code = ReplyCode.all[each(0..6)]
+  play(() => {
+    coach = signed_in("admin")
+    (ann, bo) = (swimmer_at("ann", 90), swimmer_at("bo", 90))
+    ids = List.filled_by(30, _ => posted(coach, tuesday()))
+    for id in ids { ann.send(entering(ann, id)) }
+    for id in ids[27..] { bo.send(entering(bo, id)) }
+    set_peer_behavior("smtp", refusing_ann(code.number))
+    for id in ids[..27] { cancels(coach, id) }
+    for id in ids[27..] {
+      since = checkpoint()
+      cancels(coach, id)
+      wait(2s)
+      expect subjects_to("bo", since) == ["Your session is canceled"]
+      wait(5m - 2s)
+    }
   })
 }
