@@ -1,5 +1,6 @@
 // Tells swimmers by mail when a change affects them.
 import json { Json }
+import logging
 import smtp
 import server/jobs
 import server/mail
@@ -58,7 +59,7 @@ pub fn save_and_tell(edit db: State, edit tx: Tx, id: Str, changed: Session) {
       is_side_effect = news is :admitted | :moved_up
         and changed.sheet.confirmed.any(it => it.in_first() == swimmer.in_first())
       if swimmer.id == tx.user_id and not is_side_effect { continue }
-      Notices {}.add(edit tx, id, Notice { swimmer_id: swimmer.id, session_id: id, news })
+      Notices {}.add(edit tx, swimmer.id, Notice { swimmer_id: swimmer.id, session_id: id, news })
     }
   }
 
@@ -80,10 +81,11 @@ fn news_for(swimmer: Swimmer, was: Session, now: Session) -> List<News> {
 }
 
 // Notices are retried in any order, so a later change may have overtaken one.
-fn Notice.is_still_true(self, session: Session) -> Bool {
+fn Notice.is_still_true(self, session: Session, now: Moment) -> Bool {
   entry = session.sheet.find(@swimmer_id)
   is_listed = entry is not none
-  has_place = session.sheet.is_confirmed(@swimmer_id) and not session.is_canceled
+  has_place =
+    session.sheet.is_confirmed(@swimmer_id) and not session.is_canceled and now < session.ends()
   match @news {
     :admitted => has_place
     :moved_up => has_place and entry?.is_in_second() == false
@@ -100,18 +102,27 @@ fn Notice.opening(self, session: Session) -> Text {
   "{@news.subject}. Your workout is {entry.workout.name}."
 }
 
-// Sends the notices until the server stops.
+// Sends the notices until the server stops. A relay's refusal may only last a moment, so it's
+// `send` that says when to give up. Any pace but `:exact` would slow everyone's mail while one
+// address is refused.
 pub fn send_all() {
-  Notices {}.run_calls(database, :one_peer, job => send(job.value))
+  options = jobs.Options { give_up: :not_ever, max_concurrent: 8, max_concurrent_per_owner: 1 }
+  Notices {}.run_calls(database, :exact, job => send(job.value, job.added_at), options: options)
 }
 
-fn send(notice: Notice) {
+fn send(notice: Notice, queued: Moment) {
   member = database.members().get(notice.swimmer_id) else return
   if member.disabled { return }
   address = smtp.Address.parse_international(member.name) else return
   session =
     database.state().sessions.get(notice.session_id) else panic("a session is never deleted")
-  if not notice.is_still_true(session) { return }
+  now = Clock.now()
+  if not notice.is_still_true(session, now) { return }
+  if now >= max(queued + 72h, session.ends()) {
+    logging.warn("a mail about session {notice.session_id} was given up, as that's over")
+    return
+  }
+
   (plan, subject) = (session.plan, notice.news.subject)
   start: Text = "{plan.start.hour}:{plan.start.minute.zero_pad(2)}"
   link: Href = "{mail_settings.site_url()}/sessions/{notice.session_id}"

@@ -660,3 +660,17 @@ test "however an address is refused, and however much mail it has, nobody else i
     }
   })
 }
+
+test "nothing that a coach can type keeps a mail from being sent" with scenarios {
+  typed = each("a\u{0}b", "a\rb", "a\n.\nb", "\u{1b}é\u{2028}", "⸻".repeat(60))
+  play(() => {
+    coach = signed_in("admin")
+    var details = tuesday()
+    (details.plan.title, details.plan.pool) = (typed, typed)
+    id = posted(coach, details)
+    _ = signed_up(id, "ann", 90)
+    since = checkpoint()
+    cancels(coach, id)
+    expect mail_to("ann", since).contains("canceled")
+  })
+}
