@@ -36,8 +36,11 @@
 ### Late presses
 19. A late withdrawal, take-off or change never reaches a later sign-up than the one shown, or signs anyone up. Signing up afresh makes a different sign-up, even with the same choices.
 
+### Mail
+20. Mail that's still true isn't given up before its session ends.
+
 ### Who may see and do what
-20. Anyone who isn't a coach learns nothing of your trials beyond the pace that you signed up with. Only you see your list of sign-ups at another pace.
+21. Anyone who isn't a coach learns nothing of your trials beyond the pace that you signed up with. Only you see your list of sign-ups at another pace.
 
 | Who | May |
 |-|-|
@@ -71,7 +74,8 @@
 - Spare lanes are used to spread people out, and are taken back when a newcomer needs one. So a place is safe, but a lane number may change.
 - A session has 1 to 10 lanes of 1 to 12 swimmers, and a gap of 0 to 60 seconds per 100 m. It offers some of four workouts, and one that's anyone's first or second choice can't be removed.
 - A session is posted up to a year ahead, for up to 12 weeks at once. Its time is in the zone of the device that posted it, and it's listed until it ends. Until 90 days before it, no trial would count, so its screen gives the day from which one will.
-- Swimmers are mailed when they come off the waiting list, move up, are taken off a sheet, or their session is moved or canceled. They aren't mailed about what they've done themselves, apart from a coach whose change to a session also lets them in or moves them up, nor once they're disabled. A mail that's been held up is dropped if it's no longer true.
-- "You have a place" and "You have your first choice" name the workout that the swimmer has when the mail is sent. Someone who gets in and moves up in one step is sent only the first. The second is true for as long as they have a place in whatever their first choice is by then.
+- Swimmers are mailed when they come off the waiting list, move up, are taken off a sheet, or their session is moved or canceled. They aren't mailed about what they've done themselves, apart from a coach whose change to a session also lets them in or moves them up, nor once they're disabled.
+- A mail that's been held up is dropped if it's no longer true. Otherwise, whatever the relay answers, it's tried at least every ten minutes or so, for three days from its change or until the session's end, whichever is later. A refused address holds up nobody else. Mail that an earlier release gave up in the last 30 days is tried again on the same terms.
+- "You have a place" and "You have your first choice" name the workout that the swimmer has when the mail is sent. Someone who gets in and moves up in one step is sent only the first. The second is true for as long as they have a place in whatever their first choice is by then. Both stop being true at the session's end.
 - Disabling someone takes them off every open sheet. Turning a newcomer away disables them too, but it's refused once they've been let in.
 - Any title, pool, name or set that the forms accept stays within the screen. Your own name in the top bar is cut short to fit.

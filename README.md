@@ -63,7 +63,7 @@ The store can't tell whom a coach meant to take off. So a coach's mutation that'
 - Races. Seven races of three or four people are run in every order, and about 200 times each with the calls close together. Lost replies and crashes are tested too.
 - Late presses on the page. src/late_presses.tests holds up each kind of press while up to five drawn steps are taken elsewhere, and tries quick presses in one tab.
 - Who may see what. src/access.tests plays scenes with and without a secret: an email address, a swimmer's trials, a sign-up whose trial has gone, the trials before their latest, and a session that a newcomer mustn't see.
-- The mail to swimmers. After every pair of nineteen steps with the relay down, each mail is true when it's sent, and everyone knows whether and where to swim. After every pair of nine steps with second choices, everyone also knows which workout they have. Mails that are already on their way can still arrive out of order.
+- The mail to swimmers. After every pair of nineteen steps with the relay down, each mail is true when it's sent, and everyone knows whether and where to swim. After every pair of nine steps with second choices, everyone also knows which workout they have. Each kind of mail is also tried against refusals and outages of up to a month, to see that it arrives just if it's still due. Mails that are already on their way can still arrive out of order.
 - The moment at which a session starts, which comes from its date, time and zone.
 - That long text stays within the screen. src/session.tests fills the club's screens with the longest titles, pools, names and sets, and measures them in Chromium at three widths.
 - The list of sessions, the reasons for waiting, and all that the page shows, including the number of your own lane or turn.

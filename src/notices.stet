@@ -4,6 +4,7 @@ import logging
 import smtp
 import server/jobs
 import server/mail
+import server/rules
 import server/saved_state { Tx }
 import ./lanes { Swimmer }
 import ./mail_settings
@@ -108,6 +109,11 @@ fn Notice.opening(self, session: Session) -> Text {
 pub fn send_all() {
   options = jobs.Options { give_up: :not_ever, max_concurrent: 8, max_concurrent_per_owner: 1 }
   Notices {}.run_calls(database, :exact, job => send(job.value, job.added_at), options: options)
+}
+
+// An earlier release gave up too soon, and the queue keeps what it gave up for 30 days.
+pub fn retry_given_up() {
+  database.change(rules.no_caller(), (_, tx) => Notices {}.retry_all_now(edit tx))
 }
 
 fn send(notice: Notice, queued: Moment) {

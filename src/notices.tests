@@ -1,7 +1,9 @@
 import calls { Edit, Seen }
+import error
+import tasks
 import server/scenarios {
-  Behavior, Checkpoint, PeerResponse, TestClient, checkpoint, kill, last_as_reply, start, set_peer,
-  set_peer_behavior, wait,
+  Behavior, Checkpoint, PeerResponse, TestClient, checkpoint, kill, last_as_reply, run_command,
+  start, set_peer, set_peer_behavior, wait,
 }
 import ../share/stamps { SignUpId }
 import ../share/swimming { Workout }
@@ -672,5 +674,44 @@ test "nothing that a coach can type keeps a mail from being sent" with scenarios
     since = checkpoint()
     cancels(coach, id)
     expect mail_to("ann", since).contains("canceled")
+  })
+}
+
+// Stands in for an earlier release, which gave a mail up at the relay's first refusal.
+fn give_up_on_all() -> u8 {
+  with saved_state.Store = database.open(state.store_options) {
+    _ = tasks.within(1m, () => {
+      Notices {}.run_calls(database, :one_peer, _ => fail jobs.give_up(error.other("refused")))
+    })
+
+    expect database.jobs().count_given_up(Notices {}) == 2
+  } catch _ {
+    return 1
+  }
+
+  0
+}
+
+test "a mail that an earlier release gave up is sent if it's still due" with scenarios {
+  (downtime, is_due) = each((100h, true), (600h, false))
+  play(other_programs: _ => give_up_on_all(), () => {
+    coach = signed_in("admin")
+    (id, since) = (in_three_weeks(coach), checkpoint())
+    set_peer("smtp", :down)
+    cancels(coach, id)
+    wait(1s)
+    kill()
+    expect run_command("", program: "earlier").exit_code == 0
+    set_peer("smtp", :ok, optional: true)
+    wait(downtime)
+    for _ in 0..2 {
+      start([])
+      wait(1m)
+    }
+
+    for name in ["ann", "bo"] {
+      expect subjects_to(name, since).join("")
+        == if is_due { "Your session is canceled" } else { "" }
+    }
   })
 }
