@@ -19,7 +19,7 @@ import ./sign_ups {
 }
 import ./trials { log_pace, swimmer_at }
 
-fn mail_to(name: Str, since: Checkpoint) -> Text {
+pub fn mail_to(name: Str, since: Checkpoint) -> Text {
   wait(30s)
   sent = since.outgoing_calls("MAIL {name}@example.com")
   if sent.is_empty() { "" } else { copy last_as_reply(sent).body }

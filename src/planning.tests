@@ -5,7 +5,7 @@ import ./account { joined, sign_in_by_form, signed_in }
 import ./board
 import ./less_room
 import ./main { play }
-import ./notices { subjects_to }
+import ./notices { mail_to, subjects_to }
 import ./planning
 import ./schedule
 import ./sign_ups {
@@ -254,6 +254,57 @@ test "after a long break, the next session is suggested for tomorrow" with scena
     _ = posted(signed_in("admin"), tuesday())
     move_clock(24h * 20)
     expect signed_in("admin").send(Server.planning.suggestion()).plan.date == day("2027-03-22")
+  })
+}
+
+// ## Time zones
+
+fn id_of_screen(tab: BrowserTab) -> Text { tab.address().strip_prefix("/sessions/") else never }
+
+fn starts_of(id: Str) -> Text {
+  "{signed_in("admin").send(Server.board.show(id)).slot.starts}"
+}
+
+fn heading(tab: BrowserTab) -> Text { tab.texts(css("main > header p")).join("") }
+
+test "a session that's posted from abroad is in the zone of the last one"
+    with scenarios, test_tabs {
+  play(() => {
+    _ = posted(signed_in("admin"), tuesday())
+    tab = tab_in("Australia/Sydney", "/post")
+    tab.type("Date", "2027-03-02")
+    tab.click("Post")
+    id = id_of_screen(tab)
+    expect starts_of(id).starts_with("2027-03-02T19:00:00")
+    expect heading(tab)
+      == "Tuesday, March 2, 2027 · 7:00 PM – 8:00 PM (Europe/London time) · Harbor Baths"
+    expect heading(tab_in("Europe/London", "/sessions/{id}"))
+      == "Tuesday, March 2, 2027 · 7:00 PM – 8:00 PM · Harbor Baths"
+    tab.visit("/post")
+    expect tab.value("Time zone") == "Europe/London"
+  })
+}
+
+test "the first session is in the device's zone, and changing that moves it"
+    with scenarios, test_tabs {
+  play(() => {
+    tab = tab_in("Australia/Sydney", "/post")
+    expect tab.value("Time zone") == "Australia/Sydney"
+    tab.click("Post")
+    id = id_of_screen(tab)
+    expect starts_of(id).starts_with("2027-03-02T08:00:00")
+    (ann, since) = (signed_up(id, "ann", 90), checkpoint())
+    stale = entering(ann, id, workout: :technique)
+
+    tab.visit("/sessions/{id}/edit")
+    expect tab.value("Time zone") == "Australia/Sydney"
+    tab.type("Time zone", "lond")
+    tab.click("Europe/London")
+    tab.click("Save")
+    expect starts_of(id).starts_with("2027-03-02T19:00:00") and sheet_text(ann, id) == "ann; "
+    expect mail_to("ann", since).contains("2027-03-02 at 19:00 (Europe/London time)")
+    expect subjects_to("ann", since) == ["Your session has moved"]
+    expect ann.send(stale) fails e and e.message.contains("has moved")
   })
 }
 
