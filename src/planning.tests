@@ -308,6 +308,61 @@ test "the first session is in the device's zone, and changing that moves it"
   })
 }
 
+// These are the minutes by which each clock is ahead of UTC, on March 3 and on May 1.
+table Place | zone_name: Str     | in_march: Int | in_may: Int {
+  london    | "Europe/London"    | 0             | 60
+  lisbon    | "Europe/Lisbon"    | 0             | 60
+  abidjan   | "Africa/Abidjan"   | 0             | 0
+  sydney    | "Australia/Sydney" | 660           | 600
+  new_york  | "America/New_York" | -300          | -240
+  kathmandu | "Asia/Kathmandu"   | 345           | 345
+}
+
+fn Place.offset(self, is_may: Bool) -> Duration {
+  1m * if is_may { @in_may } else { @in_march }
+}
+
+test "wherever it's posted, edited and seen, a session starts when its form and its screen say" (
+  last: Place?,
+  device: Place,
+  typed: Place?,
+  corrected: Place,
+  viewer: Place,
+  is_may: Bool,
+) with scenarios, test_tabs {
+  play(() => {
+    if last is some(place) {
+      _ = signed_in("admin").send(Server.planning.post(place.zone_name, tuesday(), 1))
+    }
+
+    (tab, date) =
+      (tab_in(device.zone_name, "/post"), if is_may { "2027-05-01" } else { "2027-03-03" })
+    expect tab.value("Time zone") == (last else device).zone_name
+    tab.type("Date", date)
+    if typed is some(place) { tab.type("Time zone", place.zone_name) }
+    tab.click("Post")
+    (id, chosen) = (id_of_screen(tab), typed else last else device)
+    seven_pm = time.parse("{date}T19:00:00Z") else never
+    expect starts_of(id) == "{seven_pm - chosen.offset(is_may)}"
+
+    (ann, since) = (signed_up(id, "ann", 90), checkpoint())
+    tab.visit("/sessions/{id}/edit")
+    expect tab.value("Time zone") == chosen.zone_name
+    tab.type("Time zone", corrected.zone_name)
+    tab.click("Save")
+    expect starts_of(id) == "{seven_pm - corrected.offset(is_may)}"
+    (mail, is_move) = (mail_to("ann", since), corrected.offset(is_may) != chosen.offset(is_may))
+    expect if is_move { mail.contains(corrected.zone_name) } else { mail == "" }
+
+    screen = ann.open_tab("/")
+    screen.set_time_zone(viewer.zone_name)
+    screen.visit("/sessions/{id}")
+    expect heading(screen).contains("7:00 PM – 8:00 PM")
+    expect heading(screen).contains(corrected.zone_name)
+      == (viewer.offset(is_may) != corrected.offset(is_may))
+  })
+}
+
 // ## Giving up a lane
 
 const squad: [(Str, Int)] = [
