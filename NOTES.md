@@ -73,7 +73,9 @@
 - When the confirmed swimmers wouldn't fit a coach's new limits, the form lists them with their lane, pace and address, with nobody chosen, and says whether the rest would fit. If they don't when it's saved, nothing changes and nobody is mailed. Those named leave the sheet and are told, even if everyone would fit by then, but one who no longer has a place is passed over, even if they're now waiting, and so is one who has signed up afresh. An edit that names anyone and tightens no limit is refused.
 - Spare lanes are used to spread people out, and are taken back when a newcomer needs one. So a place is safe, but a lane number may change.
 - A session has 1 to 10 lanes of 1 to 12 swimmers, and a gap of 0 to 60 seconds per 100 m. It offers some of four workouts, and one that's anyone's first or second choice can't be removed.
-- A session is posted up to a year ahead, for up to 12 weeks at once. Its time is in the zone of the device that posted it, and it's listed until it ends. Until 90 days before it, no trial would count, so its screen gives the day from which one will.
+- A session is posted up to a year ahead, for up to 12 weeks at once. It's listed until it ends. Until 90 days before it, no trial would count, so its screen gives the day from which one will.
+- A session's date and time are in its own time zone. A new one starts with the zone that the last one posted has now, or the device's if it's the first. The forms to post and edit show the zone, by a name such as Europe/London, and the coach may change it.
+- A change of zone that alters when the session starts is a move, with the usual checks. One that doesn't is saved, and mails nobody. Every "Your session has moved" names the zone. The session's screen names it when the viewer's clock would differ at the start.
 - Swimmers are mailed when they come off the waiting list, move up, are taken off a sheet, or their session is moved or canceled. They aren't mailed about what they've done themselves, apart from a coach whose change to a session also lets them in or moves them up, nor once they're disabled.
 - A mail that's been held up is dropped if it's no longer true. Otherwise, whatever the relay answers, it's tried at least every ten minutes or so, for three days from its change or until the session's end, whichever is later. A refused address holds up nobody else. Mail that an earlier release gave up in the last 30 days is tried again on the same terms.
 - "You have a place" and "You have your first choice" name the workout that the swimmer has when the mail is sent. Someone who gets in and moves up in one step is sent only the first. The second is true for as long as they have a place in whatever their first choice is by then. Both stop being true at the session's end.

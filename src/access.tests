@@ -104,7 +104,7 @@ test "someone who hasn't been let in can't tell that there's a session" with sce
     reply = worlds.secretly(
       owner: admin,
       outsiders: [mal, anonymous()],
-      () => admin.post_call(Server.planning.post("Europe/London", tuesday(), 1)),
+      () => admin.post_call(Server.planning.post(tuesday(), 1)),
     )
 
     id = reply.text_at("")
@@ -126,7 +126,7 @@ fn slow_trial(swum_on: Str) -> Trial {
 // duplicate would give it away.
 fn try_writes(outsiders: [TestClient], session_id: Str, named_id: Str = "nobody") {
   for outsider in outsiders {
-    _ = outsider.post_call(Server.planning.post("Europe/London", tuesday(), 1))
+    _ = outsider.post_call(Server.planning.post(tuesday(), 1))
     _ = outsider.post_call(
       Server.planning.update(session_id, Edit.of(tuesday(), tuesday(lanes: 3)))
     )

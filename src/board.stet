@@ -39,6 +39,7 @@ pub data Choice { first: Workout, second: Workout?, outcome: Outcome? }
 pub data Board {
   slot: Slot,
   plan: Plan,
+  zone: Text,
   limits: Limits,
   stage: Stage,
   lanes: List<List<Entry>>,
@@ -66,6 +67,7 @@ export query show(user: User, now: Now, db: State, id: Text) -> Board {
   Board {
     slot: Slot(id, session),
     plan: session.plan,
+    zone: session.zone,
     limits: sheet.limits,
     stage: session.stage(now),
     lanes: lanes_of(db, viewer, sheet),

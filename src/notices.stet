@@ -130,7 +130,8 @@ fn send(notice: Notice, queued: Moment) {
   }
 
   (plan, subject) = (session.plan, notice.news.subject)
-  start: Text = "{plan.start.hour}:{plan.start.minute.zero_pad(2)}"
+  var start: Text = "{plan.start.hour}:{plan.start.minute.zero_pad(2)}"
+  if notice.news is :moved { start += " ({session.zone} time)" }
   link: Href = "{mail_settings.site_url()}/sessions/{notice.session_id}"
   mailer = mail_settings.mailer()
   message = smtp.Mail {

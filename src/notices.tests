@@ -9,7 +9,7 @@ import ../share/stamps { SignUpId }
 import ../share/swimming { Workout }
 import ./account { signed_in }
 import ./board { Board }
-import ./main { play }
+import ./main { play, play_with }
 import ./more_room
 import ./people { id_of }
 import ./planning { clock, day, posted, tuesday }
@@ -694,24 +694,27 @@ fn give_up_on_all() -> u8 {
 
 test "a mail that an earlier release gave up is sent if it's still due" with scenarios {
   (downtime, is_due) = each((100h, true), (600h, false))
-  play(other_programs: _ => give_up_on_all(), () => {
-    coach = signed_in("admin")
-    (id, since) = (in_three_weeks(coach), checkpoint())
-    set_peer("smtp", :down)
-    cancels(coach, id)
-    wait(1s)
-    kill()
-    expect run_command("", program: "earlier").exit_code == 0
-    set_peer("smtp", :ok, optional: true)
-    wait(downtime)
-    for _ in 0..2 {
-      start([])
-      wait(1m)
-    }
+  play_with(
+    _ => give_up_on_all(),
+    () => {
+      coach = signed_in("admin")
+      (id, since) = (in_three_weeks(coach), checkpoint())
+      set_peer("smtp", :down)
+      cancels(coach, id)
+      wait(1s)
+      kill()
+      expect run_command("", program: "earlier").exit_code == 0
+      set_peer("smtp", :ok, optional: true)
+      wait(downtime)
+      for _ in 0..2 {
+        start([])
+        wait(1m)
+      }
 
-    for name in ["ann", "bo"] {
-      expect subjects_to(name, since).join("")
-        == if is_due { "Your session is canceled" } else { "" }
-    }
-  })
+      for name in ["ann", "bo"] {
+        expect subjects_to(name, since).join("")
+          == if is_due { "Your session is canceled" } else { "" }
+      }
+    },
+  )
 }

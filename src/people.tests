@@ -108,7 +108,7 @@ test "a disabled swimmer's place goes to someone who is waiting" with scenarios 
 test "disabling someone takes them off every open sheet, and no other" with scenarios {
   play(() => {
     (admin, ann) = (signed_in("admin"), swimmer_at("ann", 100))
-    _ = admin.send(Server.planning.post("Europe/London", tuesday(), 4))
+    _ = admin.send(Server.planning.post(tuesday(), 4))
     ids = admin.send(Server.schedule.upcoming()).map(it => it.id)
     for id in ids { ann.send(entering(ann, id)) }
     admin.send(Server.planning.cancel(Seen.of(admin.send(Server.board.show(ids[1])).slot)))

@@ -13,11 +13,11 @@ import ./sheet { Sheet }
 import ./sign_ups { Slot }
 import ./state { State }
 
-// All that the coach's form sets.
-pub data Details { plan: Plan, limits: Limits }
+// All that the coach's form sets. `zone` is none until a time zone has been chosen.
+pub data Details { plan: Plan, zone: Text?, limits: Limits }
 
 fn Details.new(saved: Session) -> Details {
-  Details { plan: saved.plan, limits: saved.sheet.limits }
+  Details { plan: saved.plan, zone: saved.zone, limits: saved.sheet.limits }
 }
 
 pub type Weeks = Int where 1 <= it <= 12, "Choose from 1 to 12 weeks."
@@ -28,7 +28,7 @@ export query suggestion(_: Staff, now: Now, db: State) -> Details {
   newest = db.sessions.all().reversed().limit(1).values()
   last = newest.first() else return first_session(tomorrow)
   next_week = last.plan.date.plus_days(7) else tomorrow
-  Details { plan: Plan { ..last.plan, date: max(next_week, tomorrow) }, limits: last.sheet.limits }
+  Details { ..Details(last), plan: Plan { ..last.plan, date: max(next_week, tomorrow) } }
 }
 
 fn first_session(date: time.Date) -> Details {
@@ -41,18 +41,21 @@ fn first_session(date: time.Date) -> Details {
     offers: [Offer { workout: :endurance }, Offer { workout: :technique }],
   }
 
-  Details { plan, limits: Limits { lanes: 4, per_lane: 5, gap: 10 } }
+  Details { plan, zone: none, limits: Limits { lanes: 4, per_lane: 5, gap: 10 } }
 }
+
+// A page that follows changes would ask for this every two seconds if it didn't take the store.
+export query time_zones(_: Staff, _db: State) -> List<Text> { tzdata.names() }
 
 // Posts a session at the same time of day in each of `weeks` weeks, and returns the first one's id.
 export mutation post(
   _: Staff,
   edit db: State,
   edit tx: Tx,
-  time_zone: Text,
   details: Details,
   weeks: Weeks,
 ) -> Text {
+  time_zone = details.zone else fail unknown_zone()
   var ids = List<Text>()
   for week in 0..weeks {
     date = details.plan.date.plus_days(7 * week) else fail too_far_ahead()
@@ -119,7 +122,7 @@ export mutation update(
   claim db.sessions.differs_only_at((old db).sessions, id)
 
   var saved = access.open_session(db, access.as_member(coach), id, tx.now)
-  Details { plan, limits } = change.over(Details(saved))
+  Details { plan, zone: time_zone, limits } = change.over(Details(saved))
   if saved.sheet.chosen_workouts().first_where(it => not plan.has_workout(it)) is some(workout) {
     fail calls.invalid("Someone has chosen {workout.name}, so it has to stay.")
   }
@@ -134,6 +137,7 @@ export mutation update(
     )
   }
 
+  saved.zone = time_zone else fail unknown_zone()
   saved.starts = start_of(plan, saved.zone, tx.now)
   saved.plan = plan
   notices.save_and_tell(edit db, edit tx, id, saved)
@@ -170,8 +174,7 @@ export mutation take_off(coach: Staff, edit db: State, edit tx: Tx, id: Text, na
 
 // Fails unless the plan starts within the coming year.
 fn start_of(plan: Plan, time_zone: Str, now: Moment) -> Moment {
-  pool_zone = tzdata.load(time_zone)
-    else fail calls.invalid("Your device's time zone isn't one that we know.")
+  pool_zone = tzdata.load(time_zone) else fail unknown_zone()
   starts = match pool_zone.to_moment(LocalTime { date: plan.date, time: plan.start }) {
     :unique(moment) | :ambiguous(moment, _) => moment
     :skipped(_, _) => fail calls.invalid(
@@ -186,6 +189,10 @@ fn start_of(plan: Plan, time_zone: Str, now: Moment) -> Moment {
 
   if starts > now + 24h * 366 { fail too_far_ahead() }
   starts
+}
+
+fn unknown_zone() -> calls.CallError {
+  calls.invalid("Choose a time zone from the list.", field: "zone")
 }
 
 fn too_far_ahead() -> calls.CallError {

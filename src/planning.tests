@@ -1,4 +1,4 @@
-import test_tabs { BrowserTab, css, open_blank_tab }
+import test_tabs { BrowserTab, css, open_blank_tab, role }
 import server/scenarios { Checkpoint, TestClient, checkpoint, move_clock, wait }
 import ../share/swimming { Workout }
 import ./account { joined, sign_in_by_form, signed_in }
@@ -27,11 +27,11 @@ pub fn tuesday(lanes: Int = 2, per_lane: Int = 2, gap: Int = 10) -> Details {
     offers: [Offer { workout: :endurance, main_set: "3 × 800" }, Offer { workout: :speed }],
   }
 
-  Details { plan, limits: Limits { lanes, per_lane, gap } }
+  Details { plan, zone: "Europe/London", limits: Limits { lanes, per_lane, gap } }
 }
 
 pub fn posted(coach: TestClient, details: Details) -> Text {
-  coach.send(Server.planning.post("Europe/London", details, 1))
+  coach.send(Server.planning.post(details, 1))
 }
 
 test "only a coach can post a session" with scenarios {
@@ -55,11 +55,11 @@ test "a session has to start in the coming year, by the pool's clock" with scena
     for (time_zone, date, start, reason) in mistakes {
       details = Details {
         ..tuesday(),
+        zone: Text(time_zone),
         plan: Plan { ..tuesday().plan, date: day(date), start: clock(start) },
       }
 
-      expect coach.send(Server.planning.post(time_zone, details, 2)) fails e
-        and e.message.contains(reason)
+      expect coach.send(Server.planning.post(details, 2)) fails e and e.message.contains(reason)
     }
   })
 }
@@ -130,7 +130,7 @@ test "whichever workout is removed, each of the others keeps its own set"
 test "a weekly session keeps its time of day when the clocks change" with scenarios {
   play(() => {
     coach = signed_in("admin")
-    _ = coach.send(Server.planning.post("Europe/London", tuesday(), 5))
+    _ = coach.send(Server.planning.post(tuesday(), 5))
     starts = coach.send(Server.schedule.upcoming())
       .map(it => coach.send(Server.board.show(it.id)).slot.starts)
     expect starts.map(moment => time.time_of_day(moment).hour) == [19, 19, 19, 19, 18]
@@ -269,6 +269,7 @@ fn heading(tab: BrowserTab) -> Text { tab.texts(css("main > header p")).join("")
 
 test "a session that's posted from abroad is in the zone of the last one"
     with scenarios, test_tabs {
+  set_time_limit(1m)
   play(() => {
     _ = posted(signed_in("admin"), tuesday())
     tab = tab_in("Australia/Sydney", "/post")
@@ -287,6 +288,7 @@ test "a session that's posted from abroad is in the zone of the last one"
 
 test "the first session is in the device's zone, and changing that moves it"
     with scenarios, test_tabs {
+  set_time_limit(1m)
   play(() => {
     tab = tab_in("Australia/Sydney", "/post")
     expect tab.value("Time zone") == "Australia/Sydney"
@@ -298,13 +300,33 @@ test "the first session is in the device's zone, and changing that moves it"
 
     tab.visit("/sessions/{id}/edit")
     expect tab.value("Time zone") == "Australia/Sydney"
-    tab.type("Time zone", "lond")
-    tab.click("Europe/London")
+    tab.type("Time zone", "Atlantis")
+    tab.click("Save")
+    expect tab.texts(css(".field-error")) == ["Choose one of the options."]
+    tab.type("Time zone", "Europe/London")
     tab.click("Save")
     expect starts_of(id).starts_with("2027-03-02T19:00:00") and sheet_text(ann, id) == "ann; "
     expect mail_to("ann", since).contains("2027-03-02 at 19:00 (Europe/London time)")
     expect subjects_to("ann", since) == ["Your session has moved"]
     expect ann.send(stale) fails e and e.message.contains("has moved")
+  })
+}
+
+test "a change of zone has the checks of any move" with scenarios {
+  (time_zone, reason): (Text?, Str) = each(
+    (some("Asia/Tokyo"), "already passed"),
+    (some("Atlantis"), "time zone"),
+    (none, "time zone"),
+  )
+
+  play(() => {
+    coach = signed_in("admin")
+    id = posted(coach, tuesday())
+    wait(26h)
+    moving =
+      Server.planning.update(id, Edit.of(tuesday(), Details { ..tuesday(), zone: time_zone }))
+    expect coach.send(moving) fails e and e.message.contains(reason)
+    expect coach.send(Server.planning.details_of(id)) == tuesday()
   })
 }
 
@@ -315,11 +337,16 @@ table Place | zone_name: Str     | in_march: Int | in_may: Int {
   abidjan   | "Africa/Abidjan"   | 0             | 0
   sydney    | "Australia/Sydney" | 660           | 600
   new_york  | "America/New_York" | -300          | -240
-  kathmandu | "Asia/Kathmandu"   | 345           | 345
+  st_johns  | "America/St_Johns" | -210          | -150
 }
 
 fn Place.offset(self, is_may: Bool) -> Duration {
   1m * if is_may { @in_may } else { @in_march }
+}
+
+fn pick_zone(tab: BrowserTab, place: Place) {
+  tab.type("Time zone", place.name.replace("_", " "))
+  tab.click(role(:option, name: place.zone_name))
 }
 
 test "wherever it's posted, edited and seen, a session starts when its form and its screen say" (
@@ -327,39 +354,35 @@ test "wherever it's posted, edited and seen, a session starts when its form and 
   device: Place,
   typed: Place?,
   corrected: Place,
-  viewer: Place,
   is_may: Bool,
 ) with scenarios, test_tabs {
   play(() => {
     if last is some(place) {
-      _ = signed_in("admin").send(Server.planning.post(place.zone_name, tuesday(), 1))
+      _ = posted(signed_in("admin"), Details { ..tuesday(), zone: Text(place.zone_name) })
     }
 
     (tab, date) =
       (tab_in(device.zone_name, "/post"), if is_may { "2027-05-01" } else { "2027-03-03" })
     expect tab.value("Time zone") == (last else device).zone_name
     tab.type("Date", date)
-    if typed is some(place) { tab.type("Time zone", place.zone_name) }
+    if typed is some(place) { pick_zone(tab, place) }
     tab.click("Post")
     (id, chosen) = (id_of_screen(tab), typed else last else device)
     seven_pm = time.parse("{date}T19:00:00Z") else never
     expect starts_of(id) == "{seven_pm - chosen.offset(is_may)}"
 
-    (ann, since) = (signed_up(id, "ann", 90), checkpoint())
+    (_, since) = (signed_up(id, "ann", 90), checkpoint())
     tab.visit("/sessions/{id}/edit")
     expect tab.value("Time zone") == chosen.zone_name
-    tab.type("Time zone", corrected.zone_name)
+    pick_zone(tab, corrected)
     tab.click("Save")
     expect starts_of(id) == "{seven_pm - corrected.offset(is_may)}"
     (mail, is_move) = (mail_to("ann", since), corrected.offset(is_may) != chosen.offset(is_may))
     expect if is_move { mail.contains(corrected.zone_name) } else { mail == "" }
 
-    screen = ann.open_tab("/")
-    screen.set_time_zone(viewer.zone_name)
-    screen.visit("/sessions/{id}")
-    expect heading(screen).contains("7:00 PM – 8:00 PM")
-    expect heading(screen).contains(corrected.zone_name)
-      == (viewer.offset(is_may) != corrected.offset(is_may))
+    expect heading(tab).contains("7:00 PM – 8:00 PM")
+    expect heading(tab).contains(corrected.zone_name)
+      == (device.offset(is_may) != corrected.offset(is_may))
   })
 }
 

@@ -3,6 +3,8 @@ import editing { Draft }
 import icons { Icon }
 import locale
 import router
+import text_search
+import widgets/combobox
 import ../../share/swimming { Limits, Workout }
 import ../../src/planning { Details, Weeks }
 import ../../src/session { Offer, Plan }
@@ -11,10 +13,12 @@ import ./layout { Club, Field }
 
 view PostScreen() at "/post" in Club {
   live suggested = await Server.planning.suggestion()
-  var draft = Draft<Details>.blank().preset((edit new) => new.set(@suggested))
+  var draft = Draft<Details>.blank().preset((edit new) => {
+    new.set(Details { ..@suggested, zone: @suggested.zone else locale.zone_name() else "UTC" })
+  })
 
   fn post(details: Details, weeks: Weeks) {
-    id = await Server.planning.post(locale.zone_name() else "UTC", details, weeks)
+    id = await Server.planning.post(details, weeks)
     router.push(if weeks == 1 { "/sessions/{id}" } else { "/" })
   }
 
@@ -74,6 +78,7 @@ view SessionFields(edit draft: Draft<Details>) {
       <Field label="Start" type="time" value={edit @draft.plan.start} required/>
       <Field label="Minutes" type="number" value={edit @draft.plan.minutes} required/>
     </div>
+    <ZoneField zone={edit @draft.zone}/>
   </div>
   <div class="card stack">
     <hgroup>
@@ -87,6 +92,28 @@ view SessionFields(edit draft: Draft<Details>) {
     </div>
   </div>
 }
+
+view ZoneField(edit zone: Draft<Text?>) {
+  var search = ""
+  live names = Server.planning.time_zones()
+  live matches = @names?.filter(name => text_search.contains(name, @search.replace(" ", "_")))
+
+  <div>
+    <label>
+      "Time zone"
+      <combobox.SelectField
+        value={edit @zone}
+        options={@matches?.map(option_for)}
+        saved={@zone.value().map(option_for)}
+        on.search={@search = value}
+        style.width="100%"
+        required
+      />
+    </label>
+  </div>
+}
+
+fn option_for(name: Text) -> combobox.Option { combobox.Option { value: name, label: name } }
 
 view WorkoutFields(edit plan: Draft<Plan>) {
   live others =

@@ -1,5 +1,6 @@
 // One session, with its lanes, its waiting list and its workouts.
 import locale
+import time
 import ../../share/swimming { stopwatch }
 import ../../src/account
 import ../../src/board { Board, Obstacle, Waiter }
@@ -24,7 +25,7 @@ view SessionScreen(id: Text) at "/sessions/{id}" in Club {
   <header>
     <hgroup>
       <h1>{@plan.title}</h1>
-      <p>"{locale.date(@plan.date, :full)} · {hours(@plan)} · {@plan.pool}"</p>
+      <p>"{locale.date(@plan.date, :full)} · {hours(@plan)}{zone_note(@shown)} · {@plan.pool}"</p>
     </hgroup>
     if @me.is_coach and @is_open { <CoachMenu shown={@shown}/> }
   </header>
@@ -46,6 +47,15 @@ view SessionScreen(id: Text) at "/sessions/{id}" in Club {
       <Workouts offers={@plan.offers}/>
     </div>
   </div>
+}
+
+// Names the session's time zone, unless this device's clock will show the same time at the start.
+fn zone_note(shown: Board) -> Text {
+  starts = shown.slot.starts
+  is_same = locale.utc_offset(starts) is some(offset)
+    and time.date(starts + offset) == shown.plan.date
+    and time.time_of_day(starts + offset) == shown.plan.start
+  if is_same { "" } else { " ({shown.zone} time)" }
 }
 
 view CoachSheet(shown: Board) {
