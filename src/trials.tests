@@ -1,6 +1,6 @@
 import tasks
 import test_tabs { css }
-import server/scenarios { TestClient, wait }
+import server/scenarios { TestClient, move_clock, wait }
 import ../share/swimming { TrialTime }
 import ./account { signed_in }
 import ./main { play }
@@ -91,6 +91,22 @@ test "a tab that's left open overnight suggests the new day" with scenarios, tes
     expect tab.value("Swum on") == "2027-03-01"
     wait(16h)
     expect tab.value("Swum on") == "2027-03-02"
+  })
+}
+
+// While a device sleeps, its clock moves on and its timers don't.
+test "a device that has slept for a week offers the day that it wakes" with scenarios, test_tabs {
+  play(() => {
+    (ann, _) = invited("ann")
+    tab = ann.open_tab("/pace")
+    move_clock(24h * 3)
+    log_pace(ann, 90, swum_on: "2027-03-04")
+    move_clock(24h * 4)
+    wait(2s)
+    expect tab.value("Swum on") == "2027-03-08"
+    tab.type("400 m time", "6:24")
+    tab.click("Log trial")
+    expect tab.texts(css(".stats dd"))[0] == "1:36"
   })
 }
 
