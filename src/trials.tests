@@ -5,7 +5,7 @@ import ../share/swimming { TrialTime }
 import ./account { signed_in }
 import ./main { play }
 import ./people { invited }
-import ./planning { day }
+import ./planning { day, posted, tuesday }
 import ./trials
 
 pub fn log_pace(swimmer: TestClient, pace: Int, swum_on: Str = "2027-02-20") {
@@ -107,6 +107,47 @@ test "a device that has slept for a week offers the day that it wakes" with scen
     tab.type("400 m time", "6:24")
     tab.click("Log trial")
     expect tab.texts(css(".stats dd"))[0] == "1:36"
+  })
+}
+
+data Nap { awake_ms: Int where 0 <= it <= 5000, asleep_hours: Int where 0 <= it <= 200 }
+
+// What's in the form when the device first sleeps.
+type Typed = nothing | time | another_day | same_day
+
+test "two seconds after any sleep, each form offers today, unless a date has been typed" (
+  naps: [Nap; 2],
+  typed: Typed,
+  is_on_session: Bool,
+  is_hidden: Bool,
+) with scenarios, test_tabs {
+  play(() => {
+    var details = tuesday()
+    details.plan.date = day("2027-04-01")
+    id = posted(signed_in("admin"), details)
+    tab = invited("ann").0.open_tab(if is_on_session { "/sessions/{id}" } else { "/pace" })
+    kept: Text? = match typed {
+      :nothing | :time => none
+      :another_day => "2027-02-27"
+      :same_day => "2027-03-01"
+    }
+
+    if typed is :time { tab.type("400 m time", "6:24") }
+    if kept is some(date) {
+      tab.type("Swum on", "")
+      tab.type("Swum on", date)
+    }
+
+    var hours = 9
+    for nap in naps {
+      wait(1ms * nap.awake_ms)
+      if is_hidden { tab.hide() }
+      move_clock(1h * nap.asleep_hours)
+      hours += nap.asleep_hours
+      if is_hidden { tab.show() }
+      wait(2s)
+      expect tab.value("Swum on") == (kept else "2027-03-{(1 + hours / 24).zero_pad(2)}")
+    }
   })
 }
 
