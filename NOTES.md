@@ -52,6 +52,7 @@
 
 ## Other rules
 - A trial is 400 m, and counts if it was swum at most 90 days before the session. Swimmers report their own, and their latest one counts.
+- "Swum on" offers the device's date, within two seconds of its changing or of the device's waking. A date that's been typed stays.
 - A swimmer may keep 1,000 trials. Another is refused, with a message to delete an old one first. Anyone who already has more keeps them.
 - A pace is a quarter of the 400 m time, to the nearest second. A trial's time is from 3:00 to 20:00.
 - A sign-up keeps the pace that it was made with, until the swimmer takes up their latest one or changes a choice, which takes it up too. Moving up isn't a change: it keeps that pace, and needs no trial.

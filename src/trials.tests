@@ -88,8 +88,10 @@ test "a trial is compared with the one just before it, and is only deleted if th
 test "a tab that's left open overnight suggests the new day" with scenarios, test_tabs {
   play(() => {
     tab = invited("ann").0.open_tab("/pace")
+    move_clock(14h + 58m)
+    wait(1m)
     expect tab.value("Swum on") == "2027-03-01"
-    wait(16h)
+    wait(62s)
     expect tab.value("Swum on") == "2027-03-02"
   })
 }

@@ -4,9 +4,10 @@ import time
 
 pub var date = read_date()
 
+// A timer stands still while the device sleeps, so a longer wait would go on after it had woken.
 task follow_date {
   loop {
-    await sleep(10m)
+    await sleep(1s)
     @date = read_date()
   }
 }
