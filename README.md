@@ -64,12 +64,13 @@ The store can't tell whom a coach meant to take off. So a coach's mutation that'
 - Late presses on the page. src/late_presses.tests holds up each kind of press while up to five drawn steps are taken elsewhere, and tries quick presses in one tab.
 - Who may see what. src/access.tests plays scenes with and without a secret: an email address, a swimmer's trials, a sign-up whose trial has gone, the trials before their latest, and a session that a newcomer mustn't see.
 - The mail to swimmers. After every pair of nineteen steps with the relay down, each mail is true when it's sent, and everyone knows whether and where to swim. After every pair of nine steps with second choices, everyone also knows which workout they have. Each kind of mail is also tried against refusals and outages of up to a month, to see that it arrives just if it's still due. Mails that are already on their way can still arrive out of order.
+- That "Swum on" follows the device's date. A sleep is simulated by moving the clock and not the timers.
 - The moment at which a session starts, which comes from its date, time and zone. src/planning.tests posts, edits and views sessions from six zones, on both sides of a change of the clocks.
 - That long text stays within the screen. src/session.tests fills the club's screens with the longest titles, pools, names and sets, and measures them in Chromium at three widths.
 - The list of sessions, the reasons for waiting, and all that the page shows, including the number of your own lane or turn.
 
 ## Reading the code
-Start with src/lanes.stet, src/grouping.stet and src/sheet.stet, which are pure. src/turns.stet says who should get a place or move up, for the proofs. src/state.stet has the saved data and its rules, and src/access.stet says who may see it. The page starts in site/src/app.stet. To check it all, run `stet prove --thorough` and `stet test --thorough --scripts`.
+Start with src/lanes.stet, src/grouping.stet and src/sheet.stet, which are pure. src/turns.stet says who should get a place or move up, for the proofs. share/stamps.stet says how a press names a sign-up. src/state.stet has the saved data and its rules, and src/access.stet says who may see it. The page starts in site/src/app.stet. To check it all, run `stet prove --thorough` and `stet test --thorough --scripts`.
 
 The page uses Stet's look, data table, combobox, dialogs, menus, toasts, avatars and icons. The pool and the waiting list are plain lists, since only the rules may put them in order. So are the sessions on My pace, which are always soonest first and have nothing to sort, filter or tick. What a press updated is shown in the page, and not in a toast, since it may be a long list. The second choice is a plain select, and not the combobox, since it has at most three workouts to search. The coach ticks who comes off in a data table, and not in the combobox's MultiSelect, which hides the lanes that they need to compare.
 
