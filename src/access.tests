@@ -5,16 +5,19 @@ import server/scenarios { TestClient, anonymous }
 import server/two_worlds
 import ../share/stamps { SignUpId, Stamp }
 import ../share/swimming { Trial, TrialTime, Workout }
-import ./account { joined, signed_in }
-import ./main { play }
-import ./people { id_of, invited }
-import ./planning { day, posted, tuesday }
-import ./session { Offer }
-import ./sign_ups { Slot, entering, sign_up_of }
-import ./trials { log_pace, swimmer_at }
-import ./new_pace
-import ./less_room
+import ./account
 import ./board
+import ./less_room
+import ./main { play }
+import ./new_pace
+import ./people
+import ./planning
+import ./session { Offer }
+import ./sign_ups { Slot }
+import ./trials
+import ./helpers/club { id_of, invited, joined, log_pace, signed_in, swimmer_at }
+import ./helpers/sessions { day, posted, tuesday }
+import ./helpers/sheets { entering, sign_up_of }
 
 // This fails if a user can see or change what's another's, or use what's only for coaches. It finds
 // each export by itself, and the list has what the club is meant to share.

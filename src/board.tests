@@ -2,17 +2,16 @@
 import calls { Edit }
 import test_tabs { css }
 import server/scenarios { TestClient, becomes_true, checkpoint, wait }
-import ./account { signed_in }
+import ./board
 import ./main { play }
-import ./notices { openings }
-import ./people { invited }
-import ./planning { day, posted, tuesday }
-import ./session { Offer }
-import ./sign_ups {
-  di_in_second, entering, sheet_text, signed_up, three_workouts, withdraws, workouts_text,
-}
-import ./trials { log_pace, swimmer_at }
 import ./more_room
+import ./planning
+import ./session { Offer }
+import ./trials
+import ./helpers/club { invited, log_pace, signed_in, swimmer_at }
+import ./helpers/mailbag { openings }
+import ./helpers/sessions { day, posted, three_workouts, tuesday }
+import ./helpers/sheets { di_in_second, entering, sheet_text, signed_up, withdraws, workouts_text }
 
 with scenarios
 

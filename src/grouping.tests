@@ -1,4 +1,4 @@
-import ./lanes { Drawn, DrawnLimits, all_groupings, at, paces, up_to_seven }
+import ./helpers/swimmers { Drawn, DrawnLimits, all_groupings, at, paces, up_to_seven }
 
 test "a spare lane splits a group where its paces are furthest apart" {
   swimmers = [at(99), at(90), at(100), at(91), at(98)]

@@ -3,16 +3,14 @@ import test_server { NetworkMode }
 import test_tabs { BrowserTab, css, in_row, role }
 import server/scenarios { TestClient, checkpoint, wait }
 import ../share/swimming { Workout }
-import ./account { signed_in }
 import ./board { Board }
 import ./main { play }
 import ./new_pace
-import ./notices { openings }
-import ./planning { posted, tuesday }
-import ./sign_ups {
-  entering, sheet_text, sign_up_of, signed_up, three_workouts, withdraws, workouts_text,
-}
-import ./trials { log_pace, swimmer_at }
+import ./planning
+import ./helpers/club { log_pace, signed_in, swimmer_at }
+import ./helpers/mailbag { openings }
+import ./helpers/sessions { posted, three_workouts, tuesday }
+import ./helpers/sheets { entering, sheet_text, sign_up_of, signed_up, withdraws, workouts_text }
 
 with scenarios, test_tabs
 

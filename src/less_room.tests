@@ -1,12 +1,11 @@
 import test_tabs { BrowserTab, css, in_row, role }
 import server/scenarios { becomes_true, checkpoint, wait }
-import ./account { signed_in }
-import ./less_room
+import ./board
 import ./main { play }
-import ./people { invited }
-import ./planning { full_session, mail_to_squad, posted, tuesday }
-import ./sign_ups { entering, sheet_text, signed_up, withdraws }
-import ./trials { log_pace }
+import ./helpers/club { invited, log_pace, signed_in }
+import ./helpers/mailbag { mail_to_squad }
+import ./helpers/sessions { posted, tuesday }
+import ./helpers/sheets { entering, full_session, sheet_text, signed_up, withdraws }
 
 with scenarios, test_tabs
 

@@ -1,11 +1,13 @@
 import test_tabs { css }
 import server/scenarios { checkpoint }
-import ./account { signed_in }
 import ./main { play }
 import ./more_room
-import ./notices { openings }
-import ./planning { posted, tuesday }
-import ./sign_ups { di_in_second, entering, sheet_text, signed_up, withdrawing, workouts_text }
+import ./helpers/club { signed_in }
+import ./helpers/mailbag { openings }
+import ./helpers/sessions { posted, tuesday }
+import ./helpers/sheets {
+  di_in_second, entering, sheet_text, signed_up, withdrawing, workouts_text,
+}
 
 with scenarios
 

@@ -1,15 +1,16 @@
 import calls { Seen }
 import test_tabs { BrowserTab, css }
 import server/scenarios { TestClient, becomes_true, checkpoint, wait }
-import ./account { signed_in }
 import ./board
 import ./main { play }
 import ./new_pace
-import ./notices { openings }
 import ./outdated
-import ./planning { day, posted, tuesday }
-import ./sign_ups { entering, sheet_text, signed_up, withdrawing, withdraws, workouts_text }
-import ./trials { log_pace, swimmer_at }
+import ./planning
+import ./trials
+import ./helpers/club { log_pace, signed_in, swimmer_at }
+import ./helpers/mailbag { openings }
+import ./helpers/sessions { day, posted, tuesday }
+import ./helpers/sheets { entering, sheet_text, signed_up, withdrawing, withdraws, workouts_text }
 
 with scenarios, test_tabs
 

@@ -2,31 +2,22 @@ import calls { Edit, Seen }
 import error
 import tasks
 import server/scenarios {
-  Behavior, Checkpoint, PeerResponse, TestClient, checkpoint, kill, last_as_reply, run_command,
-  start, set_peer, set_peer_behavior, wait,
+  Behavior, PeerResponse, TestClient, checkpoint, kill, run_command, set_peer, set_peer_behavior,
+  start, wait,
 }
 import ../share/stamps { SignUpId }
 import ../share/swimming { Workout }
-import ./account { signed_in }
 import ./board { Board }
 import ./main { play, play_with }
 import ./more_room
-import ./people { id_of }
-import ./planning { clock, day, posted, tuesday }
-import ./sign_ups {
-  Slot, di_in_second, entering, sheet_text, sign_up_of, signed_up, three_workouts, withdrawing,
-  withdraws, workouts_text,
-}
-import ./trials { log_pace, swimmer_at }
-
-pub fn mail_to(name: Str, since: Checkpoint) -> Text {
-  wait(30s)
-  sent = since.outgoing_calls("MAIL {name}@example.com")
-  if sent.is_empty() { "" } else { copy last_as_reply(sent).body }
-}
-
-pub fn subjects_to(name: Str, since: Checkpoint) -> List<Text> {
-  since.outgoing_calls("MAIL {name}@example.com").map(mail => Text(mail.header("subject")))
+import ./people
+import ./planning
+import ./sign_ups { Slot }
+import ./helpers/club { id_of, log_pace, signed_in, swimmer_at }
+import ./helpers/mailbag { mail_to, openings, subjects_to }
+import ./helpers/sessions { clock, day, posted, three_workouts, tuesday }
+import ./helpers/sheets {
+  di_in_second, entering, sheet_text, sign_up_of, signed_up, withdrawing, withdraws, workouts_text,
 }
 
 test "swimmers are mailed about just the changes that affect them" with scenarios {
@@ -136,21 +127,6 @@ test "a notice that an earlier release queued keeps its news" {
 }
 
 // ## Second choices
-
-// Gives the first line of each mail, as in "ed: You have a place. Your workout is speed."
-pub fn openings(since: Checkpoint) -> List<Text> {
-  wait(1m)
-  var found = List<Text>()
-  for name in ["admin", "ann", "bo", "cy", "di", "ed", "flo"] {
-    for mail in since.outgoing_calls("MAIL {name}@example.com") {
-      opening = last_as_reply([mail]).body.lines()[0]
-      expect opening.starts_with(mail.header("subject"))
-      found.push("{name}: {opening}")
-    }
-  }
-
-  found
-}
 
 test "someone who moves up is told, and so is whoever that lets in" with scenarios {
   play(() => {

@@ -1,13 +1,14 @@
 import calls { Seen }
 import test_tabs { css }
 import server/scenarios { TestClient, becomes_true, wait }
-import ./account { signed_in }
 import ./board
 import ./main { play }
 import ./outdated
-import ./planning { posted, tuesday }
-import ./sign_ups { entering, sheet_text, signed_up }
-import ./trials { log_pace }
+import ./planning
+import ./trials
+import ./helpers/club { log_pace, signed_in }
+import ./helpers/sessions { posted, tuesday }
+import ./helpers/sheets { entering, sheet_text, signed_up }
 
 with scenarios, test_tabs
 

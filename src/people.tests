@@ -1,29 +1,18 @@
 import calls { Seen }
 import test_tabs { css, open_tab }
-import server/scenarios { TestClient, anonymous, becomes_true, checkpoint, wait }
-import ./account { join_by_form, joined, mailed_code, signed_in }
+import server/scenarios { anonymous, becomes_true, checkpoint, wait }
+import ./account
+import ./board
 import ./main { play }
 import ./people
-import ./planning { posted, tuesday }
+import ./planning
 import ./reset
-import ./roles { Role }
-import ./sign_ups { entering, sheet_text, signed_up }
-import ./trials { log_pace, swimmer_at }
 import ./schedule
-import ./board
-
-// Returns someone whom the admin has invited, and their account's id.
-pub fn invited(name: Str, role: Role = :swimmer, shown_as: Str? = none) -> (TestClient, Text) {
-  (admin, since) = (signed_in("admin"), checkpoint())
-  admin.send(Server.people.invite(shown_as else name, "{name}@example.com", role))
-  anonymous().send(Server.reset.set_password(mailed_code(name, since), "a-password"))
-  (signed_in(name), id_of(admin, name))
+import ./helpers/club {
+  id_of, invited, join_by_form, joined, log_pace, mailed_code, signed_in, swimmer_at,
 }
-
-pub fn id_of(staff: TestClient, name: Str) -> Text {
-  everyone = staff.send(Server.people.list())
-  copy (everyone.first_where(it => it.email == "{name}@example.com") else panic("not listed")).id
-}
+import ./helpers/sessions { posted, tuesday }
+import ./helpers/sheets { entering, sheet_text, signed_up }
 
 test "an admin invites someone as a coach, demotes them, and disables them"
     with scenarios, test_tabs {

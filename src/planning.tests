@@ -1,37 +1,17 @@
 import test_tabs { BrowserTab, css, open_blank_tab, role }
-import server/scenarios { Checkpoint, TestClient, checkpoint, move_clock, wait }
+import server/scenarios { TestClient, checkpoint, move_clock, wait }
 import ../share/swimming { Workout }
-import ./account { joined, sign_in_by_form, signed_in }
 import ./board
 import ./less_room
 import ./main { play }
-import ./notices { mail_to, subjects_to }
 import ./planning
 import ./schedule
-import ./sign_ups {
-  di_in_second, entering, sheet_text, sign_up_of, signed_up, three_workouts, withdrawing, withdraws,
+import ./helpers/club { joined, sign_in_by_form, signed_in }
+import ./helpers/mailbag { mail_to, mail_to_squad, subjects_to }
+import ./helpers/sessions { clock, day, posted, three_workouts, tuesday }
+import ./helpers/sheets {
+  di_in_second, entering, full_session, sheet_text, sign_up_of, signed_up, withdrawing, withdraws,
   workouts_text,
-}
-
-pub fn day(text: Str) -> time.Date { time.Date.parse(text) else panic("not a date") }
-pub fn clock(text: Str) -> time.TimeOfDay { time.TimeOfDay.parse(text) else panic("not a time") }
-
-// A scene starts on Monday 2027-03-01, just after 09:00 UTC, so this is the next evening.
-pub fn tuesday(lanes: Int = 2, per_lane: Int = 2, gap: Int = 10) -> Details {
-  plan = Plan {
-    title: "Tuesday squad",
-    pool: "Harbor Baths",
-    date: day("2027-03-02"),
-    start: clock("19:00"),
-    minutes: 60,
-    offers: [Offer { workout: :endurance, main_set: "3 × 800" }, Offer { workout: :speed }],
-  }
-
-  Details { plan, zone: "Europe/London", limits: Limits { lanes, per_lane, gap } }
-}
-
-pub fn posted(coach: TestClient, details: Details) -> Text {
-  coach.send(Server.planning.post(details, 1))
 }
 
 test "only a coach can post a session" with scenarios {
@@ -387,23 +367,6 @@ test "wherever it's posted, edited and seen, a session starts when its form and 
 }
 
 // ## Giving up a lane
-
-const squad: [(Str, Int)] = [
-  ("ann", 90), ("bo", 92), ("cy", 110), ("di", 112), ("ed", 111), ("flo", 113),
-]
-
-// Posts two lanes of two, which are "ann bo | cy di; ed flo".
-pub fn full_session(coach: TestClient) -> Text {
-  id = posted(coach, tuesday())
-  for (name, pace) in squad { _ = signed_up(id, name, pace) }
-  id
-}
-
-// Gives each mail as in "ed: You have a place".
-pub fn mail_to_squad(since: Checkpoint) -> List<Text> {
-  wait(30s)
-  squad.flat_map(((name, _)) => subjects_to(name, since).map(subject => "{name}: {subject}"))
-}
 
 fn replan(coach: TestClient, id: Str, details: Details, named: [Str]) {
   leaving = named.map(name => sign_up_of(coach, id, name))

@@ -4,16 +4,19 @@ import calls { Edit, Seen }
 import tasks
 import server/scenarios { TestClient, kill, start, wait }
 import ../share/stamps { Stamp }
-import ../share/swimming { Limits, Trial, TrialTime, Workout }
-import ./account { signed_in }
+import ../share/swimming { Limits, Workout }
 import ./board { Board, Entry }
-import ./lanes { Drawn, DrawnLimits, Fallback, Swimmer, all_groupings }
+import ./lanes { Swimmer }
 import ./main { play }
+import ./more_room
 import ./new_pace
-import ./people { invited }
-import ./planning { Details, day, posted }
-import ./sign_ups { Lag, sign_up_on, stamp_on, three_workouts }
-import ./trials { log_pace }
+import ./planning { Details }
+import ./sign_ups
+import ./helpers/club { invited, log_pace, signed_in }
+import ./helpers/orders { Lag, orders_of }
+import ./helpers/sessions { posted, three_workouts }
+import ./helpers/sheets { sign_up_on, stamp_on }
+import ./helpers/swimmers { Drawn, DrawnLimits, Fallback, all_groupings }
 
 with scenarios
 
@@ -376,13 +379,6 @@ fn races() -> List<Race> {
   ]
 }
 
-// Every order of the numbers below `count`.
-fn orders(count: Int) -> List<List<Int>> {
-  if count == 0 { return [[]] }
-  orders(count - 1)
-    .flat_map(order => List.filled_by(count, at => order[..at] + [count - 1] + order[at..]))
-}
-
 // Which of the rivals were accepted, and the sheet that they left.
 data Ending { accepted: List<Bool>, outcome: Outcome }
 
@@ -401,7 +397,10 @@ fn Club.set_up(self, race: Race) -> Board {
   @board(id)
 }
 
-fn Race.endings(self) -> List<Ending> { orders(@rivals.size).map(order => @ending_in(order)) }
+// Every order in which the rivals could arrive, as their positions.
+fn Race.orders(self) -> List<List<Int>> { orders_of(List.filled_by(@rivals.size, i => i)) }
+
+fn Race.endings(self) -> List<Ending> { @orders().map(order => @ending_in(order)) }
 
 // Starts the rivals together, each after its own lag.
 fn Club.run(self, shown: Board, rivals: [Step], lags: [Int]) -> Ending {
@@ -417,7 +416,7 @@ test "each race is run in every order, and ends as the model does in that order"
   race = races()[each(0..7)]
   play(() => {
     club = Club()
-    for order in orders(race.rivals.size) {
+    for order in race.orders() {
       lags = List.filled_by(order.size, rival => 100 * (order.find(rival) else never))
       expect club.run(club.set_up(race), race.rivals, lags) == race.ending_in(order)
     }

@@ -1,10 +1,10 @@
 import test_tabs { css }
 import server/scenarios { wait }
-import ./account { signed_in }
 import ./main { play }
-import ./planning { day, posted, tuesday }
 import ./schedule
-import ./sign_ups { signed_up }
+import ./helpers/club { signed_in }
+import ./helpers/sessions { day, posted, tuesday }
+import ./helpers/sheets { signed_up }
 
 with scenarios
 

@@ -3,12 +3,12 @@ import calls { Edit }
 import test_tabs { BrowserTab, css }
 import server/scenarios { TestClient, anonymous, checkpoint, move_clock }
 import ../share/swimming { Workout }
-import ./account { mailed_code, signed_in }
+import ./account
 import ./main { play }
-import ./people { invited }
-import ./planning { posted, tuesday }
-import ./sign_ups { entering }
-import ./trials { log_pace }
+import ./planning
+import ./helpers/club { invited, log_pace, mailed_code, signed_in }
+import ./helpers/sessions { posted, tuesday }
+import ./helpers/sheets { entering }
 
 with scenarios, test_tabs
 

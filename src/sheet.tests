@@ -1,8 +1,8 @@
 import ./grouping
-import ./lanes { at }
+import ./helpers/swimmers { at }
 
 // Two lanes of two, with a gap of 10 seconds.
-pub fn sheet_of(swimmers: [Swimmer]) -> Sheet {
+fn sheet_of(swimmers: [Swimmer]) -> Sheet {
   var sheet = Sheet { limits: Limits { lanes: 2, per_lane: 2, gap: 10 } }
   for swimmer in swimmers { sheet.join(swimmer) }
   sheet

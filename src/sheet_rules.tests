@@ -1,5 +1,6 @@
 import ../share/stamps { SignUpId }
-import ./lanes { Drawn, DrawnLimits, Fallback, all_groupings }
+import ./helpers/orders { orders_of }
+import ./helpers/swimmers { Drawn, DrawnLimits, Fallback, all_groupings }
 
 type Person = Int where 0 <= it <= 6
 type Step = enter(Person, Drawn, Fallback) | leave(Person) | set_limits(DrawnLimits, List<Person>)
@@ -51,13 +52,6 @@ test "whatever people do, a sheet keeps its rules" (pool: DrawnLimits, steps: Li
     moved = sheet.confirmed.map(it => if it == swimmer { Swimmer { ..it, workout } } else { it })
     expect all_groupings(moved, sheet.limits).is_empty()
   }
-}
-
-// Every way to put these swimmers in order.
-fn orders_of(swimmers: [Swimmer]) -> List<List<Swimmer>> {
-  first = swimmers.first() else return [List<Swimmer>()]
-  orders_of(swimmers[1..])
-    .flat_map(order => List.filled_by(swimmers.size, at => order[..at] + [first] + order[at..]))
 }
 
 // Every way to put these swimmers down for one of their choices.

@@ -1,67 +1,16 @@
-import calls { Edit, ExportCall }
+import calls { Edit }
 import tasks
-import server/scenarios { TestClient, anonymous, kill, start, wait }
-import ../share/stamps { SignUpId }
-import ./account { joined, signed_in }
-import ./board { Board, Entry }
+import server/scenarios { anonymous, kill, start, wait }
+import ./board
 import ./main { play }
-import ./people { id_of, invited }
-import ./planning { Details, day, posted, tuesday }
-import ./session { Offer }
-import ./sign_ups
-import ./trials { log_pace, swimmer_at }
-
-pub fn entering(
-  viewer: TestClient,
-  id: Str,
-  workout: Workout = :endurance,
-  second: Workout? = none,
-) -> ExportCall<()> {
-  shown = viewer.send(Server.board.show(id))
-  Server.sign_ups.enter(Seen.of(shown.slot), shown.my_entry?.stamp, workout, second: second)
+import ./planning
+import ./trials
+import ./helpers/club { invited, joined, log_pace, signed_in, swimmer_at }
+import ./helpers/orders { Lag }
+import ./helpers/sessions { day, posted, three_workouts, tuesday }
+import ./helpers/sheets {
+  di_in_second, entering, sheet_text, signed_up, withdrawing, withdraws, workouts_text,
 }
-
-// Someone who isn't on the sheet names a sign-up that they never had.
-pub fn withdrawing(swimmer: TestClient, id: Str) -> ExportCall<()> {
-  Server.sign_ups.withdraw(id, swimmer.send(Server.board.show(id)).my_entry?.stamp else Stamp {})
-}
-
-pub fn stamp_on(shown: Board, swimmer_id: Str) -> Stamp? {
-  everyone = shown.lanes.flatten() + shown.waiting.map(waiter => waiter.entry)
-  everyone.first_where(entry => entry.id == swimmer_id)?.stamp
-}
-
-pub fn sign_up_on(shown: Board, swimmer_id: Str) -> SignUpId {
-  SignUpId { swimmer_id, number: stamp_on(shown, swimmer_id)?.number else 0 }
-}
-
-pub fn sign_up_of(coach: TestClient, id: Str, name: Str) -> SignUpId {
-  sign_up_on(coach.send(Server.board.show(id)), id_of(coach, name))
-}
-
-// Adds a swimmer to the club, and signs them up.
-pub fn signed_up(
-  id: Str,
-  name: Str,
-  pace: Int,
-  workout: Workout = :endurance,
-  second: Workout? = none,
-) -> TestClient {
-  swimmer = swimmer_at(name, pace)
-  swimmer.send(entering(swimmer, id, workout: workout, second: second))
-  swimmer
-}
-
-// Gives the lanes and then who is waiting, as in "ann bo | cy; di".
-pub fn sheet_text(viewer: TestClient, id: Str) -> Text {
-  shown = viewer.send(Server.board.show(id))
-  by_lane = shown.lanes.map(lane => lane.map(entry => entry.name).join(" ")).join(" | ")
-  "{by_lane}; {shown.waiting.map(waiter => waiter.entry.name).join(" ")}"
-}
-
-// A scene is too long for `simulate` to repeat often, but each drawn input gets an order of its
-// own.
-pub type Lag = Int where 0 <= it <= 3
 
 test "of four who sign up together for the last place, one gets it and nobody loses theirs" (
   lags: [Lag; 4],
@@ -196,36 +145,6 @@ test "a stranger can't see a sheet or get on it" with scenarios {
 }
 
 // ## Second choices
-
-pub fn three_workouts(per_lane: Int = 2) -> Details {
-  var details = tuesday(per_lane: per_lane)
-  details.plan.offers.push(Offer { workout: :technique })
-  details
-}
-
-// Posts two lanes of two, in which Di chooses speed, else endurance, and gets endurance.
-pub fn di_in_second(coach: TestClient) -> Text {
-  id = posted(coach, three_workouts())
-  _ = (signed_up(id, "ann", 90, workout: :speed), signed_up(id, "bo", 92, workout: :speed))
-  _ = (signed_up(id, "cy", 94), signed_up(id, "di", 96, workout: :speed, second: :endurance))
-  id
-}
-
-// This is `sheet_text` with each lane's workout, and a star for anyone in their second choice.
-pub fn workouts_text(viewer: TestClient, id: Str) -> Text {
-  shown = viewer.send(Server.board.show(id))
-  by_lane = shown.lanes.map(lane => "{lane.map(starred).join(" ")} ({lane[0].workout.name})")
-  "{by_lane.join(" | ")}; {shown.waiting.map(waiter => starred(waiter.entry)).join(" ")}"
-}
-
-fn starred(entry: Entry) -> Text {
-  if entry.other is some(:first(_)) { "{entry.name}*" } else { entry.name }
-}
-
-pub fn withdraws(name: Str, id: Str) {
-  swimmer = signed_in(name)
-  swimmer.send(withdrawing(swimmer, id))
-}
 
 test "someone who is waiting has one turn for both their choices" with scenarios {
   play(() => {

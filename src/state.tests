@@ -2,9 +2,8 @@
 // would notice if a rule were weakened or removed.
 import ../share/stamps { SignUpId, Stamp }
 import ../share/swimming { Limits, Pace, Workout }
-import ./lanes { at }
-import ./planning { day, tuesday }
-import ./sheet { sheet_of }
+import ./helpers/sessions { day, tuesday }
+import ./helpers/swimmers { at }
 
 const coach = Role.coach.rank()
 
@@ -14,7 +13,11 @@ fn sample() -> Session {
     plan: tuesday().plan,
     zone: "UTC",
     starts: Moment.epoch() + 1h,
-    sheet: sheet_of([at(90), at(92), at(120), at(122), at(150), at(100), at(91)]),
+    sheet: Sheet {
+      limits: Limits { lanes: 2, per_lane: 2, gap: 10 },
+      confirmed: [at(90), at(92), at(120), at(122)],
+      waiting: [at(150), at(100), at(91)],
+    },
   }
 }
 

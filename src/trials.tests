@@ -1,26 +1,11 @@
 import tasks
 import test_tabs { css }
-import server/scenarios { TestClient, move_clock, wait }
+import server/scenarios { move_clock, wait }
 import ../share/swimming { TrialTime }
-import ./account { signed_in }
 import ./main { play }
-import ./people { invited }
-import ./planning { day, posted, tuesday }
 import ./trials
-
-pub fn log_pace(swimmer: TestClient, pace: Int, swum_on: Str = "2027-02-20") {
-  swimmer.send(Server.trials.log(Trial {
-    swum_on: day(swum_on),
-    clocked: TrialTime { seconds: pace * 4 },
-  }))
-}
-
-// A member of the club who has a recent trial at this pace.
-pub fn swimmer_at(name: Str, pace: Int) -> TestClient {
-  (swimmer, _) = invited(name)
-  log_pace(swimmer, pace)
-  swimmer
-}
+import ./helpers/club { invited, log_pace, signed_in, swimmer_at }
+import ./helpers/sessions { day, posted, tuesday }
 
 test "the trial that was swum last sets the pace, until it's deleted" with scenarios, test_tabs {
   play(() => {
