@@ -16,8 +16,8 @@ import ./session { Offer }
 import ./sign_ups { Slot }
 import ./trials
 import ./helpers/club { id_of, invited, joined, log_pace, signed_in, swimmer_at }
-import ./helpers/sessions { day, posted, tuesday }
-import ./helpers/sheets { entering, sign_up_of }
+import ./helpers/sessions { day, posted, replans, tuesday }
+import ./helpers/sheets { entering }
 
 // This fails if a user can see or change what's another's, or use what's only for coaches. It finds
 // each export by itself, and the list has what the club is meant to share.
@@ -187,10 +187,7 @@ fn set_up_users(name: Str) -> Customer {
   _ = user.send(Server.new_pace.placings([later_id]))
   var tighter = copy details
   tighter.limits.lanes = 1
-  _ = admin.send(Server.planning.update(id, Edit.of(details, tighter), leaving: [
-    sign_up_of(admin, id, "left-{name}"),
-    sign_up_of(admin, id, "old-{name}"),
-  ]))
+  replans(admin, id, tighter, naming: ["left-{name}", "old-{name}"])
   Customer {
     people: [user],
     staff: [copy admin, copy clerk],  // They may see every user's data.

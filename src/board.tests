@@ -1,16 +1,13 @@
 // These scenes use a session's screen.
-import calls { Edit }
 import test_tabs { css }
 import server/scenarios { TestClient, becomes_true, checkpoint, wait }
 import ./board
 import ./main { play }
 import ./more_room
-import ./planning
 import ./session { Offer }
-import ./trials
-import ./helpers/club { invited, log_pace, signed_in, swimmer_at }
+import ./helpers/club { deletes_latest, invited, log_pace, signed_in, swimmer_at }
 import ./helpers/mailbag { openings }
-import ./helpers/sessions { day, posted, three_workouts, tuesday }
+import ./helpers/sessions { day, posted, replans, three_workouts, tuesday }
 import ./helpers/sheets { di_in_second, entering, sheet_text, signed_up, withdraws, workouts_text }
 
 with scenarios
@@ -176,7 +173,7 @@ test "someone who has deleted their trial can still withdraw" with test_tabs {
   play(() => {
     id = posted(signed_in("admin"), tuesday())
     ann = signed_up(id, "ann", 100)
-    ann.send(Server.trials.delete(ann.send(Server.trials.mine())[0].id))
+    deletes_latest(ann)
     tab = ann.open_tab("/sessions/{id}")
     tab.click("Withdraw")
     tab.click("Yes, withdraw")
@@ -487,7 +484,7 @@ test "a second choice that the coach removes before it's saved is dropped from t
     (id, ann) = (posted(coach, three_workouts()), swimmer_at("ann", 100))
     tab = ann.open_tab("/sessions/{id}")
     tab.type("Second choice", "Technique")
-    _ = coach.send(Server.planning.update(id, Edit.of(three_workouts(), tuesday())))
+    replans(coach, id, tuesday())
     expect becomes_true(15s, () => tab.texts(css(".my-place option")) == ["None", "Speed"])
     tab.click("Sign up")
     expect tab.texts(css(".my-workout")) == ["You're doing endurance."]

@@ -6,11 +6,10 @@ import ../share/swimming { Workout }
 import ./board { Board }
 import ./main { play }
 import ./new_pace
-import ./planning
 import ./helpers/club { log_pace, signed_in, swimmer_at }
 import ./helpers/mailbag { openings }
 import ./helpers/sessions { posted, three_workouts, tuesday }
-import ./helpers/sheets { entering, sheet_text, sign_up_of, signed_up, withdraws, workouts_text }
+import ./helpers/sheets { entering, sheet_text, signed_up, takes_off, withdraws, workouts_text }
 
 with scenarios, test_tabs
 
@@ -140,7 +139,7 @@ test "a late Use my new pace doesn't sign up a swimmer who has left the sheet" {
   play(() => {
     (id, ann, bo) = ann_has_the_lane()
     phone = use_new_pace_late(ann, id)
-    if is_taken_off { takes_off("ann", id) } else { withdraws("ann", id) }
+    if is_taken_off { takes_off(signed_in("admin"), id, "ann") } else { withdraws("ann", id) }
     reconnect(phone)
     bo.send(entering(bo, id))
     expect sheet_text(ann, id) == "bo; " and says_to_look_again(phone)
@@ -246,7 +245,12 @@ fn Story.board(self) -> Board { @ann.send(Server.board.show(@id)) }
 fn Story.apply(edit self, step: Step) {
   match step {
     :withdraw | :take_off => {
-      if step is :withdraw { withdraws("ann", @id) } else { takes_off("ann", @id) }
+      if step is :withdraw {
+        withdraws("ann", @id)
+      } else {
+        takes_off(signed_in("admin"), @id, "ann")
+      }
+
       (@is_on_sheet, @has_ended) = (false, true)
     }
     :sign_up => if not @is_on_sheet {
@@ -271,11 +275,6 @@ fn Story.apply(edit self, step: Step) {
     :bo_withdraws => withdraws("bo", @id)
     :bo_signs_up => @bo.send(entering(@bo, @id))
   }
-}
-
-fn takes_off(name: Str, id: Str) {
-  coach = signed_in("admin")
-  coach.send(Server.planning.take_off(id, sign_up_of(coach, id, name)))
 }
 
 // Takes the steps and then lets the press arrive. Returns whether it changed the sheet or sent

@@ -1,15 +1,13 @@
-import calls { Seen }
 import test_tabs { BrowserTab, css }
 import server/scenarios { TestClient, becomes_true, checkpoint, wait }
 import ./board
 import ./main { play }
 import ./new_pace
 import ./outdated
-import ./planning
 import ./trials
-import ./helpers/club { log_pace, signed_in, swimmer_at }
+import ./helpers/club { deletes_latest, log_pace, signed_in, swimmer_at }
 import ./helpers/mailbag { openings }
-import ./helpers/sessions { day, posted, tuesday }
+import ./helpers/sessions { cancels, day, posted, tuesday }
 import ./helpers/sheets { entering, sheet_text, signed_up, withdrawing, withdraws, workouts_text }
 
 with scenarios, test_tabs
@@ -121,9 +119,7 @@ fn ann_tonight_and_monday() -> (TestClient, Text, Text) {
 
 // Cancels tonight's session, or waits until it has started but not ended.
 fn close_tonight(id: Str, is_canceled: Bool) {
-  coach = signed_in("admin")
-  slot = coach.send(Server.board.show(id)).slot
-  if is_canceled { coach.send(Server.planning.cancel(Seen.of(slot))) } else { wait(10h + 10m) }
+  if is_canceled { cancels(signed_in("admin"), id) } else { wait(10h + 10m) }
 }
 
 test "a session that has started or been canceled isn't listed" {
@@ -334,7 +330,7 @@ test "a press is refused if the last trial has gone" {
   play(() => {
     id = posted_on(:monday)
     ann = ann_in([id])
-    ann.send(Server.trials.delete(ann.send(Server.trials.mine())[0].id))
+    deletes_latest(ann)
     expect ann.send(Server.new_pace.use_for_all(first_sign_ups([id]))) fails e
       and e.message.contains("no trial")
     expect pace_in(ann, id) == 90

@@ -1,23 +1,24 @@
-import calls { Edit, Seen }
+import calls { Seen }
 import error
 import tasks
 import server/scenarios {
   Behavior, PeerResponse, TestClient, checkpoint, kill, run_command, set_peer, set_peer_behavior,
   start, wait,
 }
-import ../share/stamps { SignUpId }
 import ../share/swimming { Workout }
 import ./board { Board }
 import ./main { play, play_with }
 import ./more_room
-import ./people
 import ./planning
 import ./sign_ups { Slot }
-import ./helpers/club { id_of, log_pace, signed_in, swimmer_at }
+import ./helpers/club { disables, log_pace, signed_in, swimmer_at }
 import ./helpers/mailbag { mail_to, openings, subjects_to }
-import ./helpers/sessions { clock, day, posted, three_workouts, tuesday }
+import ./helpers/sessions {
+  canceling, cancels, changes_date, changes_pool, clock, day, posted, replans, three_workouts,
+  tuesday,
+}
 import ./helpers/sheets {
-  di_in_second, entering, sheet_text, sign_up_of, signed_up, withdrawing, withdraws, workouts_text,
+  di_in_second, entering, sheet_text, signed_up, takes_off, withdrawing, withdraws, workouts_text,
 }
 
 test "swimmers are mailed about just the changes that affect them" with scenarios {
@@ -32,12 +33,12 @@ test "swimmers are mailed about just the changes that affect them" with scenario
 
     var moved = tuesday(lanes: 1)
     moved.plan.start = clock("06:05")
-    _ = coach.send(Server.planning.update(id, Edit.of(tuesday(lanes: 1), moved)))
+    replans(coach, id, moved)
     expect mail_to("cy", since).contains("2027-03-02 at 6:05")
 
-    shown = coach.send(Server.board.show(id))
-    coach.send(Server.planning.take_off(id, sign_up_of(coach, id, "cy")))
-    coach.send(Server.planning.cancel(Seen.of(shown.slot)))
+    cancellation = canceling(coach, id)
+    takes_off(coach, id, "cy")
+    coach.send(cancellation)
     expect mail_to("cy", since).contains("taken you off")
       and mail_to("bo", since).contains("canceled")
   })
@@ -49,10 +50,8 @@ test "a change of pool is mailed, but not to someone who has been disabled" with
     id = posted(coach, tuesday())
     _ = (signed_up(id, "ann", 100), signed_up(id, "bo", 100))
     since = checkpoint()
-    coach.send(Server.people.set_disabled(id_of(coach, "bo"), true))
-    var moved = tuesday()
-    moved.plan.pool = "The lido"
-    _ = coach.send(Server.planning.update(id, Edit.of(tuesday(), moved)))
+    disables(coach, "bo")
+    changes_pool(coach, id)
     mail = mail_to("ann", since)
     expect mail.contains("has moved") and mail.contains("The lido")
     expect mail_to("bo", since) == ""
@@ -84,7 +83,7 @@ test "someone who gets a place as the session is moved is told both" with scenar
     since = checkpoint()
     var moved = tuesday(lanes: 2)
     moved.plan.pool = "The lido"
-    _ = coach.send(Server.planning.update(id, Edit.of(tuesday(lanes: 1), moved)))
+    replans(coach, id, moved)
     wait(30s)
     expect subjects_to("bo", since).sorted() == ["You have a place", "Your session has moved"]
   })
@@ -99,7 +98,7 @@ test "a coach who is waiting is told of the place that they get by disabling som
     log_pace(coach, 130)
     coach.send(entering(coach, id))
     since = checkpoint()
-    coach.send(Server.people.set_disabled(id_of(coach, "ann"), true))
+    disables(coach, "ann")
     expect mail_to("admin", since).contains("You have a place")
   })
 }
@@ -161,10 +160,10 @@ test "someone who gets in and moves up in one step is only told that they have a
     coach = signed_in("admin")
     id = di_in_second(coach)
     _ = signed_up(id, "ed", 98, workout: :technique, second: :endurance)
-    (since, leaving) = (checkpoint(), ["ann", "cy"].map(name => sign_up_of(coach, id, name)))
+    since = checkpoint()
     var tighter = three_workouts()
     tighter.limits.gap = 9
-    _ = coach.send(Server.planning.update(id, Edit.of(three_workouts(), tighter), leaving: leaving))
+    replans(coach, id, tighter, naming: ["ann", "cy"])
     expect workouts_text(coach, id) == "bo di (speed) | ed (technique); "
     expect openings(since) == [
       "ann: A coach has taken you off the sheet.",
@@ -200,7 +199,7 @@ test "a coach is told if their change to a session moves them up" with scenarios
     log_pace(coach, 100)
     coach.send(entering(coach, id, workout: :speed, second: :endurance))
     since = checkpoint()
-    coach.send(Server.planning.take_off(id, sign_up_of(coach, id, "ann")))
+    takes_off(coach, id, "ann")
     expect openings(since) == [
       "admin: You have your first choice. Your workout is speed.",
       "ann: A coach has taken you off the sheet.",
@@ -301,23 +300,20 @@ fn Club.apply(self, step: Step) {
   match step {
     :enter(who) => @client(who).send(entering(@client(who), @id))
     :withdraw(who) => @client(who).send(withdrawing(@client(who), @id))
-    :take_off(who) => coach.send(Server.planning.take_off(@id, sign_up_of(coach, @id, who.name)))
-    :disable(who) => coach.send(Server.people.set_disabled(id_of(coach, who.name), true))
+    :take_off(who) => takes_off(coach, @id, who.name)
+    :disable(who) => disables(coach, who.name)
     :replan(lanes, is_early, is_at_lido) => {
       var details = tuesday(lanes: lanes, per_lane: 1)
       if is_early { details.plan.start = clock("06:05") }
       if is_at_lido { details.plan.pool = "The lido" }
-      was = coach.send(Server.planning.details_of(@id))
-      _ = coach.send(Server.planning.update(@id, Edit.of(was, details)))
+      replans(coach, @id, details)
     }
     :replace(who) => {
-      was = coach.send(Server.planning.details_of(@id))
-      var details = copy was
+      var details = coach.send(Server.planning.details_of(@id))
       details.limits.gap -= 1
-      leaving: List<SignUpId> = [sign_up_of(coach, @id, who.name)]
-      _ = coach.send(Server.planning.update(@id, Edit.of(was, details), leaving: leaving))
+      replans(coach, @id, details, naming: [who.name])
     }
-    :cancel => coach.send(Server.planning.cancel(Seen.of(@board().slot)))
+    :cancel => cancels(coach, @id)
   }
 }
 
@@ -461,10 +457,6 @@ test "after any two steps, everyone who has a place knows which workout they hav
 
 // ## How long a mail is tried
 
-fn cancels(coach: TestClient, id: Str) {
-  coach.send(Server.planning.cancel(Seen.of(coach.send(Server.board.show(id)).slot)))
-}
-
 // Ann and Bo are on the sheet of a session that's three weeks off.
 fn in_three_weeks(coach: TestClient) -> Text {
   var details = tuesday(lanes: 1)
@@ -569,19 +561,12 @@ fn Fault.behavior(self, name: Str) -> Behavior {
   }
 }
 
-fn replan(coach: TestClient, id: Str, date: Str, pool: Str) {
-  was = coach.send(Server.planning.details_of(id))
-  var details = copy was
-  (details.plan.date, details.plan.pool) = (day(date), pool)
-  _ = coach.send(Server.planning.update(id, Edit.of(was, details)))
-}
-
 // Gives Di this news of "ann bo (speed) | cy di* (endurance)", or Ed if it's of a place.
-fn cause(news: News, coach: TestClient, id: Str, date: Str) {
+fn cause(news: News, coach: TestClient, id: Str) {
   match news {
     :admitted | :moved_up => withdraws("ann", id)
-    :taken_off => coach.send(Server.planning.take_off(id, sign_up_of(coach, id, "di")))
-    :moved => replan(coach, id, date, "The lido")
+    :taken_off => takes_off(coach, id, "di")
+    :moved => changes_pool(coach, id)
     :canceled => cancels(coach, id)
   }
 }
@@ -597,11 +582,11 @@ test "whatever the relay does, a mail that's true is tried for three days or unt
     coach = signed_in("admin")
     id = di_in_second(coach)
     _ = signed_up(id, "ed", 98)
-    replan(coach, id, distance.date, "Harbor Baths")
+    changes_date(coach, id, distance.date)
     wait(10s)
     name = if news is :admitted { "ed" } else { "di" }
     set_peer_behavior("smtp", fault.behavior(name))
-    cause(news, coach, id, distance.date)
+    cause(news, coach, id)
     wait(outage.length / 2)
     if is_restarted {
       kill()

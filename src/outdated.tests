@@ -1,20 +1,13 @@
-import calls { Seen }
 import test_tabs { css }
-import server/scenarios { TestClient, becomes_true, wait }
+import server/scenarios { becomes_true, wait }
 import ./board
 import ./main { play }
 import ./outdated
-import ./planning
-import ./trials
-import ./helpers/club { log_pace, signed_in }
-import ./helpers/sessions { posted, tuesday }
+import ./helpers/club { deletes_latest, log_pace, signed_in }
+import ./helpers/sessions { cancels, posted, tuesday }
 import ./helpers/sheets { entering, sheet_text, signed_up }
 
 with scenarios, test_tabs
-
-fn delete_latest(swimmer: TestClient) {
-  swimmer.send(Server.trials.delete(swimmer.send(Server.trials.mine())[0].id))
-}
 
 test "a coach sees that a swimmer's trial has gone, and then their new pace, and nobody else does" {
   play(() => {
@@ -24,7 +17,7 @@ test "a coach sees that a swimmer's trial has gone, and then their new pace, and
     (office, sent) = (coach.open_tab("/sessions/{id}"), bo.send(Server.board.show(id)))
     expect office.texts(css(".swimmer")) == ["ann 1:10", "bo 1:12"]
 
-    delete_latest(ann)
+    deletes_latest(ann)
     expect becomes_true(
       15s,
       () => office.texts(css(".swimmer")) == ["ann 1:10 No trial", "bo 1:12"],
@@ -52,7 +45,7 @@ test "those who wait are marked too, until their sign-up is at their latest pace
     log_pace(ann, 100, swum_on: "2027-02-25")
     log_pace(ann, 90, swum_on: "2027-01-01")
     log_pace(bo, 109)
-    delete_latest(cy)
+    deletes_latest(cy)
     tab = coach.open_tab("/sessions/{id}")
     expect tab.texts(css(".outdated")) == ["Latest pace 1:49", "No trial"]
     expect tab.texts(css(".waiting li:has(.outdated) .name")) == ["bo", "cy"]
@@ -69,8 +62,7 @@ test "a sheet that has closed has no marks" {
     id = posted(coach, tuesday())
     log_pace(signed_up(id, "ann", 100), 105)
     expect coach.send(Server.outdated.entries(id)).map(it => it.latest) == [some(105)]
-    slot = coach.send(Server.board.show(id)).slot
-    if is_canceled { coach.send(Server.planning.cancel(Seen.of(slot))) } else { wait(34h) }
+    if is_canceled { cancels(coach, id) } else { wait(34h) }
     expect coach.send(Server.outdated.entries(id)).is_empty()
     expect coach.open_tab("/sessions/{id}").texts(css(".swimmer")) == ["ann 1:40"]
   })

@@ -1,17 +1,15 @@
-import calls { Seen }
 import test_tabs { css, open_tab }
 import server/scenarios { anonymous, becomes_true, checkpoint, wait }
 import ./account
-import ./board
 import ./main { play }
 import ./people
 import ./planning
 import ./reset
 import ./schedule
 import ./helpers/club {
-  id_of, invited, join_by_form, joined, log_pace, mailed_code, signed_in, swimmer_at,
+  disables, id_of, invited, join_by_form, joined, log_pace, mailed_code, signed_in, swimmer_at,
 }
-import ./helpers/sessions { posted, tuesday }
+import ./helpers/sessions { cancels, posted, tuesday }
 import ./helpers/sheets { entering, sheet_text, signed_up }
 
 test "an admin invites someone as a coach, demotes them, and disables them"
@@ -52,7 +50,7 @@ test "a coach can't give a role, or change their equals or an admin" with scenar
 test "an admin can disable another, even the first, but not themselves" with scenarios {
   play(() => {
     ((ann, ann_id), first) = (invited("ann", :admin), signed_in("admin"))
-    ann.send(Server.people.set_disabled(id_of(ann, "admin"), true))
+    disables(ann, "admin")
     expect first.send(Server.people.list()) fails e and e.kind is :signed_out
     expect ann.send(Server.people.set_disabled(ann_id, true)) fails e and e.kind is :forbidden
   })
@@ -89,7 +87,7 @@ test "a disabled swimmer's place goes to someone who is waiting" with scenarios 
     admin = signed_in("admin")
     id = posted(admin, tuesday(lanes: 1))
     _ = (signed_up(id, "ann", 100), signed_up(id, "bo", 130))
-    admin.send(Server.people.set_disabled(id_of(admin, "ann"), true))
+    disables(admin, "ann")
     expect sheet_text(admin, id) == "bo; "
   })
 }
@@ -100,9 +98,9 @@ test "disabling someone takes them off every open sheet, and no other" with scen
     _ = admin.send(Server.planning.post(tuesday(), 4))
     ids = admin.send(Server.schedule.upcoming()).map(it => it.id)
     for id in ids { ann.send(entering(ann, id)) }
-    admin.send(Server.planning.cancel(Seen.of(admin.send(Server.board.show(ids[1])).slot)))
+    cancels(admin, ids[1])
     wait(34h + 10m)  // The first is now being swum.
-    admin.send(Server.people.set_disabled(id_of(admin, "ann"), true))
+    disables(admin, "ann")
     expect ids.map(id => sheet_text(admin, id)) == ["ann; ", "ann; ", "; ", "; "]
   })
 }

@@ -1,5 +1,5 @@
 import test_tabs { BrowserTab, css, open_blank_tab, role }
-import server/scenarios { TestClient, checkpoint, move_clock, wait }
+import server/scenarios { checkpoint, move_clock, wait }
 import ../share/swimming { Workout }
 import ./board
 import ./less_room
@@ -8,7 +8,9 @@ import ./planning
 import ./schedule
 import ./helpers/club { joined, sign_in_by_form, signed_in }
 import ./helpers/mailbag { mail_to, mail_to_squad, subjects_to }
-import ./helpers/sessions { clock, day, posted, three_workouts, tuesday }
+import ./helpers/sessions {
+  canceling, changes_pool, clock, day, posted, replans, three_workouts, tuesday,
+}
 import ./helpers/sheets {
   di_in_second, entering, full_session, sheet_text, sign_up_of, signed_up, withdrawing, withdraws,
   workouts_text,
@@ -220,11 +222,9 @@ test "a session isn't canceled if it has moved since the coach saw it" with scen
   play(() => {
     coach = signed_in("admin")
     id = posted(coach, tuesday())
-    canceling = Server.planning.cancel(Seen.of(coach.send(Server.board.show(id)).slot))
-    var moved = tuesday()
-    moved.plan.pool = "The lido"
-    _ = coach.send(Server.planning.update(id, Edit.of(tuesday(), moved)))
-    expect coach.send(canceling) fails e and e.message.contains("changed")
+    stale = canceling(coach, id)
+    changes_pool(coach, id)
+    expect coach.send(stale) fails e and e.message.contains("changed")
     expect coach.send(Server.board.show(id)).stage is :open
   })
 }
@@ -368,23 +368,18 @@ test "wherever it's posted, edited and seen, a session starts when its form and 
 
 // ## Giving up a lane
 
-fn replan(coach: TestClient, id: Str, details: Details, named: [Str]) {
-  leaving = named.map(name => sign_up_of(coach, id, name))
-  was = coach.send(Server.planning.details_of(id))
-  _ = coach.send(Server.planning.update(id, Edit.of(was, details), leaving: leaving))
-}
-
 test "a lane is given up in one step, and those who wait keep their turns" with scenarios {
   play(() => {
     coach = signed_in("admin")
     (id, since) = (full_session(coach), checkpoint())
     var moved = tuesday(lanes: 1)
     moved.plan.pool = "The lido"
-    expect replan(coach, id, moved, ["cy"]) fails e and e.message.contains("wouldn't all fit")
+    expect replans(coach, id, moved, naming: ["cy"]) fails e
+      and e.message.contains("wouldn't all fit")
     expect sheet_text(coach, id) == "ann bo | cy di; ed flo" and mail_to_squad(since).is_empty()
     expect coach.send(Server.planning.details_of(id)) == tuesday()
 
-    replan(coach, id, tuesday(lanes: 1), ["cy", "di"])
+    replans(coach, id, tuesday(lanes: 1), naming: ["cy", "di"])
     expect sheet_text(coach, id) == "ann bo; ed flo"
     expect mail_to_squad(since)
       == ["cy: A coach has taken you off the sheet", "di: A coach has taken you off the sheet"]
@@ -395,7 +390,7 @@ test "a place that's left over goes to the longest-waiting, under the new limits
   play(() => {
     coach = signed_in("admin")
     (id, since) = (full_session(coach), checkpoint())
-    replan(coach, id, tuesday(lanes: 1), ["ann", "bo", "di"])
+    replans(coach, id, tuesday(lanes: 1), naming: ["ann", "bo", "di"])
     expect sheet_text(coach, id) == "cy ed; flo"
     expect mail_to_squad(since) == [
       "ann: A coach has taken you off the sheet",
@@ -412,10 +407,10 @@ test "someone who has got in since the coach chose isn't taken off unless they'r
     coach = signed_in("admin")
     id = full_session(coach)
     withdraws("di", id)
-    expect replan(coach, id, tuesday(lanes: 1), ["cy", "di"]) fails e
+    expect replans(coach, id, tuesday(lanes: 1), naming: ["cy", "di"]) fails e
       and e.message.contains("wouldn't all fit")
     expect sheet_text(coach, id) == "ann bo | cy ed; flo"
-    replan(coach, id, tuesday(lanes: 1), ["cy", "ed"])
+    replans(coach, id, tuesday(lanes: 1), naming: ["cy", "ed"])
     expect sheet_text(coach, id) == "ann bo; flo"
   })
 }
@@ -429,7 +424,7 @@ test "someone who is named but has no place is passed over, even if they're wait
     di.send(entering(di, id))
     wait(30s)
     since = checkpoint()
-    replan(coach, id, tuesday(lanes: 1), ["cy", "di", "ed", "cy", "admin"])
+    replans(coach, id, tuesday(lanes: 1), naming: ["cy", "di", "ed", "cy", "admin"])
     expect sheet_text(coach, id) == "ann bo; flo di"
     expect mail_to_squad(since)
       == ["cy: A coach has taken you off the sheet", "ed: A coach has taken you off the sheet"]
@@ -441,7 +436,8 @@ test "an edit that tightens no limit can't take anyone off" with scenarios {
   play(() => {
     coach = signed_in("admin")
     id = full_session(coach)
-    expect replan(coach, id, details, ["cy", "di"]) fails e and e.message.contains("any tighter")
+    expect replans(coach, id, details, naming: ["cy", "di"]) fails e
+      and e.message.contains("any tighter")
     expect sheet_text(coach, id) == "ann bo | cy di; ed flo"
   })
 }
@@ -452,7 +448,7 @@ test "those who are named come off even if everyone would fit by then" with scen
     id = posted(coach, tuesday())
     (_, _, cy) = (signed_up(id, "ann", 90), signed_up(id, "bo", 92), signed_up(id, "cy", 110))
     cy.send(withdrawing(cy, id))
-    replan(coach, id, tuesday(lanes: 1), ["bo"])
+    replans(coach, id, tuesday(lanes: 1), naming: ["bo"])
     expect sheet_text(coach, id) == "ann; "
   })
 }
@@ -462,15 +458,15 @@ test "an edit may move someone up, and never moves them down again" with scenari
     coach = signed_in("admin")
     id = di_in_second(coach)
     _ = signed_up(id, "ed", 98, second: :speed)
-    replan(coach, id, three_workouts(per_lane: 3), [])
+    replans(coach, id, three_workouts(per_lane: 3))
     expect workouts_text(coach, id) == "ann bo di (speed) | cy ed (endurance); "
     expect coach.send(Server.less_room.rest_fit(id, three_workouts().limits, [
       sign_up_of(coach, id, "ed"),
     ])) == false
-    expect replan(coach, id, three_workouts(), ["ed"]) fails e
+    expect replans(coach, id, three_workouts(), naming: ["ed"]) fails e
       and e.message.contains("wouldn't all fit")
     expect workouts_text(coach, id) == "ann bo di (speed) | cy ed (endurance); "
-    replan(coach, id, three_workouts(), ["ann", "ed"])
+    replans(coach, id, three_workouts(), naming: ["ann", "ed"])
     expect workouts_text(coach, id) == "bo di (speed) | cy (endurance); "
   })
 }

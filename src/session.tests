@@ -1,13 +1,11 @@
 // These scenes fill every screen with the longest texts that the forms accept, and measure it.
-import calls { Edit }
 import test_tabs { BrowserTab, css }
 import server/scenarios { TestClient, anonymous, checkpoint, move_clock }
 import ../share/swimming { Workout }
 import ./account
 import ./main { play }
-import ./planning
 import ./helpers/club { invited, log_pace, mailed_code, signed_in }
-import ./helpers/sessions { posted, tuesday }
+import ./helpers/sessions { posted, replans, tuesday }
 import ./helpers/sheets { entering }
 
 with scenarios, test_tabs
@@ -104,7 +102,7 @@ test "a long title or set that another coach has just saved is quoted within the
     tab.type("Endurance set", "Mine")
     var theirs = tuesday()
     (theirs.plan.title, theirs.plan.offers[0].main_set) = ("W".repeat(60), "W".repeat(500))
-    _ = coach.send(Server.planning.update(id, Edit.of(tuesday(), theirs)))
+    replans(coach, id, theirs)
     tab.click("Save")
     expect tab.count(css(".field-error", showing: "WWW")) == 2
     expect_to_fit(tab)

@@ -1,13 +1,10 @@
-import calls { Edit }
 import tasks
 import server/scenarios { anonymous, kill, start, wait }
 import ./board
 import ./main { play }
-import ./planning
-import ./trials
-import ./helpers/club { invited, joined, log_pace, signed_in, swimmer_at }
+import ./helpers/club { deletes_latest, invited, joined, log_pace, signed_in, swimmer_at }
 import ./helpers/orders { Lag }
-import ./helpers/sessions { day, posted, three_workouts, tuesday }
+import ./helpers/sessions { changes_date, posted, three_workouts, tuesday }
 import ./helpers/sheets {
   di_in_second, entering, sheet_text, signed_up, withdrawing, withdraws, workouts_text,
 }
@@ -113,10 +110,8 @@ test "a sign-up stands when its trial is deleted, or its session is put off past
     coach = signed_in("admin")
     id = posted(coach, tuesday(lanes: 1))
     (ann, bo) = (signed_up(id, "ann", 100), signed_up(id, "bo", 130))
-    bo.send(Server.trials.delete(bo.send(Server.trials.mine())[0].id))
-    var put_off = tuesday(lanes: 1)
-    put_off.plan.date = day("2027-05-22")
-    _ = coach.send(Server.planning.update(id, Edit.of(tuesday(lanes: 1), put_off)))
+    deletes_latest(bo)
+    changes_date(coach, id, "2027-05-22")
     expect ann.send(Server.board.show(id)).trial is none
     expect ann.send(entering(ann, id, workout: :speed)) fails e and e.message.contains("90 days")
     ann.send(withdrawing(ann, id))
@@ -252,7 +247,7 @@ test "of those who could move up, the one who got their place earliest does" wit
 test "moving up keeps the pace that was signed up with, and needs no trial" with scenarios {
   play(() => {
     (id, di) = (di_in_second(signed_in("admin")), signed_in("di"))
-    di.send(Server.trials.delete(di.send(Server.trials.mine())[0].id))
+    deletes_latest(di)
     if each(true, false) { log_pace(di, 130) }
     withdraws("ann", id)
     expect workouts_text(di, id) == "bo di (speed) | cy (endurance); "

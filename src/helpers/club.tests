@@ -33,6 +33,10 @@ pub fn id_of(staff: TestClient, name: Str) -> Text {
   copy (everyone.first_where(it => it.email == "{name}@example.com") else panic("not listed")).id
 }
 
+pub fn disables(staff: TestClient, name: Str) {
+  staff.send(Server.people.set_disabled(id_of(staff, name), true))
+}
+
 // Someone who has created an account, and hasn't been let in yet.
 pub fn joined(name: Str) -> TestClient {
   if not anyone_may_join { return invited(name).0 }
@@ -45,8 +49,8 @@ pub fn post_join(name: Str, code: Text?) -> Reply {
   anonymous().post_call(Server.account.join(name, "{name}@example.com", "a-password", code))
 }
 
-// Returns the code in the newest mail to them, which starts with that or with a link that ends in
-// it.
+// Waits for a mail to them, and returns the code in the newest. That starts with the code, or with
+// a link that ends in it.
 pub fn mailed_code(name: Str, since: Checkpoint) -> Text {
   to_them: Text = "MAIL {name.lower_ascii()}@example.com"
   expect becomes_true(20s, () => not since.outgoing_calls(to_them).is_empty())
@@ -90,4 +94,8 @@ pub fn swimmer_at(name: Str, pace: Int) -> TestClient {
   (swimmer, _) = invited(name)
   log_pace(swimmer, pace)
   swimmer
+}
+
+pub fn deletes_latest(swimmer: TestClient) {
+  swimmer.send(Server.trials.delete(swimmer.send(Server.trials.mine())[0].id))
 }

@@ -4,12 +4,14 @@ import server/scenarios { TestClient }
 import ../../share/stamps { SignUpId, Stamp }
 import ../../share/swimming { Workout }
 import ../board { Board, Entry }
+import ../planning
 import ../sign_ups
 import ./club { id_of, signed_in, swimmer_at }
 import ./sessions { posted, three_workouts, tuesday }
 
 // ## Steps
 
+// `entering` and `withdrawing` give the call for the screen as it is now, to send now or late.
 pub fn entering(
   viewer: TestClient,
   id: Str,
@@ -41,6 +43,10 @@ pub fn signed_up(
 pub fn withdraws(name: Str, id: Str) {
   swimmer = signed_in(name)
   swimmer.send(withdrawing(swimmer, id))
+}
+
+pub fn takes_off(coach: TestClient, id: Str, name: Str) {
+  coach.send(Server.planning.take_off(id, sign_up_of(coach, id, name)))
 }
 
 // ## Sheets that several scenes start from
