@@ -6,7 +6,7 @@ import ./main { play }
 import ./more_room
 import ./session { Offer }
 import ./helpers/club { deletes_latest, invited, log_pace, signed_in, swimmer_at }
-import ./helpers/mailbag { openings }
+import ./helpers/mailbag { mail_after }
 import ./helpers/sessions { day, posted, replans, three_workouts, tuesday }
 import ./helpers/sheets { di_in_second, entering, sheet_text, signed_up, withdraws, workouts_text }
 
@@ -407,7 +407,7 @@ test "a swimmer picks a second choice, and sees beforehand what they'd get" with
 
     tab.click("Sign up")
     expect workouts_text(cy, id) == "ann bo (speed) | cy di* (endurance); "
-    expect tab.texts(css(".my-place button")) == ["Withdraw"] and openings(since).is_empty()
+    expect tab.texts(css(".my-place button")) == ["Withdraw"] and mail_after(1m, since).is_empty()
   })
 }
 

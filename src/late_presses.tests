@@ -7,7 +7,7 @@ import ./board { Board }
 import ./main { play }
 import ./new_pace
 import ./helpers/club { log_pace, signed_in, swimmer_at }
-import ./helpers/mailbag { openings }
+import ./helpers/mailbag { mail_after }
 import ./helpers/sessions { posted, three_workouts, tuesday }
 import ./helpers/sheets { entering, sheet_text, signed_up, takes_off, withdraws, workouts_text }
 
@@ -46,7 +46,7 @@ test "a late Withdraw leaves a place that the swimmer has signed up for since" {
     withdraws("ann", id)
     for swimmer in [copy ann, bo] { swimmer.send(entering(swimmer, id)) }
     reconnect(phone)
-    expect sheet_text(ann, id) == "ann; bo" and openings(since).is_empty()
+    expect sheet_text(ann, id) == "ann; bo" and mail_after(1m, since).is_empty()
     expect says_to_look_again(phone) and phone.is_visible("You're in lane 1")
   })
 }
@@ -59,7 +59,7 @@ test "a late Withdraw leaves a swimmer in the workout that she has switched to" 
     ann.send(entering(ann, id, workout: :speed))
     bo.send(entering(bo, id))
     reconnect(phone)
-    expect workouts_text(ann, id) == "ann (speed); bo" and openings(since).is_empty()
+    expect workouts_text(ann, id) == "ann (speed); bo" and mail_after(1m, since).is_empty()
     expect says_to_look_again(phone)
   })
 }
@@ -82,7 +82,7 @@ test "a late Take off leaves a place that the swimmer has signed up for since" {
     withdraws("ann", id)
     for swimmer in [copy ann, bo] { swimmer.send(entering(swimmer, id)) }
     reconnect(phone)
-    expect sheet_text(ann, id) == "ann; bo" and openings(since).is_empty()
+    expect sheet_text(ann, id) == "ann; bo" and mail_after(1m, since).is_empty()
     expect says_to_look_again(phone)
   })
 }
@@ -95,7 +95,7 @@ test "a late Take off still reaches a swimmer who has only switched workout" {
     bo.send(entering(bo, id))
     reconnect(phone)
     expect sheet_text(ann, id) == "bo; " and not says_to_look_again(phone)
-    expect openings(since) == [
+    expect mail_after(1m, since).openings() == [
       "ann: A coach has taken you off the sheet.",
       "bo: You have a place. Your workout is endurance.",
     ]
@@ -120,7 +120,7 @@ test "a late edit passes over someone who has signed up afresh since she was nam
     withdraws("ann", id)
     ann.send(entering(ann, id))
     reconnect(phone)
-    expect sheet_text(ann, id) == "ann | bo; " and openings(since).is_empty()
+    expect sheet_text(ann, id) == "ann | bo; " and mail_after(1m, since).is_empty()
     expect ann.send(Server.board.show(id)).limits.lanes == 2
     expect phone.screen().contains("wouldn't all fit")
   })
@@ -284,7 +284,7 @@ fn Story.is_reached(edit self, phone: BrowserTab, steps: [Step]) -> Bool {
   wait(2s)
   (before, since) = (@board(), checkpoint())
   reconnect(phone)
-  @board() != before or not openings(since).is_empty()
+  @board() != before or not mail_after(1m, since).is_empty()
 }
 
 test "a Withdraw takes off just the sign-up that was shown, as it was shown" (

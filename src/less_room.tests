@@ -3,7 +3,7 @@ import server/scenarios { becomes_true, checkpoint, wait }
 import ./board
 import ./main { play }
 import ./helpers/club { invited, log_pace, signed_in }
-import ./helpers/mailbag { mail_to_squad }
+import ./helpers/mailbag { mail_after }
 import ./helpers/sessions { posted, tuesday }
 import ./helpers/sheets { entering, full_session, sheet_text, signed_up, withdraws }
 
@@ -32,15 +32,15 @@ test "a coach names who comes off, and sees whether the rest would fit before sa
     expect verdict(tab) == "1 chosen. The rest wouldn't fit."
     tab.click("Save")
     expect tab.screen().contains("wouldn't all fit")
-    expect sheet_text(coach, id) == "ann bo | cy di; ed flo" and mail_to_squad(since).is_empty()
+    expect sheet_text(coach, id) == "ann bo | cy di; ed flo" and mail_after(30s, since).is_empty()
 
     tick(tab, "di")
     expect verdict(tab) == "2 chosen. The rest would fit."
     tab.click("Save")
     expect tab.texts(css(".swimmer b")) == ["ann", "bo"]
     expect tab.texts(css(".waiting .name")) == ["ed", "flo"]
-    expect mail_to_squad(since)
-      == ["cy: A coach has taken you off the sheet", "di: A coach has taken you off the sheet"]
+    expect mail_after(30s, since).openings()
+      == ["cy: A coach has taken you off the sheet.", "di: A coach has taken you off the sheet."]
   })
 }
 
@@ -110,7 +110,7 @@ test "a lane is given up once, whatever the network does" {
     for name in ["ann", "bo", "di"] { tick(tab, name) }
     tab.set_network(each(:lost_request(1), :lost_reply(1), :repeat(5s)))
     tab.click("Save")
-    expect mail_to_squad(since).size == 4 and sheet_text(coach, id) == "cy ed; flo"
+    expect mail_after(30s, since).letters.size == 4 and sheet_text(coach, id) == "cy ed; flo"
     expect tab.address() == "/sessions/{id}"
   })
 }

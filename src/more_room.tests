@@ -3,7 +3,7 @@ import server/scenarios { checkpoint }
 import ./main { play }
 import ./more_room
 import ./helpers/club { signed_in }
-import ./helpers/mailbag { openings }
+import ./helpers/mailbag { mail_after }
 import ./helpers/sessions { posted, tuesday }
 import ./helpers/sheets {
   di_in_second, entering, sheet_text, signed_up, withdrawing, workouts_text,
@@ -89,7 +89,8 @@ test "the coach is shown who would move up, even when nobody is waiting" with te
     tab.click("Add the lane")
     expect workouts_text(coach, id) == "ann bo (speed) | cy (endurance) | di (speed); "
     expect not tab.is_visible("With one more lane")
-    expect openings(since) == ["di: You have your first choice. Your workout is speed."]
+    expect mail_after(1m, since).openings()
+      == ["di: You have your first choice. Your workout is speed."]
   })
 }
 

@@ -6,7 +6,7 @@ import ./new_pace
 import ./outdated
 import ./trials
 import ./helpers/club { deletes_latest, log_pace, signed_in, swimmer_at }
-import ./helpers/mailbag { openings }
+import ./helpers/mailbag { mail_after }
 import ./helpers/sessions { cancels, day, posted, tuesday }
 import ./helpers/sheets { entering, sheet_text, signed_up, withdrawing, withdraws, workouts_text }
 
@@ -154,7 +154,9 @@ test "one press updates every sign-up, makes no new one and mails nobody" {
       expect signed_in("admin").send(Server.outdated.entries(id)).is_empty()
     }
 
-    expect listed(tab).is_empty() and pace_in(ann, friday) is none and openings(since).is_empty()
+    expect listed(tab).is_empty()
+      and pace_in(ann, friday) is none
+      and mail_after(1m, since).is_empty()
   })
 }
 
@@ -177,7 +179,7 @@ test "someone whom the new pace lets in is mailed" {
     since = checkpoint()
     expect told(press_at_96(ann)) == ["Monday swim: Lane 2, doing endurance"]
     expect workouts_text(ann, id) == "bo (speed) | ann cy (endurance); "
-    expect openings(since) == ["cy: You have a place. Your workout is endurance."]
+    expect mail_after(1m, since).openings() == ["cy: You have a place. Your workout is endurance."]
   })
 }
 
@@ -190,7 +192,8 @@ test "someone whom the new pace lets move up is mailed" {
     since = checkpoint()
     _ = press_at_96(ann)
     expect workouts_text(ann, id) == "ann cy (endurance) | bo (speed); "
-    expect openings(since) == ["cy: You have your first choice. Your workout is endurance."]
+    expect mail_after(1m, since).openings()
+      == ["cy: You have your first choice. Your workout is endurance."]
   })
 }
 
@@ -210,7 +213,7 @@ test "a swimmer who is waiting gets in where she now fits, and keeps her turn wh
       == ["Monday swim: Lane 1, doing endurance", "Wednesday swim: Number 1 on the waiting list"]
     expect sheet_text(ann, monday) == "ann bo | cy; ed"
     expect sheet_text(ann, wednesday) == "di flo | gus bo; ann ed" and pace_in(ann, wednesday) == 96
-    expect openings(since).is_empty()
+    expect mail_after(1m, since).is_empty()
   })
 }
 
@@ -224,7 +227,7 @@ test "a swimmer in her second choice gets her first at the new pace, and keeps b
     expect told(press_at_96(ann)) == ["Monday swim: Lane 2, doing speed"]
     expect workouts_text(ann, id) == "cy (endurance) | ann bo (speed); "
     expect ann.send(Server.board.show(id)).my_entry?.other == some(:second(:endurance))
-    expect openings(since).is_empty()
+    expect mail_after(1m, since).is_empty()
   })
 }
 

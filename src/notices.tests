@@ -12,7 +12,7 @@ import ./more_room
 import ./planning
 import ./sign_ups { Slot }
 import ./helpers/club { disables, log_pace, signed_in, swimmer_at }
-import ./helpers/mailbag { mail_to, openings, subjects_to }
+import ./helpers/mailbag { mail_after, mail_so_far }
 import ./helpers/sessions {
   canceling, cancels, changes_date, changes_pool, clock, day, posted, replans, three_workouts,
   tuesday,
@@ -28,19 +28,20 @@ test "swimmers are mailed about just the changes that affect them" with scenario
     (ann, _, _) = (signed_up(id, "ann", 100), signed_up(id, "bo", 130), signed_up(id, "cy", 80))
     since = checkpoint()
     ann.send(withdrawing(ann, id))
-    expect mail_to("bo", since).contains("You have a place")
-    expect mail_to("ann", since) == "" and mail_to("cy", since) == ""
+    expect mail_after(30s, since).to("bo").last_body().contains("You have a place")
+    expect mail_after(1m, since).letters.all(letter => letter.to == "bo")
 
     var moved = tuesday(lanes: 1)
     moved.plan.start = clock("06:05")
     replans(coach, id, moved)
-    expect mail_to("cy", since).contains("2027-03-02 at 6:05")
+    expect mail_after(30s, since).to("cy").last_body().contains("2027-03-02 at 6:05")
 
     cancellation = canceling(coach, id)
     takes_off(coach, id, "cy")
     coach.send(cancellation)
-    expect mail_to("cy", since).contains("taken you off")
-      and mail_to("bo", since).contains("canceled")
+    sent = mail_after(30s, since)
+    expect sent.to("cy").last_body().contains("taken you off")
+    expect sent.to("bo").last_body().contains("canceled")
   })
 }
 
@@ -52,9 +53,9 @@ test "a change of pool is mailed, but not to someone who has been disabled" with
     since = checkpoint()
     disables(coach, "bo")
     changes_pool(coach, id)
-    mail = mail_to("ann", since)
-    expect mail.contains("has moved") and mail.contains("The lido")
-    expect mail_to("bo", since) == ""
+    body = mail_after(30s, since).to("ann").last_body()
+    expect body.contains("has moved") and body.contains("The lido")
+    expect mail_after(30s, since).to("bo").is_empty()
   })
 }
 
@@ -71,7 +72,7 @@ test "a mail that was held up doesn't offer a place in a session that's been can
     cancels(coach, id)
     set_peer("smtp", :ok)
     wait(5m)
-    expect subjects_to("bo", since) == ["Your session is canceled"]
+    expect mail_so_far(since).to("bo").subjects() == ["Your session is canceled"]
   })
 }
 
@@ -84,8 +85,8 @@ test "someone who gets a place as the session is moved is told both" with scenar
     var moved = tuesday(lanes: 2)
     moved.plan.pool = "The lido"
     replans(coach, id, moved)
-    wait(30s)
-    expect subjects_to("bo", since).sorted() == ["You have a place", "Your session has moved"]
+    expect mail_after(30s, since).to("bo").subjects().sorted()
+      == ["You have a place", "Your session has moved"]
   })
 }
 
@@ -99,7 +100,7 @@ test "a coach who is waiting is told of the place that they get by disabling som
     coach.send(entering(coach, id))
     since = checkpoint()
     disables(coach, "ann")
-    expect mail_to("admin", since).contains("You have a place")
+    expect mail_after(30s, since).to("admin").last_body().contains("You have a place")
   })
 }
 
@@ -109,7 +110,7 @@ test "nobody is mailed about a place that they get by changing their own sign-up
     (ann, bo) = (signed_up(id, "ann", 100), signed_up(id, "bo", 100, workout: :speed))
     since = checkpoint()
     bo.send(entering(bo, id))
-    expect sheet_text(ann, id) == "ann bo; " and mail_to("bo", since) == ""
+    expect sheet_text(ann, id) == "ann bo; " and mail_after(30s, since).to("bo").is_empty()
   })
 }
 
@@ -133,7 +134,7 @@ test "someone who moves up is told, and so is whoever that lets in" with scenari
     _ = signed_up(id, "ed", 98)
     since = checkpoint()
     withdraws("ann", id)
-    expect openings(since) == [
+    expect mail_after(1m, since).openings() == [
       "di: You have your first choice. Your workout is speed.",
       "ed: You have a place. Your workout is endurance.",
     ]
@@ -149,7 +150,7 @@ test "someone who gets in is told which of their choices they have" with scenari
     _ = (signed_up(id, "ed", 98, workout: first, second: second), signed_up(id, "flo", 130))
     since = checkpoint()
     withdraws(leaver, id)
-    expect openings(since) == ["ed: You have a place. Your workout is {given}."]
+    expect mail_after(1m, since).openings() == ["ed: You have a place. Your workout is {given}."]
   })
 }
 
@@ -165,7 +166,7 @@ test "someone who gets in and moves up in one step is only told that they have a
     tighter.limits.gap = 9
     replans(coach, id, tighter, naming: ["ann", "cy"])
     expect workouts_text(coach, id) == "bo di (speed) | ed (technique); "
-    expect openings(since) == [
+    expect mail_after(1m, since).openings() == [
       "ann: A coach has taken you off the sheet.",
       "cy: A coach has taken you off the sheet.",
       "di: You have your first choice. Your workout is speed.",
@@ -187,7 +188,7 @@ test "nobody is mailed about a workout that they get by their own sign-up" with 
     }
 
     cy.send(entering(cy, id, workout: :speed))
-    expect openings(since).is_empty()
+    expect mail_after(1m, since).is_empty()
   })
 }
 
@@ -200,7 +201,7 @@ test "a coach is told if their change to a session moves them up" with scenarios
     coach.send(entering(coach, id, workout: :speed, second: :endurance))
     since = checkpoint()
     takes_off(coach, id, "ann")
-    expect openings(since) == [
+    expect mail_after(1m, since).openings() == [
       "admin: You have your first choice. Your workout is speed.",
       "ann: A coach has taken you off the sheet.",
     ]
@@ -218,7 +219,7 @@ test "a mail that was held up names the workout that the swimmer has by then" wi
     withdraws("di", id)
     set_peer("smtp", :ok)
     wait(5m)
-    expect openings(since).sorted() == [
+    expect mail_after(1m, since).openings().sorted() == [
       "ed: You have a place. Your workout is technique.",
       "ed: You have your first choice. Your workout is technique.",
     ]
@@ -248,7 +249,7 @@ test "a held-up mail about a first choice is dropped if it's no longer true" wit
 
     set_peer("smtp", :ok)
     wait(5m)
-    expect not subjects_to("di", since).has("You have your first choice")
+    expect not mail_so_far(since).to("di").subjects().has("You have your first choice")
   })
 }
 
@@ -373,7 +374,7 @@ test "after any two steps, each mail is true, and everyone knows whether and whe
     for who in Who.all {
       truth = Belief(who, club.board())
       edit belief = beliefs[Int(who)]
-      for subject in subjects_to(who.name, since) {
+      for subject in mail_so_far(since).to(who.name).subjects() {
         expect is_true(subject, truth.status)
         if subject.contains("moved") {
           belief.slot = truth.slot
@@ -443,7 +444,7 @@ test "after any two steps, everyone who has a place knows which workout they hav
     }
 
     set_peer("smtp", :ok, optional: true)
-    (sent, shown) = (openings(since), coach.send(Server.board.show(id)))
+    (sent, shown) = (mail_after(1m, since).openings(), coach.send(Server.board.show(id)))
     for name in hopefuls {
       mails = sent.filter(mail => mail.starts_with("{name}:"))
       truth = workout_of(name, shown)
@@ -478,13 +479,13 @@ test "a cancellation reaches a mailbox that was full for a moment, and nobody el
     set_peer_behavior("smtp", refusing_ann(552))
     cancels(coach, id)
     wait(2s)
-    expect subjects_to("bo", since) == ["Your session is canceled"]
+    expect mail_so_far(since).to("bo").subjects() == ["Your session is canceled"]
     wait(18s)
-    expect subjects_to("ann", since).is_empty()
+    expect mail_so_far(since).to("ann").is_empty()
     set_peer("smtp", :ok, optional: true)
     wait(1h)
     for name in ["ann", "bo"] {
-      expect subjects_to(name, since) == ["Your session is canceled"]
+      expect mail_so_far(since).to(name).subjects() == ["Your session is canceled"]
     }
   })
 }
@@ -501,7 +502,7 @@ test "a cancellation is sent once the relay stops refusing everyone, or is back 
     set_peer("smtp", :ok, optional: true)
     wait(1h)
     for name in ["ann", "bo"] {
-      expect subjects_to(name, since) == ["Your session is canceled"]
+      expect mail_so_far(since).to(name).subjects() == ["Your session is canceled"]
     }
   })
 }
@@ -517,7 +518,8 @@ test "nobody is told of a place in a session that's over" with scenarios {
     wait(outage)
     set_peer("smtp", :ok, optional: true)
     wait(1h)
-    expect subjects_to("bo", since).join("") == if is_told { "You have a place" } else { "" }
+    expect mail_so_far(since).to("bo").subjects().join("")
+      == if is_told { "You have a place" } else { "" }
   })
 }
 
@@ -599,7 +601,8 @@ test "whatever the relay does, a mail that's true is tried for three days or unt
     wait(1h)
     is_due = outage.length < distance.ends_in
       or (outage.length < 72h and news is not :admitted | :moved_up)
-    expect subjects_to(name, back).count(it => it == news.subject) == if is_due { 1 } else { 0 }
+    expect mail_so_far(back).to(name).subjects().count(it => it == news.subject)
+      == if is_due { 1 } else { 0 }
   })
 }
 
@@ -618,7 +621,7 @@ test "however an address is refused, and however much mail it has, nobody else i
       since = checkpoint()
       cancels(coach, id)
       wait(2s)
-      expect subjects_to("bo", since) == ["Your session is canceled"]
+      expect mail_so_far(since).to("bo").subjects() == ["Your session is canceled"]
       wait(5m - 2s)
     }
   })
@@ -634,7 +637,7 @@ test "nothing that a coach can type keeps a mail from being sent" with scenarios
     _ = signed_up(id, "ann", 90)
     since = checkpoint()
     cancels(coach, id)
-    expect mail_to("ann", since).contains("canceled")
+    expect mail_after(30s, since).to("ann").last_body().contains("canceled")
   })
 }
 
@@ -673,7 +676,7 @@ test "a mail that an earlier release gave up is sent if it's still due" with sce
       }
 
       for name in ["ann", "bo"] {
-        expect subjects_to(name, since).join("")
+        expect mail_so_far(since).to(name).subjects().join("")
           == if is_due { "Your session is canceled" } else { "" }
       }
     },

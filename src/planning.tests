@@ -7,7 +7,7 @@ import ./main { play }
 import ./planning
 import ./schedule
 import ./helpers/club { joined, sign_in_by_form, signed_in }
-import ./helpers/mailbag { mail_to, mail_to_squad, subjects_to }
+import ./helpers/mailbag { mail_after, mail_so_far }
 import ./helpers/sessions {
   canceling, changes_pool, clock, day, posted, replans, three_workouts, tuesday,
 }
@@ -286,8 +286,11 @@ test "the first session is in the device's zone, and changing that moves it"
     tab.type("Time zone", "Europe/London")
     tab.click("Save")
     expect starts_of(id).starts_with("2027-03-02T19:00:00") and sheet_text(ann, id) == "ann; "
-    expect mail_to("ann", since).contains("2027-03-02 at 19:00 (Europe/London time)")
-    expect subjects_to("ann", since) == ["Your session has moved"]
+    expect mail_after(30s, since)
+      .to("ann")
+      .last_body()
+      .contains("2027-03-02 at 19:00 (Europe/London time)")
+    expect mail_so_far(since).to("ann").subjects() == ["Your session has moved"]
     expect ann.send(stale) fails e and e.message.contains("has moved")
   })
 }
@@ -357,8 +360,9 @@ test "wherever it's posted, edited and seen, a session starts when its form and 
     pick_zone(tab, corrected)
     tab.click("Save")
     expect starts_of(id) == "{seven_pm - corrected.offset(is_may)}"
-    (mail, is_move) = (mail_to("ann", since), corrected.offset(is_may) != chosen.offset(is_may))
-    expect if is_move { mail.contains(corrected.zone_name) } else { mail == "" }
+    sent = mail_after(30s, since).to("ann")
+    is_move = corrected.offset(is_may) != chosen.offset(is_may)
+    expect if is_move { sent.last_body().contains(corrected.zone_name) } else { sent.is_empty() }
 
     expect heading(tab).contains("7:00 PM – 8:00 PM")
     expect heading(tab).contains(corrected.zone_name)
@@ -376,13 +380,13 @@ test "a lane is given up in one step, and those who wait keep their turns" with 
     moved.plan.pool = "The lido"
     expect replans(coach, id, moved, naming: ["cy"]) fails e
       and e.message.contains("wouldn't all fit")
-    expect sheet_text(coach, id) == "ann bo | cy di; ed flo" and mail_to_squad(since).is_empty()
+    expect sheet_text(coach, id) == "ann bo | cy di; ed flo" and mail_after(30s, since).is_empty()
     expect coach.send(Server.planning.details_of(id)) == tuesday()
 
     replans(coach, id, tuesday(lanes: 1), naming: ["cy", "di"])
     expect sheet_text(coach, id) == "ann bo; ed flo"
-    expect mail_to_squad(since)
-      == ["cy: A coach has taken you off the sheet", "di: A coach has taken you off the sheet"]
+    expect mail_after(30s, since).openings()
+      == ["cy: A coach has taken you off the sheet.", "di: A coach has taken you off the sheet."]
   })
 }
 
@@ -392,11 +396,11 @@ test "a place that's left over goes to the longest-waiting, under the new limits
     (id, since) = (full_session(coach), checkpoint())
     replans(coach, id, tuesday(lanes: 1), naming: ["ann", "bo", "di"])
     expect sheet_text(coach, id) == "cy ed; flo"
-    expect mail_to_squad(since) == [
-      "ann: A coach has taken you off the sheet",
-      "bo: A coach has taken you off the sheet",
-      "di: A coach has taken you off the sheet",
-      "ed: You have a place",
+    expect mail_after(30s, since).openings() == [
+      "ann: A coach has taken you off the sheet.",
+      "bo: A coach has taken you off the sheet.",
+      "di: A coach has taken you off the sheet.",
+      "ed: You have a place. Your workout is endurance.",
     ]
   })
 }
@@ -426,8 +430,8 @@ test "someone who is named but has no place is passed over, even if they're wait
     since = checkpoint()
     replans(coach, id, tuesday(lanes: 1), naming: ["cy", "di", "ed", "cy", "admin"])
     expect sheet_text(coach, id) == "ann bo; flo di"
-    expect mail_to_squad(since)
-      == ["cy: A coach has taken you off the sheet", "ed: A coach has taken you off the sheet"]
+    expect mail_after(30s, since).openings()
+      == ["cy: A coach has taken you off the sheet.", "ed: A coach has taken you off the sheet."]
   })
 }
 
