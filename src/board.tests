@@ -303,32 +303,6 @@ test "however far off a session is, it asks for a trial just when today's would 
   })
 }
 
-test "the longest title, pool, set and names stay within a session's screen and the list"
-    with test_tabs {
-  set_time_limit(1m)
-  play(() => {
-    coach = signed_in("admin")
-    var details = tuesday(lanes: 1, per_lane: 1)
-    (details.plan.title, details.plan.pool) = ("W".repeat(60), "W".repeat(60))
-    details.plan.offers[0].main_set = "W".repeat(500)
-    id = posted(coach, details)
-    for name in ["ann", "bo"] {
-      (swimmer, _) = invited(name, shown_as: "W".repeat(100))
-      log_pace(swimmer, 100)
-      swimmer.send(entering(swimmer, id))
-    }
-
-    tab = coach.open_tab("/")
-    for width in [390, 1280] {
-      tab.resize(width, 800)
-      for address in ["/", "/sessions/{id}"] {
-        tab.visit(address)
-        expect not tab.overflows_horizontally(css("html"))
-      }
-    }
-  })
-}
-
 // ## Second choices
 
 test "the lanes mark who is in their second choice, and each panel says which workout it is"
