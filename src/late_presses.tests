@@ -8,7 +8,7 @@ import ./main { play }
 import ./new_pace
 import ./helpers/club { log_pace, signed_in, swimmer_at }
 import ./helpers/mailbag { mail_after }
-import ./helpers/sessions { posted, three_workouts, tuesday }
+import ./helpers/sessions { changes_pool, posted, three_workouts, tuesday }
 import ./helpers/sheets { entering, sheet_text, signed_up, takes_off, withdraws, workouts_text }
 
 with scenarios, test_tabs
@@ -195,6 +195,29 @@ test "getting a place doesn't make a press out of date" {
     expect phone.texts(css(".swimmer")).join("")
       == if is_withdrawal { "" } else { "ann 1:36 · you" }
     expect phone.is_visible("You're in lane 1") != is_withdrawal and not says_to_look_again(phone)
+  })
+}
+
+test "once the session has moved, a late Withdraw goes through, and a late Sign up doesn't" {
+  play(() => {
+    coach = signed_in("admin")
+    id = posted(coach, tuesday())
+    ann = without_signal(signed_up(id, "ann", 90), "/sessions/{id}")
+    bo = swimmer_at("bo", 92).open_tab("/sessions/{id}", browser: "bo's phone")
+    bo.set_network(:offline)
+    press_withdraw(ann)
+    bo.click("Sign up")
+    changes_pool(coach, id)
+    expect sheet_text(coach, id) == "ann; "
+    for phone in [ann, copy bo] { phone.set_network(:ok) }
+    wait(15s)
+    expect sheet_text(coach, id) == "; "
+    expect bo.is_visible(
+      "The coach has moved this session. Check its time and pool, and try again."
+    )
+
+    bo.click("Sign up")
+    expect sheet_text(coach, id) == "bo; " and bo.is_visible("You're in lane 1")
   })
 }
 

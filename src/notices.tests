@@ -9,9 +9,10 @@ import ../share/swimming { Workout }
 import ./board { Board }
 import ./main { play, play_with }
 import ./more_room
+import ./people
 import ./planning
 import ./sign_ups { Slot }
-import ./helpers/club { disables, log_pace, signed_in, swimmer_at }
+import ./helpers/club { disables, id_of, log_pace, signed_in, swimmer_at }
 import ./helpers/mailbag { mail_after, mail_so_far }
 import ./helpers/sessions {
   canceling, cancels, changes_date, changes_pool, clock, day, posted, replans, three_workouts,
@@ -56,6 +57,29 @@ test "a change of pool is mailed, but not to someone who has been disabled" with
     body = mail_after(30s, since).to("ann").last_body()
     expect body.contains("has moved") and body.contains("The lido")
     expect mail_after(30s, since).to("bo").is_empty()
+  })
+}
+
+test "a new title or length isn't a move, and only the mail about a move names the zone"
+    with scenarios {
+  play(() => {
+    coach = signed_in("admin")
+    id = posted(coach, tuesday())
+    (_, since) = (signed_up(id, "ann", 90), checkpoint())
+    var longer = tuesday()
+    (longer.plan.title, longer.plan.minutes) = ("Long swim", 90)
+    replans(coach, id, longer)
+    expect mail_after(1m, since).is_empty()
+
+    rest: Text = "The lido\n\nhttps://app.example/sessions/{id}"
+    changes_pool(coach, id)
+    expect mail_after(1m, since).last_body().lines().join("\n")
+      == "Your session has moved.\n\nLong swim\n2027-03-02 at 19:00 (Europe/London time)\n{rest}"
+    cancels(coach, id)
+    sent = mail_after(1m, since).to("ann")
+    expect sent.last_body().lines().join("\n")
+      == "Your session is canceled.\n\nLong swim\n2027-03-02 at 19:00\n{rest}"
+    expect sent.subjects() == ["Your session has moved", "Your session is canceled"]
   })
 }
 
@@ -138,6 +162,23 @@ test "someone who moves up is told, and so is whoever that lets in" with scenari
       "di: You have your first choice. Your workout is speed.",
       "ed: You have a place. Your workout is endurance.",
     ]
+  })
+}
+
+test "someone who moves up into a disabled swimmer's place is told, and keeps it" with scenarios {
+  play(() => {
+    coach = signed_in("admin")
+    (id, since) = (di_in_second(coach), checkpoint())
+    disables(coach, "ann")
+    expect workouts_text(coach, id) == "bo di (speed) | cy (endurance); "
+    coach.send(Server.people.set_disabled(id_of(coach, "ann"), false))
+    expect workouts_text(coach, id) == "bo di (speed) | cy (endurance); "
+
+    ann = signed_in("ann")
+    ann.send(entering(ann, id, workout: :speed))
+    expect ann.send(Server.board.show(id)).standing == :waiting(1)
+    expect mail_after(1m, since).openings()
+      == ["di: You have your first choice. Your workout is speed."]
   })
 }
 
@@ -520,6 +561,25 @@ test "nobody is told of a place in a session that's over" with scenarios {
     wait(1h)
     expect mail_so_far(since).to("bo").subjects().join("")
       == if is_told { "You have a place" } else { "" }
+  })
+}
+
+test "a mail that's held up is still tried if its session is put off, and gives the new day"
+    with scenarios {
+  play(() => {
+    coach = signed_in("admin")
+    id = posted(coach, tuesday(lanes: 1))
+    _ = (signed_up(id, "ann", 90), signed_up(id, "bo", 130))
+    since = checkpoint()
+    set_peer("smtp", :down)
+    withdraws("ann", id)
+    wait(1h)
+    changes_date(coach, id, "2027-03-09")
+    wait(99h)
+    set_peer("smtp", :ok, optional: true)
+    sent = mail_after(1h, since).to("bo")
+    expect sent.subjects().sorted() == ["You have a place", "Your session has moved"]
+    expect sent.letters.all(letter => letter.body.contains("2027-03-09 at 19:00"))
   })
 }
 

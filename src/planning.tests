@@ -313,6 +313,41 @@ test "a change of zone has the checks of any move" with scenarios {
   })
 }
 
+test "no week is posted if the clocks skip one's start, and a time that comes twice is the first"
+    with scenarios, test_tabs {
+  set_time_limit(1m)
+  play(() => {
+    tab = tab_in("Europe/London", "/post")
+    tab.type("Date", "2027-03-21")
+    tab.type("Start", "01:30")
+    tab.type("Repeat", "Weekly, for 2 weeks")
+    tab.click("Post")
+    expect tab.texts(css(".field-error"))
+      == ["The clocks go forward then, so that time doesn't exist."]
+    expect signed_in("admin").send(Server.schedule.upcoming()).is_empty()
+
+    tab.type("Date", "2027-10-31")
+    tab.type("Repeat", "Just once")
+    tab.click("Post")
+    expect starts_of(id_of_screen(tab)).starts_with("2027-10-31T00:30:00")
+  })
+}
+
+test "a new session starts with the zone that the last one posted has now"
+    with scenarios, test_tabs {
+  set_time_limit(1m)
+  play(() => {
+    coach = signed_in("admin")
+    (first, second) = (posted(coach, tuesday()), posted(coach, tuesday()))
+    replans(coach, first, Details { ..tuesday(), zone: "Europe/Paris" })
+    tab = coach.open_tab("/post")
+    expect tab.value("Time zone") == "Europe/London"
+    replans(coach, second, Details { ..tuesday(), zone: "America/New_York" })
+    tab.reload()
+    expect tab.value("Time zone") == "America/New_York"
+  })
+}
+
 // These are the minutes by which each clock is ahead of UTC, on March 3 and on May 1.
 table Place | zone_name: Str     | in_march: Int | in_may: Int {
   london    | "Europe/London"    | 0             | 60

@@ -3,7 +3,7 @@ import server/scenarios { wait }
 import ./main { play }
 import ./schedule
 import ./helpers/club { signed_in }
-import ./helpers/sessions { day, posted, tuesday }
+import ./helpers/sessions { clock, day, posted, tuesday }
 import ./helpers/sheets { signed_up }
 
 with scenarios
@@ -45,6 +45,26 @@ test "a session is listed until it ends, and is then among the past ones" with t
     tab.click("Tuesday squad")
     expect tab.is_visible("Sign-up closed when this session started.")
       and not tab.is_visible("Log trial")
+  })
+}
+
+test "a session that runs past midnight is listed until it ends" with test_tabs {
+  play(() => {
+    coach = signed_in("admin")
+    var late = tuesday()
+    late.plan.start = clock("23:30")
+    _ = posted(coach, late)
+    wait(39h + 15m)  // It's now 00:15 on March 3.
+    expect coach.send(Server.schedule.upcoming()).map(it => it.stage) == [:started]
+    tab = coach.open_tab("/")
+    expect tab.texts(css(".about p")) == ["11:30 PM – 12:30 AM · Harbor Baths"]
+    expect coach.send(Server.schedule.past("")).listings.is_empty()
+
+    wait(30m)
+    tab.reload()
+    expect tab.is_visible("No sessions are coming up.")
+    tab.click("Past sessions")
+    expect tab.texts(css(".about p")) == ["11:30 PM – 12:30 AM · Harbor Baths"]
   })
 }
 
