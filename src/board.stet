@@ -1,7 +1,7 @@
 // One session as a member sees it, with its lanes, its waiting list and their own choices.
 import server/backend { Now, User }
-import ../share/stamps { Stamp }
-import ../share/swimming { Limits, OtherChoice, Pace, Trial, Workout }
+import ../share/entries { Entry }
+import ../share/swimming { Limits, Pace, Trial, Workout }
 import ./access { Member }
 import ./account
 import ./grouping
@@ -10,16 +10,6 @@ import ./session { Plan, Session, Stage }
 import ./sheet { Sheet }
 import ./sign_ups { Slot }
 import ./state { State }
-
-pub data Entry {
-  key id: Text,
-  name: Text,
-  pace: Pace,
-  workout: Workout,
-  other: OtherChoice?,
-  stamp: Stamp,
-  is_mine: Bool,
-}
 
 // What keeps someone out of the lanes.
 pub type Obstacle = no_lane_for_workout | no_lane_at_pace | no_room
@@ -56,7 +46,7 @@ export query show(user: User, now: Now, db: State, id: Text) -> Board {
     db.sessions.row(id) is some(saved)
       and result.limits == saved.sheet.limits
       and as_swimmers(result.lanes) == grouping.arrange(saved.sheet.confirmed, saved.sheet.limits)
-      and result.waiting.map(waiter => waiter.entry.swimmer()) == saved.sheet.waiting
+      and result.waiting.map(waiter => as_swimmer(waiter.entry)) == saved.sheet.waiting
   }
 
   viewer = access.member(user)
@@ -72,11 +62,11 @@ export query show(user: User, now: Now, db: State, id: Text) -> Board {
     stage: session.stage(now),
     lanes: lanes_of(db, viewer, sheet),
     waiting: sheet.waiting.map(swimmer => Waiter {
-      entry: Entry(db, viewer, swimmer),
+      entry: entry_for(db, viewer, swimmer),
       obstacles: swimmer.choices()
         .map(workout => (workout, obstacle_for(Swimmer { ..swimmer, workout }, sheet))),
     }),
-    my_entry: sheet.find(viewer.id).map(swimmer => Entry(db, viewer, swimmer)),
+    my_entry: sheet.find(viewer.id).map(swimmer => entry_for(db, viewer, swimmer)),
     standing: standing_of(viewer.id, sheet),
     trial,
     choices: if trial is some(recent) {
@@ -87,22 +77,28 @@ export query show(user: User, now: Now, db: State, id: Text) -> Board {
   }
 }
 
-spec fn Entry.swimmer(self) -> Swimmer {
-  Swimmer { id: @id, pace: @pace, workout: @workout, other: @other, stamp: @stamp }
+spec fn as_swimmer(entry: Entry) -> Swimmer {
+  Entry { id, pace, workout, other, stamp, .. } = entry
+  Swimmer { id, pace, workout, other, stamp }
 }
 
 spec fn as_swimmers(shown: [List<Entry>]) -> [[Swimmer]] {
-  shown.map(lane => lane.map(entry => entry.swimmer()))
+  shown.map(lane => lane.map(entry => as_swimmer(entry)))
 }
 
 pub fn lanes_of(db: State, viewer: Member, sheet: Sheet) -> List<List<Entry>> {
   claim as_swimmers(result) == grouping.arrange(sheet.confirmed, sheet.limits)
 
   arranged = grouping.arrange(sheet.confirmed, sheet.limits)
-  arranged.map(lane => lane.map(swimmer => Entry(db, viewer, swimmer)))
+  arranged.map(lane => lane.map(swimmer => entry_for(db, viewer, swimmer)))
 }
 
-pub fn Entry.new(db: State, viewer: Member, swimmer: Swimmer) -> Entry {
+pub fn entry_for(db: State, viewer: Member, swimmer: Swimmer) -> Entry {
+  claim result.sign_up_id() == swimmer.sign_up_id()
+  claim result.is_in_second() == swimmer.is_in_second()
+  claim result.wishes().first == swimmer.choices()[0]
+  claim result.wishes().second == swimmer.choices().get(1)
+
   Swimmer { id, pace, workout, other, stamp } = swimmer
   Entry { id, name: account.name_of(db, id), pace, workout, other, stamp, is_mine: id == viewer.id }
 }

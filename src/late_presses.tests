@@ -281,8 +281,7 @@ fn Story.apply(edit self, step: Step) {
       @is_on_sheet = true
     }
     :switch => if @board().my_entry is some(entry) {
-      wants_speed = entry.workout is :speed or entry.other is some(:first(:speed))
-      workout: Workout = if wants_speed { :technique } else { :speed }
+      workout: Workout = if entry.wishes().first is :speed { :technique } else { :speed }
       @ann.send(entering(@ann, @id, workout: workout, second: @second))
       @has_changed = true
     }

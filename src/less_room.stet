@@ -22,7 +22,7 @@ export query candidates(coach: Staff, id: Text) -> List<Candidate> {
     for entry in lane {
       email = database.members().get(entry.id)?.name else panic("a swimmer keeps their account")
       found.push(Candidate {
-        id: SignUpId { swimmer_id: entry.id, number: entry.stamp.number },
+        id: entry.sign_up_id(),
         name: entry.name,
         lane: index + 1,
         pace: entry.pace,

@@ -1,9 +1,10 @@
 // Shows a coach who else could swim with one more lane, and who would move up, and adds it.
 import calls { Seen }
 import server/backend { Now, Staff, Tx, User }
+import ../share/entries { Entry }
 import ../share/swimming { LaneCount, Limits, Workout }
 import ./access
-import ./board { Entry }
+import ./board
 import ./lanes { Swimmer }
 import ./notices
 import ./sheet { Sheet }
@@ -41,8 +42,10 @@ export query preview(coach: Staff, now: Now, db: State, id: Text) -> Preview? {
   wider = try with_another_lane(session.sheet)
   Preview {
     proposal: Proposal(id, session.sheet, wider),
-    admitted: wider.admitted_since(session.sheet).map(swimmer => Entry(db, viewer, swimmer)),
-    moved_up: wider.moved_up_since(session.sheet).map(swimmer => Entry(db, viewer, swimmer)),
+    admitted: wider.admitted_since(session.sheet)
+      .map(swimmer => board.entry_for(db, viewer, swimmer)),
+    moved_up: wider.moved_up_since(session.sheet)
+      .map(swimmer => board.entry_for(db, viewer, swimmer)),
     lanes: board.lanes_of(db, viewer, wider),
   }
 }

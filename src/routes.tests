@@ -3,9 +3,10 @@
 import calls { Edit, Seen }
 import tasks
 import server/scenarios { TestClient, kill, start, wait }
+import ../share/entries { Entry }
 import ../share/stamps { Stamp }
 import ../share/swimming { Limits, Workout }
-import ./board { Board, Entry }
+import ./board { Board }
 import ./lanes { Swimmer }
 import ./main { play }
 import ./more_room
@@ -168,6 +169,7 @@ fn Club.outcome(self, id: Str) -> Outcome {
   }
 }
 
+// This doesn't use the entry's own helpers, so that the model shares no slip with them.
 fn named(entry: Entry) -> SignUp {
   (first, second): (Workout, Workout?) = match entry.other {
     none => (entry.workout, none)

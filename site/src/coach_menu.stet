@@ -3,8 +3,8 @@ import calls
 import icons { Icon }
 import widgets/dialog
 import widgets/menus
-import ../../share/stamps { SignUpId }
-import ../../src/board { Board, Entry }
+import ../../share/entries { Entry }
+import ../../src/board { Board }
 import ../../src/people { Person }
 import ../../src/planning
 
@@ -62,8 +62,8 @@ view TakeOffDialog(shown: Board, on.close) {
           if @club is some(club) {
             // By this key, someone who signs up afresh while the dialog is open has to be chosen
             // again.
-            for entry in @everyone.sorted_by(it => it.name) key option_for(entry) {
-              <option value={option_for(entry)}>{describe(entry, shown, club)}</option>
+            for entry in @everyone.sorted_by(it => it.name) key "{entry.sign_up_id()}" {
+              <option value="{entry.sign_up_id()}">{describe(entry, shown, club)}</option>
             }
           }
         </select>
@@ -74,11 +74,6 @@ view TakeOffDialog(shown: Board, on.close) {
       </footer>
     </form>
   </dialog.Dialog>
-}
-
-fn option_for(entry: Entry) -> Text {
-  named = SignUpId { swimmer_id: entry.id, number: entry.stamp.number }
-  "{named}"
 }
 
 // Two members may share a name, but never an address.

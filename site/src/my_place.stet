@@ -2,9 +2,10 @@
 import calls
 import locale
 import widgets/dialog
+import ../../share/entries { Entry, Wishes }
 import ../../share/stamps { Stamp }
 import ../../share/swimming { Workout, stopwatch, trial_lasts_days }
-import ../../src/board { Board, Choice, Entry }
+import ../../src/board { Board, Choice }
 import ../../src/sign_ups
 import ./today
 import ./trials_screen { TrialForm }
@@ -62,28 +63,18 @@ fn following(pressed_on: Stamp, changed_to: Stamp?) -> Stamp {
 }
 
 fn describe_workout(entry: Entry) -> Text {
-  workout = entry.workout.name
-  match entry.other {
-    none => "You're doing {workout}."
-    some(:second(_)) => "You're doing {workout}, your first choice, and won't be moved from it."
-    some(:first(first)) => "You're doing {workout}, your second choice. You may still move up to {first.name}, and we'll email you if you do."
-  }
-}
-
-// A swimmer's first choice of workout, and any second.
-data Wishes { first: Workout, second: Workout? }
-
-fn Wishes.new(entry: Entry) -> Wishes {
-  match entry.other {
-    none => Wishes { first: entry.workout, second: none }
-    some(:second(second)) => Wishes { first: entry.workout, second }
-    some(:first(first)) => Wishes { first, second: entry.workout }
+  (workout, wishes) = (entry.workout.name, entry.wishes())
+  if wishes.second is none { return "You're doing {workout}." }
+  if entry.is_in_second() {
+    "You're doing {workout}, your second choice. You may still move up to {wishes.first.name}, and we'll email you if you do."
+  } else {
+    "You're doing {workout}, your first choice, and won't be moved from it."
   }
 }
 
 view SignUpForm(shown: Board, pace: Int, edit changed_to: Stamp?) {
   live decision = calls.deciding_on(shown.slot)
-  live saved = shown.my_entry.map(entry => Wishes(entry))
+  live saved = shown.my_entry.map(entry => entry.wishes())
   var picked: Wishes? = none
   live wanted: Wishes = @picked
     else @saved
@@ -179,7 +170,7 @@ fn button_label(shown: Board, chosen: Choice, pace: Int) -> Text? {
     }
   }
 
-  saved = Wishes(entry)
+  saved = entry.wishes()
   if saved.first != chosen.first and chosen.second is none {
     return "Switch to {chosen.first.name}"
   }

@@ -1,8 +1,8 @@
 // The coach's panel that says who else could swim with one more lane, and who would move up.
 import calls
 import widgets/dialog
+import ../../share/entries { Entry }
 import ../../share/swimming { stopwatch }
-import ../../src/board { Entry }
 import ../../src/more_room { Preview }
 import ./pool { Pool }
 import ./session_parts { WorkoutBadge }

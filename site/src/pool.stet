@@ -1,7 +1,7 @@
 // The pool from above. Each lane has its swimmers in the order that they push off.
 import icons { Icon }
+import ../../share/entries { Entry }
 import ../../share/swimming { Limits, stopwatch }
-import ../../src/board { Entry }
 import ../../src/outdated { Outdated }
 import ./session_parts { OutdatedBadge, WorkoutBadge }
 
@@ -45,8 +45,8 @@ view Lane(swimmers: List<Entry>, size: Int, marked: List<Text>, outdated: List<O
         <small>
           " {stopwatch(swimmer.pace)}" if swimmer.is_mine { " · you" }
         </small>
-        if swimmer.other is some(:first(first)) {
-          <small class="wants">" Wants {first.name}"</small>
+        if swimmer.is_in_second() {
+          <small class="wants">" Wants {swimmer.wishes().first.name}"</small>
         }
         <OutdatedBadge id={swimmer.id} outdated={outdated}/>
       </li>

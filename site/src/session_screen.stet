@@ -19,7 +19,7 @@ view SessionScreen(id: Text) at "/sessions/{id}" in Club {
   live plan = @shown.plan
   live is_open = @shown.stage is :open
   live needs_room =
-    not @shown.waiting.is_empty() or @shown.lanes.flatten().any(it => it.other is some(:first(_)))
+    not @shown.waiting.is_empty() or @shown.lanes.flatten().any(it => it.is_in_second())
 
   <title>{@plan.title}</title>
   <header>
@@ -97,6 +97,7 @@ view WaitingList(waiting: List<Waiter>, gap: Int, outdated: List<Outdated>) {
     </hgroup>
     <ol class="list waiting">
       for turn, waiter in waiting key waiter.entry.id {
+        wishes = waiter.entry.wishes()
         <li>
           <span class="turn" class.mine={waiter.entry.is_mine}>"{turn + 1}"</span>
           <div>
@@ -105,8 +106,8 @@ view WaitingList(waiting: List<Waiter>, gap: Int, outdated: List<Outdated>) {
             <small>{reason(waiter, gap)}</small>
           </div>
           <span class="wanted">
-            <WorkoutBadge workout={waiter.entry.workout}/>
-            if waiter.entry.other is some(:second(second)) {
+            <WorkoutBadge workout={wishes.first}/>
+            if wishes.second is some(second) {
               <span class="muted">" else " <WorkoutBadge workout={second}/></span>
             }
           </span>

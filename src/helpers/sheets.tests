@@ -1,9 +1,10 @@
 // Getting people on and off a sheet in a scene, and reading it back.
 import calls { ExportCall, Seen }
 import server/scenarios { TestClient }
+import ../../share/entries { Entry }
 import ../../share/stamps { SignUpId, Stamp }
 import ../../share/swimming { Workout }
-import ../board { Board, Entry }
+import ../board { Board }
 import ../planning
 import ../sign_ups
 import ./club { id_of, signed_in, swimmer_at }
@@ -87,7 +88,7 @@ pub fn workouts_text(viewer: TestClient, id: Str) -> Text {
 }
 
 fn starred(entry: Entry) -> Text {
-  if entry.other is some(:first(_)) { "{entry.name}*" } else { entry.name }
+  if entry.is_in_second() { "{entry.name}*" } else { entry.name }
 }
 
 pub fn stamp_on(shown: Board, swimmer_id: Str) -> Stamp? {
