@@ -3,6 +3,7 @@ import time
 import server/access_test { Customer }
 import server/scenarios { TestClient, anonymous }
 import server/two_worlds
+import ../share/entries { Entry }
 import ../share/stamps { SignUpId, Stamp }
 import ../share/swimming { Trial, TrialTime, Workout }
 import ./account
@@ -137,22 +138,20 @@ fn try_writes(outsiders: [TestClient], session_id: Str, named_id: Str = "nobody"
       _ = outsider.post_call(Server.trials.log(slow_trial(swum_on)))
     }
 
-    stamp = own_stamp(outsider, session_id) else Stamp {}
-    listed = Map.of([session_id], id => (Text(id), stamp.number))
+    (mine, named) = (own_entry(outsider, session_id), SignUpId { swimmer_id: named_id, number: 1 })
+    listed = Map.of([session_id], id => (Text(id), mine?.sign_up_id() else named))
     _ = outsider.post_call(Server.new_pace.use_for_all(listed))
     _ = outsider.post_call(Server.new_pace.placings([session_id]))
-    named = SignUpId { swimmer_id: named_id, number: 1 }
     _ = outsider.post_call(Server.less_room.rest_fit(session_id, tuesday().limits, [named]))
     _ = outsider.post_call(Server.planning.take_off(session_id, named))
-    _ = outsider.post_call(
-      Server.sign_ups.withdraw(session_id, own_stamp(outsider, session_id) else stamp)
-    )
+    stamp = own_entry(outsider, session_id)?.stamp else Stamp {}
+    _ = outsider.post_call(Server.sign_ups.withdraw(session_id, stamp))
   }
 }
 
-fn own_stamp(outsider: TestClient, session_id: Str) -> Stamp? {
+fn own_entry(outsider: TestClient, session_id: Str) -> Entry? {
   shown = outsider.send(Server.board.show(session_id)) catch _ { return none }
-  shown.my_entry?.stamp
+  shown.my_entry
 }
 
 // List what a lower role may use after `except`, so that a route that's added later is refused too.

@@ -291,7 +291,7 @@ fn Story.apply(edit self, step: Step) {
     }
     :use_new_pace_for_all => {
       listed = @ann.send(Server.new_pace.at_another_pace())
-      _ = @ann.send(Server.new_pace.use_for_all(Map.of(listed, it => (it.id, it.number))))
+      _ = @ann.send(Server.new_pace.use_for_all(Map.of(listed, it => (it.session_id, it.id))))
       if not listed.is_empty() { @has_changed = true }
     }
     :bo_withdraws => withdraws("bo", @id)

@@ -11,10 +11,15 @@ import ./sheet { Sheet }
 import ./state { State }
 
 // A swimmer's id, and the workout that they would have.
-pub data Placing { id: Text, workout: Workout }
+pub data Assignment { id: Text, workout: Workout }
 
 // What a coach agrees to: the session's new limits, who would get in, and who would move up.
-pub data Proposal { id: Text, limits: Limits, admitted: List<Placing>, moved_up: List<Placing> }
+pub data Proposal {
+  id: Text,
+  limits: Limits,
+  admitted: List<Assignment>,
+  moved_up: List<Assignment>,
+}
 
 pub data Preview {
   proposal: Proposal,
@@ -31,8 +36,9 @@ export query preview(coach: Staff, now: Now, db: State, id: Text) -> Preview? {
   }
 
   claim if succeeds and result is some(shown) {
-    shown.admitted.map(it => Placing { id: it.id, workout: it.workout }) == shown.proposal.admitted
-      and shown.moved_up.map(it => Placing { id: it.id, workout: it.workout })
+    shown.admitted.map(it => Assignment { id: it.id, workout: it.workout })
+        == shown.proposal.admitted
+      and shown.moved_up.map(it => Assignment { id: it.id, workout: it.workout })
         == shown.proposal.moved_up
   }
 
@@ -86,30 +92,32 @@ fn Proposal.new(id: Str, current: Sheet, wider: Sheet) -> Proposal {
   Proposal {
     id,
     limits: wider.limits,
-    admitted: wider.admitted_since(current).map(it => Placing(it)),
-    moved_up: wider.moved_up_since(current).map(it => Placing(it)),
+    admitted: wider.admitted_since(current).map(it => Assignment(it)),
+    moved_up: wider.moved_up_since(current).map(it => Assignment(it)),
   }
 }
 
-fn Placing.new(swimmer: Swimmer) -> Placing { Placing { id: swimmer.id, workout: swimmer.workout } }
+fn Assignment.new(swimmer: Swimmer) -> Assignment {
+  Assignment { id: swimmer.id, workout: swimmer.workout }
+}
 
 spec fn is_one_lane_wider(wider: Limits, limits: Limits) -> Bool {
   wider.lanes == limits.lanes + 1 and wider.per_lane == limits.per_lane and wider.gap == limits.gap
 }
 
-spec fn newly_placed(was: Sheet, now: Sheet) -> [Placing] {
+spec fn newly_placed(was: Sheet, now: Sheet) -> [Assignment] {
   now.confirmed
     .filter(swimmer => not was.confirmed.any(it => it.id == swimmer.id))
-    .map(it => Placing { id: it.id, workout: it.workout })
+    .map(it => Assignment { id: it.id, workout: it.workout })
 }
 
-spec fn newly_moved(was: Sheet, now: Sheet) -> [Placing] {
+spec fn newly_moved(was: Sheet, now: Sheet) -> [Assignment] {
   now.confirmed
     .filter(
       swimmer => not swimmer.is_in_second()
         and was.confirmed.any(it => it.id == swimmer.id and it.is_in_second())
     )
-    .map(it => Placing { id: it.id, workout: it.workout })
+    .map(it => Assignment { id: it.id, workout: it.workout })
 }
 
 // Nothing calls this. It proves that adding the lane straight after a preview gives the very lanes

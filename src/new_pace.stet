@@ -2,6 +2,7 @@
 import calls
 import time
 import server/backend { Now, Tx, User }
+import ../share/stamps { SignUpId }
 import ../share/swimming { Pace, Trial, Workout }
 import ./access { Member }
 import ./board { Standing, standing_of }
@@ -11,17 +12,22 @@ import ./session { Session }
 import ./sheet { Sheet }
 import ./state { State, keeps_sheets_in_order }
 
-// `id` is the session's, `number` is their stamp's, and `pace` is the one that they signed up with.
-pub data SignUp { key id: Text, number: Int, title: Text, date: time.Date, pace: Pace }
+// One of the user's sign-ups, and the pace that it has.
+pub data SignUp { key session_id: Text, id: SignUpId, title: Text, date: time.Date, pace: Pace }
+
+// The sign-ups that the user saw when they pressed, each under its session's id.
+pub type Listed = Map<Text, SignUpId>
 
 // The user's sign-ups that aren't at their latest pace, the soonest first.
 export query at_another_pace(user: User, now: Now, db: State) -> List<SignUp> {
   claim if succeeds {
     every shown in result {
-      db.sessions.row(shown.id) is some(saved)
+      db.sessions.row(shown.session_id) is some(saved)
         and saved.stage(now) is :open
         and (any entry in saved.sheet.entries() {
-          entry.id == user.id and entry.stamp.number == shown.number and entry.pace == shown.pace
+          entry.id == user.id
+            and shown.id == SignUpId { swimmer_id: user.id, number: entry.stamp.number }
+            and entry.pace == shown.pace
         })
         and any trial: Trial {
           access.is_latest_trial(db, user.id, trial) and trial.clocked.pace() != shown.pace
@@ -35,8 +41,8 @@ export query at_another_pace(user: User, now: Now, db: State) -> List<SignUp> {
     (session, entry) = try open_sign_up(db, member, id, now)
     if entry.pace == latest.clocked.pace() { return none }
     SignUp {
-      id,
-      number: entry.stamp.number,
+      session_id: id,
+      id: entry.sign_up_id(),
       title: session.plan.title,
       date: session.plan.date,
       pace: entry.pace,
@@ -47,15 +53,9 @@ export query at_another_pace(user: User, now: Now, db: State) -> List<SignUp> {
 // The sessions in which a press put the user at `pace`, and those where no lane had room for that.
 pub data Report { pace: Pace, updated: List<Text> = [], without_room: List<Text> = [] }
 
-// `listed` has the number of each sign-up that the user saw, by session, so that a late press can't
-// reach one that they've made since. One that can't be updated is left as it is, and doesn't stop
-// the rest.
-export mutation use_for_all(
-  user: User,
-  edit db: State,
-  edit tx: Tx,
-  listed: Map<Text, Int>,
-) -> Report {
+// This only reaches the sign-ups that were listed, so a late press can't change one that's been
+// made since. One that can't be updated is left as it is, and doesn't stop the rest.
+export mutation use_for_all(user: User, edit db: State, edit tx: Tx, listed: Listed) -> Report {
   // It uses the user's latest trial, changes just the sessions that it reports, and passes over
   // none that could be updated.
   claim if succeeds {
@@ -63,8 +63,8 @@ export mutation use_for_all(
       access.is_latest_trial(old db, user.id, trial)
         and trial.clocked.pace() == result.pace
         and updates_only(old db, db, result.updated, user.id, trial)
-        and every id, number in listed {
-          result.updated.has(id) or not could_update(old db, id, number, user.id, trial, tx.now)
+        and every id, named in listed {
+          result.updated.has(id) or not could_update(old db, id, named, user.id, trial, tx.now)
         }
     }
   }
@@ -79,21 +79,21 @@ export mutation use_for_all(
     else fail calls.invalid("You have no trial left, so there's no new pace to use.")
   pace = trial.clocked.pace()
   var report = Report { pace }
-  for id, number in listed {
+  for id, named in listed {
     invariant report.pace == pace and updates_only(old db, db, report.updated, member.id, trial)
     invariant every done in report.updated {
       not _rest.has(done) and is_listed(old db, done, member.id, listed)
     }
 
     invariant keeps_sheets_in_order(old db, db, member.id)
-    invariant every done, its_number in listed {
+    invariant every done, its_sign_up in listed {
       _rest.has(done)
         or report.updated.has(done)
-        or not could_update(old db, done, its_number, member.id, trial, tx.now)
+        or not could_update(old db, done, its_sign_up, member.id, trial, tx.now)
     }
 
     (saved, entry) = open_sign_up(db, member, id, tx.now) else continue
-    if entry.stamp.number != number { continue }
+    if entry.sign_up_id() != named { continue }
     if entry.pace == pace or not trial.is_recent_on(saved.plan.date) { continue }
     prove not report.updated.has(id)
     var session = saved
@@ -144,16 +144,16 @@ spec fn updates_only(
   }
 }
 
-spec fn is_listed(db: State, id: Str, swimmer_id: Str, listed: Map<Text, Int>) -> Bool {
+spec fn is_listed(db: State, id: Str, swimmer_id: Str, listed: Listed) -> Bool {
   db.sessions.row(id) is some(saved)
     and saved.sheet.find(swimmer_id) is some(mine)
-    and listed.get(id) == some(mine.stamp.number)
+    and listed.get(id) == some(SignUpId { swimmer_id, number: mine.stamp.number })
 }
 
 spec fn could_update(
   db: State,
   id: Str,
-  number: Int,
+  named: SignUpId,
   swimmer_id: Str,
   trial: Trial,
   now: Moment,
@@ -163,7 +163,7 @@ spec fn could_update(
     and saved.stage(now) is :open
     and time.days_between(trial.swum_on, saved.plan.date) <= 90
     and saved.sheet.find(swimmer_id) is some(mine)
-    and mine.stamp.number == number
+    and named == SignUpId { swimmer_id, number: mine.stamp.number }
     and mine.pace != pace
     and saved.sheet.can_take(mine.at_pace(pace))
 }
@@ -188,9 +188,9 @@ spec fn has_new_pace(was: Sheet, now: Sheet, swimmer_id: Str, pace: Pace) -> Boo
   }
 }
 
-// If they're waiting, `workout` is their first choice.
+// Where the user stands in one session. If they're waiting, `workout` is their first choice.
 pub data Placing {
-  key id: Text,
+  key session_id: Text,
   title: Text,
   date: time.Date,
   standing: Standing,
@@ -204,8 +204,8 @@ export query placings(user: User, now: Now, db: State, ids: List<Text>) -> List<
   // Each session that they're told of has them at their latest pace, in the workout that's shown.
   claim if succeeds {
     every shown in result {
-      ids.has(shown.id)
-        and db.sessions.row(shown.id) is some(saved)
+      ids.has(shown.session_id)
+        and db.sessions.row(shown.session_id) is some(saved)
         and any entry in saved.sheet.entries() {
           entry.id == user.id and entry.workout == shown.workout and any trial: Trial {
             access.is_latest_trial(db, user.id, trial) and trial.clocked.pace() == entry.pace
@@ -221,7 +221,7 @@ export query placings(user: User, now: Now, db: State, ids: List<Text>) -> List<
     (session, entry) = try open_sign_up(db, member, id, now)
     if entry.pace != latest.clocked.pace() { return none }
     Placing {
-      id,
+      session_id: id,
       title: session.plan.title,
       date: session.plan.date,
       standing: standing_of(member.id, session.sheet),

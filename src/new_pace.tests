@@ -5,7 +5,7 @@ import ./main { play }
 import ./new_pace
 import ./outdated
 import ./trials
-import ./helpers/club { deletes_latest, log_pace, signed_in, swimmer_at }
+import ./helpers/club { deletes_latest, id_of, log_pace, signed_in, swimmer_at }
 import ./helpers/mailbag { mail_after }
 import ./helpers/sessions { cancels, day, posted, tuesday }
 import ./helpers/sheets { entering, sheet_text, signed_up, withdrawing, withdraws, workouts_text }
@@ -63,7 +63,10 @@ fn pace_in(swimmer: TestClient, id: Str) -> Int? {
 }
 
 // Ann is the first to sign up for each of these, so her sign-up is number 1.
-fn first_sign_ups(ids: [Text]) -> Map<Text, Int> { Map.of(ids, id => (id, 1)) }
+fn first_sign_ups(ids: [Text]) -> Listed {
+  swimmer_id = id_of(signed_in("admin"), "ann")
+  Map.of(ids, id => (id, SignUpId { swimmer_id, number: 1 }))
+}
 
 // ## The list
 
@@ -329,6 +332,16 @@ test "a press passes over a session that has closed since it was listed" {
   })
 }
 
+test "a press that names another swimmer's sign-up changes neither theirs nor the user's" {
+  play(() => {
+    id = posted_on(:monday)
+    (ann, bo) = (ann_in([id]), signed_up(id, "bo", 92))
+    for swimmer in [copy ann, copy bo] { log_pace(swimmer, 96) }
+    expect bo.send(Server.new_pace.use_for_all(first_sign_ups([id]))) == Report { pace: 96 }
+    expect pace_in(ann, id) == 90 and pace_in(bo, id) == 92
+  })
+}
+
 test "a press is refused if the last trial has gone" {
   play(() => {
     id = posted_on(:monday)
@@ -409,7 +422,8 @@ test "a press updates all of its sessions or none, even through a crash" {
     ids = [posted_on(:monday), posted_on(:wednesday)]
     ann = ann_in(ids)
     log_pace(ann, 96)
-    reply = simulate(() => ann.post_call(Server.new_pace.use_for_all(first_sign_ups(ids))))
+    press = Server.new_pace.use_for_all(first_sign_ups(ids))
+    reply = simulate(() => ann.post_call(press))
     paces = ids.map(id => pace_in(ann, id) else 0)
     expect paces == [96, 96] or (paces == [90, 90] and reply.end != :status(200))
   })

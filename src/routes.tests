@@ -201,7 +201,7 @@ fn Club.apply(self, shown: Board, step: Step) -> Bool {
     :log(who, pace) => log_pace(@members[Int(who)].0, pace)
     :use_new_pace(who) => {
       (member, member_id) = @members[Int(who)]
-      listed = Map.of([id], it => (it, sign_up_on(shown, member_id).number))
+      listed = Map.of([id], it => (it, sign_up_on(shown, member_id)))
       return member.send(Server.new_pace.use_for_all(listed)).updated.has(id)
     }
     :set_limits(limits, named) => {

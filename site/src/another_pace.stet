@@ -12,7 +12,7 @@ pub view AnotherPace(latest: Trial, listed: List<SignUp>) {
   live current = if @report?.pace == @pace { @report } else { none }
 
   fn use_for_all() {
-    @report = await Server.new_pace.use_for_all(Map.of(listed, it => (it.id, it.number)))
+    @report = await Server.new_pace.use_for_all(Map.of(listed, it => (it.session_id, it.id)))
   }
 
   <div role="status">
@@ -30,12 +30,12 @@ pub view AnotherPace(latest: Trial, listed: List<SignUp>) {
         for sign_up in listed {
           <li>
             <div>
-              <SessionLink id={sign_up.id} title={sign_up.title} date={sign_up.date}/>
+              <SessionLink id={sign_up.session_id} title={sign_up.title} date={sign_up.date}/>
               if not latest.is_recent_on(sign_up.date) {
                 <p class="warning">
                   "To update this, log a trial from the {trial_lasts_days} days before it."
                 </p>
-              } else if @current is some(current) and current.without_room.has(sign_up.id) {
+              } else if @current is some(current) and current.without_room.has(sign_up.session_id) {
                 <p class="warning" role="status">
                   "No lane had room at {stopwatch(@pace)}, so you've kept the place that you had."
                 </p>
@@ -62,7 +62,9 @@ view Updated(ids: List<Text>) {
       <ul class="list">
         for placing in placings {
           <li>
-            <div><SessionLink id={placing.id} title={placing.title} date={placing.date}/></div>
+            <div>
+              <SessionLink id={placing.session_id} title={placing.title} date={placing.date}/>
+            </div>
             <span class="placing">{describe(placing)}</span>
           </li>
         }
