@@ -6,7 +6,7 @@ import ../share/swimming { LaneCount, Limits, Workout }
 import ./access
 import ./board
 import ./lanes { Swimmer }
-import ./notices
+import ./saving { save_session }
 import ./sheet { Sheet }
 import ./state { State }
 
@@ -79,7 +79,7 @@ export mutation add_lane(coach: Staff, edit db: State, edit tx: Tx, seen: Seen<P
     message: "The sheet has changed. Check who would get in or move up now.",
   )
   session.sheet = wider
-  notices.save_and_tell(edit db, edit tx, id, session)
+  save_session(edit db, edit tx, id, session)
 }
 
 fn with_another_lane(take sheet: Sheet) -> Sheet? {

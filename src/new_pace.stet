@@ -7,7 +7,7 @@ import ../share/swimming { Pace, Trial, Workout }
 import ./access { Member }
 import ./board { Standing, standing_of }
 import ./lanes { Swimmer }
-import ./notices
+import ./saving { save_session }
 import ./session { Session }
 import ./sheet { Sheet }
 import ./state { State, keeps_sheets_in_order }
@@ -102,7 +102,7 @@ export mutation use_for_all(user: User, edit db: State, edit tx: Tx, listed: Lis
       continue
     }
 
-    notices.save_and_tell(edit db, edit tx, id, session)
+    save_session(edit db, edit tx, id, session)
     report.updated.push(id)
   }
 

@@ -1,13 +1,8 @@
 import calls { Seen }
-import error
-import tasks
-import server/scenarios {
-  Behavior, PeerResponse, TestClient, checkpoint, kill, run_command, set_peer, set_peer_behavior,
-  start, wait,
-}
+import server/scenarios { TestClient, checkpoint, set_peer, wait }
 import ../share/swimming { Workout }
 import ./board { Board }
-import ./main { play, play_with }
+import ./main { play }
 import ./more_room
 import ./people
 import ./planning
@@ -15,8 +10,7 @@ import ./sign_ups { Slot }
 import ./helpers/club { disables, id_of, log_pace, signed_in, swimmer_at }
 import ./helpers/mailbag { mail_after, mail_so_far }
 import ./helpers/sessions {
-  canceling, cancels, changes_date, changes_pool, clock, day, posted, replans, three_workouts,
-  tuesday,
+  canceling, cancels, changes_pool, clock, posted, replans, three_workouts, tuesday,
 }
 import ./helpers/sheets {
   di_in_second, entering, sheet_text, signed_up, takes_off, withdrawing, withdraws, workouts_text,
@@ -136,18 +130,6 @@ test "nobody is mailed about a place that they get by changing their own sign-up
     bo.send(entering(bo, id))
     expect sheet_text(ann, id) == "ann bo; " and mail_after(30s, since).to("bo").is_empty()
   })
-}
-
-test "a notice that an earlier release queued keeps its news" {
-  (subject, news) = each(
-    ("You have a place", News.admitted),
-    ("A coach has taken you off the sheet", News.taken_off),
-    ("Your session has moved", News.moved),
-    ("Your session is canceled", News.canceled),
-  )
-
-  saved = json.fill(`{"swimmer_id": "ann", "session_id": "1", "subject": ?}`, subject)
-  expect json.decode_saved<Notice>(saved) == Notice { swimmer_id: "ann", session_id: "1", news }
 }
 
 // ## Second choices
@@ -495,250 +477,4 @@ test "after any two steps, everyone who has a place knows which workout they hav
       }
     }
   })
-}
-
-// ## How long a mail is tried
-
-// Ann and Bo are on the sheet of a session that's three weeks off.
-fn in_three_weeks(coach: TestClient) -> Text {
-  var details = tuesday(lanes: 1)
-  details.plan.date = day("2027-03-22")
-  id = posted(coach, details)
-  _ = (signed_up(id, "ann", 90), signed_up(id, "bo", 130))
-  id
-}
-
-fn refusing_ann(status: Int) -> Behavior {
-  Behavior { response: :status(status), path: "ann@example.com" }
-}
-
-test "a cancellation reaches a mailbox that was full for a moment, and nobody else waits for it"
-    with scenarios {
-  play(() => {
-    coach = signed_in("admin")
-    (id, since) = (in_three_weeks(coach), checkpoint())
-    set_peer_behavior("smtp", refusing_ann(552))
-    cancels(coach, id)
-    wait(2s)
-    expect mail_so_far(since).to("bo").subjects() == ["Your session is canceled"]
-    wait(18s)
-    expect mail_so_far(since).to("ann").is_empty()
-    set_peer("smtp", :ok, optional: true)
-    wait(1h)
-    for name in ["ann", "bo"] {
-      expect mail_so_far(since).to(name).subjects() == ["Your session is canceled"]
-    }
-  })
-}
-
-test "a cancellation is sent once the relay stops refusing everyone, or is back after days"
-    with scenarios {
-  (response, outage): (PeerResponse, Duration) = each((:status(550), 20s), (:down, 80h))
-  play(() => {
-    coach = signed_in("admin")
-    (id, since) = (in_three_weeks(coach), checkpoint())
-    set_peer("smtp", response)
-    cancels(coach, id)
-    wait(outage)
-    set_peer("smtp", :ok, optional: true)
-    wait(1h)
-    for name in ["ann", "bo"] {
-      expect mail_so_far(since).to(name).subjects() == ["Your session is canceled"]
-    }
-  })
-}
-
-test "nobody is told of a place in a session that's over" with scenarios {
-  (outage, is_told) = each((48h, false), (24h, true))
-  play(() => {
-    id = posted(signed_in("admin"), tuesday(lanes: 1))
-    _ = (signed_up(id, "ann", 90), signed_up(id, "bo", 130))
-    since = checkpoint()
-    set_peer("smtp", :down)
-    withdraws("ann", id)
-    wait(outage)
-    set_peer("smtp", :ok, optional: true)
-    wait(1h)
-    expect mail_so_far(since).to("bo").subjects().join("")
-      == if is_told { "You have a place" } else { "" }
-  })
-}
-
-test "a mail that's held up is still tried if its session is put off, and gives the new day"
-    with scenarios {
-  play(() => {
-    coach = signed_in("admin")
-    id = posted(coach, tuesday(lanes: 1))
-    _ = (signed_up(id, "ann", 90), signed_up(id, "bo", 130))
-    since = checkpoint()
-    set_peer("smtp", :down)
-    withdraws("ann", id)
-    wait(1h)
-    changes_date(coach, id, "2027-03-09")
-    wait(99h)
-    set_peer("smtp", :ok, optional: true)
-    sent = mail_after(1h, since).to("bo")
-    expect sent.subjects().sorted() == ["You have a place", "Your session has moved"]
-    expect sent.letters.all(letter => letter.body.contains("2027-03-09 at 19:00"))
-  })
-}
-
-// Each session ends at 20:00, and a scene starts at 9:00 on March 1.
-table Distance | date: Str    | ends_in: Duration {
-  tomorrow     | "2027-03-02" | 35h
-  this_week    | "2027-03-05" | 107h
-  three_weeks  | "2027-03-22" | 515h
-}
-
-table Outage        | length: Duration {
-  moment            | 20s
-  until_start       | 34h + 10m
-  two_days          | 48h
-  nearly_three      | 71h
-  over_three        | 80h
-  nearly_five       | 106h
-  nearly_twenty_two | 514h
-  month             | 720h
-}
-
-// A refusal is of everyone, or of just the swimmer whom the mail is for.
-type Fault = down | stall | drop | refuse(ReplyCode, is_for_all: Bool)
-
-table ReplyCode | number: Int {
-  closing       | 421
-  busy          | 450
-  no_login      | 530
-  no_mailbox    | 550
-  full          | 552
-  failed        | 554
-}
-
-fn Fault.behavior(self, name: Str) -> Behavior {
-  match self {
-    :down => Behavior { response: :down }
-    :stall => Behavior { response: :stall }
-    :drop => Behavior { response: :drop }
-    :refuse(code, true) => Behavior { response: :status(code.number) }
-    :refuse(code, false) => Behavior { response: :status(code.number), path: "{name}@example.com" }
-  }
-}
-
-// Gives Di this news of "ann bo (speed) | cy di* (endurance)", or Ed if it's of a place.
-fn cause(news: News, coach: TestClient, id: Str) {
-  match news {
-    :admitted | :moved_up => withdraws("ann", id)
-    :taken_off => takes_off(coach, id, "di")
-    :moved => changes_pool(coach, id)
-    :canceled => cancels(coach, id)
-  }
-}
-
-test "whatever the relay does, a mail that's true is tried for three days or until the session's end" (
-  news: News,
-  distance: Distance,
-  fault: Fault,
-  outage: Outage,
-  is_restarted: Bool,
-) with scenarios {
-  play(() => {
-    coach = signed_in("admin")
-    id = di_in_second(coach)
-    _ = signed_up(id, "ed", 98)
-    changes_date(coach, id, distance.date)
-    wait(10s)
-    name = if news is :admitted { "ed" } else { "di" }
-    set_peer_behavior("smtp", fault.behavior(name))
-    cause(news, coach, id)
-    wait(outage.length / 2)
-    if is_restarted {
-      kill()
-      start([])
-    }
-
-    wait(outage.length / 2)
-    set_peer("smtp", :ok, optional: true)
-    back = checkpoint()
-    wait(1h)
-    is_due = outage.length < distance.ends_in
-      or (outage.length < 72h and news is not :admitted | :moved_up)
-    expect mail_so_far(back).to(name).subjects().count(it => it == news.subject)
-      == if is_due { 1 } else { 0 }
-  })
-}
-
-test "however an address is refused, and however much mail it has, nobody else is held up"
-    with scenarios {
-  code = ReplyCode.all[each(0..6)]
-  play(() => {
-    coach = signed_in("admin")
-    (ann, bo) = (swimmer_at("ann", 90), swimmer_at("bo", 90))
-    ids = List.filled_by(30, _ => posted(coach, tuesday()))
-    for id in ids { ann.send(entering(ann, id)) }
-    for id in ids[27..] { bo.send(entering(bo, id)) }
-    set_peer_behavior("smtp", refusing_ann(code.number))
-    for id in ids[..27] { cancels(coach, id) }
-    for id in ids[27..] {
-      since = checkpoint()
-      cancels(coach, id)
-      wait(2s)
-      expect mail_so_far(since).to("bo").subjects() == ["Your session is canceled"]
-      wait(5m - 2s)
-    }
-  })
-}
-
-test "nothing that a coach can type keeps a mail from being sent" with scenarios {
-  typed = each("a\u{0}b", "a\rb", "a\n.\nb", "\u{1b}é\u{2028}", "⸻".repeat(60))
-  play(() => {
-    coach = signed_in("admin")
-    var details = tuesday()
-    (details.plan.title, details.plan.pool) = (typed, typed)
-    id = posted(coach, details)
-    _ = signed_up(id, "ann", 90)
-    since = checkpoint()
-    cancels(coach, id)
-    expect mail_after(30s, since).to("ann").last_body().contains("canceled")
-  })
-}
-
-// Stands in for an earlier release, which gave a mail up at the relay's first refusal.
-fn give_up_on_all() -> u8 {
-  with saved_state.Store = database.open(state.store_options) {
-    _ = tasks.within(1m, () => {
-      Notices {}.run_calls(database, :one_peer, _ => fail jobs.give_up(error.other("refused")))
-    })
-
-    expect database.jobs().count_given_up(Notices {}) == 2
-  } catch _ {
-    return 1
-  }
-
-  0
-}
-
-test "a mail that an earlier release gave up is sent if it's still due" with scenarios {
-  (downtime, is_due) = each((100h, true), (600h, false))
-  play_with(
-    _ => give_up_on_all(),
-    () => {
-      coach = signed_in("admin")
-      (id, since) = (in_three_weeks(coach), checkpoint())
-      set_peer("smtp", :down)
-      cancels(coach, id)
-      wait(1s)
-      kill()
-      expect run_command("", program: "earlier").exit_code == 0
-      set_peer("smtp", :ok, optional: true)
-      wait(downtime)
-      for _ in 0..2 {
-        start([])
-        wait(1m)
-      }
-
-      for name in ["ann", "bo"] {
-        expect mail_so_far(since).to(name).subjects().join("")
-          == if is_due { "Your session is canceled" } else { "" }
-      }
-    },
-  )
 }

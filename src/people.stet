@@ -14,9 +14,9 @@ import ./access
 import ./account
 import ./account { UserName }
 import ./account_mail
-import ./notices
 import ./roles
 import ./roles { Role }
+import ./saving { save_session }
 import ./session { Session }
 import ./state { database, State }
 
@@ -169,6 +169,6 @@ fn leave_open_sessions(edit db: State, edit tx: Tx, swimmer_id: Str) {
     var session = db.sessions.get(id) else continue
     if session.stage(tx.now) is not :open or session.sheet.find(swimmer_id) is none { continue }
     session.sheet.leave(swimmer_id)
-    notices.save_and_tell(edit db, edit tx, id, session)
+    save_session(edit db, edit tx, id, session)
   }
 }

@@ -7,7 +7,7 @@ import server/backend { Now, Staff, Tx }
 import ../share/stamps { SignUpId }
 import ../share/swimming { Limits }
 import ./access
-import ./notices
+import ./saving { save_session }
 import ./session { Offer, Plan, Session }
 import ./sheet { Sheet }
 import ./sign_ups { Slot }
@@ -140,7 +140,7 @@ export mutation update(
   saved.zone = time_zone else fail unknown_zone()
   saved.starts = start_of(plan, saved.zone, tx.now)
   saved.plan = plan
-  notices.save_and_tell(edit db, edit tx, id, saved)
+  save_session(edit db, edit tx, id, saved)
   Details(saved)
 }
 
@@ -149,7 +149,7 @@ export mutation cancel(coach: Staff, edit db: State, edit tx: Tx, seen: Seen<Slo
   var saved = access.open_session(db, access.as_member(coach), id, tx.now)
   seen.check_unchanged(Slot(id, saved))
   saved.is_canceled = true
-  notices.save_and_tell(edit db, edit tx, id, saved)
+  save_session(edit db, edit tx, id, saved)
 }
 
 // If the swimmer is off the sheet, this does nothing.
@@ -169,7 +169,7 @@ export mutation take_off(coach: Staff, edit db: State, edit tx: Tx, id: Text, na
   }
 
   saved.sheet.leave(named.swimmer_id)
-  notices.save_and_tell(edit db, edit tx, id, saved)
+  save_session(edit db, edit tx, id, saved)
 }
 
 // Fails unless the plan starts within the coming year.

@@ -4,10 +4,11 @@ import server/http
 import ./account
 import ./account_mail
 import ./board
+import ./earlier_notices
 import ./less_room
 import ./more_room
 import ./new_pace
-import ./notices
+import ./notice_mail
 import ./outdated
 import ./people
 import ./planning
@@ -41,8 +42,8 @@ pub fn add(edit router: backend.Router) {
   backend.add_sign_out(edit router, database)
   router.background(() => account_mail.send_codes(database))
   router.background(() => account_mail.send_links(database))
-  router.background(() => notices.send_all())
-  router.background(() => notices.retry_given_up())
+  router.background(() => notice_mail.send_all())
+  router.background(() => earlier_notices.retry_given_up())
 }
 
 // Says who sent each request.

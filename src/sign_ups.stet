@@ -6,7 +6,7 @@ import ../share/stamps { Stamp }
 import ../share/swimming { Pace, Trial, Workout, trial_lasts_days }
 import ./access { Member }
 import ./lanes { Swimmer }
-import ./notices
+import ./saving { save_session }
 import ./session { Plan, Session }
 import ./state { State }
 
@@ -91,7 +91,7 @@ export mutation enter(
     fail calls.invalid("No lane has room for that change, so you've kept the place that you had.")
   }
 
-  notices.save_and_tell(edit db, edit tx, id, session)
+  save_session(edit db, edit tx, id, session)
 }
 
 fn recent_pace(db: State, member: Member, plan: Plan) -> Pace {
@@ -117,7 +117,7 @@ export mutation withdraw(user: User, edit db: State, edit tx: Tx, id: Text, show
   var session = access.open_session(db, member, id, tx.now)
   if session.sheet.find(member.id) is some(entry) and entry.stamp != shown { fail out_of_date() }
   session.sheet.leave(member.id)
-  notices.save_and_tell(edit db, edit tx, id, session)
+  save_session(edit db, edit tx, id, session)
 }
 
 fn out_of_date() -> calls.CallError {

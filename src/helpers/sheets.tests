@@ -8,7 +8,7 @@ import ../board { Board }
 import ../planning
 import ../sign_ups
 import ./club { id_of, signed_in, swimmer_at }
-import ./sessions { posted, three_workouts, tuesday }
+import ./sessions { day, posted, three_workouts, tuesday }
 
 // ## Steps
 
@@ -68,6 +68,15 @@ pub fn di_in_second(coach: TestClient) -> Text {
   id = posted(coach, three_workouts())
   _ = (signed_up(id, "ann", 90, workout: :speed), signed_up(id, "bo", 92, workout: :speed))
   _ = (signed_up(id, "cy", 94), signed_up(id, "di", 96, workout: :speed, second: :endurance))
+  id
+}
+
+// Posts one lane, three weeks off, which is "ann; bo".
+pub fn in_three_weeks(coach: TestClient) -> Text {
+  var details = tuesday(lanes: 1)
+  details.plan.date = day("2027-03-22")
+  id = posted(coach, details)
+  _ = (signed_up(id, "ann", 90), signed_up(id, "bo", 130))
   id
 }
 
