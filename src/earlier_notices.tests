@@ -1,9 +1,9 @@
 import error
 import tasks
-import server/jobs { Queue }
+import server/jobs
 import server/saved_state
 import server/scenarios { checkpoint, kill, run_command, set_peer, start, wait }
-import ./main { play_with }
+import ./main { play_with, store_options }
 import ./state
 import ./helpers/club { signed_in }
 import ./helpers/mailbag { mail_so_far }
@@ -24,7 +24,7 @@ test "a notice that an earlier release queued keeps its news" {
 
 // Stands in for an earlier release, which gave a mail up at the relay's first refusal.
 fn give_up_on_all() -> u8 {
-  with saved_state.Store = database.open(state.store_options) {
+  with saved_state.Store = database.open(store_options) {
     _ = tasks.within(1m, () => {
       Notices {}.run_calls(database, :one_peer, _ => fail jobs.give_up(error.other("refused")))
     })

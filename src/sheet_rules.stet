@@ -1,13 +1,26 @@
-// What any change to a sheet has to respect. `State.rules` asks these of every change, by comparing
-// the sheet as it was with what it is now, so they don't depend on how the change was made.
+// The store's tests of a sheet, which state_rules.stet runs on every change. They only see a
+// session as it was and as it is now, so they don't depend on how the change was made.
 import ./lanes { Swimmer, can_fit }
+import ./session { Session }
 import ./sheet { Sheet }
 
 fn ids(swimmers: [Swimmer]) -> List<Text> { swimmers.map(swimmer => swimmer.id) }
 
+// ## What any sheet has to be
+
 pub fn lists_nobody_twice(now: Sheet) -> Bool {
   Set.of(ids(now.everyone())).size == now.everyone().size
 }
+
+pub fn offers_every_choice(now: Session) -> Bool {
+  now.sheet.chosen_workouts().all(workout => now.plan.has_workout(workout))
+}
+
+pub fn has_distinct_choices(now: Sheet) -> Bool {
+  now.everyone().all(it => it.other is none or it.in_first().workout != it.in_second().workout)
+}
+
+// ## Places
 
 // Whoever was confirmed still is, unless they've left the sheet.
 pub fn keeps_places(was: Sheet, now: Sheet) -> Bool {
@@ -30,12 +43,26 @@ pub fn removes_fairly(was: Sheet, now: Sheet, user_id: Str, is_coach: Bool) -> B
     or (is_coach and now.limits.tightens(was.limits) and gone.all(id => was.is_confirmed(id)))
 }
 
+// ## Sign-ups
+
 // The sign-ups that are new, or whose pace or choices have changed. Being given one choice or the
 // other isn't a change.
 pub fn new_entries(was: Sheet, now: Sheet) -> List<Swimmer> {
   earlier = was.everyone().map(swimmer => swimmer.in_first())
   now.everyone().filter(swimmer => not earlier.has(swimmer.in_first()))
 }
+
+// A late press is told from a timely one by its stamp, so no stamp may come round again.
+pub fn has_new_stamps(was: Session, now: Session) -> Bool {
+  was.last_number <= now.last_number and new_entries(was.sheet, now.sheet).all(entry => {
+    match was.sheet.find(entry.id)?.stamp {
+      some(stamp) => entry.stamp.number == stamp.number and entry.stamp.revision > stamp.revision
+      none => was.last_number < entry.stamp.number <= now.last_number
+    }
+  })
+}
+
+// ## Turns
 
 // The waiting list keeps its order, and each place and each move up went to whoever was due it. Who
 // could be fitted in depends on all that came before, so this retraces the change a step at a time.

@@ -69,6 +69,19 @@ test "only a coach can post, edit or cancel a session" {
   expect broken_by("90", session => session.sheet.limits.gap = 11).contains("only a coach")
 }
 
+test "a new session is held to the rules as if its sheet had been empty, and none is deleted" {
+  (nothing, empty) =
+    (State {}, Session { ..sample(), sheet: Sheet { limits: sample().sheet.limits } })
+  var posted = copy nothing
+  posted.sessions.put("1", empty)
+  expect broken_rule(nothing, posted, "cy", coach) == ""
+  expect broken_rule(posted, nothing, "cy", coach) != ""
+
+  posted.sessions.put("1", Session { ..empty, sheet: Sheet { ..empty.sheet, confirmed: [at(95)] } })
+  expect broken_rule(nothing, posted, "cy", coach).contains("your sign-up")
+  expect broken_rule(nothing, posted, "95", coach).contains("recent trial")
+}
+
 test "a session that has started or been canceled never changes" {
   closed =
     each(Session { ..sample(), starts: Moment.epoch() }, Session { ..sample(), is_canceled: true })
