@@ -1,4 +1,5 @@
-// Who may see and do what. An export that takes `Staff` is only for coaches.
+// Who may see the club's sessions and trials. An export that takes `Staff` is only for coaches and
+// admins, and people.stet says what they may do to an account.
 import calls
 import server/backend { Staff, User }
 import server/private_rows

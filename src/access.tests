@@ -33,9 +33,10 @@ test "each route keeps users apart" with scenarios {
   ])
 }
 
-// The test above lets a `:shared` route send anything. This one plays a scene twice, changing only
-// a secret, and fails if any route then sends an outsider something different. Copy it for each
-// thing that your app hides, such as a private title or a bid.
+// ## Secrets
+// The test above lets a `:shared` route send anything. Each of these plays a scene twice, changing
+// only a secret, and fails if any route then sends an outsider something different.
+
 test "only a coach can tell what a member's email address is" with scenarios {
   set_time_limit(5m)
   two_worlds.run(play, worlds => {
@@ -154,7 +155,7 @@ fn own_entry(outsider: TestClient, session_id: Str) -> Entry? {
   shown.my_entry
 }
 
-// List what a lower role may use after `except`, so that a route that's added later is refused too.
+// These name only what a lower role may use, so a route that's added later has to be refused too.
 const only_for_admins = """
   /_calls/people/* except /_calls/people/list /_calls/people/invite /_calls/people/withdraw
   /_calls/people/set_disabled /_calls/people/let_in /_calls/people/turn_away
@@ -164,8 +165,8 @@ const only_for_members = """
   /_calls/* except /_calls/account/* /_calls/reset/* /_calls/session /_calls/sign_out
   """
 
-// This is called for each of two users, on one server. If the test can't make an export work, it
-// prints a line to add here, and a release waits for that.
+// The first test calls this for each of two users, on one server. It makes the calls that the test
+// can't make work by itself.
 fn set_up_users(name: Str) -> Customer {
   swimmer_at(name, 100).send(Server.account.change_password("a-password", "a-password"))
   (user, signed_out, admin) = (signed_in(name), invited("old-{name}").0, signed_in("admin"))

@@ -32,9 +32,7 @@ export query my_name(user: User, db: State) -> Text { name_of(db, user.id) }
 export query is_newcomer(user: User) -> Bool { user.role == Role.newcomer.rank() }
 
 // The page calls this twice: the first call mails a code, and the second brings it. Without that, a
-// stranger could take someone's address, and be given their records by staff who go by it. The
-// function that's passed last runs in the transaction that adds the user. It can refuse them or
-// save rows.
+// stranger could take someone's address, and be let in by a coach who goes by it.
 export mutation join(
   edit session: Session,
   name: UserName,

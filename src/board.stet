@@ -23,7 +23,7 @@ pub type Standing = absent | in_lane(Int) | waiting(Int)
 // `workout` is the one that they'd have, or their first choice if they'd wait.
 pub data Outcome { standing: Standing, workout: Workout }
 
-// What the viewer would get if they chose these workouts now. It's none if that would be refused.
+// `outcome` is what the viewer would get by choosing these workouts now, or none if it's refused.
 pub data Choice { first: Workout, second: Workout?, outcome: Outcome? }
 
 pub data Board {

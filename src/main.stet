@@ -26,7 +26,7 @@ claim never uses private_rows.read_as except [
   state.has_recent_trial,
 ]
 
-// Users sign in with an email address that they've shown is theirs. Their session is in a cookie.
+// Users sign in with an email address that they've shown is theirs. A cookie keeps them signed in.
 pub const store_options: saved_state.Options = saved_state.Options {
   members: members.Options {
     token_transport: :cookie,
@@ -47,8 +47,7 @@ fn main() {
     earlier_pages.remember(edit page, database.upload_folder().path)
     people.add_first_admin()
 
-    // Up to four cores serve requests. They share what's provided above, and each has its own
-    // copy of anything that's created inside this call (stet doc SERVICE.cores).
+    // Up to four cores serve requests, and they share the store.
     cores.each(config.core_count(port), _ => {
       http.serve(
         host,

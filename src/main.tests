@@ -5,7 +5,7 @@ import ./helpers/club { joined }  // so that stet eval has it
 // Starts the server and runs a scene. stet eval calls this too.
 pub fn play(scene: fn()) { play_with(scenarios.no_other_programs, scene) }
 
-// Put any settings that the server needs here, as in "LIMIT=5".
+// This is `play` for a scene that also runs another program on the server's data.
 pub fn play_with(other_programs: concurrent fn(Str) -> u8, scene: fn()) {
   settings: [Str] = [
     "ADMIN_EMAIL=admin@example.com",

@@ -28,7 +28,7 @@ pub SessionIndexes is store.Indexes<Text, Session> {
 }
 
 pub type State {
-  // By user id. Show these to others, and not email addresses.
+  // By user id. Swimmers see these of each other, and never an email address.
   pub names: store.Table<Text, UserName> = store.Table(),
 
   // By the swimmer's id, and then the trial's.

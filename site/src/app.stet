@@ -13,14 +13,14 @@ import ./sign_in { SignInForm }
 import ./trials_screen
 import ../../src/account
 
-// The page's settings, which an ordinary app leaves as they are.
+// The page's settings are all Stet's defaults.
 const config = site.Config {}
 
 // This takes a screen's place if there's no such address, or if a query that the screen awaits is
 // refused.
 view ErrorPage(error: CallError) at else in Layout {
   <Entrance>
-    // If a session has just ended, the layout is already offering a sign-in.
+    // If their sign-in has just run out, the layout is already offering another.
     if error.kind is :signed_out and not Server.session_ended {
       <SignInForm/>
     } else {
