@@ -55,7 +55,7 @@ pub data Report { pace: Pace, updated: List<Text> = [], without_room: List<Text>
 
 // This only reaches the sign-ups that were listed, so a late press can't change one that's been
 // made since. One that can't be updated is left as it is, and doesn't stop the rest.
-export mutation use_for_all(user: User, edit db: State, edit tx: Tx, listed: Listed) -> Report {
+export mutation use_for_all(user: User, edit db: State, edit tx: Tx, shown: Listed) -> Report {
   // It uses the user's latest trial, changes just the sessions that it reports, and passes over
   // none that could be updated.
   claim if succeeds {
@@ -63,7 +63,7 @@ export mutation use_for_all(user: User, edit db: State, edit tx: Tx, listed: Lis
       access.is_latest_trial(old db, user.id, trial)
         and trial.clocked.pace() == result.pace
         and updates_only(old db, db, result.updated, user.id, trial)
-        and every id, named in listed {
+        and every id, named in shown {
           result.updated.has(id) or not could_update(old db, id, named, user.id, trial, tx.now)
         }
     }
@@ -71,7 +71,7 @@ export mutation use_for_all(user: User, edit db: State, edit tx: Tx, listed: Lis
 
   // However late it is, it reaches only the sign-ups that were listed.
   claim if succeeds {
-    every id in result.updated { is_listed(old db, id, user.id, listed) }
+    every id in result.updated { is_listed(old db, id, user.id, shown) }
   }
 
   member = access.member(user)
@@ -79,14 +79,14 @@ export mutation use_for_all(user: User, edit db: State, edit tx: Tx, listed: Lis
     else fail calls.invalid("You have no trial left, so there's no new pace to use.")
   pace = trial.clocked.pace()
   var report = Report { pace }
-  for id, named in listed {
+  for id, named in shown {
     invariant report.pace == pace and updates_only(old db, db, report.updated, member.id, trial)
     invariant every done in report.updated {
-      not _rest.has(done) and is_listed(old db, done, member.id, listed)
+      not _rest.has(done) and is_listed(old db, done, member.id, shown)
     }
 
     invariant keeps_sheets_in_order(old db, db, member.id)
-    invariant every done, its_sign_up in listed {
+    invariant every done, its_sign_up in shown {
       _rest.has(done)
         or report.updated.has(done)
         or not could_update(old db, done, its_sign_up, member.id, trial, tx.now)
