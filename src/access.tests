@@ -18,7 +18,7 @@ import ./sign_ups { Slot }
 import ./trials
 import ./helpers/club { id_of, invited, joined, log_pace, signed_in, swimmer_at }
 import ./helpers/sessions { day, posted, replans, tuesday }
-import ./helpers/sheets { entering }
+import ./helpers/sheets { entering, sign_up_of }
 
 // This fails if a user can see or change what's another's, or use what's only for coaches. It finds
 // each export by itself, and the list has what the club is meant to share.
@@ -185,6 +185,8 @@ fn set_up_users(name: Str) -> Customer {
   later_id = posted(admin, details)
   user.send(entering(user, later_id))
   _ = user.send(Server.new_pace.placings([later_id]))
+  listed = Map.of([later_id], it => (it, sign_up_of(admin, it, name)))
+  _ = user.send(Server.new_pace.use_for_all(listed))
   var tighter = copy details
   tighter.limits.lanes = 1
   replans(admin, id, tighter, naming: ["left-{name}", "old-{name}"])
