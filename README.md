@@ -16,7 +16,7 @@ The first build takes a minute or so. When it says "Open http://127.0.0.1:8081":
 3. On the session's screen, type 6:00 under "400 m time" and press "Log trial". That gives you a pace of 1:30 per 100 m.
 4. Press "Sign up". The screen says "You're in lane 1", and shows you in the pool.
 
-To add another swimmer, open the same address in a private window and press "Create an account". `stet run` prints mail in place of sending it, so their code is in your terminal. Let them in under People, and they can follow steps 3 and 4. Everything is saved in the folder data/.
+To add another swimmer, open the same address in a private window and press "Create an account". `stet run` prints mail in place of sending it, so their code is in your terminal. Let them in under People, and they can open the session and sign up as you did. Everything is saved in the folder data/.
 
 ## Known limits
 - People move up one at a time, so groups that could only move together stay put. Two swimmers in full lanes who each want the other's workout aren't swapped, and a lane doesn't change workout just because everyone in it would like to.
